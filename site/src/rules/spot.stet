@@ -1,0 +1,69 @@
+// The places where the explorer can stand, which are a mile apart, and the moves between them.
+
+pub const map_miles = 96
+pub const spot_count = map_miles * map_miles
+pub const samples_per_mile = 8
+pub const map_samples = map_miles * samples_per_mile
+
+pub type Mile = Int where 0 <= it < map_miles
+pub type Index = Int where 0 <= it < spot_count
+
+// x runs east and y runs south.
+pub data Spot { x: Mile, y: Mile }
+
+pub table Move | dx: Int | dy: Int {
+  wait         | 0       | 0
+  north        | 0       | -1
+  east         | 1       | 0
+  south        | 0       | 1
+  west         | -1      | 0
+  northeast    | 1       | -1
+  southeast    | 1       | 1
+  southwest    | -1      | 1
+  northwest    | -1      | -1
+}
+
+pub fn Spot.at(index: Index) -> Spot {
+  claim result.index() == index
+
+  Spot { x: index % map_miles, y: index / map_miles }
+}
+
+pub fn Spot.index(self) -> Index { @y * map_miles + @x }
+
+pub fn all_spots() -> List<Spot> { List.filled_by(spot_count, index => Spot.at(index)) }
+
+// The sample of the ground that's in the middle of a mile.
+pub fn middle_sample(mile: Mile) -> Int { mile * samples_per_mile + samples_per_mile / 2 }
+
+// A move that would leave the map stops at its edge.
+pub fn Spot.after(self, move: Move) -> Spot {
+  claim @steps_to(result) <= 1
+
+  Spot { x: (@x + move.dx).clamp(0, map_miles - 1), y: (@y + move.dy).clamp(0, map_miles - 1) }
+}
+
+pub fn Spot.steps_to(self, other: Spot) -> Int { max((other.x - @x).abs(), (other.y - @y).abs()) }
+
+pub fn Spot.is_within(self, miles: Int, other: Spot) -> Bool {
+  (other.x - @x).pow(2) + (other.y - @y).pow(2) <= miles * miles
+}
+
+pub fn Spot.move_toward(self, other: Spot) -> Move {
+  (dx, dy) = ((other.x - @x).clamp(-1, 1), (other.y - @y).clamp(-1, 1))
+  Move.all.first_where(move => move.dx == dx and move.dy == dy)
+    else panic("there's a move in every direction")
+}
+
+// The fewest moves that reach `goal`, keeping as near as they can to a straight line.
+pub fn Spot.line_to(self, goal: Spot) -> List<Move> {
+  steps = @steps_to(goal)
+  List.filled_by(steps, i => @part_way(goal, i, steps).move_toward(@part_way(goal, i + 1, steps)))
+}
+
+fn Spot.part_way(self, goal: Spot, step: Int, steps: Int) -> Spot {
+  Spot {
+    x: @x + (2 * (goal.x - @x) * step + steps).floor_div(2 * steps),
+    y: @y + (2 * (goal.y - @y) * step + steps).floor_div(2 * steps),
+  }
+}
