@@ -1,0 +1,71 @@
+// The explorer and her suit: what one step does, and what a list of them will do.
+import ./almanac { Almanac, Light }
+import ./spot { Move, Spot }
+
+pub const full_charge = 24
+
+pub type Charge = Int where 0 <= it <= full_charge
+
+// The hour is counted from the landing.
+pub data Explorer { spot: Spot, hour: Int, charge: Charge = full_charge }
+
+// What a step does to her charge, by the light in which it ends.
+pub table charge_from(light: Light) -> Int {
+  :sunlight       => 1
+  :shadow         => -2
+  :lasting_shadow => -3
+}
+
+pub fn Explorer.is_stranded(self) -> Bool { @charge == 0 }
+
+// A step takes an hour, even if she only waits. An empty suit takes no more steps.
+pub fn Explorer.step(self, almanac: Almanac, move: Move) -> Explorer {
+  spec light = almanac.light(result.spot, result.hour)
+  claim if @charge == 0 {
+    result == self
+  } else {
+    result.spot == @spot.after(move)
+      and result.hour == @hour + 1
+      and result.charge == max(0, min(@charge + charge_from(light), full_charge))
+  }
+
+  // The dark is never free, and sunlight never costs her anything.
+  claim if light == :sunlight { result.charge >= @charge } else { result.charge < max(@charge, 1) }
+
+  if @is_stranded() { return self }
+  (spot, hour) = (@spot.after(move), @hour + 1)
+  charge = @charge + charge_from(almanac.light(spot, hour))
+  Explorer { spot, hour, charge: charge.clamp(0, full_charge) }
+}
+
+// Where she really is once she has taken these steps, one after another.
+pub spec fn walked(almanac: Almanac, start: Explorer, moves: [Move]) -> Explorer {
+  last = moves.last() else return start
+  walked(almanac, start, moves[..moves.size - 1]).step(almanac, last)
+}
+
+// The preview of a walk. It has her as she is now, and then after each move.
+pub fn Explorer.forecast(self, almanac: Almanac, moves: [Move]) -> List<Explorer> {
+  claim result.size == moves.size + 1
+  claim every taken in 0..=moves.size { result[taken] == walked(almanac, self, moves[..taken]) }
+
+  var stages: List<Explorer> = [self]
+  for i, move in moves { stages.push(stages[i].step(almanac, move)) }
+
+  stages
+}
+
+// So a walk that ends with some charge never ran out on the way.
+pub proof fn an_empty_suit_stays_empty(
+  almanac: Almanac,
+  start: Explorer,
+  moves: [Move],
+  taken: Int,
+) {
+  require 0 <= taken <= moves.size and walked(almanac, start, moves[..taken]).charge == 0
+  claim walked(almanac, start, moves).charge == 0
+
+  if taken < moves.size {
+    an_empty_suit_stays_empty(almanac, start, moves[..moves.size - 1], taken)
+  }
+}
