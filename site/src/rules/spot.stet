@@ -45,8 +45,12 @@ pub fn Spot.after(self, move: Move) -> Spot {
 
 pub fn Spot.steps_to(self, other: Spot) -> Int { max((other.x - @x).abs(), (other.y - @y).abs()) }
 
+pub fn Spot.squared_distance(self, other: Spot) -> Int {
+  (other.x - @x) * (other.x - @x) + (other.y - @y) * (other.y - @y)
+}
+
 pub fn Spot.is_within(self, miles: Int, other: Spot) -> Bool {
-  (other.x - @x).pow(2) + (other.y - @y).pow(2) <= miles * miles
+  @squared_distance(other) <= miles * miles
 }
 
 pub fn Spot.move_toward(self, other: Spot) -> Move {
