@@ -1,4 +1,8 @@
 import ./almanac { Almanac }
+import ./finds { Find }
+import ./moon { Moon }
+import ./places { Refuge }
+import ./relief { Relief }
 import ./spot { Mile, Spot, all_spots }
 import ./sun { hours_per_day }
 
@@ -26,4 +30,22 @@ pub fn two_shores() -> Almanac {
     10..=29 => 20 <= hour < 40
     else => false
   })
+}
+
+// The lander is on the second shore, at the edge of the lasting shadow, where there are two finds.
+pub fn small_moon() -> Moon {
+  Moon {
+    number: 1,
+    relief: Relief(1, (_, _) => 0),
+    almanac: two_shores(),
+    refuges: [
+      Refuge { name: "The Lander", spot: at(39, 50) },
+      Refuge { name: "Knoll", spot: at(39, 53) },
+    ],
+    shadows: [],
+    finds: [
+      Find { curio: :frost, place: "The Hush", spot: at(41, 50), route: [] },
+      Find { curio: :ball, place: "The Hush", spot: at(43, 53), route: [] },
+    ],
+  }
 }

@@ -23,6 +23,10 @@ const fewest_refuges = 4
 
 pub fn Moon.lander(self) -> Spot { @refuges[0].spot }
 
+pub fn Moon.refuge_at(self, spot: Spot) -> Refuge? {
+  @refuges.first_where(refuge => refuge.spot == spot)
+}
+
 // Ground that makes a poor game is thrown away, and other ground is tried.
 pub fn Moon.new(number: MoonNumber) -> Moon {
   claim keeps_the_rules(result)

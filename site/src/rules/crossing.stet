@@ -1,0 +1,38 @@
+// A walk from one refuge to another, and the hours of the day at which it can be walked again.
+import ./almanac { Almanac }
+import ./explorer { Explorer, walked }
+import ./places { Refuge }
+import ./spot { Move }
+import ./sun { hours_per_day }
+
+pub data Crossing { from: Refuge, to: Refuge, moves: List<Move>, is_open_at: List<Bool> }
+
+// It's open at an hour if a full suit that sets out then, and makes the same moves, gets across.
+pub fn Crossing.new(almanac: Almanac, from: Refuge, to: Refuge, moves: [Move]) -> Crossing {
+  claim every hour in 0..hours_per_day {
+    result.is_open_at[hour]
+      == (walked(almanac, Explorer { spot: from.spot, hour }, moves).charge > 0)
+  }
+
+  is_open_at = List.filled_by(hours_per_day, hour => {
+    not Explorer { spot: from.spot, hour }.forecast(almanac, moves)[moves.size].is_stranded()
+  })
+
+  Crossing { from, to, moves, is_open_at }
+}
+
+// The first and last hour of each run of open ones, which may go on into the next day. A crossing
+// that never closes has no runs.
+pub fn Crossing.windows(self) -> List<(Int, Int)> {
+  var windows = List<(Int, Int)>()
+  for first in 0..hours_per_day {
+    if not @is_open(first) or @is_open(first - 1) { continue }
+    var last = first
+    while @is_open(last + 1) { last += 1 }
+    windows.push((first, last % hours_per_day))
+  }
+
+  windows
+}
+
+pub fn Crossing.is_open(self, hour: Int) -> Bool { @is_open_at[hour.floor_mod(hours_per_day)] }

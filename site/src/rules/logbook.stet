@@ -1,0 +1,70 @@
+// What the explorer has learned: the ground that she has charted, her refuges and her crossings.
+import ./crossing { Crossing }
+import ./moon { Moon }
+import ./places { Refuge, Shadow }
+import ./spot { Move, Spot, map_miles, spot_count }
+
+pub const miles_of_sight = 10
+
+pub type Logbook {
+  pub readonly refuges: List<Refuge>,
+  pub readonly crossings: List<Crossing> = [],
+  pub readonly is_charted: List<Bool>,
+  last_refuge: Refuge,
+  moves_since: List<Move> = [],
+}
+
+pub fn Logbook.new(moon: Moon) -> Logbook {
+  lander = moon.refuges[0]
+  var log = Logbook {
+    refuges: [lander],
+    is_charted: List.filled(spot_count, false),
+    last_refuge: lander,
+  }
+
+  log.chart_around(lander.spot)
+  log
+}
+
+// Records a move, which ended at `spot`.
+pub fn Logbook.record(edit self, moon: Moon, move: Move, spot: Spot) {
+  @chart_around(spot)
+  @moves_since.push(move)
+  refuge = moon.refuge_at(spot) else return
+  if not @refuges.has(refuge) { @refuges.push(refuge) }
+  if refuge != @last_refuge {
+    @keep(Crossing(moon.almanac, @last_refuge, refuge, @moves_since))
+  }
+
+  @set_out_from(refuge)
+}
+
+pub fn Logbook.set_out_from(edit self, refuge: Refuge) {
+  @last_refuge = refuge
+  @moves_since = []
+}
+
+// The log keeps the quickest crossing each way between two refuges.
+fn Logbook.keep(edit self, take crossing: Crossing) {
+  match @crossings.find_where(known => known.from == crossing.from and known.to == crossing.to) {
+    none => @crossings.push(crossing)
+    some(i) => if crossing.moves.size < @crossings[i].moves.size { @crossings[i] = crossing }
+  }
+}
+
+fn Logbook.chart_around(edit self, middle: Spot) {
+  for y in max(middle.y - miles_of_sight, 0)..min(middle.y + miles_of_sight + 1, map_miles) {
+    for x in max(middle.x - miles_of_sight, 0)..min(middle.x + miles_of_sight + 1, map_miles) {
+      spot = Spot { x, y }
+      if spot.is_within(miles_of_sight, middle) { @is_charted[spot.index()] = true }
+    }
+  }
+}
+
+pub fn Logbook.square_miles_charted(self, shadow: Shadow) -> Int {
+  shadow.spots.count(spot => @is_charted[spot.index()])
+}
+
+pub fn Logbook.percent_charted(self) -> Int {
+  @is_charted.count(is_seen => is_seen) * 100 / spot_count
+}

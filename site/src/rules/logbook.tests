@@ -1,0 +1,39 @@
+import ./helpers { at, small_moon }
+
+fn log_of(moves: [Move]) -> Logbook {
+  moon = small_moon()
+  var log = Logbook(moon), here = moon.lander()
+  for move in moves {
+    here = here.after(move)
+    log.record(moon, move, here)
+  }
+
+  log
+}
+
+fn crossings_of(moves: [Move]) -> List<Text> {
+  log_of(moves).crossings.map(it => "{it.from.name} to {it.to.name} in {it.moves.size}")
+}
+
+test "she charts a circle of 317 square miles, and 21 more with a step" {
+  expect log_of([]).is_charted.count(is_seen => is_seen) == 317
+    and log_of([]).percent_charted() == 3
+  expect log_of([:east]).is_charted.count(is_seen => is_seen) == 338
+
+  shadow = Shadow { name: "", spots: [at(49, 50), at(50, 50), at(51, 50)], middle: at(50, 50) }
+  expect log_of([:east]).square_miles_charted(shadow) == 2
+}
+
+test "a crossing begins when she last leaves a refuge" {
+  expect crossings_of([:wait, :west, :east]).is_empty()
+  expect crossings_of([:wait, :west, :east, :south, :wait, :south, :south])
+    == ["The Lander to Knoll in 4"]
+}
+
+test "the log keeps the quickest crossing each way, and each refuge once" {
+  (down, up) = (List.filled(3, Move.south), List.filled(3, Move.north))
+  slowly: List<Move> = [:south, :wait, :south, :south]
+  moves = slowly + up + down + up + slowly
+  expect crossings_of(moves) == ["The Lander to Knoll in 3", "Knoll to The Lander in 3"]
+  expect log_of(moves).refuges.map(refuge => refuge.name) == ["The Lander", "Knoll"]
+}
