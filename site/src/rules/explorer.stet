@@ -1,6 +1,7 @@
 // The explorer and her suit: what one step does, and what a list of them will do.
 import ./almanac { Almanac, Light }
 import ./spot { Move, Spot }
+import ./sun { hours_per_day }
 
 pub const full_charge = 24
 
@@ -40,6 +41,8 @@ pub fn Explorer.step(self, almanac: Almanac, move: Move) -> Explorer {
 
 // Where she really is once she has taken these steps, one after another.
 pub spec fn walked(almanac: Almanac, start: Explorer, moves: [Move]) -> Explorer {
+  claim if start.hour + moves.size <= Int.max_value() { result.hour <= start.hour + moves.size }
+
   last = moves.last() else return start
   walked(almanac, start, moves[..moves.size - 1]).step(almanac, last)
 }
@@ -68,4 +71,26 @@ pub proof fn an_empty_suit_stays_empty(
   if taken < moves.size {
     an_empty_suit_stays_empty(almanac, start, moves[..moves.size - 1], taken)
   }
+}
+
+// So a route that was tested on the first day works at the same hour of any other.
+pub proof fn every_day_is_the_same(
+  almanac: Almanac,
+  start: Explorer,
+  later: Explorer,
+  moves: [Move],
+) {
+  require is_whole_days_apart(start, later)
+  require max(start.hour, later.hour) + moves.size <= Int.max_value()
+  claim is_whole_days_apart(walked(almanac, start, moves), walked(almanac, later, moves))
+
+  if moves.size > 0 {
+    every_day_is_the_same(almanac, start, later, moves[..moves.size - 1])
+  }
+}
+
+spec fn is_whole_days_apart(a: Explorer, b: Explorer) -> Bool {
+  a.spot == b.spot
+    and a.charge == b.charge
+    and a.hour.floor_mod(hours_per_day) == b.hour.floor_mod(hours_per_day)
 }

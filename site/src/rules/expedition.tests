@@ -1,0 +1,53 @@
+import ./helpers { at, small_moon }
+
+fn walk(edit expedition: Expedition, moon: Moon, moves: [Move]) {
+  expedition.plan = moves
+  while not expedition.plan.is_empty() and not expedition.explorer.is_stranded() {
+    expedition.advance(moon)
+  }
+}
+
+test "a find is carried until she reaches a refuge, and is only found once" {
+  moon = small_moon()
+  var expedition = Expedition(moon)
+  walk(edit expedition, moon, [:east, :east, :wait, :west])
+  expect expedition.carried == [:frost] and expedition.safe.is_empty()
+  walk(edit expedition, moon, [:west, :east, :east, :west, :west])
+  expect expedition.carried.is_empty() and expedition.safe == [:frost]
+  expect not expedition.is_complete(moon)
+
+  walk(edit expedition, moon, List.filled(3, Move.south) + List.filled(20, Move.wait))
+  walk(edit expedition, moon, List.filled(4, Move.east) + List.filled(4, Move.west))
+  expect expedition.is_complete(moon)
+}
+
+test "a rescue puts back what she carried, and isn't a crossing" {
+  moon = small_moon()
+  var expedition = Expedition(moon)
+  walk(edit expedition, moon, List.filled(3, Move.south) + List.filled(12, Move.east))
+  expect expedition.explorer == Explorer { spot: at(47, 53), hour: 11, charge: 0 }
+  expect expedition.progress(moon.finds[1]) == :carried
+
+  expedition.rescue(moon)
+  expect expedition.explorer == Explorer { spot: at(39, 50), hour: 120, charge: 24 }
+  expect expedition.progress(moon.finds[1]) == :hidden and expedition.plan.is_empty()
+  walk(edit expedition, moon, [:wait])
+  expect expedition.log.crossings.size == 1
+}
+
+test "a journal replays to the same expedition" (legs: List<(Move, u8)>) {
+  moon = small_moon()
+  var expedition = Expedition(moon)
+  for (move, steps) in legs {
+    walk(edit expedition, moon, List.filled(steps % 10, move))
+    if expedition.explorer.is_stranded() { expedition.rescue(moon) }
+  }
+
+  expect Expedition.replay(moon, expedition.journal) == expedition
+}
+
+test "an impossible journal is refused" {
+  expect Expedition.replay(small_moon(), [:rescue]) is none
+  expect Expedition.replay(small_moon(), List.filled(8, Entry.step(:east))) is not none
+  expect Expedition.replay(small_moon(), List.filled(9, Entry.step(:east))) is none
+}
