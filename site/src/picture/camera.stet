@@ -1,0 +1,80 @@
+// Which part of the map is in the frame.
+import extra/gestures { Motion }
+import ../rules/spot { Mile, Spot, map_miles }
+
+const map_width = F64(map_miles)
+const largest_scale = 40.0
+
+// A place on the map in miles, or in the frame in pixels.
+pub data Point { x: F64, y: F64 }
+
+pub fn middle_of(spot: Spot) -> Point { Point { x: F64(spot.x) + 0.5, y: F64(spot.y) + 0.5 } }
+
+pub fn Point.distance_to(self, other: Point) -> F64 { (other.x - @x).hypot(other.y - @y) }
+
+pub fn Point.toward(self, other: Point, share: F64) -> Point {
+  Point { x: @x + (other.x - @x) * share, y: @y + (other.y - @y) * share }
+}
+
+// `focus` is in the middle of the frame, and `scale` is the pixels in a mile.
+pub data Camera { focus: Point, scale: F64 = 14.0, width: F64 = 1.0, height: F64 = 1.0 }
+
+pub fn Camera.to_frame(self, place: Point) -> Point {
+  Point {
+    x: (place.x - @focus.x) * @scale + @width / 2.0,
+    y: (place.y - @focus.y) * @scale + @height / 2.0,
+  }
+}
+
+pub fn Camera.to_map(self, pixel: Point) -> Point {
+  Point {
+    x: (pixel.x - @width / 2.0) / @scale + @focus.x,
+    y: (pixel.y - @height / 2.0) / @scale + @focus.y,
+  }
+}
+
+pub fn Camera.pixel_of(self, spot: Spot) -> Point { @to_frame(middle_of(spot)) }
+
+pub fn Camera.spot_under(self, pixel: Point) -> Spot? {
+  place = @to_map(pixel)
+  Spot {
+    x: try Mile.of(try place.x.floor().to_int()),
+    y: try Mile.of(try place.y.floor().to_int()),
+  }
+}
+
+// The ground under the gesture stays under it, unless that would lose the map.
+pub fn Camera.follow(edit self, motion: Motion) {
+  held = @to_map(Point { x: motion.x - motion.dx, y: motion.y - motion.dy })
+  @scale = min(max(@scale * motion.scale, min(@width, @height) / map_width), largest_scale)
+  under = @to_map(Point { x: motion.x, y: motion.y })
+  @look_at(Point { x: @focus.x + held.x - under.x, y: @focus.y + held.y - under.y })
+}
+
+pub fn Camera.look_at(edit self, place: Point) {
+  @focus = Point {
+    x: within_map(place.x, @width / @scale),
+    y: within_map(place.y, @height / @scale),
+  }
+}
+
+// The map either fills the frame, or is in the middle of it.
+fn within_map(focus: F64, miles_in_frame: F64) -> F64 {
+  half = min(miles_in_frame, map_width) / 2.0
+  focus.clamp(half, map_width - half)
+}
+
+pub fn Camera.resize(edit self, width: F64, height: F64) {
+  @width = max(width, 1.0)
+  @height = max(height, 1.0)
+  @follow(Motion { x: 0.0, y: 0.0 })
+}
+
+// Moves just enough to keep a place in the middle half of the frame.
+pub fn Camera.keep_in_view(edit self, place: Point) {
+  (across, down) = (@width / @scale / 4.0, @height / @scale / 4.0)
+  @look_at(Point {
+    x: @focus.x.clamp(place.x - across, place.x + across),
+    y: @focus.y.clamp(place.y - down, place.y + down),
+  })
+}

@@ -1,0 +1,23 @@
+const centered = Camera {
+  focus: Point { x: 48.0, y: 48.0 },
+  scale: 10.0,
+  width: 400.0,
+  height: 192.0,
+}
+
+test "zooming keeps the same spot under the pointer" {
+  var camera = centered
+  expect camera.spot_under(Point { x: 305.0, y: 51.0 }) == Spot { x: 58, y: 43 }
+  camera.follow(Motion { x: 305.0, y: 51.0, scale: 2.0 })
+  expect camera.scale == 20.0
+    and camera.pixel_of(Spot { x: 58, y: 43 }) == Point { x: 305.0, y: 51.0 }
+}
+
+test "the map can't be dragged or zoomed out of the frame" {
+  var camera = centered
+  camera.follow(Motion { x: 0.0, y: 0.0, dx: 9000.0, dy: -9000.0 })
+  expect camera.spot_under(Point { x: 1.0, y: 191.0 }) == Spot { x: 0, y: 95 }
+  camera.follow(Motion { x: 0.0, y: 0.0, scale: 0.0 })
+  expect camera.scale == 2.0 and camera.focus == centered.focus
+  expect camera.spot_under(Point { x: 103.0, y: 96.0 }) is none
+}

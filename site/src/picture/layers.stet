@@ -1,0 +1,42 @@
+// Pictures of the whole map, which are kept between frames because they're slow to paint.
+import browser
+import ../engine
+import ../rules/moon { Moon, MoonNumber }
+import ../rules/spot { map_miles, map_samples }
+import ./camera { Camera, Point }
+import ./ground { Ground }
+
+pub unique type Layers {
+  pub readonly moon: MoonNumber,
+  ground: Ground,
+  lit_ground: OffscreenCanvas,
+  lit_at: F64? = none,
+}
+
+pub fn Layers.new(moon: Moon) -> Layers {
+  Layers {
+    moon: moon.number,
+    ground: engine.make_ground(moon.relief, moon.almanac),
+    lit_ground: OffscreenCanvas(map_samples, map_samples),
+  }
+}
+
+pub fn Layers.draw_ground(edit self, pen: CanvasRenderingContext2D, camera: Camera, hour: F64) {
+  if @lit_at != hour {
+    fill(@lit_ground, engine.ground_pixels(@ground, hour))
+    @lit_at = hour
+  }
+
+  stretch_over_map(pen, camera, @lit_ground)
+}
+
+fn fill(layer: OffscreenCanvas, pixels: [u8]) {
+  pen = layer.get_context("2d") else panic("a layer only ever has a 2D context")
+  pen.put_image_data(ImageData(Uint8ClampedArray(pixels), layer.width, layer.height), 0, 0)
+}
+
+fn stretch_over_map(pen: CanvasRenderingContext2D, camera: Camera, layer: OffscreenCanvas) {
+  corner = camera.to_frame(Point { x: 0.0, y: 0.0 })
+  side = camera.scale * F64(map_miles)
+  pen.draw_image(layer, corner.x, corner.y, side, side)
+}
