@@ -27,14 +27,17 @@ const shadow_names: List<Text> = [
   "Stillwater",
 ]
 
-// The first is the landing site, which is the sunniest spot near the middle of the map.
+// The first is the landing site, which is the sunniest spot near the middle of the map that is lit
+// as the first day begins.
 pub fn refuges(almanac: Almanac, edit rng: Rng) -> List<Refuge> {
   pole = Spot { x: map_miles / 2, y: map_miles / 2 }
   sunniest = all_spots()
     .filter(is_inland)
     .sorted_by(spot => (-almanac.hours_of_sun(spot), spot.squared_distance(pole)))
     .filter(spot => almanac.hours_of_sun(spot) >= refuge_sun_hours)
-  landing = sunniest.first_where(spot => spot.is_within(map_miles / 5, pole)) else return []
+  landing = sunniest.first_where(spot => {
+    spot.is_within(map_miles / 5, pole) and almanac.light(spot, 0) == :sunlight
+  }) else return []
 
   var found: List<Refuge> = [Refuge { name: "The Lander", spot: landing }]
   for name in rng.sample(refuge_names, 7) {

@@ -80,7 +80,7 @@ fn dig(edit heights: [F64], bumps: [F64], side: Side, crater: Crater) {
     for x in left..right {
       at = y * side + x
       radii = crater.distance_to(F64(x), F64(y)) / crater.radius
-      heights[at] += crater.depth * profile(radii * (1.0 + 0.045 * bumps[at]))
+      heights[at] += crater.depth * profile(radii * (1.0 - 0.04 * bumps[at]))
     }
   }
 }
