@@ -26,7 +26,24 @@ body:not(:has(.game))::before {
   color: var(--sunlight);
 }
 
-.game { display: grid; height: 100dvh }
+p { margin: 0 }
+
+.in-sunlight { --light: var(--sunlight) }
+.in-shadow { --light: var(--shadow) }
+.in-lasting_shadow { --light: var(--lasting-shadow) }
+
+.game { display: grid; grid-template-rows: 1fr auto; height: 100dvh }
+
+.dock {
+  display: grid;
+  gap: 0.6rem;
+  padding: 0.7rem 1rem;
+  border-top: 1px solid var(--line);
+  background: var(--panel);
+}
+
+/* A plate that floats over the map. */
+.glass { position: absolute; border: 1px solid var(--line); border-radius: 0.6rem; background: #0a0d1be6 }
 
 .stage { position: relative; overflow: hidden }
 

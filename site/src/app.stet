@@ -1,11 +1,19 @@
 // Keep to the Sunlight: a walk among the craters at a moon's pole.
 import site
 import ./views/map { MapCanvas }
+import ./views/planner { Planner }
+import ./views/suit { Suit }
 
 const config = site.Config { wasm: ["site/src/engine"] }
 
 view Page() {
   <main class="game dark">
-    <div class="stage"><MapCanvas/></div>
+    <div class="stage">
+      <MapCanvas/>
+      <Suit/>
+    </div>
+    <section class="dock" aria-label="The plan">
+      <Planner/>
+    </section>
   </main>
 }

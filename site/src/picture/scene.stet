@@ -1,21 +1,82 @@
 // Draws one frame of the map.
 import browser
-import ./camera { Camera }
+import ../rules/expedition { Expedition }
+import ../rules/explorer { Explorer }
+import ../rules/moon { Moon }
+import ../rules/spot { Spot }
+import ./brush { Pen }
+import ./camera { Camera, Point }
 import ./layers { Layers }
+import ./marks
 
-// All that a frame shows. While it stays the same, there's no need to draw another.
-pub data Scene { camera: Camera, pixel_ratio: F64, hour: F64 }
+// Below this many pixels to a mile, names would crowd each other.
+const least_scale_for_names = 6.0
 
-pub fn Scene.draw(self, pen: CanvasRenderingContext2D, edit layers: Layers) {
+// How a frame looks at the expedition. `figure` is where the explorer is drawn, in miles.
+pub data Scene { camera: Camera, pixel_ratio: F64, hour: F64, figure: Point, pointed_spot: Spot? }
+
+pub fn Scene.draw(self, pen: Pen, edit layers: Layers, moon: Moon, expedition: Expedition) {
   @clear(pen)
   layers.draw_ground(pen, @camera, @hour)
+  marks.draw_sun(pen, @camera, @hour)
+
+  (feet, light) = (@camera.to_frame(@figure), expedition.explorer.light(moon.almanac))
+  preview = expedition.preview(moon)
+  marks.draw_halo(pen, feet, light)
+  @draw_landmarks(pen, moon, expedition)
+  marks.draw_route(pen, @camera, moon.almanac, preview)
+  marks.draw_explorer(pen, feet, light)
+  @draw_future_self(pen, preview)
+  @draw_next_leg(pen, moon, preview[preview.size - 1])
 }
 
-fn Scene.clear(self, pen: CanvasRenderingContext2D) {
+fn Scene.clear(self, pen: Pen) {
   width = (@camera.width * @pixel_ratio).round().to_int_clamped(1, 16_384)
   height = (@camera.height * @pixel_ratio).round().to_int_clamped(1, 16_384)
   if pen.canvas.width != width { pen.canvas.width = width }
   if pen.canvas.height != height { pen.canvas.height = height }
   pen.set_transform(@pixel_ratio, 0, 0, @pixel_ratio, 0, 0)
   pen.clear_rect(0, 0, @camera.width, @camera.height)
+  pen.line_join = :round
+}
+
+fn Scene.draw_landmarks(self, pen: Pen, moon: Moon, expedition: Expedition) {
+  marks.draw_lander(pen, @camera.pixel_of(moon.lander()))
+  for refuge in moon.refuges {
+    @draw_name(pen, refuge.spot, refuge.name, brush.sunlight)
+    marks.draw_refuge(pen, @camera.pixel_of(refuge.spot), expedition.log.refuges.has(refuge))
+  }
+
+  for find in moon.finds {
+    marks.draw_find(pen, @camera.pixel_of(find.spot), expedition.progress(find))
+    @draw_name(pen, find.spot, find.place, brush.signal)
+  }
+}
+
+fn Scene.draw_name(self, pen: Pen, spot: Spot, name: Str, color: Str) {
+  if @camera.scale < least_scale_for_names { return }
+  brush.tag(pen, @camera.pixel_of(spot).moved(0.0, 24.0), name, color)
+}
+
+// A ring shows where the plan has her at the hour that's shown.
+fn Scene.draw_future_self(self, pen: Pen, preview: [Explorer]) {
+  last = preview.size - 1
+  ahead = min(@hour - F64(preview[0].hour), F64(last))
+  if ahead <= 0.0 { return }
+  steps = ahead.to_int_clamped(0, last)
+  (from, to) =
+    (@camera.pixel_of(preview[steps].spot), @camera.pixel_of(preview[min(steps + 1, last)].spot))
+  marks.draw_ring(pen, from.toward(to, ahead - F64(steps)))
+}
+
+// What a click would add to the plan.
+fn Scene.draw_next_leg(self, pen: Pen, moon: Moon, start: Explorer) {
+  goal = @pointed_spot else return
+  stages = start.forecast(moon.almanac, start.spot.line_to(goal))
+  end = stages[stages.size - 1]
+  pen.global_alpha = 0.7
+  marks.draw_route(pen, @camera, moon.almanac, stages)
+  marks.draw_ring(pen, @camera.pixel_of(goal))
+  pen.global_alpha = 1
+  marks.draw_charge_tag(pen, @camera.pixel_of(end.spot), end.charge)
 }

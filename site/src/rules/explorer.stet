@@ -19,6 +19,8 @@ pub table charge_from(light: Light) -> Int {
 
 pub fn Explorer.is_stranded(self) -> Bool { @charge == 0 }
 
+pub fn Explorer.light(self, almanac: Almanac) -> Light { almanac.light(@spot, @hour) }
+
 // A step takes an hour, even if she only waits. An empty suit takes no more steps.
 pub fn Explorer.step(self, almanac: Almanac, move: Move) -> Explorer {
   spec light = almanac.light(result.spot, result.hour)

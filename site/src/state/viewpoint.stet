@@ -1,14 +1,51 @@
-// How the player is looking at the map.
+// How the player is looking at the map. The game moves in whole steps, and these glide after it.
 import extra/gestures { Motion }
-import ../picture/camera { Camera, middle_of }
+import ../picture/camera { Camera, Point, middle_of }
+import ../rules/spot { Spot }
 import ./game
 
-pub var camera = Camera { focus: middle_of(game.moon.lander()) }
+// A click this many pixels from a find or a refuge means that place.
+const snap_pixels = 12.0
+
+pub var figure = middle_of(game.expedition.explorer.spot)
+pub var camera = Camera { focus: @figure }
+pub var shown_hour = F64(game.expedition.explorer.hour)
+
+// Where the mouse is resting on the map.
+var pointer: Point? = none
+
+pub live pointed_spot = if @pointer is some(pixel) { spot_meant_by(pixel) } else { none }
 
 pub fn follow(motion: Motion) { @camera.follow(motion) }
-
 pub fn resize(width: F64, height: F64) { @camera.resize(width, height) }
+pub fn point_at(pixel: Point?) { @pointer = pixel }
+pub fn look_at(spot: Spot) { @camera.look_at(middle_of(spot)) }
 
 pub fn zoom(scale: F64) {
   follow(Motion { x: @camera.width / 2.0, y: @camera.height / 2.0, scale })
+}
+
+pub fn spot_meant_by(pixel: Point) -> Spot? {
+  landmarks = game.moon.finds.map(find => find.spot) + game.moon.refuges.map(refuge => refuge.spot)
+  near = landmarks.first_where(spot => @camera.pixel_of(spot).distance_to(pixel) < snap_pixels)
+  if near is none { @camera.spot_under(pixel) } else { near }
+}
+
+pub fn glide(seconds: F64) {
+  explorer = game.expedition.explorer
+  hour = F64(explorer.hour + game.hours_ahead)
+  @shown_hour = hour + (@shown_hour - hour) * share_left((hour - @shown_hour).abs(), seconds)
+
+  place = middle_of(explorer.spot)
+  if @figure == place { return }
+  @figure = place.toward(@figure, share_left(@figure.distance_to(place), seconds))
+  @camera.keep_in_view(@figure)
+}
+
+// How much of a gap is left after a frame. A wide one closes quickly, and a narrow one at the pace
+// of her walk.
+fn share_left(gap: F64, seconds: F64) -> F64 {
+  pace = 1000.0 / F64(game.step_time.ms())
+  travel = max(gap * (1.0 - (-7.0 * seconds).exp()), pace * seconds)
+  if travel >= gap { 0.0 } else { 1.0 - travel / gap }
 }

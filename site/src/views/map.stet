@@ -1,15 +1,23 @@
 // The canvas, and the gestures that it takes.
 import browser
 import extra/gestures
+import ../picture/camera { Point }
 import ../picture/layers { Layers }
 import ../picture/scene { Scene }
+import ../rules/expedition { Expedition }
 import ../state/game
 import ../state/viewpoint
 
 var pointers = gestures.Pointers()
 
 fn current_scene() -> Scene {
-  Scene { camera: viewpoint.camera, pixel_ratio: window.device_pixel_ratio, hour: 0.0 }
+  Scene {
+    camera: viewpoint.camera,
+    pixel_ratio: min(window.device_pixel_ratio, 2.0),
+    hour: viewpoint.shown_hour,
+    figure: viewpoint.figure,
+    pointed_spot: if game.is_walking { none } else { viewpoint.pointed_spot },
+  }
 }
 
 fn measure(canvas: HTMLCanvasElement) {
@@ -21,13 +29,29 @@ fn keep_drawn(canvas: HTMLCanvasElement) {
   measure(canvas)
   ResizeObserver(_ => measure(canvas)).observe(canvas)
 
-  var layers = Layers(game.moon), drawn: Scene? = none
+  var layers = Layers(game.moon), drawn: (Scene, Expedition)? = none
+  var last_frame = await Window.next_frame()
   loop {
-    _ = await Window.next_frame()
+    now = await Window.next_frame()
+    viewpoint.glide((now - last_frame) / 1000.0)
+    last_frame = now
+
     scene = current_scene()
-    if drawn == scene { continue }
-    scene.draw(pen, edit layers)
-    drawn = scene
+    if drawn == (scene, game.expedition) { continue }
+    scene.draw(pen, edit layers, game.moon, game.expedition)
+    drawn = (scene, game.expedition)
+  }
+}
+
+fn move_pointer(event: PointerEvent) {
+  if @pointers.move(event) is some(motion) { viewpoint.follow(motion) }
+  viewpoint.point_at(if event.touch { none } else { Point { x: event.x, y: event.y } })
+}
+
+fn lift_pointer(event: PointerEvent) {
+  is_tap = @pointers.lift(event)
+  if is_tap and viewpoint.spot_meant_by(Point { x: event.x, y: event.y }) is some(spot) {
+    game.plan_to(spot)
   }
 }
 
@@ -39,9 +63,10 @@ pub view MapCanvas() {
     tabindex="0"
     on.mount={await keep_drawn(element)}
     on.pointerdown={if event.button == 0 { @pointers.press(event) }}
-    on.pointermove={if @pointers.move(event) is some(motion) { viewpoint.follow(motion) }}
-    on.pointerup={@pointers.lift(event)}
+    on.pointermove={move_pointer(event)}
+    on.pointerup={lift_pointer(event)}
     on.pointercancel={@pointers.cancel(event)}
+    on.pointerleave={viewpoint.point_at(none)}
     on.wheel.prevent={viewpoint.follow(gestures.wheel(event, always_zooms: true))}
   ></canvas>
 }

@@ -1,0 +1,115 @@
+// The things that stand on the ground. They keep their size on the screen at any zoom.
+import browser
+import math { tau }
+import ../rules/almanac { Almanac, Light }
+import ../rules/expedition { Progress }
+import ../rules/explorer { Explorer }
+import ../rules/sun { bearing }
+import ./brush {
+  Pen, disc, fill_outlined, glow, stroke_outlined, tag, trace_circle, trace_line, trace_shape,
+}
+import ./camera { Camera, Point }
+
+table color_of(light: Light) -> Str {
+  :sunlight       => brush.sunlight
+  :shadow         => brush.shadow
+  :lasting_shadow => brush.lasting_shadow
+}
+
+// The sun goes round the edge of the frame, on the side that its light comes from.
+pub fn draw_sun(pen: Pen, camera: Camera, hour: F64) {
+  (east, south) = (bearing(hour).sin(), -bearing(hour).cos())
+  middle = Point { x: camera.width / 2.0, y: camera.height / 2.0 }
+  reach = 1.0 / max(east.abs() / middle.x, south.abs() / middle.y) - 24.0
+  at = middle.moved(east * reach, south * reach)
+  glow(pen, at, 80.0, brush.sunlight)
+  glow(pen, at, 30.0, brush.white)
+  trace_line(pen, List.filled_by(24, corner => {
+    (angle, length) = (F64(corner) * tau / 24.0, if corner % 2 == 0 { 14.0 } else { 9.5 })
+    at.moved(angle.sin() * length, angle.cos() * length)
+  }))
+
+  pen.close_path()
+  fill_outlined(pen, brush.sunlight)
+}
+
+// Each bead has the color of the light that she'll be in when she gets there.
+pub fn draw_route(pen: Pen, camera: Camera, almanac: Almanac, stages: [Explorer]) {
+  trace_line(pen, stages.map(stage => camera.pixel_of(stage.spot)))
+  stroke_outlined(pen, brush.white, 1.0)
+  radius = (camera.scale / 4.0).clamp(2.0, 5.0)
+  for stage in stages[1..] {
+    color = if stage.is_stranded() { brush.empty } else { color_of(stage.light(almanac)) }
+
+    disc(pen, camera.pixel_of(stage.spot), radius, color)
+  }
+}
+
+pub fn draw_charge_tag(pen: Pen, at: Point, charge: Int) {
+  if charge == 0 {
+    tag(pen, at.moved(0.0, -24.0), "Suit empty", brush.ink, plate: brush.empty)
+  } else {
+    tag(pen, at.moved(0.0, -24.0), "Charge {charge}", brush.ink, plate: brush.white)
+  }
+}
+
+pub fn draw_ring(pen: Pen, at: Point) {
+  trace_circle(pen, at, 9.0)
+  stroke_outlined(pen, brush.white, 1.5)
+}
+
+// This makes her easy to spot on any ground.
+pub fn draw_halo(pen: Pen, at: Point, light: Light) {
+  glow(
+    pen,
+    at.moved(0.0, -8.0),
+    36.0,
+    if light == :sunlight { brush.sunlight } else { brush.shadow },
+  )
+}
+
+// She stands on `at`. The solar panels on her back shine while the sun is on them.
+pub fn draw_explorer(pen: Pen, at: Point, light: Light) {
+  trace_shape(pen, at, [(-13, -20), (0, -16), (13, -20), (11, -9), (-11, -9)])
+  fill_outlined(pen, if light == :sunlight { brush.sunlight } else { "#3a4a8c" })
+  trace_shape(pen, at, [(-5, -15), (5, -15), (5, 2), (2, 2), (0, -5), (-2, 2), (-5, 2)])
+  fill_outlined(pen, brush.white)
+  disc(pen, at.moved(0.0, -20.0), 6.0, brush.white)
+  pen.begin_path()
+  pen.round_rect(at.x - 3.0, at.y - 21.5, 6, 3, 1.5)
+  fill_outlined(pen, "#f0a030")
+}
+
+// It's drawn beside its spot, so that she doesn't hide it.
+pub fn draw_lander(pen: Pen, spot: Point) {
+  at = spot.moved(-25.0, -3.0)
+  trace_shape(pen, at, [(-11, 8), (-6, 0), (6, 0), (11, 8), (6, 0), (-6, 0)])
+  stroke_outlined(pen, brush.white, 1.5)
+  trace_shape(pen, at, [(-5, -3), (-3, -10), (3, -10), (5, -3)])
+  fill_outlined(pen, brush.white)
+  trace_shape(pen, at, [(-7, -3), (7, -3), (7, 3), (-7, 3)])
+  fill_outlined(pen, brush.sunlight)
+}
+
+// She raises a flag on each refuge that she reaches.
+pub fn draw_refuge(pen: Pen, at: Point, is_visited: Bool) {
+  if is_visited {
+    trace_shape(pen, at, [(-1, 0), (-1, -20), (12, -16), (1, -12), (1, 0)])
+    fill_outlined(pen, brush.white)
+  }
+
+  trace_shape(pen, at, [(0, -7), (7, 5), (-7, 5)])
+  fill_outlined(pen, brush.sunlight)
+}
+
+pub fn draw_find(pen: Pen, at: Point, progress: Progress) {
+  if progress != :hidden {
+    trace_line(pen, [at.moved(-4.0, 0.0), at.moved(-1.0, 4.0), at.moved(5.0, -4.0)])
+    stroke_outlined(pen, brush.signal, 1.5)
+    return
+  }
+
+  glow(pen, at, 30.0, brush.signal)
+  trace_shape(pen, at, [(0, -8), (6, 0), (0, 8), (-6, 0)])
+  fill_outlined(pen, brush.signal)
+}

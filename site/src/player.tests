@@ -1,0 +1,52 @@
+// Steps and questions for the page tests.
+//
+// They play on moon 1. Its first find is in Stillwater, 8 miles east and 2 north of the lander. A
+// straight walk there at hour 0 has 2 steps in sunlight, 4 in shadow and 2 in lasting shadow. The
+// way back has 1 in lasting shadow, 1 in shadow, 2 in sunlight, 3 in shadow and 1 in sunlight.
+import test_tabs { BrowserTab, TestColor, becomes_true, css, open_tab, wait }
+
+pub fn begin() -> BrowserTab {
+  tab = open_tab("/")
+  tab.set_frame_rate(2)
+  settle()
+  tab
+}
+
+// Lets the sun and the figure finish gliding.
+pub fn settle() { wait(1500ms) }
+
+// Places are given in miles east and south of the middle of the frame, where she starts.
+fn pixel(tab: BrowserTab, east: Int, south: Int) -> (F64, F64) {
+  frame = tab.bounding_box(css("#map"))
+  (frame.width / 2.0 + 14.0 * F64(east), frame.height / 2.0 + 14.0 * F64(south))
+}
+
+pub fn point_to(tab: BrowserTab, east: Int, south: Int) {
+  (x, y) = pixel(tab, east, south)
+  tab.point_at(css("#map"), x, y)
+}
+
+pub fn point_away(tab: BrowserTab) { tab.hover(css(".summary")) }
+
+pub fn click_map(tab: BrowserTab, east: Int, south: Int) {
+  point_to(tab, east, south)
+  tab.pointer_down()
+  tab.pointer_up()
+  point_away(tab)
+}
+
+pub fn color(tab: BrowserTab, east: Int, south: Int) -> TestColor {
+  (x, y) = pixel(tab, east, south)
+  tab.color_at(css("#map"), x, y)
+}
+
+pub fn walk(tab: BrowserTab) {
+  tab.click("Walk")
+  expect becomes_true(1m, () => not tab.is_visible("Stop"))
+}
+
+pub fn text_of(tab: BrowserTab, selector: Str) -> Text { tab.texts(css(selector)).join(" | ") }
+
+pub fn summary(tab: BrowserTab) -> Text { text_of(tab, ".summary") }
+
+pub fn suit(tab: BrowserTab) -> Text { text_of(tab, ".suit p") }

@@ -1,0 +1,41 @@
+import test_tabs { TestColor, css }
+import ../player { begin, click_map, color, point_away, point_to, settle, summary }
+
+with test_tabs
+
+test "dragging the map moves the ground with the pointer, and plans nothing" {
+  tab = begin()
+  before = color(tab, -10, -7)
+  point_to(tab, -10, -7)
+  tab.pointer_down()
+  point_to(tab, -10, -2)
+  tab.pointer_up()
+  point_away(tab)
+  settle()
+  expect color(tab, -10, -2) == before and color(tab, -10, -7) != before
+  expect tab.is_disabled("Walk")
+}
+
+test "each bead of a plan has the color of the light that she'll meet there" {
+  tab = begin()
+  click_map(tab, 8, -2)
+  settle()
+  expect color(tab, 2, 0) == TestColor { r: 0xff, g: 0xc8, b: 0x57, a: 255 }
+  expect color(tab, 5, -1) == TestColor { r: 0x6f, g: 0x9b, b: 0xff, a: 255 }
+  expect color(tab, 7, -2) == TestColor { r: 0xc0, g: 0x8b, b: 0xff, a: 255 }
+}
+
+test "a tap plans a walk, but a pinch or an interrupted touch doesn't" {
+  (tab, map) = (begin(), css("#map"))
+  tab.finger_down(map, 400.0, 300.0)
+  tab.cancel_touch()
+  tab.finger_down(map, 400.0, 300.0)
+  tab.finger_down(map, 450.0, 300.0, finger: 2)
+  tab.finger_move(map, 500.0, 300.0, finger: 2)
+  tab.finger_up(finger: 2)
+  tab.finger_up()
+  expect summary(tab) == "Click or tap the map to plan a walk."
+  tab.finger_down(map, 400.0, 300.0)
+  tab.finger_up()
+  expect tab.is_enabled("Walk")
+}

@@ -1,0 +1,20 @@
+// What the plan comes to, and the buttons that change it or set her walking.
+import icons { Icon }
+import ../state/game
+import ./words
+
+pub view Planner() {
+  live has_plan = not game.expedition.plan.is_empty()
+
+  <div class="planner">
+    <p class="summary" class.danger={game.plan_end.is_stranded()}>
+      {words.plan_summary(game.moon.almanac, game.expedition.explorer, game.plan_end)}
+    </p>
+    <button class="ghost" disabled={not @has_plan} on.click={game.undo_leg()}>"Undo"</button>
+    <button class="ghost" disabled={not @has_plan} on.click={game.clear_plan()}>"Clear"</button>
+    <button class="primary" disabled={not @has_plan} on.click={game.walk_or_stop()}>
+      <Icon name={icons.footprints}/>
+      if game.is_walking { "Stop" } else { "Walk" }
+    </button>
+  </div>
+}

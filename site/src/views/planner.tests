@@ -1,0 +1,53 @@
+import test_tabs { css, wait }
+import ../player { begin, click_map, suit, summary, walk }
+
+with test_tabs
+
+test "she stays put while a walk is planned, and then ends up just as it said" {
+  tab = begin()
+  click_map(tab, 8, -2)
+  expect summary(tab) == "After 8 hours she'll be in lasting shadow, with 10 charge."
+  expect suit(tab) == "Day 1, hour 0 | Charge 24 / 24 | In sunlight, +1 a step"
+  walk(tab)
+  expect suit(tab) == "Day 1, hour 8 | Charge 10 / 24 | In lasting shadow, −3 a step"
+  expect tab.count(css(".cells .full")) == 10 and tab.is_disabled("Walk")
+}
+
+test "Undo takes back one leg, even if its spot was clicked twice, and Clear takes them all" {
+  tab = begin()
+  click_map(tab, 8, -2)
+  click_map(tab, 0, 0)
+  click_map(tab, 0, 0)
+  expect summary(tab) == "After 16 hours she'll be in sunlight, with 2 charge."
+  tab.click("Undo")
+  expect summary(tab) == "After 8 hours she'll be in lasting shadow, with 10 charge."
+  click_map(tab, 0, 0)
+  tab.click("Clear")
+  expect tab.is_disabled("Walk") and tab.is_disabled("Undo")
+}
+
+test "Stop halts her partway, and the rest of the plan still holds" {
+  tab = begin()
+  click_map(tab, 8, -2)
+  tab.click("Walk")
+  wait(800ms)
+  tab.click("Stop")
+  wait(2s)
+  expect suit(tab) == "Day 1, hour 3 | Charge 22 / 24 | In shadow, −2 a step"
+  expect summary(tab) == "After 5 hours she'll be in lasting shadow, with 10 charge."
+}
+
+test "a click while she's walking stops her, and can't plan past an empty suit" {
+  tab = begin()
+  click_map(tab, 8, -2)
+  tab.click("Walk")
+  wait(800ms)
+  click_map(tab, 13, -4)
+  click_map(tab, 0, 0)
+  wait(3s)
+  expect summary(tab) == "Her suit would be empty after 9 hours."
+  tab.click("Undo")
+  expect summary(tab) == "After 5 hours she'll be in lasting shadow, with 10 charge."
+  tab.click("Undo")
+  expect tab.is_disabled("Walk")
+}

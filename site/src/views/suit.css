@@ -1,0 +1,21 @@
+.suit {
+  top: 0.75rem;
+  left: 0.75rem;
+  display: grid;
+  grid-template-columns: auto auto;
+  align-items: baseline;
+  gap: 0.3rem 1rem;
+  min-width: 16.5rem;
+  padding: 0.5rem 0.8rem;
+  font-size: 0.8rem;
+  font-variant-numeric: tabular-nums;
+  pointer-events: none;
+}
+
+.charge { text-align: end }
+.charge strong { font-size: 1.15rem; color: var(--light) }
+.rate { grid-column: span 2; color: var(--light) }
+
+.cells { grid-column: span 2; display: flex; gap: 2px }
+.cells span { flex: 1; height: 0.8rem; border-radius: 2px; background: var(--line) }
+.cells .full { background: var(--light) }

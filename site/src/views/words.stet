@@ -1,0 +1,31 @@
+// Puts the game's facts into sentences.
+import ../rules/almanac { Almanac, Light }
+import ../rules/explorer { Explorer, charge_from }
+import ../rules/sun { hours_per_day }
+
+pub fn time_of(hour: Int) -> Text {
+  "Day {hour / hours_per_day + 1}, hour {hour % hours_per_day}"
+}
+
+pub fn hours(count: Int) -> Text { count.with_noun("hour", "hours") }
+
+pub table light_name(light: Light) -> Str {
+  :sunlight       => "sunlight"
+  :shadow         => "shadow"
+  :lasting_shadow => "lasting shadow"
+}
+
+pub fn charge_rate(light: Light) -> Text {
+  change = charge_from(light)
+  if change > 0 { "+{change}" } else { "−{-change}" }
+}
+
+pub fn plan_summary(almanac: Almanac, now: Explorer, end: Explorer) -> Text {
+  span = hours(end.hour - now.hour)
+  if now.is_stranded() { return "Her suit is empty." }
+  if end == now { return "Click or tap the map to plan a walk." }
+  if end.is_stranded() { return "Her suit would be empty after {span}." }
+  "After {span} she'll be in {light_name(end.light(almanac))}, with {end.charge} charge."
+}
+
+expect time_of(59) == "Day 1, hour 59" and time_of(60) == "Day 2, hour 0"
