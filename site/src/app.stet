@@ -3,6 +3,7 @@ import site
 import ./views/map { MapCanvas }
 import ./views/planner { Planner }
 import ./views/suit { Suit }
+import ./views/timeline { Timeline }
 
 const config = site.Config { wasm: ["site/src/engine"] }
 
@@ -13,6 +14,7 @@ view Page() {
       <Suit/>
     </div>
     <section class="dock" aria-label="The plan">
+      <Timeline/>
       <Planner/>
     </section>
   </main>

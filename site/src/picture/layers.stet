@@ -2,7 +2,7 @@
 import browser
 import ../engine
 import ../rules/moon { Moon, MoonNumber }
-import ../rules/spot { map_miles, map_samples }
+import ../rules/spot { map_miles, map_samples, samples_per_mile }
 import ./camera { Camera, Point }
 import ./ground { Ground }
 
@@ -36,7 +36,9 @@ fn fill(layer: OffscreenCanvas, pixels: [u8]) {
 }
 
 fn stretch_over_map(pen: CanvasRenderingContext2D, camera: Camera, layer: OffscreenCanvas) {
-  corner = camera.to_frame(Point { x: 0.0, y: 0.0 })
+  // This puts the middle of a spot's own sample exactly on the spot.
+  half_sample = 0.5 / F64(samples_per_mile)
+  corner = camera.to_frame(Point { x: -half_sample, y: -half_sample })
   side = camera.scale * F64(map_miles)
   pen.draw_image(layer, corner.x, corner.y, side, side)
 }

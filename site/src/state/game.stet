@@ -1,6 +1,7 @@
 // The moon and the expedition on it, and all that the player can do to them.
 import ../engine
 import ../rules/expedition { Expedition }
+import ../rules/outlook { hours_covered }
 import ../rules/spot { Move, Spot }
 
 pub const step_time = 150ms
@@ -17,6 +18,15 @@ var leg_sizes = List<Int>()
 pub live preview = @expedition.preview(@moon)
 pub live plan_end = @preview[@preview.size - 1]
 pub live is_walking = walk.running
+pub live is_playing = play.running
+
+// Waiting fills the time from the end of the plan to the hour that's shown, and is an hour at
+// least.
+pub live hours_to_wait = max(@hours_ahead - @expedition.plan.size, 1)
+
+live furthest_ahead = hours_covered(@expedition.plan.size)
+
+pub fn plan_wait() { add_leg(List.filled(@hours_to_wait, Move.wait)) }
 
 pub fn plan_to(spot: Spot) { add_leg(@plan_end.spot.line_to(spot)) }
 
@@ -38,9 +48,29 @@ pub fn clear_plan() { set_plan([]) }
 
 // A changed plan stops her, so that she never walks one that the player hasn't seen.
 fn set_plan(take moves: List<Move>) {
-  walk.stop()
-  @hours_ahead = moves.size
   @expedition.plan = moves
+  look_ahead(@expedition.plan.size)
+}
+
+pub fn look_ahead(hours: Int) {
+  walk.stop()
+  play.stop()
+  @hours_ahead = hours.clamp(0, @furthest_ahead)
+}
+
+pub fn play_or_pause() {
+  if play.running { play.stop() } else { play() }
+}
+
+action play() {
+  skip if running
+
+  walk.stop()
+  if @hours_ahead == @furthest_ahead { @hours_ahead = 0 }
+  while @hours_ahead < @furthest_ahead {
+    await sleep(step_time)
+    @hours_ahead += 1
+  }
 }
 
 pub fn walk_or_stop() {
@@ -49,6 +79,8 @@ pub fn walk_or_stop() {
 
 action walk() {
   skip if running
+
+  play.stop()
 
   // The sun needs a moment to swing back to the present.
   if replace(edit @hours_ahead, 0) > 1 { await sleep(step_time * 2) }

@@ -1,3 +1,3 @@
 .planner { display: flex; align-items: center; gap: 0.4rem }
 .summary { flex: 1 }
-.primary { min-width: 6rem }
+.primary, .wait { min-width: 6rem }

@@ -1,0 +1,71 @@
+import test_tabs { BrowserTab, TestColor, css, wait }
+import ../player { begin, click_map, color, settle, suit, summary, text_of, walk }
+
+with test_tabs
+
+fn ground_to_the_south(tab: BrowserTab) -> List<TestColor> {
+  List.filled_by(8, i => color(tab, 0, 5 + 2 * i))
+}
+
+// The spot 5 miles south of the lander is lit from hour 29 to hour 49.
+test "the previewed light is the light that she gets by waiting until then" {
+  tab = begin()
+  tab.type("Hours ahead", "28")
+  settle()
+  expect color(tab, 0, 5).r < 80
+  tab.type("Hours ahead", "29")
+  settle()
+  previewed = ground_to_the_south(tab)
+  expect previewed[0].r > 80 and text_of(tab, ".clock") == "Day 1, hour 0"
+
+  tab.click("Wait 29 h")
+  walk(tab)
+  settle()
+  expect text_of(tab, ".clock") == "Day 1, hour 29" and tab.value("Hours ahead") == "0"
+  expect ground_to_the_south(tab) == previewed
+}
+
+test "the bars, the skyline and the caption follow the plan, and then show her waiting" {
+  tab = begin()
+  click_map(tab, 8, -2)
+  heights =
+    List.filled_by(12, i => tab.attribute(css(".bar:nth-of-type({i + 1})"), "height") else "")
+  expect heights == [24, 24, 24, 22, 20, 18, 16, 13, 10, 7, 4, 1].map(charge => "{charge * 2}")
+  expect tab.count(css(".bar.planned")) == 9 and tab.count(css(".bar.in-shadow")) == 4
+
+  // The sun is 26 pixels down, so a skyline that's further down than that leaves it clear.
+  points = (tab.attribute(css(".skyline"), "points") else "").split(' ').list()
+  is_clear = points[1..6].map(point => (point.cut(',').1?.to_float() else 0.0) > 26.0)
+  expect is_clear == [true, true, true, false, false]
+
+  tab.type("Hours ahead", "4")
+  expect text_of(tab, ".caption") == "In 4 hours: shadow, 20 charge"
+  tab.type("Hours ahead", "12")
+  expect text_of(tab, ".caption") == "In 12 hours, if she waits: suit empty"
+  tab.type("Hours ahead", "11")
+  tab.click("Wait 3 h")
+  expect summary(tab) == "After 11 hours she'll be in lasting shadow, with 1 charge."
+}
+
+test "the timeline grows with a long plan, and shrinks when that's cleared" {
+  tab = begin()
+  tab.type("Hours ahead", "60")
+  tab.click("Wait 60 h")
+  click_map(tab, 8, -2)
+  expect tab.value("Hours ahead") == "68" and tab.count(css(".bar")) == 121
+  tab.click("Clear")
+  expect text_of(tab, ".caption") == "Now: sunlight, 24 charge" and tab.count(css(".bar")) == 61
+}
+
+test "playing runs through a day without spending any of it, and can be paused" {
+  tab = begin()
+  tab.click("Play the coming light")
+  wait(1600ms)
+  tab.click("Play the coming light")
+  wait(1s)
+  expect tab.value("Hours ahead") == "10"
+  tab.click("Play the coming light")
+  wait(9s)
+  expect tab.value("Hours ahead") == "60"
+  expect suit(tab) == "Day 1, hour 0 | Charge 24 / 24 | In sunlight, +1 a step"
+}
