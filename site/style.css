@@ -32,9 +32,29 @@ p { margin: 0 }
 .in-shadow { --light: var(--shadow) }
 .in-lasting_shadow { --light: var(--lasting-shadow) }
 
-.game { display: grid; grid-template-rows: 1fr auto; height: 100dvh }
+.game {
+  display: grid;
+  grid-template: "stage side" minmax(12rem, 1fr) "dock side" auto / minmax(0, 1fr) 21rem;
+  height: 100dvh;
+}
+
+.side-panel {
+  grid-area: side;
+  display: flex;
+  flex-direction: column;
+  gap: 0.7rem;
+  min-height: 0;
+  padding: 1rem 1rem 0;
+  border-left: 1px solid var(--line);
+  background: var(--panel);
+}
+
+h1 { margin: 0; font-size: 1.75rem; font-weight: 400; font-style: italic; color: var(--sunlight) }
+
+.toasts { --toasts-inset: auto auto 13rem 0.75rem }
 
 .dock {
+  grid-area: dock;
   display: grid;
   gap: 0.6rem;
   padding: 0.7rem 1rem;
@@ -45,7 +65,7 @@ p { margin: 0 }
 /* A plate that floats over the map. */
 .glass { position: absolute; border: 1px solid var(--line); border-radius: 0.6rem; background: #0a0d1be6 }
 
-.stage { position: relative; overflow: hidden }
+.stage { grid-area: stage; position: relative; overflow: hidden }
 
 #map {
   position: absolute;

@@ -1,5 +1,7 @@
 // Keep to the Sunlight: a walk among the craters at a moon's pole.
 import site
+import widgets/toasts
+import ./views/log { Logbook }
 import ./views/map { MapCanvas }
 import ./views/planner { Planner }
 import ./views/suit { Suit }
@@ -17,5 +19,10 @@ view Page() {
       <Timeline/>
       <Planner/>
     </section>
+    <aside class="side-panel">
+      <h1>"Keep to the Sunlight"</h1>
+      <Logbook/>
+    </aside>
+    <toasts.ToastList/>
   </main>
 }

@@ -1,8 +1,10 @@
 // The moon and the expedition on it, and all that the player can do to them.
+import widgets/toasts
 import ../engine
 import ../rules/expedition { Expedition }
 import ../rules/outlook { hours_covered }
 import ../rules/spot { Move, Spot }
+import ./news
 
 pub const step_time = 150ms
 
@@ -86,6 +88,12 @@ action walk() {
   if replace(edit @hours_ahead, 0) > 1 { await sleep(step_time * 2) }
   while not @expedition.plan.is_empty() and not @expedition.explorer.is_stranded() {
     await sleep(step_time)
-    @expedition.advance(@moon)
+    take_step()
   }
+}
+
+fn take_step() {
+  before = @expedition
+  @expedition.advance(@moon)
+  for line in news.between(before, @expedition) { toasts.show(line, kind: :success) }
 }

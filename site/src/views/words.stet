@@ -1,5 +1,6 @@
 // Puts the game's facts into sentences.
 import ../rules/almanac { Almanac, Light }
+import ../rules/crossing { Crossing }
 import ../rules/explorer { Explorer, charge_from }
 import ../rules/sun { hours_per_day }
 
@@ -26,6 +27,15 @@ pub fn plan_summary(almanac: Almanac, now: Explorer, end: Explorer) -> Text {
   if end == now { return "Click or tap the map to plan a walk." }
   if end.is_stranded() { return "Her suit would be empty after {span}." }
   "After {span} she'll be in {light_name(end.light(almanac))}, with {end.charge} charge."
+}
+
+pub fn opening_hours(crossing: Crossing) -> Text {
+  if crossing.is_open_at.all(is_open => is_open) { return "Leave at any hour." }
+  windows = crossing.windows().map(((first, last)) => {
+    if first == last { "at hour {first}" } else { "from hour {first} to {last}" }
+  })
+
+  "Leave {windows.join(", or ")}."
 }
 
 expect time_of(59) == "Day 1, hour 59" and time_of(60) == "Day 2, hour 0"

@@ -1,0 +1,18 @@
+// What's worth telling the player about a step.
+import ../rules/expedition { Expedition }
+
+pub fn between(before: Expedition, after: Expedition) -> List<Text> {
+  found = after.carried.filter(curio => not before.carried.has(curio))
+  reached = after.log.refuges[before.log.refuges.size..]
+  crossed = after.log.crossings.filter(crossing => not before.log.crossings.has(crossing))
+  stowed = after.safe.size - before.safe.size
+
+  var lines = found.map(curio => "{curio.title}! Now get back to the light.")
+    + reached.map(refuge => "She raises a flag on {refuge.name}.")
+    + crossed.map(crossing => "The crossing from {crossing.from.name} is in her log.")
+  if stowed > 0 {
+    lines.push("{stowed.with_noun("find is", "finds are")} now safe.")
+  }
+
+  lines
+}

@@ -1,0 +1,49 @@
+import test_tabs { css }
+import ../player { begin, click_map, color, settle, text_of, walk }
+
+with test_tabs
+
+test "a find goes into her bag, and is safe once she's back at the lander" {
+  tab = begin()
+  expect text_of(tab, ".find small")
+    == [8, 20, 26, 29, 32, 38, 37, 40].map(n => "{n} steps away").join(" | ")
+  click_map(tab, 8, -2)
+  walk(tab)
+  expect tab.is_visible("A clear lens! Now get back to the light.")
+  expect text_of(tab, ".carried small, .carried strong") == "In her bag | A clear lens."
+  expect text_of(tab, ".lead strong") == "0 of 8 safe."
+
+  click_map(tab, 0, 0)
+  walk(tab)
+  expect tab.is_visible("1 find is now safe.") and text_of(tab, ".lead strong") == "1 of 8 safe."
+}
+
+test "a place's name brings it to the middle of the map" {
+  tab = begin()
+  tab.click("Show Stillwater")
+  settle()
+  expect color(tab, 0, 0).g == 0xf0
+}
+
+test "a walk to another refuge logs it, and the crossing with its opening hours" {
+  tab = begin()
+  tab.click("Crossings")
+  expect text_of(tab, ".lead strong") == "0 logged."
+  for _ in 0..3 { tab.click("Wait 1 h") }
+  click_map(tab, 17, 17)
+  walk(tab)
+  hours = "from hour 3 to 8, or from hour 10 to 12, or at hour 19, or from hour 25 to 48"
+  expect text_of(tab, ".entries li") == "The Lander → Ember Crest 17 h Leave {hours}."
+  expect tab.count(css(".day .open")) == 34 and tab.count(css(".day .now:nth-child(21)")) == 1
+
+  tab.click("Refuges")
+  expect text_of(tab, ".lead strong") == "2 of 8 reached."
+  expect text_of(tab, ".refuge") == "The Lander Lit 60 hours in 60 | Ember Crest Lit 60 hours in 60"
+}
+
+test "only the shadows that she has sighted are listed" {
+  tab = begin()
+  tab.click("Shadows")
+  expect text_of(tab, ".lead strong, .shadow")
+    == "1 of 19 sighted. | Stillwater 26 of 97 square miles"
+}
