@@ -6,6 +6,7 @@ import ./views/map { MapCanvas }
 import ./views/planner { Planner }
 import ./views/suit { Suit }
 import ./views/timeline { Timeline }
+import ./views/tools { MapTools }
 
 const config = site.Config { wasm: ["site/src/engine"] }
 
@@ -14,6 +15,7 @@ view Page() {
     <div class="stage">
       <MapCanvas/>
       <Suit/>
+      <MapTools/>
     </div>
     <section class="dock" aria-label="The plan">
       <Timeline/>

@@ -2,8 +2,10 @@
 import browser
 import math { tau }
 import ../rules/almanac { Almanac, Light }
+import ../rules/crossing { Crossing }
 import ../rules/expedition { Progress }
 import ../rules/explorer { Explorer }
+import ../rules/spot { map_miles }
 import ../rules/sun { bearing }
 import ./brush {
   Pen, disc, fill_outlined, glow, stroke_outlined, tag, trace_circle, trace_line, trace_shape,
@@ -112,4 +114,30 @@ pub fn draw_find(pen: Pen, at: Point, progress: Progress) {
   glow(pen, at, 30.0, brush.signal)
   trace_shape(pen, at, [(0, -8), (6, 0), (0, 8), (-6, 0)])
   fill_outlined(pen, brush.signal)
+}
+
+pub fn draw_crossing(pen: Pen, camera: Camera, crossing: Crossing) {
+  var spots = List.filled(1, crossing.from.spot)
+  for i, move in crossing.moves { spots.push(spots[i].after(move)) }
+
+  trace_line(pen, spots.map(spot => camera.pixel_of(spot)))
+  pen.line_width = 3
+  pen.stroke_style = "#c2381f"
+  pen.stroke()
+}
+
+// Circles of latitude, and meridians that meet at the pole.
+pub fn draw_polar_grid(pen: Pen, camera: Camera) {
+  half = F64(map_miles) / 2.0
+  (pole, radius) = (camera.to_frame(Point { x: half, y: half }), half * camera.scale)
+  pen.line_width = 1
+  pen.stroke_style = "#68503430"
+  for i in 1..=6 {
+    trace_circle(pen, pole, radius * F64(i) / 6.0)
+    pen.stroke()
+    angle = tau * F64(i) / 12.0
+    (dx, dy) = (radius * angle.sin(), radius * angle.cos())
+    trace_line(pen, [pole.moved(dx, dy), pole.moved(-dx, -dy)])
+    pen.stroke()
+  }
 }

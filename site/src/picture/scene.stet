@@ -2,6 +2,7 @@
 import browser
 import ../rules/expedition { Expedition }
 import ../rules/explorer { Explorer }
+import ../rules/logbook { Logbook }
 import ../rules/moon { Moon }
 import ../rules/spot { Spot }
 import ./brush { Pen }
@@ -13,12 +14,17 @@ import ./marks
 const least_scale_for_names = 6.0
 
 // How a frame looks at the expedition. `figure` is where the explorer is drawn, in miles.
-pub data Scene { camera: Camera, pixel_ratio: F64, hour: F64, figure: Point, pointed_spot: Spot? }
+pub data Scene { camera: Camera, pixel_ratio: F64, hour: F64, figure: Point, pointed_spot: Spot?, shows_chart: Bool }
 
 pub fn Scene.draw(self, pen: Pen, edit layers: Layers, moon: Moon, expedition: Expedition) {
   @clear(pen)
-  layers.draw_ground(pen, @camera, @hour)
-  marks.draw_sun(pen, @camera, @hour)
+  if @shows_chart {
+    layers.draw_chart(pen, @camera, expedition.log.is_charted)
+    @draw_chart_notes(pen, moon, expedition.log)
+  } else {
+    layers.draw_ground(pen, @camera, @hour)
+    marks.draw_sun(pen, @camera, @hour)
+  }
 
   (feet, light) = (@camera.to_frame(@figure), expedition.explorer.light(moon.almanac))
   preview = expedition.preview(moon)
@@ -38,6 +44,18 @@ fn Scene.clear(self, pen: Pen) {
   pen.set_transform(@pixel_ratio, 0, 0, @pixel_ratio, 0, 0)
   pen.clear_rect(0, 0, @camera.width, @camera.height)
   pen.line_join = :round
+}
+
+fn Scene.draw_chart_notes(self, pen: Pen, moon: Moon, log: Logbook) {
+  marks.draw_polar_grid(pen, @camera)
+  for crossing in log.crossings { marks.draw_crossing(pen, @camera, crossing) }
+
+  // A shadow that has a find is named beside that.
+  for shadow in moon.shadows {
+    if log.square_miles_charted(shadow) > 0 and moon.finds.all(find => find.place != shadow.name) {
+      @draw_name(pen, shadow.middle, shadow.name, brush.white)
+    }
+  }
 }
 
 fn Scene.draw_landmarks(self, pen: Pen, moon: Moon, expedition: Expedition) {

@@ -10,6 +10,7 @@ const snap_pixels = 12.0
 pub var figure = middle_of(game.expedition.explorer.spot)
 pub var camera = Camera { focus: @figure }
 pub var shown_hour = F64(game.expedition.explorer.hour)
+pub var shows_chart = false
 
 // Where the mouse is resting on the map.
 var pointer: Point? = none
@@ -21,7 +22,11 @@ pub fn resize(width: F64, height: F64) { @camera.resize(width, height) }
 pub fn point_at(pixel: Point?) { @pointer = pixel }
 pub fn look_at(spot: Spot) { @camera.look_at(middle_of(spot)) }
 
-pub fn zoom(scale: F64) {
+pub fn toggle_chart() { @shows_chart = not @shows_chart }
+pub fn zoom_in() { zoom(1.5) }
+pub fn zoom_out() { zoom(1.0 / 1.5) }
+
+fn zoom(scale: F64) {
   follow(Motion { x: @camera.width / 2.0, y: @camera.height / 2.0, scale })
 }
 

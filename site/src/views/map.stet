@@ -16,6 +16,7 @@ fn current_scene() -> Scene {
     pixel_ratio: min(window.device_pixel_ratio, 2.0),
     hour: viewpoint.shown_hour,
     figure: viewpoint.figure,
+    shows_chart: viewpoint.shows_chart,
     pointed_spot: if game.is_walking { none } else { viewpoint.pointed_spot },
   }
 }

@@ -1,0 +1,29 @@
+.tools { top: 0.75rem; right: 0.75rem; display: flex; padding: 0.2rem }
+
+.footnote {
+  right: 0.75rem;
+  bottom: 0.75rem;
+  display: flex;
+  flex-wrap: wrap;
+  align-items: center;
+  gap: 0 0.9rem;
+  margin-left: 0.75rem;
+  padding: 0.35rem 0.7rem;
+  font-size: 0.8rem;
+}
+
+.footnote button { font-size: inherit }
+
+.swatch::before {
+  content: "";
+  display: inline-block;
+  width: 0.9rem;
+  height: 0.7rem;
+  margin-right: 0.35rem;
+  border-radius: 2px;
+  vertical-align: middle;
+}
+
+.sunny::before { background: #fab024 }
+.sunless::before { background: #65589c }
+.crossing::before { height: 0.2rem; background: #c2381f }
