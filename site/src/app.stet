@@ -1,5 +1,6 @@
 // Keep to the Sunlight: a walk among the craters at a moon's pole.
 import site
+import widgets/dialog
 import widgets/toasts
 import ./views/log { Logbook }
 import ./views/map { MapCanvas }
@@ -25,6 +26,7 @@ view Page() {
       <h1>"Keep to the Sunlight"</h1>
       <Logbook/>
     </aside>
+    <dialog.ConfirmDialog/>
     <toasts.ToastList/>
   </main>
 }

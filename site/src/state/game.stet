@@ -1,4 +1,5 @@
 // The moon and the expedition on it, and all that the player can do to them.
+import widgets/dialog
 import widgets/toasts
 import ../engine
 import ../rules/expedition { Expedition }
@@ -75,8 +76,31 @@ action play() {
   }
 }
 
-pub fn walk_or_stop() {
-  if walk.running { walk.stop() } else { walk() }
+pub action walk_or_stop() {
+  skip if running
+
+  if walk.running {
+    walk.stop()
+  } else if not @expedition.plan.is_empty() and not @expedition.explorer.is_stranded() {
+    if not @plan_end.is_stranded() or await accepts_stranding() { walk() }
+  }
+}
+
+fn accepts_stranding() -> Bool {
+  await dialog.confirm(
+    "This walk will empty her suit",
+    detail: "The rover would need more than a day to fetch her, and any finds in her bag would go back where they lay.",
+    accept: "Walk anyway",
+    decline: "Keep planning",
+    is_destructive: true,
+  )
+}
+
+pub fn call_rover() {
+  if not @expedition.explorer.is_stranded() { return }
+  @expedition.rescue(@moon)
+  clear_plan()
+  toasts.show("She wakes at the lander, with a full suit.")
 }
 
 action walk() {

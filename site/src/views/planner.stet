@@ -4,20 +4,28 @@ import ../state/game
 import ./words
 
 pub view Planner() {
-  live has_plan = not game.expedition.plan.is_empty()
-
   <div class="planner">
     <p class="summary" class.danger={game.plan_end.is_stranded()}>
       {words.plan_summary(game.moon.almanac, game.expedition.explorer, game.plan_end)}
     </p>
-    <button class="ghost" disabled={not @has_plan} on.click={game.undo_leg()}>"Undo"</button>
-    <button class="ghost" disabled={not @has_plan} on.click={game.clear_plan()}>"Clear"</button>
-    <button class="wait" disabled={game.plan_end.is_stranded()} on.click={game.plan_wait()}>
-      "Wait {game.hours_to_wait} h"
-    </button>
-    <button class="primary" disabled={not @has_plan} on.click={game.walk_or_stop()}>
-      <Icon name={icons.footprints}/>
-      if game.is_walking { "Stop" } else { "Walk" }
-    </button>
+    if game.expedition.explorer.is_stranded() {
+      <button class="primary" autofocus on.click={game.call_rover()}>"Call the rover"</button>
+    } else {
+      <PlanButtons/>
+    }
   </div>
+}
+
+view PlanButtons() {
+  live has_plan = not game.expedition.plan.is_empty()
+
+  <button class="ghost" disabled={not @has_plan} on.click={game.undo_leg()}>"Undo"</button>
+  <button class="ghost" disabled={not @has_plan} on.click={game.clear_plan()}>"Clear"</button>
+  <button class="wait" disabled={game.plan_end.is_stranded()} on.click={game.plan_wait()}>
+    "Wait {game.hours_to_wait} h"
+  </button>
+  <button class="primary" disabled={not @has_plan} on.click={game.walk_or_stop()}>
+    <Icon name={icons.footprints}/>
+    if game.is_walking { "Stop" } else { "Walk" }
+  </button>
 }

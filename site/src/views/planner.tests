@@ -51,3 +51,21 @@ test "a click while she's walking stops her, and can't plan past an empty suit" 
   tab.click("Undo")
   expect tab.is_disabled("Walk")
 }
+
+test "a walk that empties her suit has to be confirmed, and the rescue costs her the find" {
+  tab = begin()
+  click_map(tab, 8, -2)
+  click_map(tab, 13, -4)
+  tab.click("Walk")
+  tab.click("Keep planning")
+  wait(3s)
+  expect summary(tab) == "Her suit would be empty after 12 hours."
+
+  tab.click("Walk")
+  tab.click("Walk anyway")
+  wait(3s)
+  expect summary(tab) == "Her suit is empty." and tab.count(css(".carried")) == 1
+  tab.click("Call the rover")
+  expect suit(tab) == "Day 3, hour 0 | Charge 24 / 24 | In sunlight, +1 a step"
+  expect tab.count(css(".find.hidden")) == 8 and tab.is_disabled("Walk")
+}
