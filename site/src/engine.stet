@@ -2,8 +2,12 @@
 import ./picture/chart
 import ./picture/ground { Ground }
 import ./rules/almanac { Almanac }
+import ./rules/explorer { Explorer }
 import ./rules/moon { Moon, MoonNumber }
 import ./rules/relief { Relief }
+import ./rules/search { Reach }
+import ./rules/spot { Move, Spot }
+import ./rules/trips { gets_there_and_back, tested_route }
 
 export fn make_moon(number: MoonNumber) -> Moon { Moon(number) }
 
@@ -11,4 +15,22 @@ export fn make_ground(take relief: Relief, almanac: Almanac) -> Ground { Ground(
 
 export fn ground_pixels(surface: Ground, hour: F64) -> List<u8> { surface.pixels(hour) }
 
-export fn chart_pixels(relief: Relief, almanac: Almanac) -> List<u8> { chart.pixels(relief, almanac) }
+export fn chart_pixels(relief: Relief, almanac: Almanac) -> List<u8> {
+  chart.pixels(relief, almanac)
+}
+
+// A tested route from where she is, by way of `target`, to one of `homes`.
+export fn find_route(
+  almanac: Almanac,
+  start: Explorer,
+  target: Spot,
+  homes: [Spot],
+) -> List<Move>? {
+  claim if result is some(moves) { gets_there_and_back(almanac, start, moves, target, homes) }
+
+  tested_route(almanac, Reach(almanac, start), target, homes)
+}
+
+export fn can_get_home(almanac: Almanac, start: Explorer, homes: [Spot]) -> Bool {
+  search.quickest(almanac, start, homes) is not none
+}

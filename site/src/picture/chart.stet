@@ -20,7 +20,8 @@ pub fn pixels(relief: Relief, almanac: Almanac) -> List<u8> {
   var painted = blank_pixels(relief.side)
   for y in 0..relief.side {
     for x in 0..relief.side {
-      tint = paper.mixed(gold, blend_spots(sunniness, x, y))
+      tint = paper
+        .mixed(gold, blend_spots(sunniness, x, y))
         .mixed(sepia, relief_ink(relief, x, y))
         .mixed(indigo, hatching(blend_spots(darkness, x, y), x, y))
       put_pixel(edit painted, y * relief.side + x, tint)

@@ -14,7 +14,14 @@ import ./marks
 const least_scale_for_names = 6.0
 
 // How a frame looks at the expedition. `figure` is where the explorer is drawn, in miles.
-pub data Scene { camera: Camera, pixel_ratio: F64, hour: F64, figure: Point, pointed_spot: Spot?, shows_chart: Bool }
+pub data Scene {
+  camera: Camera,
+  pixel_ratio: F64,
+  hour: F64,
+  figure: Point,
+  pointed_spot: Spot?,
+  shows_chart: Bool,
+}
 
 pub fn Scene.draw(self, pen: Pen, edit layers: Layers, moon: Moon, expedition: Expedition) {
   @clear(pen)

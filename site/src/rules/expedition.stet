@@ -93,10 +93,7 @@ pub fn Expedition.rescue(edit self, moon: Moon) {
   @journal.push(:rescue)
 }
 
-pub fn Expedition.take_hint(edit self, route: [Move]) {
-  @plan = route
-  @journal.push(:hint)
-}
+pub fn Expedition.count_hint(edit self) { @journal.push(:hint) }
 
 // Returns none if the journal tells of something that couldn't have happened.
 pub fn Expedition.replay(moon: Moon, journal: [Entry]) -> Expedition? {
@@ -109,7 +106,7 @@ pub fn Expedition.replay(moon: Moon, journal: [Entry]) -> Expedition? {
         expedition.advance(moon)
       }
       :rescue => expedition.rescue(moon)
-      :hint => expedition.take_hint([])
+      :hint => expedition.count_hint()
     }
   }
 

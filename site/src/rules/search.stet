@@ -63,7 +63,7 @@ pub fn Reach.by_way_of(self, almanac: Almanac, target: Spot, homes: [Spot]) -> L
   none
 }
 
-fn quickest(almanac: Almanac, start: Explorer, goals: [Spot]) -> List<Move>? {
+pub fn quickest(almanac: Almanac, start: Explorer, goals: [Spot]) -> List<Move>? {
   reach = Reach(almanac, start, goals: goals)
   steps = reach.hours.size - 1
   reach.moves_to(try goals.first_where(goal => reach.hours[steps][goal.index()] > 0), steps)

@@ -3,6 +3,7 @@ import widgets/dialog
 import widgets/toasts
 import ../engine
 import ../rules/expedition { Expedition }
+import ../rules/finds { Find }
 import ../rules/outlook { hours_covered }
 import ../rules/spot { Move, Spot }
 import ./news
@@ -27,6 +28,11 @@ pub live is_playing = play.running
 // least.
 pub live hours_to_wait = max(@hours_ahead - @expedition.plan.size, 1)
 
+// Whether the plan leaves her with some charge, but with too little to reach any refuge.
+pub live is_dead_end =
+  not @plan_end.is_stranded() and not engine.can_get_home(@moon.almanac, @plan_end, @homes)
+
+live homes = @moon.refuges.map(refuge => refuge.spot)
 live furthest_ahead = hours_covered(@expedition.plan.size)
 
 pub fn plan_wait() { add_leg(List.filled(@hours_to_wait, Move.wait)) }
@@ -48,6 +54,21 @@ pub fn undo_leg() {
 }
 
 pub fn clear_plan() { set_plan([]) }
+
+// Replaces the plan with a route that fetches a find, unless she has it already, and ends at a
+// refuge.
+pub fn ask_for_route(find: Find) {
+  explorer = @expedition.explorer
+  target = if @expedition.progress(find) == :hidden { find.spot } else { explorer.spot }
+  route = engine.find_route(@moon.almanac, explorer, target, @homes) else {
+    toasts.show("The lander can find no safe route from here.", kind: :warning)
+    return
+  }
+
+  if route != @expedition.plan { @expedition.count_hint() }
+  @leg_sizes = [route.size]
+  set_plan(route)
+}
 
 // A changed plan stops her, so that she never walks one that the player hasn't seen.
 fn set_plan(take moves: List<Move>) {

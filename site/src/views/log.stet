@@ -43,7 +43,7 @@ pub view Logbook() {
 view Finds() {
   <p class="lead">
     <strong>"{game.expedition.safe.size} of {game.moon.finds.size} safe."</strong>
-    " Dash in for each one, and carry it to any refuge."
+    " Dash in for each one, and carry it to any refuge. A hint plans the whole trip for you."
   </p>
   <ul>
     for find in game.moon.finds key find.curio { <FindEntry find={find}/> }
@@ -61,6 +61,11 @@ view FindEntry(find: Find) {
       </small>
       :carried => <small>"In her bag"</small>
       :safe => <small>"Safe"</small>
+    }
+    if @progress != :safe {
+      <button class="small" aria-label="Hint for {find.place}" on.click={game.ask_for_route(find)}>
+        "Hint"
+      </button>
     }
     if @progress != :hidden {
       <p class="note"><strong>"{find.curio.title}."</strong> " {curios.note(find.curio)}"</p>

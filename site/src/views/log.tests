@@ -47,3 +47,13 @@ test "only the shadows that she has sighted are listed" {
   expect text_of(tab, ".lead strong, .shadow")
     == "1 of 19 sighted. | Stillwater 26 of 97 square miles"
 }
+
+test "a hint replaces the plan, and brings home a find that's already in her bag" {
+  tab = begin()
+  click_map(tab, 8, -2)
+  walk(tab)
+  click_map(tab, 13, -4)
+  tab.click("Hint for Stillwater")
+  walk(tab)
+  expect text_of(tab, ".clock, .lead strong") == "Day 1, hour 16 | 1 of 8 safe."
+}

@@ -7,6 +7,9 @@ pub view Planner() {
   <div class="planner">
     <p class="summary" class.danger={game.plan_end.is_stranded()}>
       {words.plan_summary(game.moon.almanac, game.expedition.explorer, game.plan_end)}
+      if game.is_dead_end {
+        <strong class="danger">" She can't reach a refuge from there."</strong>
+      }
     </p>
     if game.expedition.explorer.is_stranded() {
       <button class="primary" autofocus on.click={game.call_rover()}>"Call the rover"</button>

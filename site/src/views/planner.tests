@@ -69,3 +69,13 @@ test "a walk that empties her suit has to be confirmed, and the rescue costs her
   expect suit(tab) == "Day 3, hour 0 | Charge 24 / 24 | In sunlight, +1 a step"
   expect tab.count(css(".find.hidden")) == 8 and tab.is_disabled("Walk")
 }
+
+test "a plan that leaves no way back says so, and then there's no hint to give" {
+  tab = begin()
+  click_map(tab, 8, -2)
+  for _ in 0..3 { tab.click("Wait 1 h") }
+  expect summary(tab).ends_with("with 1 charge. She can't reach a refuge from there.")
+  walk(tab)
+  tab.click("Hint for Stillwater")
+  expect tab.is_visible("The lander can find no safe route from here.") and tab.is_disabled("Walk")
+}
