@@ -1,4 +1,5 @@
 // All that changes during a game: where the explorer is, what she plans, and what she has found.
+import json { Json }
 import ./curios { Curio }
 import ./explorer { Explorer, full_charge, walked }
 import ./finds { Find }
@@ -10,6 +11,7 @@ import ./sun { hours_per_day }
 
 // Replaying these on the same moon gives the same expedition, so they're all that has to be saved.
 pub type Entry = step(Move) | rescue | hint
+Entry is Json
 
 // A find is only safe once she has carried it to a refuge.
 pub type Progress = hidden | carried | safe

@@ -1,5 +1,7 @@
 // The places where the explorer can stand, which are a mile apart, and the moves between them.
 
+import json { Json }
+
 pub const map_miles = 96
 pub const spot_count = map_miles * map_miles
 pub const samples_per_mile = 8
@@ -22,6 +24,8 @@ pub table Move | dx: Int | dy: Int {
   southwest    | -1      | 1
   northwest    | -1      | -1
 }
+
+Move is Json
 
 pub fn Spot.at(index: Index) -> Spot {
   claim result.index() == index

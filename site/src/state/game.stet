@@ -1,17 +1,25 @@
 // The moon and the expedition on it, and all that the player can do to them.
+import json { Json }
+import storage
 import widgets/dialog
 import widgets/toasts
 import ../engine
-import ../rules/expedition { Expedition }
+import ../rules/expedition { Entry, Expedition }
 import ../rules/finds { Find }
+import ../rules/moon { Moon, MoonNumber }
 import ../rules/outlook { hours_covered }
 import ../rules/spot { Move, Spot }
 import ./news
 
 pub const step_time = 150ms
 
-pub var moon = engine.make_moon(1)
-pub var expedition = Expedition(@moon)
+data Saved { moon: MoonNumber = 1, journal: List<Entry> = [] }
+Saved is Json
+
+live saved = storage.slot("expedition", Saved {}, on.outside_change: follow_other_tab())
+
+pub var moon = engine.make_moon(@saved.value.moon)
+pub var expedition = resumed(@moon, @saved.value.journal)
 
 // How far into the future the map is looking.
 pub var hours_ahead = 0
@@ -34,6 +42,27 @@ pub live is_dead_end =
 
 live homes = @moon.refuges.map(refuge => refuge.spot)
 live furthest_ahead = hours_covered(@expedition.plan.size)
+
+fn resumed(site: Moon, journal: [Entry]) -> Expedition {
+  Expedition.replay(site, journal) else Expedition(site)
+}
+
+fn restore(game: Saved) {
+  if game.moon != @moon.number { @moon = engine.make_moon(game.moon) }
+  @expedition = resumed(@moon, game.journal)
+  clear_plan()
+}
+
+fn follow_other_tab() { restore(@saved.value) }
+
+fn save() {
+  @saved.set(Saved { moon: @moon.number, journal: @expedition.journal })
+}
+
+pub fn land_on(number: MoonNumber) {
+  restore(Saved { moon: number })
+  save()
+}
 
 pub fn plan_wait() { add_leg(List.filled(@hours_to_wait, Move.wait)) }
 
@@ -68,6 +97,7 @@ pub fn ask_for_route(find: Find) {
   if route != @expedition.plan { @expedition.count_hint() }
   @leg_sizes = [route.size]
   set_plan(route)
+  save()
 }
 
 // A changed plan stops her, so that she never walks one that the player hasn't seen.
@@ -120,6 +150,7 @@ fn accepts_stranding() -> Bool {
 pub fn call_rover() {
   if not @expedition.explorer.is_stranded() { return }
   @expedition.rescue(@moon)
+  save()
   clear_plan()
   toasts.show("She wakes at the lander, with a full suit.")
 }
@@ -140,5 +171,6 @@ action walk() {
 fn take_step() {
   before = @expedition
   @expedition.advance(@moon)
+  save()
   for line in news.between(before, @expedition) { toasts.show(line, kind: :success) }
 }

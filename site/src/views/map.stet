@@ -39,6 +39,7 @@ fn keep_drawn(canvas: HTMLCanvasElement) {
 
     scene = current_scene()
     if drawn == (scene, game.expedition) { continue }
+    if layers.moon != game.moon.number { layers = Layers(game.moon) }
     scene.draw(pen, edit layers, game.moon, game.expedition)
     drawn = (scene, game.expedition)
   }
