@@ -49,9 +49,14 @@ p { margin: 0 }
   background: var(--panel);
 }
 
-h1 { margin: 0; font-size: 1.75rem; font-weight: 400; font-style: italic; color: var(--sunlight) }
+.side-panel > footer { display: flex; align-items: center; padding: 0.6rem 0; border-top: 1px solid var(--line) }
+.moon-number { flex: 1; font-size: 0.85rem; color: var(--muted-foreground) }
 
-.toasts { --toasts-inset: auto auto 13rem 0.75rem }
+dialog, .toast { border-color: var(--line); background: var(--panel) }
+
+h1, h2 { margin: 0; font: italic 1.75rem/1.25 var(--font-heading); color: var(--sunlight) }
+
+.toasts { --toasts-inset: auto auto 12.7rem 0.75rem }
 
 .dock {
   grid-area: dock;
@@ -65,7 +70,7 @@ h1 { margin: 0; font-size: 1.75rem; font-weight: 400; font-style: italic; color:
 /* A plate that floats over the map. */
 .glass { position: absolute; border: 1px solid var(--line); border-radius: 0.6rem; background: #0a0d1be6 }
 
-.stage { grid-area: stage; position: relative; overflow: hidden }
+.stage { grid-area: stage; position: relative; overflow: hidden; background: var(--space) }
 
 #map {
   position: absolute;

@@ -2,8 +2,10 @@
 import site
 import widgets/dialog
 import widgets/toasts
+import ./state/game
 import ./views/log { Logbook }
 import ./views/map { MapCanvas }
+import ./views/moons { MoonMenu }
 import ./views/planner { Planner }
 import ./views/suit { Suit }
 import ./views/timeline { Timeline }
@@ -25,6 +27,10 @@ view Page() {
     <aside class="side-panel">
       <h1>"Keep to the Sunlight"</h1>
       <Logbook/>
+      <footer>
+        <span class="moon-number">"Moon {game.moon.number}"</span>
+        <MoonMenu/>
+      </footer>
     </aside>
     <dialog.ConfirmDialog/>
     <toasts.ToastList/>

@@ -164,7 +164,9 @@ action walk() {
   if replace(edit @hours_ahead, 0) > 1 { await sleep(step_time * 2) }
   while not @expedition.plan.is_empty() and not @expedition.explorer.is_stranded() {
     await sleep(step_time)
+    was_complete = @expedition.is_complete(@moon)
     take_step()
+    if @expedition.is_complete(@moon) and not was_complete { return }
   }
 }
 
@@ -172,5 +174,6 @@ fn take_step() {
   before = @expedition
   @expedition.advance(@moon)
   save()
-  for line in news.between(before, @expedition) { toasts.show(line, kind: :success) }
+  lines = news.between(before, @expedition)
+  if not lines.is_empty() { toasts.show(lines.join(" "), kind: :success) }
 }

@@ -30,6 +30,19 @@ fn zoom(scale: F64) {
   follow(Motion { x: @camera.width / 2.0, y: @camera.height / 2.0, scale })
 }
 
+pub fn show_whole_chart() {
+  @shows_chart = true
+  zoom(0.0)
+}
+
+pub fn start_over() {
+  @shows_chart = false
+  @shown_hour = F64(game.expedition.explorer.hour)
+  @figure = middle_of(game.expedition.explorer.spot)
+  @camera = Camera { focus: @figure, width: @camera.width, height: @camera.height }
+  @camera.look_at(@figure)
+}
+
 pub fn spot_meant_by(pixel: Point) -> Spot? {
   landmarks = game.moon.finds.map(find => find.spot) + game.moon.refuges.map(refuge => refuge.spot)
   near = landmarks.first_where(spot => @camera.pixel_of(spot).distance_to(pixel) < snap_pixels)
