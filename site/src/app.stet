@@ -3,6 +3,7 @@ import site
 import widgets/dialog
 import widgets/toasts
 import ./state/game
+import ./views/keys
 import ./views/log { Logbook }
 import ./views/map { MapCanvas }
 import ./views/moons { MoonMenu }
@@ -14,7 +15,7 @@ import ./views/tools { MapTools }
 const config = site.Config { wasm: ["site/src/engine"] }
 
 view Page() {
-  <main class="game dark">
+  <main class="game dark" on.keydown={keys.press(event)}>
     <div class="stage">
       <MapCanvas/>
       <Suit/>

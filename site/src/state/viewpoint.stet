@@ -20,6 +20,7 @@ pub live pointed_spot = if @pointer is some(pixel) { spot_meant_by(pixel) } else
 pub fn follow(motion: Motion) { @camera.follow(motion) }
 pub fn resize(width: F64, height: F64) { @camera.resize(width, height) }
 pub fn point_at(pixel: Point?) { @pointer = pixel }
+pub fn keep_in_view(spot: Spot) { @camera.keep_in_view(middle_of(spot)) }
 pub fn look_at(spot: Spot) { @camera.look_at(middle_of(spot)) }
 
 pub fn toggle_chart() { @shows_chart = not @shows_chart }

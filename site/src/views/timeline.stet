@@ -27,6 +27,11 @@ fn caption(ahead: Int) -> Text {
   "{time}{condition}: {words.light_name(hour.light)}, {hour.explorer.charge} charge"
 }
 
+// Otherwise the arrows would plan steps, and not move the slider.
+fn keep_arrows(event: KeyEvent) {
+  if event.key.starts_with("Arrow") { event.stop_propagation() }
+}
+
 pub view Timeline() {
   <div class="timeline">
     <button
@@ -46,6 +51,7 @@ pub view Timeline() {
         max={@hours.size - 1}
         value={game.hours_ahead}
         on.input={game.look_ahead(value)}
+        on.keydown={keep_arrows(event)}
       />
       <svg viewBox="0 0 {@hours.size - 1} {bottom}" preserveAspectRatio="none" aria-hidden="true">
         <polygon class="skyline" points={skyline_points(@hours)}/>

@@ -1,0 +1,67 @@
+// The keyboard, with which the whole game can be played.
+import widgets/shortcuts { Command }
+import ../rules/spot { Move }
+import ../state/game
+import ../state/viewpoint
+
+type Order =
+  | plan(Move)
+  | wait
+  | walk
+  | undo
+  | clear
+  | look(hours: Int)
+  | play
+  | chart
+  | find_her
+  | zoom_in
+  | zoom_out
+
+const commands: List<Command<Order>> = [
+  Command { id: :plan(:north), label: "Plan a step north", keys: "up" },
+  Command { id: :plan(:south), label: "South", keys: "down" },
+  Command { id: :plan(:west), label: "West", keys: "left" },
+  Command { id: :plan(:east), label: "East", keys: "right" },
+  Command { id: :plan(:northwest), label: "Northwest", keys: "q" },
+  Command { id: :plan(:northeast), label: "Northeast", keys: "e" },
+  Command { id: :plan(:southwest), label: "Southwest", keys: "z" },
+  Command { id: :plan(:southeast), label: "Southeast", keys: "c" },
+  Command { id: :wait, label: "Wait", keys: "w" },
+  Command { id: :walk, label: "Walk, or stop", keys: "g" },
+  Command { id: :undo, label: "Undo a leg", keys: "backspace" },
+  Command { id: :clear, label: "Clear the plan", keys: "escape" },
+  Command { id: :look(-1), label: "An hour earlier", keys: "," },
+  Command { id: :look(1), label: "An hour later", keys: "." },
+  Command { id: :play, label: "Play the light", keys: "p" },
+  Command { id: :chart, label: "Show the chart", keys: "m" },
+  Command { id: :zoom_in, label: "Closer", keys: "plus" },
+  Command { id: :zoom_out, label: "Further", keys: "-" },
+  Command { id: :find_her, label: "Go to her", keys: "f" },
+]
+
+var listener = shortcuts.Listener()
+
+pub fn press(event: KeyEvent) {
+  order = @listener.press(event, commands) else return
+  match order {
+    :plan(move) => plan_step(move)
+    :wait => game.plan_wait()
+    :walk => game.walk_or_stop()
+    :undo => game.undo_leg()
+    :clear => game.clear_plan()
+    :look(hours) => game.look_ahead(game.hours_ahead + hours)
+    :play => game.play_or_pause()
+    :chart => viewpoint.toggle_chart()
+    :find_her => viewpoint.look_at(game.expedition.explorer.spot)
+    :zoom_in => viewpoint.zoom_in()
+    :zoom_out => viewpoint.zoom_out()
+  }
+}
+
+fn plan_step(move: Move) {
+  game.plan_to(game.plan_end.spot.after(move))
+  viewpoint.point_at(none)
+  viewpoint.keep_in_view(game.plan_end.spot)
+}
+
+pub view KeyList() { <shortcuts.Sheet commands={commands}/> }

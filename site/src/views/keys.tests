@@ -1,0 +1,28 @@
+import test_tabs { wait }
+import ../player { begin, summary, text_of }
+
+with test_tabs
+
+test "the first find can be reached with the keys alone" {
+  tab = begin()
+  for key in ["right", "right", "e", "right", "right", "right", "e", "right", "w", "backspace"] {
+    tab.press(key)
+  }
+
+  expect summary(tab) == "After 8 hours she'll be in lasting shadow, with 10 charge."
+  tab.press(",")
+  expect text_of(tab, ".caption") == "In 7 hours: lasting shadow, 13 charge"
+  tab.press("g")
+  wait(2s)
+  expect text_of(tab, ".carried small") == "In her bag"
+}
+
+test "the arrows belong to the slider or the tabs while those have the focus" {
+  tab = begin()
+  tab.press_in("Finds", "right")
+  tab.press_in("Hours ahead", "right")
+  tab.press("right")
+  expect tab.value("Hours ahead") == "2" and tab.is_disabled("Walk")
+  tab.press("w")
+  expect summary(tab) == "After 2 hours she'll be in sunlight, with 24 charge."
+}
