@@ -80,3 +80,14 @@ h1, h2 { margin: 0; font: italic 1.75rem/1.25 var(--font-heading); color: var(--
   outline-offset: -2px;
   touch-action: none;
 }
+
+/* On a phone, the map and the plan fill the screen, and the log is below them. */
+@media (width < 52rem) {
+  .game {
+    grid-template: "stage" max(16rem, 100svh - 16.5rem) "dock" auto "side" auto / minmax(0, 1fr);
+    height: auto;
+  }
+
+  .side-panel { border-top: 1px solid var(--line); border-left: 0 }
+  .toasts { --toasts-inset: 0.5rem 0.5rem auto 0.5rem }
+}

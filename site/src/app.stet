@@ -3,6 +3,7 @@ import site
 import widgets/dialog
 import widgets/toasts
 import ./state/game
+import ./views/guide { Guide }
 import ./views/keys
 import ./views/log { Logbook }
 import ./views/map { MapCanvas }
@@ -30,6 +31,7 @@ view Page() {
       <Logbook/>
       <footer>
         <span class="moon-number">"Moon {game.moon.number}"</span>
+        <Guide/>
         <MoonMenu/>
       </footer>
     </aside>

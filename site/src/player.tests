@@ -8,6 +8,7 @@ import test_tabs { BrowserTab, TestColor, becomes_true, css, open_tab, wait }
 pub fn begin() -> BrowserTab {
   tab = open_tab("/")
   tab.set_frame_rate(2)
+  tab.click("Step outside")
   settle()
   tab
 }

@@ -27,6 +27,7 @@ pub var hours_ahead = 0
 // How many moves each addition gave the plan, so that Undo can take back a whole one.
 var leg_sizes = List<Int>()
 
+pub live is_first_visit = @saved.found is none
 pub live preview = @expedition.preview(@moon)
 pub live plan_end = @preview[@preview.size - 1]
 pub live is_walking = walk.running

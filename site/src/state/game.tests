@@ -31,5 +31,6 @@ test "a save that makes no sense starts a new expedition" {
   impossible = json.encode(Saved { journal: [:step(:east), :rescue] })
   tab.store(:local, "expedition", each(impossible, `{"moon":0}`), is_heard: false)
   tab.reload()
+  tab.press("escape")
   expect text_of(tab, ".clock") == "Day 1, hour 0"
 }

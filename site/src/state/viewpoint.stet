@@ -7,6 +7,9 @@ import ./game
 // A click this many pixels from a find or a refuge means that place.
 const snap_pixels = 12.0
 
+// The sun jumps over all but this many hours of a long swing, which would otherwise flicker.
+const widest_swing = 15.0
+
 pub var figure = middle_of(game.expedition.explorer.spot)
 pub var camera = Camera { focus: @figure }
 pub var shown_hour = F64(game.expedition.explorer.hour)
@@ -50,10 +53,13 @@ pub fn spot_meant_by(pixel: Point) -> Spot? {
   if near is none { @camera.spot_under(pixel) } else { near }
 }
 
+pub fn circle_sun(seconds: F64) { @shown_hour += 2.5 * seconds }
+
 pub fn glide(seconds: F64) {
   explorer = game.expedition.explorer
   hour = F64(explorer.hour + game.hours_ahead)
-  @shown_hour = hour + (@shown_hour - hour) * share_left((hour - @shown_hour).abs(), seconds)
+  gap = (@shown_hour - hour).clamp(-widest_swing, widest_swing)
+  @shown_hour = hour + gap * share_left(gap.abs(), seconds)
 
   place = middle_of(explorer.spot)
   if @figure == place { return }

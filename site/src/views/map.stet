@@ -7,6 +7,7 @@ import ../picture/scene { Scene }
 import ../rules/expedition { Expedition }
 import ../state/game
 import ../state/viewpoint
+import ./guide
 
 var pointers = gestures.Pointers()
 
@@ -25,6 +26,16 @@ fn measure(canvas: HTMLCanvasElement) {
   viewpoint.resize(F64(canvas.client_width), F64(canvas.client_height))
 }
 
+fn animate(seconds: F64) {
+  if Window.matches_media("(prefers-reduced-motion: reduce)") {
+    viewpoint.glide(F64.infinity())
+  } else if guide.is_open and game.is_first_visit {
+    viewpoint.circle_sun(seconds)
+  } else {
+    viewpoint.glide(seconds)
+  }
+}
+
 fn keep_drawn(canvas: HTMLCanvasElement) {
   pen = canvas.get_context("2d") else return
   measure(canvas)
@@ -34,7 +45,7 @@ fn keep_drawn(canvas: HTMLCanvasElement) {
   var last_frame = await Window.next_frame()
   loop {
     now = await Window.next_frame()
-    viewpoint.glide((now - last_frame) / 1000.0)
+    animate((now - last_frame) / 1000.0)
     last_frame = now
 
     scene = current_scene()

@@ -19,3 +19,7 @@
 .cells { grid-column: span 2; display: flex; gap: 2px }
 .cells span { flex: 1; height: 0.8rem; border-radius: 2px; background: var(--line) }
 .cells .full { background: var(--light) }
+
+@media (width < 52rem) {
+  .suit { min-width: 0; width: min(16.5rem, 100% - 9rem); column-gap: 0.3rem; font-size: 0.72rem }
+}

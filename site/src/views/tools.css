@@ -27,3 +27,9 @@
 .sunny::before { background: #fab024 }
 .sunless::before { background: #65589c }
 .crossing::before { height: 0.2rem; background: #c2381f }
+
+@media (width < 36rem) {
+  .tools { flex-wrap: wrap; width: 6.8rem }
+  .tools button { flex: 1 0 auto }
+  .tools button:not(.icon) { width: 100% }
+}

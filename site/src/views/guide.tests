@@ -1,0 +1,32 @@
+import test_tabs { open_blank_tab, open_tab, wait }
+import ../player { color, text_of, walk }
+
+with test_tabs
+
+test "a first visit explains the game while the sun circles, which costs her no time" {
+  tab = open_tab("/")
+  tab.set_frame_rate(1)
+  expect text_of(tab, ".rates div") == "+1 in sunlight | −2 in shadow | −3 in lasting shadow"
+  wait(16s)
+  expect color(tab, 0, 5).r > 80
+
+  tab.click("Step outside")
+  wait(3s)
+  expect color(tab, 0, 5).r < 80 and text_of(tab, ".clock") == "Day 1, hour 0"
+
+  tab.click("Wait 1 h")
+  walk(tab)
+  tab.reload()
+  expect not tab.is_visible("Step outside")
+  tab.click("How to play")
+  expect tab.is_visible("Step outside")
+}
+
+test "the sun stays still for someone who asks for less motion" {
+  tab = open_blank_tab()
+  tab.set_reduced_motion(true)
+  tab.visit("/")
+  tab.set_frame_rate(1)
+  wait(16s)
+  expect color(tab, 0, 5).r < 80 and color(tab, 0, 5).a == 255
+}
