@@ -11,6 +11,13 @@ test "on a phone, the map and the Walk button fit on the screen together" {
   expect not tab.bounding_box(css(".suit")).overlaps(tab.bounding_box(css(".tools")))
 }
 
+test "on a phone, a hint from far down the log brings the map back into sight" {
+  tab = begin()
+  tab.resize(360, 700)
+  tab.click("Hint for The Icebox")
+  expect tab.bounding_box(css("#map")).y >= 0.0
+}
+
 test "the page survives being used at random" {
   set_time_limit(5m)
   tab = begin()

@@ -5,6 +5,9 @@ import ../rules/spot { Mile, Spot, map_miles }
 const map_width = F64(map_miles)
 const largest_scale = 40.0
 
+// The map can be pulled this many pixels into the frame, to get its corners clear of the controls.
+const slack = 110.0
+
 // A place on the map in miles, or in the frame in pixels.
 pub data Point { x: F64, y: F64 }
 
@@ -55,14 +58,14 @@ pub fn Camera.follow(edit self, motion: Motion) {
 
 pub fn Camera.look_at(edit self, place: Point) {
   @focus = Point {
-    x: within_map(place.x, @width / @scale),
-    y: within_map(place.y, @height / @scale),
+    x: within_map(place.x, (@width - 2.0 * slack) / @scale),
+    y: within_map(place.y, (@height - 2.0 * slack) / @scale),
   }
 }
 
-// The map either fills the frame, or is in the middle of it.
+// The map either covers this much of the frame, or is in the middle of it.
 fn within_map(focus: F64, miles_in_frame: F64) -> F64 {
-  half = min(miles_in_frame, map_width) / 2.0
+  half = miles_in_frame.clamp(0.0, map_width) / 2.0
   focus.clamp(half, map_width - half)
 }
 

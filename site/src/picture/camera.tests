@@ -16,8 +16,10 @@ test "zooming keeps the same spot under the pointer" {
 test "the map can't be dragged or zoomed out of the frame" {
   var camera = centered
   camera.follow(Motion { x: 0.0, y: 0.0, dx: 9000.0, dy: -9000.0 })
-  expect camera.spot_under(Point { x: 1.0, y: 191.0 }) == Spot { x: 0, y: 95 }
+  expect camera.to_frame(Point { x: 0.0, y: 96.0 }) == Point { x: 110.0, y: 96.0 }
   camera.follow(Motion { x: 0.0, y: 0.0, scale: 0.0 })
-  expect camera.scale == 2.0 and camera.focus == centered.focus
+  camera.look_at(centered.focus)
+  expect camera.scale == 2.0
+    and camera.spot_under(Point { x: 105.0, y: 1.0 }) == Spot { x: 0, y: 0 }
   expect camera.spot_under(Point { x: 103.0, y: 96.0 }) is none
 }

@@ -18,6 +18,17 @@ table Section | title: Str {
 
 live log = game.expedition.log
 
+// On a phone, the map may have been scrolled out of sight.
+fn show(spot: Spot) {
+  viewpoint.look_at(spot)
+  Window.scroll_into_view("map")
+}
+
+fn ask_for_hint(find: Find) {
+  game.ask_for_route(find)
+  show(game.expedition.explorer.spot)
+}
+
 pub view Logbook() {
   var section = Section.finds
 
@@ -63,7 +74,7 @@ view FindEntry(find: Find) {
       :safe => <small>"Safe"</small>
     }
     if @progress != :safe {
-      <button class="small" aria-label="Hint for {find.place}" on.click={game.ask_for_route(find)}>
+      <button class="small" aria-label="Hint for {find.place}" on.click={ask_for_hint(find)}>
         "Hint"
       </button>
     }
@@ -132,7 +143,5 @@ view Shadows() {
 }
 
 view Place(name: Str, spot: Spot) {
-  <button class="plain place" aria-label="Show {name}" on.click={viewpoint.look_at(spot)}>
-    {name}
-  </button>
+  <button class="plain place" aria-label="Show {name}" on.click={show(spot)}>{name}</button>
 }
