@@ -1,6 +1,6 @@
 // The heavy work, which the page runs as Wasm.
 import ./picture/chart
-import ./picture/ground { Ground }
+import ./picture/ground { Ground, Patch }
 import ./rules/almanac { Almanac }
 import ./rules/explorer { Explorer }
 import ./rules/moon { Moon, MoonNumber }
@@ -13,7 +13,9 @@ export fn make_moon(number: MoonNumber) -> Moon { Moon(number) }
 
 export fn make_ground(take relief: Relief, almanac: Almanac) -> Ground { Ground(relief, almanac) }
 
-export fn ground_pixels(surface: Ground, hour: F64) -> List<u8> { surface.pixels(hour) }
+export fn ground_pixels(surface: Ground, hour: F64, patch: Patch) -> List<u8> {
+  surface.pixels(hour, patch)
+}
 
 export fn chart_pixels(relief: Relief, almanac: Almanac) -> List<u8> {
   chart.pixels(relief, almanac)

@@ -3,7 +3,7 @@ import ../rules/almanac { Almanac }
 import ../rules/relief { Relief }
 import ../rules/spot { all_spots }
 import ../rules/sun { heights_per_sample }
-import ./color { Color, blank_pixels, put_pixel }
+import ./color { Color, blank_pixels }
 import ./ground { blend_spots, hill_shade }
 
 const paper = Color(236, 227, 204)
@@ -17,14 +17,14 @@ const contour_interval = 3 * heights_per_sample
 pub fn pixels(relief: Relief, almanac: Almanac) -> List<u8> {
   sunniness = all_spots().map(spot => max(almanac.hours_of_sun(spot) - 32, 0) * 9)
   darkness = all_spots().map(spot => if almanac.is_always_dark(spot) { 256 } else { 0 })
-  var painted = blank_pixels(relief.side)
+  var painted = blank_pixels(relief.side, relief.side)
   for y in 0..relief.side {
     for x in 0..relief.side {
       tint = paper
         .mixed(gold, blend_spots(sunniness, x, y))
         .mixed(sepia, relief_ink(relief, x, y))
         .mixed(indigo, hatching(blend_spots(darkness, x, y), x, y))
-      put_pixel(edit painted, y * relief.side + x, tint)
+      painted.store_le32((y * relief.side + x) * 4, tint.packed())
     }
   }
 

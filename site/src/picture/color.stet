@@ -13,11 +13,8 @@ pub fn Color.mixed(self, other: Color, share: Int) -> Color {
   )
 }
 
-// An opaque square, with four bytes for each pixel, as a canvas wants them.
-pub fn blank_pixels(side: Int) -> List<u8> { List.filled(side * side * 4, u8(255)) }
+// A rectangle, with four bytes for each pixel, as a canvas wants them.
+pub fn blank_pixels(width: Int, height: Int) -> List<u8> { List.filled(width * height * 4, u8(0)) }
 
-pub fn put_pixel(edit pixels: [u8], index: Int, color: Color) {
-  pixels[index * 4] = u8(color.red)
-  pixels[index * 4 + 1] = u8(color.green)
-  pixels[index * 4 + 2] = u8(color.blue)
-}
+// The four bytes of an opaque pixel, with red as the lowest.
+pub fn Color.packed(self) -> u32 { u32(@red | (@green << 8) | (@blue << 16) | (255 << 24)) }

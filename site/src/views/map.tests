@@ -39,3 +39,18 @@ test "a tap plans a walk, but a pinch or an interrupted touch doesn't" {
   tab.finger_up()
   expect tab.is_enabled("Walk")
 }
+
+test "ground that was out of the frame while the sun moved has the right light when it's shown" {
+  tab = begin()
+  tab.type("Hours ahead", "35")
+  settle()
+  in_frame = color(tab, 0, 5)
+  tab.type("Hours ahead", "0")
+  settle()
+  tab.click("Show The Icebox")
+  tab.type("Hours ahead", "35")
+  settle()
+  tab.click("Find her")
+  settle()
+  expect color(tab, 0, 5) == in_frame and in_frame.r > 80
+}

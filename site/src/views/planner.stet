@@ -5,7 +5,11 @@ import ./words
 
 pub view Planner() {
   <div class="planner">
-    <p class="summary" class.danger={game.plan_end.is_stranded()} aria-live={if game.is_walking { "off" } else { "polite" }}>
+    <p
+      class="summary"
+      class.danger={game.plan_end.is_stranded()}
+      aria-live={if game.is_walking { "off" } else { "polite" }}
+    >
       {words.plan_summary(game.moon.almanac, game.expedition.explorer, game.plan_end)}
       if game.is_dead_end {
         <strong class="danger">" She can't reach a refuge from there."</strong>
