@@ -60,6 +60,15 @@ pub fn Explorer.forecast(self, almanac: Almanac, moves: [Move]) -> List<Explorer
   stages
 }
 
+// Even a refuge may be dark for a few hours, so just reaching one isn't always enough.
+pub fn Explorer.can_wait_a_day(self, almanac: Almanac) -> Bool {
+  claim result == (walked(almanac, self, day_of_waiting).charge > 0)
+
+  not @forecast(almanac, day_of_waiting)[day_of_waiting.size].is_stranded()
+}
+
+const day_of_waiting = List.filled(hours_per_day, Move.wait)
+
 // So a walk that ends with some charge never ran out on the way.
 pub proof fn an_empty_suit_stays_empty(
   almanac: Almanac,

@@ -13,19 +13,33 @@ const most_hours = 3 * hours_per_day
 // For each hour from the start, the most charge that she can have at each spot, or else zero.
 pub type Reach { pub readonly start: Explorer, hours: List<List<u8>> }
 
-// Spreads out from her until it meets one of `goals`, or can't go on.
-pub fn Reach.new(almanac: Almanac, start: Explorer, goals: [Spot] = []) -> Reach {
+// Spreads out from her until it's safely at one of `homes`, or can't go on.
+pub fn Reach.new(
+  almanac: Almanac,
+  start: Explorer,
+  homes: [Spot] = [],
+  limit: Int = most_hours,
+) -> Reach {
   var charges = List.filled(spot_count, u8(0))
   charges[start.spot.index()] = u8(start.charge)
 
-  var hours: List<List<u8>> = [charges]
-  for _ in 0..most_hours {
-    if goals.any(goal => charges[goal.index()] > 0) or charges.all(charge => charge == 0) { break }
-    charges = spread(almanac, charges, start.hour + hours.size - 1)
-    hours.push(charges)
+  var reach = Reach { start, hours: [charges] }
+  for steps in 0..limit {
+    if reach.safe_home(almanac, homes) is not none or charges.all(charge => charge == 0) { break }
+    charges = spread(almanac, charges, start.hour + steps)
+    reach.hours.push(charges)
   }
 
-  Reach { start, hours }
+  reach
+}
+
+fn Reach.arrival(self, spot: Spot, steps: Int) -> Explorer {
+  Explorer { spot, hour: @start.hour + steps, charge: @hours[steps][spot.index()] }
+}
+
+// A home that she can be at by the last hour so far, with enough charge to stay there.
+fn Reach.safe_home(self, almanac: Almanac, homes: [Spot]) -> Spot? {
+  homes.first_where(home => @arrival(home, @hours.size - 1).can_wait_a_day(almanac))
 }
 
 fn spread(almanac: Almanac, charges: [u8], hour: Int) -> List<u8> {
@@ -54,8 +68,8 @@ pub fn Reach.best_charge(self, spot: Spot) -> Int {
 
 // The first way to `target` that leaves her enough charge to go on to one of `homes`.
 pub fn Reach.by_way_of(self, almanac: Almanac, target: Spot, homes: [Spot]) -> List<Move>? {
-  for steps, charges in @hours {
-    arrival = Explorer { spot: target, hour: @start.hour + steps, charge: charges[target.index()] }
+  for steps in 0..@hours.size {
+    arrival = @arrival(target, steps)
     if arrival.is_stranded() { continue }
     if quickest(almanac, arrival, homes) is some(back) { return @moves_to(target, steps) + back }
   }
@@ -63,10 +77,9 @@ pub fn Reach.by_way_of(self, almanac: Almanac, target: Spot, homes: [Spot]) -> L
   none
 }
 
-pub fn quickest(almanac: Almanac, start: Explorer, goals: [Spot]) -> List<Move>? {
-  reach = Reach(almanac, start, goals: goals)
-  steps = reach.hours.size - 1
-  reach.moves_to(try goals.first_where(goal => reach.hours[steps][goal.index()] > 0), steps)
+pub fn quickest(almanac: Almanac, start: Explorer, homes: [Spot]) -> List<Move>? {
+  reach = Reach(almanac, start, homes: homes)
+  reach.moves_to(try reach.safe_home(almanac, homes), reach.hours.size - 1)
 }
 
 // Works backward through the best neighbors. Of two that are as good, the one nearer the start

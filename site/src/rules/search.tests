@@ -17,8 +17,8 @@ test "the search finds as much charge as trying every walk does" (seed: u16, cha
   almanac = Almanac { days: List.filled_by(spot_count, _ => rng.next() & rng.next()) }
   start = Explorer { spot: at(1, 1), hour: rng.below(200), charge }
   goal = at(rng.below(6), rng.below(6))
-  reach = Reach(almanac, start, goals: [at(6, 6)])
-  for steps in 0..min(5, reach.hours.size) {
+  reach = Reach(almanac, start, limit: 4)
+  for steps in 0..reach.hours.size {
     best = best_by_trial(almanac, start, goal, steps)
     expect reach.hours[steps][goal.index()] == best
     if best == 0 { continue }

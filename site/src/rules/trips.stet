@@ -4,7 +4,7 @@ import ./explorer { Explorer, walked }
 import ./search { Reach }
 import ./spot { Move, Spot }
 
-// She passes `target`, ends at one of `homes`, and has some charge all the way.
+// She has some charge all the way, passes `target`, and ends at one of `homes`, where she can stay.
 pub spec fn gets_there_and_back(
   almanac: Almanac,
   start: Explorer,
@@ -15,6 +15,7 @@ pub spec fn gets_there_and_back(
   (every taken in 0..=moves.size { walked(almanac, start, moves[..taken]).charge > 0 })
     and (any taken in 0..=moves.size { walked(almanac, start, moves[..taken]).spot == target })
     and homes.has(walked(almanac, start, moves).spot)
+    and walked(almanac, start, moves).can_wait_a_day(almanac)
 }
 
 fn passes_test(
@@ -30,6 +31,7 @@ fn passes_test(
   stages.all(stage => stage.charge > 0)
     and stages.any(stage => stage.spot == target)
     and homes.has(stages[moves.size].spot)
+    and stages[moves.size].can_wait_a_day(almanac)
 }
 
 pub fn tested_route(almanac: Almanac, reach: Reach, target: Spot, homes: [Spot]) -> List<Move>? {

@@ -1,4 +1,4 @@
-import ./helpers { at, two_shores }
+import ./helpers { almanac_where, at, two_shores }
 
 fn trip(from: Spot, target: Spot) -> List<Move>? {
   almanac = two_shores()
@@ -25,4 +25,12 @@ test "the test refuses a route that misses the target, ends elsewhere or runs ou
   expect not passes_test(almanac, start, [:west, :east], at(40, 5), [at(39, 5)])
   expect not passes_test(almanac, start, [:east, :northwest], at(40, 5), [at(39, 5)])
   expect not passes_test(almanac, start, [:east, :wait], at(40, 5), [at(40, 5)])
+}
+
+// The refuge is dark until hour 10. She could be there at hour 1, but would run out while waiting.
+test "a route doesn't end at a dark refuge until she can last there" {
+  almanac = almanac_where((spot, hour) => spot == at(5, 5) or (spot == at(6, 5) and hour > 10))
+  start = Explorer { spot: at(5, 5), hour: 0, charge: 3 }
+  moves = tested_route(almanac, Reach(almanac, start), start.spot, [at(6, 5)])
+  expect moves == List.filled(6, Move.wait) + [:east]
 }

@@ -37,7 +37,8 @@ pub live is_playing = play.running
 // least.
 pub live hours_to_wait = max(@hours_ahead - @expedition.plan.size, 1)
 
-// Whether the plan leaves her with some charge, but with too little to reach any refuge.
+// Whether the plan leaves her with some charge, but with too little to reach any refuge and stay
+// there.
 pub live is_dead_end =
   not @plan_end.is_stranded() and not engine.can_get_home(@moon.almanac, @plan_end, @homes)
 

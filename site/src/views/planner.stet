@@ -12,7 +12,7 @@ pub view Planner() {
     >
       {words.plan_summary(game.moon.almanac, game.expedition.explorer, game.plan_end)}
       if game.is_dead_end {
-        <strong class="danger">" She can't reach a refuge from there."</strong>
+        <strong class="danger">" She can't get to safety from there."</strong>
       }
     </p>
     if game.expedition.explorer.is_stranded() {

@@ -74,7 +74,7 @@ test "a plan that leaves no way back says so, and then there's no hint to give" 
   tab = begin()
   click_map(tab, 8, -2)
   for _ in 0..3 { tab.click("Wait 1 h") }
-  expect summary(tab).ends_with("with 1 charge. She can't reach a refuge from there.")
+  expect summary(tab).ends_with("with 1 charge. She can't get to safety from there.")
   walk(tab)
   tab.click("Hint for Stillwater")
   expect tab.is_visible("The lander can find no safe route from here.") and tab.is_disabled("Walk")

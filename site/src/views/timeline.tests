@@ -45,7 +45,7 @@ test "the bars, the skyline and the caption follow the plan, and then show her w
   tab.type("Hours ahead", "11")
   tab.click("Wait 3 h")
   expect summary(tab)
-    == "After 11 hours she'll be in lasting shadow, with 1 charge. She can't reach a refuge from there."
+    == "After 11 hours she'll be in lasting shadow, with 1 charge. She can't get to safety from there."
 }
 
 test "the timeline grows with a long plan, and shrinks when that's cleared" {
