@@ -55,7 +55,7 @@ view Ending() {
     <Dialog aria-label="Every find is safe" on.close={@is_open = false}>
       <h2>"Every find is safe"</h2>
       <p>
-        "{words.time_of(game.expedition.explorer.hour)}. She sits down in the sun and lays them out in a row."
+        "{words.time_of(game.expedition.explorer.hour)}. She sits down and lays them out in a row."
       </p>
       <dl class="tally">
         <div><dt>"Charted"</dt><dd>"{@log.percent_charted()}%"</dd></div>
