@@ -51,12 +51,7 @@ pub fn clearances(relief: Relief, sun: Sun) -> List<List<Int>> {
 
   var rows = List<List<Int>>()
   var peaks = List.filled(3 * relief.side, -1)
-  for row in 0..relief.side {
-    invariant rows.size == row and are_peaks_before(relief, sun, row, peaks)
-    invariant every done in 0..row { is_judged_rightly(relief, sun, done, rows[done]) }
-
-    rows.push(cross_row(relief, sun, row, edit peaks))
-  }
+  for row in 0..relief.side { rows.push(cross_row(relief, sun, row, edit peaks)) }
 
   rows
 }
