@@ -33,12 +33,10 @@ pub live plan_end = @preview[@preview.size - 1]
 pub live is_walking = walk.running
 pub live is_playing = play.running
 
-// Waiting fills the time from the end of the plan to the hour that's shown, and is an hour at
-// least.
+// A wait lasts from the end of the plan to the hour that's shown, or else for an hour.
 pub live hours_to_wait = max(@hours_ahead - @expedition.plan.size, 1)
 
-// Whether the plan leaves her with some charge, but with too little to reach any refuge and stay
-// there.
+// Whether the plan leaves her some charge, but too little to reach a refuge and stay there.
 pub live is_dead_end =
   not @plan_end.is_stranded() and not engine.can_get_home(@moon.almanac, @plan_end, @homes)
 
@@ -71,7 +69,7 @@ pub fn plan_wait() { add_leg(List.filled(@hours_to_wait, Move.wait)) }
 pub fn plan_to(spot: Spot) { add_leg(@plan_end.spot.line_to(spot)) }
 
 // There's no planning past the point where her suit would be empty.
-pub fn add_leg(moves: [Move]) {
+fn add_leg(moves: [Move]) {
   if moves.is_empty() or @plan_end.is_stranded() { return }
   @leg_sizes.push(moves.size)
   set_plan(@expedition.plan + copy moves)
@@ -142,7 +140,8 @@ pub action walk_or_stop() {
 fn accepts_stranding() -> Bool {
   await dialog.confirm(
     "This walk will empty her suit",
-    detail: "The rover would need more than a day to fetch her, and any finds in her bag would go back where they lay.",
+    detail: "The rover would need more than a day to fetch her, "
+      + "and any finds in her bag would go back where they lay.",
     accept: "Walk anyway",
     decline: "Keep planning",
     is_destructive: true,

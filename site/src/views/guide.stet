@@ -23,8 +23,8 @@ pub view Guide() {
     <Dialog class="guide" aria-label="How to play" on.close={close()}>
       <h2>"Keep to the Sunlight"</h2>
       <p class="story">
-        "At the pole of this moon, the sun rolls round the horizon every {hours_per_day} hours, and "
-        "the shadows swing after it. Your explorer's suit runs on sunlight. All that's worth "
+        "At the pole of this moon, the sun rolls round the horizon every {hours_per_day} hours, "
+        "and the shadows swing after it. Your explorer's suit runs on sunlight. All that's worth "
         "finding lies where the sun has never shone."
       </p>
       <ol>

@@ -102,7 +102,8 @@ view Refuges() {
 view Crossings() {
   <p class="lead">
     <strong>"{@log.crossings.size} logged."</strong>
-    " Walk from one refuge to another, and she works out when a full suit could set out to do the same."
+    " Walk from one refuge to another, and she works out when a full suit "
+    "could set out to do the same."
   </p>
   <ul>
     for i, crossing in @log.crossings key i { <CrossingEntry crossing={crossing}/> }
