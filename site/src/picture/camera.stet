@@ -69,7 +69,9 @@ fn within_map(focus: F64, miles_in_frame: F64) -> F64 {
   focus.clamp(half, map_width - half)
 }
 
+// A frame that gets wider zooms in if it has to, so that a large screen is filled with ground.
 pub fn Camera.resize(edit self, width: F64, height: F64) {
+  if width > @width { @scale = max(@scale, width / (0.75 * map_width)) }
   @width = max(width, 1.0)
   @height = max(height, 1.0)
   @follow(Motion { x: 0.0, y: 0.0 })

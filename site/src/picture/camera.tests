@@ -23,3 +23,9 @@ test "the map can't be dragged or zoomed out of the frame" {
     and camera.spot_under(Point { x: 105.0, y: 1.0 }) == Spot { x: 0, y: 0 }
   expect camera.spot_under(Point { x: 103.0, y: 96.0 }) is none
 }
+
+test "a wide frame is filled with ground" {
+  var camera = centered
+  camera.resize(1800.0, 900.0)
+  expect camera.scale == 25.0
+}

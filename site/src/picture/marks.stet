@@ -35,6 +35,15 @@ pub fn draw_sun(pen: Pen, camera: Camera, hour: F64) {
   fill_outlined(pen, brush.sunlight)
 }
 
+// Nothing can shade the outermost samples, and this hides the bright line that they'd make.
+pub fn draw_border(pen: Pen, camera: Camera) {
+  corner = camera.to_frame(Point { x: 0.0, y: 0.0 })
+  side = camera.scale * F64(map_miles)
+  pen.line_width = camera.scale * 0.6
+  pen.stroke_style = brush.ink
+  pen.stroke_rect(corner.x, corner.y, side, side)
+}
+
 // Each bead has the color of the light that she'll be in when she gets there.
 pub fn draw_route(pen: Pen, camera: Camera, almanac: Almanac, stages: [Explorer]) {
   trace_line(pen, stages.map(stage => camera.pixel_of(stage.spot)))

@@ -30,6 +30,7 @@ pub fn Scene.draw(self, pen: Pen, edit layers: Layers, moon: Moon, expedition: E
     @draw_chart_notes(pen, moon, expedition.log)
   } else {
     layers.draw_ground(pen, @camera, @hour)
+    marks.draw_border(pen, @camera)
     marks.draw_sun(pen, @camera, @hour)
   }
 

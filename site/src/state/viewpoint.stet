@@ -43,8 +43,8 @@ pub fn start_over() {
   @shows_chart = false
   @shown_hour = F64(game.expedition.explorer.hour)
   @figure = middle_of(game.expedition.explorer.spot)
-  @camera = Camera { focus: @figure, width: @camera.width, height: @camera.height }
-  @camera.look_at(@figure)
+  before = replace(edit @camera, Camera { focus: @figure })
+  resize(before.width, before.height)
 }
 
 pub fn spot_meant_by(pixel: Point) -> Spot? {
