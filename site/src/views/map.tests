@@ -54,3 +54,25 @@ test "ground that was out of the frame while the sun moved has the right light w
   settle()
   expect color(tab, 0, 5) == in_frame and in_frame.r > 80
 }
+
+// From the find, a fourth step further into the dark would be her last.
+test "the pointer previews a leg from the end of the plan, and marks where it would run out" {
+  tab = begin()
+  click_map(tab, 8, -2)
+  point_to(tab, 14, -8)
+  settle()
+  expect color(tab, 11, -5).b > 150 and color(tab, 12, -6).r > 150 and color(tab, 12, -6).b < 120
+  expect color(tab, 13, -6).r < 80
+  point_away(tab)
+  settle()
+  expect color(tab, 12, -6).r < 80
+}
+
+test "the sun is drawn in the north at hour 0, and in the east at hour 15" {
+  (tab, map) = (begin(), css("#map"))
+  (frame, gold) = (tab.bounding_box(map), TestColor { r: 0xff, g: 0xc8, b: 0x57, a: 255 })
+  expect tab.color_at(map, frame.width / 2.0, 24.0) == gold
+  tab.type("Hours ahead", "15")
+  settle()
+  expect tab.color_at(map, frame.width - 24.0, frame.height / 2.0) == gold
+}
