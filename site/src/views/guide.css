@@ -21,6 +21,6 @@ dd { margin: 0; font-size: 0.85rem; color: var(--light) }
   .story { font-size: 1rem }
 }
 
-@media (hover: none) {
+@media (hover: none) and (width < 52rem) {
   details { display: none }
 }
