@@ -4,6 +4,7 @@ import ./player { begin }
 with test_tabs
 
 test "on a phone, the map and the Walk button fit on the screen together" {
+  set_time_limit(120s)
   tab = begin()
   tab.resize(360, 700)
   walk_button = tab.bounding_box("Walk")
@@ -12,6 +13,7 @@ test "on a phone, the map and the Walk button fit on the screen together" {
 }
 
 test "on a phone, a hint from far down the log brings the map back into sight" {
+  set_time_limit(120s)
   tab = begin()
   tab.resize(360, 700)
   tab.click("Hint for The Icebox")

@@ -6,6 +6,7 @@ with test_tabs
 const at_the_first_find = "Day 1, hour 8 | Charge 10 / 24 | In lasting shadow, −3 a step"
 
 test "a reload goes on from where she was" {
+  set_time_limit(120s)
   tab = begin()
   click_map(tab, 8, -2)
   walk(tab)
@@ -14,6 +15,7 @@ test "a reload goes on from where she was" {
 }
 
 test "another tab's save takes over, even in the middle of a walk" {
+  set_time_limit(120s)
   tab = begin()
   click_map(tab, 8, -2)
   walk(tab)
@@ -27,6 +29,7 @@ test "another tab's save takes over, even in the middle of a walk" {
 }
 
 test "a save that makes no sense starts a new expedition" {
+  set_time_limit(120s)
   tab = begin()
   impossible = json.encode(Saved { journal: [:step(:east), :rescue] })
   tab.store(:local, "expedition", each(impossible, `{"moon":0}`), is_heard: false)

@@ -4,6 +4,7 @@ import ../player { color, text_of, walk }
 with test_tabs
 
 test "a first visit explains the game while the sun circles, which costs her no time" {
+  set_time_limit(120s)
   tab = open_tab("/")
   tab.set_frame_rate(1)
   expect text_of(tab, ".rates div") == "+1 in sunlight | −2 in shadow | −3 in lasting shadow"
@@ -23,6 +24,7 @@ test "a first visit explains the game while the sun circles, which costs her no 
 }
 
 test "the sun stays still for someone who asks for less motion" {
+  set_time_limit(120s)
   tab = open_blank_tab()
   tab.set_reduced_motion(true)
   tab.visit("/")

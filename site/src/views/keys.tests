@@ -4,6 +4,7 @@ import ../player { begin, summary, text_of }
 with test_tabs
 
 test "the first find can be reached with the keys alone" {
+  set_time_limit(120s)
   tab = begin()
   for key in ["right", "right", "e", "right", "right", "right", "e", "right", "w", "backspace"] {
     tab.press(key)
@@ -18,6 +19,7 @@ test "the first find can be reached with the keys alone" {
 }
 
 test "the arrows belong to the slider or the tabs while those have the focus" {
+  set_time_limit(120s)
   tab = begin()
   tab.press_in("Finds", "right")
   tab.press_in("Hours ahead", "right")

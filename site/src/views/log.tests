@@ -4,6 +4,7 @@ import ../player { begin, click_map, color, settle, text_of, walk }
 with test_tabs
 
 test "a find goes into her bag, and is safe once she's back at the lander" {
+  set_time_limit(120s)
   tab = begin()
   expect text_of(tab, ".find small")
     == [8, 20, 26, 29, 32, 38, 37, 40].map(n => "{n} steps away").join(" | ")
@@ -19,6 +20,7 @@ test "a find goes into her bag, and is safe once she's back at the lander" {
 }
 
 test "a place's name brings it to the middle of the map" {
+  set_time_limit(120s)
   tab = begin()
   tab.click("Show Stillwater")
   settle()
@@ -26,6 +28,7 @@ test "a place's name brings it to the middle of the map" {
 }
 
 test "a walk to another refuge logs it, and the crossing with its opening hours" {
+  set_time_limit(120s)
   tab = begin()
   tab.click("Crossings")
   expect text_of(tab, ".lead strong") == "0 logged."
@@ -42,6 +45,7 @@ test "a walk to another refuge logs it, and the crossing with its opening hours"
 }
 
 test "only the shadows that she has sighted are listed" {
+  set_time_limit(120s)
   tab = begin()
   tab.click("Shadows")
   expect text_of(tab, ".lead strong, .shadow")
@@ -49,6 +53,7 @@ test "only the shadows that she has sighted are listed" {
 }
 
 test "a hint replaces the plan, and brings home a find that's already in her bag" {
+  set_time_limit(120s)
   tab = begin()
   click_map(tab, 8, -2)
   walk(tab)

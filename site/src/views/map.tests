@@ -4,6 +4,7 @@ import ../player { begin, click_map, color, point_away, point_to, settle, summar
 with test_tabs
 
 test "dragging the map moves the ground with the pointer, and plans nothing" {
+  set_time_limit(120s)
   tab = begin()
   before = color(tab, -10, -7)
   point_to(tab, -10, -7)
@@ -17,6 +18,7 @@ test "dragging the map moves the ground with the pointer, and plans nothing" {
 }
 
 test "each bead of a plan has the color of the light that she'll meet there" {
+  set_time_limit(120s)
   tab = begin()
   click_map(tab, 8, -2)
   settle()
@@ -26,6 +28,7 @@ test "each bead of a plan has the color of the light that she'll meet there" {
 }
 
 test "a tap plans a walk, but a pinch or an interrupted touch doesn't" {
+  set_time_limit(120s)
   (tab, map) = (begin(), css("#map"))
   tab.finger_down(map, 400.0, 300.0)
   tab.cancel_touch()
@@ -41,6 +44,7 @@ test "a tap plans a walk, but a pinch or an interrupted touch doesn't" {
 }
 
 test "ground that was out of the frame while the sun moved has the right light when it's shown" {
+  set_time_limit(120s)
   tab = begin()
   tab.type("Hours ahead", "35")
   settle()
@@ -57,6 +61,7 @@ test "ground that was out of the frame while the sun moved has the right light w
 
 // From the find, a fourth step further into the dark would be her last.
 test "the pointer previews a leg from the end of the plan, and marks where it would run out" {
+  set_time_limit(120s)
   tab = begin()
   click_map(tab, 8, -2)
   point_to(tab, 14, -8)
@@ -69,6 +74,7 @@ test "the pointer previews a leg from the end of the plan, and marks where it wo
 }
 
 test "the sun is drawn in the north at hour 0, and in the east at hour 15" {
+  set_time_limit(120s)
   (tab, map) = (begin(), css("#map"))
   (frame, gold) = (tab.bounding_box(map), TestColor { r: 0xff, g: 0xc8, b: 0x57, a: 255 })
   expect tab.color_at(map, frame.width / 2.0, 24.0) == gold

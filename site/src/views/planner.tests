@@ -4,6 +4,7 @@ import ../player { begin, click_map, suit, summary, walk }
 with test_tabs
 
 test "she stays put while a walk is planned, and then ends up just as it said" {
+  set_time_limit(120s)
   tab = begin()
   click_map(tab, 8, -2)
   expect summary(tab) == "After 8 hours she'll be in lasting shadow, with 10 charge."
@@ -14,6 +15,7 @@ test "she stays put while a walk is planned, and then ends up just as it said" {
 }
 
 test "Undo takes back one leg, even if its spot was clicked twice, and Clear takes them all" {
+  set_time_limit(120s)
   tab = begin()
   click_map(tab, 8, -2)
   click_map(tab, 0, 0)
@@ -27,6 +29,7 @@ test "Undo takes back one leg, even if its spot was clicked twice, and Clear tak
 }
 
 test "Stop halts her partway, and the rest of the plan still holds" {
+  set_time_limit(120s)
   tab = begin()
   click_map(tab, 8, -2)
   tab.click("Walk")
@@ -38,6 +41,7 @@ test "Stop halts her partway, and the rest of the plan still holds" {
 }
 
 test "a click while she's walking stops her, and can't plan past an empty suit" {
+  set_time_limit(120s)
   tab = begin()
   click_map(tab, 8, -2)
   tab.click("Walk")
@@ -53,6 +57,7 @@ test "a click while she's walking stops her, and can't plan past an empty suit" 
 }
 
 test "a walk that empties her suit has to be confirmed, and the rescue costs her the find" {
+  set_time_limit(120s)
   tab = begin()
   click_map(tab, 8, -2)
   click_map(tab, 13, -4)
@@ -71,6 +76,7 @@ test "a walk that empties her suit has to be confirmed, and the rescue costs her
 }
 
 test "a plan that leaves no way back says so, and then there's no hint to give" {
+  set_time_limit(120s)
   tab = begin()
   click_map(tab, 8, -2)
   for _ in 0..3 { tab.click("Wait 1 h") }

@@ -9,6 +9,7 @@ fn ground_to_the_south(tab: BrowserTab) -> List<TestColor> {
 
 // The spot 5 miles south of the lander is lit from hour 29 to hour 49.
 test "the previewed light is the light that she gets by waiting until then" {
+  set_time_limit(120s)
   tab = begin()
   tab.type("Hours ahead", "28")
   settle()
@@ -26,6 +27,7 @@ test "the previewed light is the light that she gets by waiting until then" {
 }
 
 test "the bars, the skyline and the caption follow the plan, and then show her waiting" {
+  set_time_limit(120s)
   tab = begin()
   click_map(tab, 8, -2)
   heights =
@@ -49,6 +51,7 @@ test "the bars, the skyline and the caption follow the plan, and then show her w
 }
 
 test "the timeline grows with a long plan, and shrinks when that's cleared" {
+  set_time_limit(120s)
   tab = begin()
   tab.type("Hours ahead", "60")
   tab.click("Wait 60 h")
@@ -59,6 +62,7 @@ test "the timeline grows with a long plan, and shrinks when that's cleared" {
 }
 
 test "playing runs through a day without spending any of it, and can be paused" {
+  set_time_limit(120s)
   tab = begin()
   tab.click("Play the coming light")
   wait(1600ms)

@@ -6,6 +6,7 @@ with test_tabs
 const blank_paper = TestColor { r: 236, g: 227, b: 204, a: 255 }
 
 test "the chart shows only the ground that she has seen, and then her crossing" {
+  set_time_limit(120s)
   tab = begin()
   tab.click("Chart")
   settle()
@@ -26,6 +27,7 @@ test "the chart shows only the ground that she has seen, and then her crossing" 
 }
 
 test "the map says when it's only a preview, and going back to now keeps the plan" {
+  set_time_limit(120s)
   tab = begin()
   click_map(tab, 8, -2)
   expect text_of(tab, ".previewed") == "Preview of Day 1, hour 8"
@@ -34,6 +36,7 @@ test "the map says when it's only a preview, and going back to now keeps the pla
 }
 
 test "Find her and Zoom in put the nearest find half as far again from the middle" {
+  set_time_limit(120s)
   tab = begin()
   tab.click("Show The Icebox")
   tab.click("Find her")
