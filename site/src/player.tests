@@ -3,13 +3,28 @@
 // They play on moon 1. Its first find is in Stillwater, 8 miles east and 2 north of the lander. A
 // straight walk there at hour 0 has 2 steps in sunlight, 4 in shadow and 2 in lasting shadow. The
 // way back has 1 in lasting shadow, 1 in shadow, 2 in sunlight, 3 in shadow and 1 in sunlight.
-import test_tabs { BrowserTab, TestColor, becomes_true, css, open_tab, wait }
+import test_tabs { BrowserTab, TestColor, becomes_true, css, open_blank_tab, open_tab, wait }
+
+// Whole expeditions, just as the page saved them in January 2027. Players have saves like these, so
+// if one stops replaying, mend the code and leave the save as it is. The first follows each hint in
+// the log's order. So does the second, which also has a rescue.
+pub const finished_moon_1: Str = embed "saves/moon_1.json"
+pub const finished_moon_9999: Str = embed "saves/moon_9999.json"
 
 pub fn begin() -> BrowserTab {
   tab = open_tab("/")
   tab.set_frame_rate(2)
   tab.click("Step outside")
   settle()
+  tab
+}
+
+pub fn resume(save: Str, width: Int = 1280, height: Int = 800) -> BrowserTab {
+  tab = open_blank_tab()
+  tab.resize(width, height)
+  tab.store(:local, "expedition", save, is_heard: false)
+  tab.visit("/")
+  tab.set_frame_rate(2)
   tab
 }
 

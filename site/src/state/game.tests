@@ -1,5 +1,7 @@
 import test_tabs { css, wait }
-import ../player { begin, click_map, suit, text_of, walk }
+import ../player {
+  begin, click_map, finished_moon_1, finished_moon_9999, resume, suit, text_of, walk,
+}
 
 with test_tabs
 
@@ -12,6 +14,18 @@ test "a reload goes on from where she was" {
   walk(tab)
   tab.reload()
   expect suit(tab) == at_the_first_find and tab.count(css(".carried")) == 1
+}
+
+test "a whole expedition that was saved earlier replays to the ending that it had then" {
+  set_time_limit(120s)
+  (save, ending, tally) = each(
+    (finished_moon_1, "Day 8, hour 27 | Charge 15 / 24", "64% | 5 | 5 | 0 | 8"),
+    (finished_moon_9999, "Day 11, hour 10 | Charge 20 / 24", "68% | 6 | 6 | 1 | 8"),
+  )
+
+  tab = resume(save)
+  expect tab.is_visible("Every find is safe")
+  expect text_of(tab, ".clock, .charge") == ending and text_of(tab, ".tally dd") == tally
 }
 
 test "another tab's save takes over, even in the middle of a walk" {
