@@ -48,9 +48,14 @@ fn keep_drawn(canvas: HTMLCanvasElement) {
     animate((now - last_frame) / 1000.0)
     last_frame = now
 
+    // Two moons can begin with just the same scene and expedition.
+    if layers.moon != game.moon.number {
+      layers = Layers(game.moon)
+      drawn = none
+    }
+
     scene = current_scene()
     if drawn == (scene, game.expedition) { continue }
-    if layers.moon != game.moon.number { layers = Layers(game.moon) }
     scene.draw(pen, edit layers, game.moon, game.expedition)
     drawn = (scene, game.expedition)
   }

@@ -1,5 +1,5 @@
-import test_tabs { css, wait }
-import ../player { begin, click_map, suit, text_of, walk }
+import test_tabs { BrowserTab, TestColor, css, wait }
+import ../player { begin, click_map, color, resume, settle, suit, text_of, walk }
 
 with test_tabs
 
@@ -50,4 +50,39 @@ test "another moon starts afresh, but not if its number is wrong or the player b
   expect text_of(tab, ".moon-number") == "Moon 2" and tab.count(css(".find.hidden")) == 8
   expect suit(tab) == "Day 1, hour 0 | Charge 24 / 24 | In sunlight, +1 a step"
   expect tab.is_visible("Show Blind Well")
+}
+
+// Some ground around the lander, first on the map and then on the chart.
+fn map_and_chart(tab: BrowserTab) -> (List<TestColor>, List<TestColor>) {
+  map = ground_colors(tab)
+  tab.click("Chart")
+  chart = ground_colors(tab)
+  tab.click("Chart")
+  settle()
+  (map, chart)
+}
+
+fn ground_colors(tab: BrowserTab) -> List<TestColor> {
+  settle()
+  [(-6, -5), (0, -7), (6, -5), (-6, 5), (0, 7), (6, 5)].map(((x, y)) => color(tab, x, y))
+}
+
+fn land_on(tab: BrowserTab, number: MoonNumber) {
+  tab.click("Another moon")
+  tab.type("Moon number", "{number}")
+  tab.click("Land")
+}
+
+// Moons 10 and 2 have their landers on the same spot, so only the ground tells them apart.
+test "after landing on another moon, the map and the chart are that moon's" {
+  set_time_limit(5m)
+  tab = begin()
+  land_on(tab, each(1, 10))
+  left_behind = map_and_chart(tab)
+  land_on(tab, 2)
+  landed = map_and_chart(tab)
+  expect landed.0 != left_behind.0 and landed.1 != left_behind.1
+
+  tab.reload()
+  expect map_and_chart(tab) == landed
 }
