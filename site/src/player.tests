@@ -19,9 +19,8 @@ pub fn begin() -> BrowserTab {
   tab
 }
 
-pub fn resume(save: Str, width: Int = 1280, height: Int = 800) -> BrowserTab {
+pub fn resume(save: Str) -> BrowserTab {
   tab = open_blank_tab()
-  tab.resize(width, height)
   tab.store(:local, "expedition", save, is_heard: false)
   tab.visit("/")
   tab.set_frame_rate(2)

@@ -56,6 +56,12 @@ pub fn Camera.follow(edit self, motion: Motion) {
   @look_at(Point { x: @focus.x + held.x - under.x, y: @focus.y + held.y - under.y })
 }
 
+// Zooming out isn't enough, since the slack lets the map stay partly out of the frame.
+pub fn Camera.show_whole_map(edit self) {
+  @follow(Motion { x: 0.0, y: 0.0, scale: 0.0 })
+  @focus = Point { x: map_width / 2.0, y: map_width / 2.0 }
+}
+
 pub fn Camera.look_at(edit self, place: Point) {
   @focus = Point {
     x: within_map(place.x, (@width - 2.0 * slack) / @scale),

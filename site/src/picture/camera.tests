@@ -29,3 +29,21 @@ test "a wide frame is filled with ground" {
   camera.resize(1800.0, 900.0)
   expect camera.scale == 25.0
 }
+
+type Pixels = Int where 1 <= it <= 8000
+
+test "the whole map is shown in any frame, from any spot" (
+  from: Spot,
+  width: Pixels,
+  height: Pixels,
+) {
+  var camera = Camera { focus: middle_of(from) }
+  camera.resize(F64(width), F64(height))
+  camera.show_whole_map()
+
+  // It's centered, and as large as the frame and the closest zoom allow.
+  (middle, half) =
+    (Point { x: F64(width) / 2.0, y: F64(height) / 2.0 }, F64(min(min(width, height), 3840)) / 2.0)
+  expect camera.to_frame(Point { x: 0.0, y: 0.0 }).distance_to(middle.moved(-half, -half)) < 0.001
+  expect camera.to_frame(Point { x: 96.0, y: 96.0 }).distance_to(middle.moved(half, half)) < 0.001
+}

@@ -36,7 +36,10 @@ fn zoom(scale: F64) {
 
 pub fn show_whole_chart() {
   @shows_chart = true
-  zoom(0.0)
+  @camera.show_whole_map()
+
+  // If she were still gliding, the camera would go after her.
+  @figure = middle_of(game.expedition.explorer.spot)
 }
 
 pub fn start_over() {

@@ -49,6 +49,7 @@ view Ending() {
   fn open_chart() {
     @is_open = false
     viewpoint.show_whole_chart()
+    Window.scroll_into_view("map")
   }
 
   if @is_open {

@@ -1,5 +1,5 @@
 import test_tabs { BrowserTab, TestColor, css, wait }
-import ../player { begin, click_map, color, resume, settle, suit, text_of, walk }
+import ../player { begin, click_map, color, finished_moon_1, resume, settle, suit, text_of, walk }
 
 with test_tabs
 
@@ -25,6 +25,56 @@ test "a whole expedition, from the landing to the chart" {
   tab.click("Crossings")
   expect tally[1..] == ["{refuges}", "{tab.count(css(".entries li"))}", "0", "8"]
   expect text_of(tab, ".charted") == "{tally[0]} charted"
+  expect_whole_chart(tab)
+}
+
+// The chart is the largest square that fits the frame, so there's paper just inside that square's
+// corners, and none beside them.
+fn expect_whole_chart(tab: BrowserTab) {
+  settle()
+  frame = tab.bounding_box(css("#map"))
+  half = min(frame.width, frame.height) / 2.0
+  for (east, south) in [(-1.0, -1.0), (1.0, -1.0), (1.0, 1.0), (-1.0, 1.0)] {
+    (x, y) = (frame.width / 2.0 + east * (half - 3.0), frame.height / 2.0 + south * (half - 3.0))
+    (beside_x, beside_y) = if frame.width > frame.height {
+      (x + 6.0 * east, y)
+    } else {
+      (x, y + 6.0 * south)
+    }
+
+    expect tab.color_at(css("#map"), x, y).r > 150
+    expect tab.color_at(css("#map"), beside_x, beside_y).a == 0
+  }
+
+  expect frame.y >= 0.0
+}
+
+test "the ending shows the whole chart, though she finishes far to the south" {
+  set_time_limit(120s)
+  tab = resume(finished_moon_1)
+  tab.resize(1280, 800)
+  tab.click("See her chart")
+  expect_whole_chart(tab)
+}
+
+test "the ending shows the whole chart on a phone that was scrolled to the log" {
+  set_time_limit(120s)
+  tab = begin()
+  tab.resize(360, 700)
+  tab.scroll_by(css("html"), 0.0, 400.0)
+  expect tab.bounding_box(css("#map")).y < 0.0
+  tab.store(:local, "expedition", finished_moon_1)
+  settle()
+  tab.click("See her chart")
+  expect_whole_chart(tab)
+}
+
+test "the whole chart stays in the frame, even if she hadn't finished gliding to her refuge" {
+  set_time_limit(120s)
+  tab = begin()
+  tab.store(:local, "expedition", finished_moon_1)
+  tab.click("See her chart")
+  expect_whole_chart(tab)
 }
 
 test "another moon starts afresh, but not if its number is wrong or the player backs out" {
