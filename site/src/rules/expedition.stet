@@ -24,9 +24,21 @@ pub type Expedition {
   pub readonly log: Logbook,
   pub readonly journal: List<Entry> = [],
 }
+  // She never has two of a find, and nothing takes one away once it's safe.
+  claim every curio: Curio { copies(@carried, curio) + copies(@safe, curio) <= 1 }
+  claim every method {
+    every curio in old @safe { @safe.has(curio) }
+  }
+
+  // Only a step can make a find safe, and only a step or a rescue can change her bag.
+  claim every pub method except [advance] { @safe == old @safe }
+  claim every pub method except [advance, rescue] { @carried == old @carried }
+
+spec fn copies(curios: [Curio], curio: Curio) -> Int { curios.count(other => other == curio) }
 
 pub fn Expedition.new(moon: Moon) -> Expedition {
   claim result.explorer == Explorer { spot: moon.lander(), hour: 0, charge: full_charge }
+  claim result.carried.is_empty() and result.safe.is_empty()
 
   Expedition { explorer: Explorer { spot: moon.lander(), hour: 0 }, log: Logbook(moon) }
 }
@@ -47,6 +59,17 @@ pub fn Expedition.advance(edit self, moon: Moon) {
     @preview(moon)[ahead] == (old self).preview(moon)[ahead + 1]
   }
 
+  // She gets a find by standing on it, and it's safe once she stands on a refuge. Arriving with an
+  // empty suit doesn't count. Either way, she keeps all that she had.
+  claim every curio: Curio {
+    has_it =
+      old @carried.has(curio) or old @safe.has(curio) or stands_on_find(moon, @explorer, curio)
+    is_safe = old @safe.has(curio) or (has_it and stands_on_refuge(moon, @explorer))
+    @safe.has(curio) == is_safe and @carried.has(curio) == (has_it and not is_safe)
+  }
+
+  claim if @explorer.charge == 0 { @log == old @log }
+
   move = @plan.remove(0)
   @explorer = @explorer.step(moon.almanac, move)
   @journal.push(:step(move))
@@ -54,6 +77,14 @@ pub fn Expedition.advance(edit self, moon: Moon) {
 
   @log.record(moon, move, @explorer.spot)
   @handle_finds(moon)
+}
+
+spec fn stands_on_find(moon: Moon, explorer: Explorer, curio: Curio) -> Bool {
+  explorer.charge > 0 and moon.finds.first_where(find => find.spot == explorer.spot)?.curio == curio
+}
+
+spec fn stands_on_refuge(moon: Moon, explorer: Explorer) -> Bool {
+  explorer.charge > 0 and any refuge in moon.refuges { refuge.spot == explorer.spot }
 }
 
 fn Expedition.handle_finds(edit self, moon: Moon) {
@@ -71,6 +102,8 @@ pub fn Expedition.progress(self, find: Find) -> Progress {
 }
 
 pub fn Expedition.is_complete(self, moon: Moon) -> Bool {
+  claim result == every find in moon.finds { @safe.has(find.curio) }
+
   moon.finds.all(find => @progress(find) == :safe)
 }
 
@@ -82,7 +115,10 @@ pub fn Expedition.rescue(edit self, moon: Moon) {
   // Every find's tested route begins like this, so no game becomes impossible to finish.
   claim @explorer.spot == moon.lander() and @explorer.charge == full_charge
   claim @explorer.hour % hours_per_day == 0
-  claim @safe == old @safe
+  claim @safe == old @safe and @carried.is_empty()
+  claim if old @explorer.hour >= 0 {
+    hours_per_day < @explorer.hour - old @explorer.hour <= 2 * hours_per_day
+  }
 
   @explorer = Explorer {
     spot: moon.lander(),

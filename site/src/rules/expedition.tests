@@ -1,4 +1,4 @@
-import ./helpers { at, small_moon }
+import ./helpers { almanac_where, at, small_moon }
 
 fn walk(edit expedition: Expedition, moon: Moon, moves: [Move]) {
   expedition.plan = moves
@@ -33,6 +33,30 @@ test "a rescue puts back what she carried, and isn't a crossing" {
   expect expedition.progress(moon.finds[1]) == :hidden and expedition.plan.is_empty()
   walk(edit expedition, moon, [:wait])
   expect expedition.log.crossings.size == 1
+}
+
+// Seven steps in lasting shadow leave her 3, and the eighth takes that.
+test "a find that she reaches with her last charge stays where it is" {
+  (waits, charge, progress) = each((5, 3, Progress.carried), (6, 0, Progress.hidden))
+  moon = small_moon()
+  var expedition = Expedition(moon)
+  walk(edit expedition, moon, [:east] + List.filled(waits, Move.wait) + [:east])
+  expect expedition.explorer.spot == moon.finds[0].spot and expedition.explorer.charge == charge
+  expect expedition.progress(moon.finds[0]) == progress
+}
+
+// The Knoll is dark, so the step onto it is her eighth in the dark if she waits three hours.
+test "a refuge that she reaches with her last charge saves nothing, and isn't logged" {
+  (waits, has_arrived) = each((2, true), (3, false))
+  moon = Moon { ..small_moon(), almanac: almanac_where((spot, _) => spot == at(39, 50)) }
+  var expedition = Expedition(moon)
+  walk(edit expedition, moon, [:east, :east])
+  walk(edit expedition, moon, List.filled(waits, Move.wait) + [:southwest, :southwest, :south])
+  expect expedition.explorer.spot == moon.refuges[1].spot
+  expect expedition.explorer.is_stranded() != has_arrived
+  expect expedition.progress(moon.finds[0]) == if has_arrived { :safe } else { :carried }
+  expect expedition.log.refuges.has(moon.refuges[1]) == has_arrived
+  expect expedition.log.crossings.is_empty() != has_arrived
 }
 
 test "a journal replays to the same expedition" (legs: List<(Move, u8)>) {
