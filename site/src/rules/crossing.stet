@@ -2,16 +2,28 @@
 import ./almanac { Almanac }
 import ./explorer { Explorer, walked }
 import ./places { Refuge }
-import ./spot { Move }
+import ./spot { Move, end_of }
 import ./sun { hours_per_day }
 
-pub data Crossing { from: Refuge, to: Refuge, moves: List<Move>, is_open_at: List<Bool> }
+pub type Crossing {
+  pub readonly from: Refuge,
+  pub readonly to: Refuge,
+  pub readonly moves: List<Move>,
+  pub readonly is_open_at: List<Bool>,
+}
+  claim @from != @to and end_of(@from.spot, @moves) == @to.spot
 
 // It's open at an hour if a full suit that sets out then, and makes the same moves, gets across.
 pub fn Crossing.new(almanac: Almanac, from: Refuge, to: Refuge, moves: [Move]) -> Crossing {
+  proved require from != to and end_of(from.spot, moves) == to.spot
+  claim result.from == from and result.to == to and result.moves == moves
   claim every hour in 0..hours_per_day {
-    result.is_open_at[hour]
-      == (walked(almanac, Explorer { spot: from.spot, hour }, moves).charge > 0)
+    arrival = walked(almanac, Explorer { spot: from.spot, hour }, moves)
+    if result.is_open_at[hour] {
+      arrival.charge > 0 and arrival.spot == to.spot
+    } else {
+      arrival.charge == 0
+    }
   }
 
   is_open_at = List.filled_by(hours_per_day, hour => {

@@ -16,3 +16,18 @@ test "a window can run on into the next day" { expect eastward(0, 30).windows() 
 test "a walk along the shore never closes" {
   expect eastward(0, 9).is_open_at == List.filled(60, true) and eastward(0, 9).windows().is_empty()
 }
+
+test "the windows list each open hour once, and no other" (bits: u64) {
+  open_hours = List.filled_by(hours_per_day, hour => hour).filter(hour => ((bits >> hour) & 1) == 1)
+  crossing = Crossing {
+    ..eastward(0, 1),
+    is_open_at: List.filled_by(hours_per_day, hour => open_hours.has(hour)),
+  }
+
+  listed = crossing.windows().flat_map(((first, last)) => {
+    List.filled_by((last - first).floor_mod(hours_per_day) + 1, i => (first + i) % hours_per_day)
+  })
+
+  never_closes = open_hours.size == hours_per_day
+  expect listed.sorted() == if never_closes { [] } else { open_hours }
+}

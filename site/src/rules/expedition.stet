@@ -24,6 +24,9 @@ pub type Expedition {
   pub readonly log: Logbook,
   pub readonly journal: List<Entry> = [],
 }
+  // The log misses none of her moves, so its crossings are walks that she really made.
+  claim @explorer.charge == 0 or @log.position() == @explorer.spot
+
   // She never has two of a find, and nothing takes one away once it's safe.
   claim every curio: Curio { copies(@carried, curio) + copies(@safe, curio) <= 1 }
   claim every method {

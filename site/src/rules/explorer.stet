@@ -1,6 +1,6 @@
 // The explorer and her suit: what one step does, and what a list of them will do.
 import ./almanac { Almanac, Light }
-import ./spot { Move, Spot }
+import ./spot { Move, Spot, end_of }
 import ./sun { hours_per_day }
 
 pub const full_charge = 24
@@ -44,6 +44,7 @@ pub fn Explorer.step(self, almanac: Almanac, move: Move) -> Explorer {
 // Where she really is once she has taken these steps, one after another.
 pub spec fn walked(almanac: Almanac, start: Explorer, moves: [Move]) -> Explorer {
   claim if start.hour + moves.size <= Int.max_value() { result.hour <= start.hour + moves.size }
+  claim if result.charge > 0 { result.spot == end_of(start.spot, moves) }
 
   last = moves.last() else return start
   walked(almanac, start, moves[..moves.size - 1]).step(almanac, last)

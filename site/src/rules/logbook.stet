@@ -2,7 +2,7 @@
 import ./crossing { Crossing }
 import ./moon { Moon }
 import ./places { Refuge, Shadow }
-import ./spot { Move, Spot, map_miles, spot_count }
+import ./spot { Move, Spot, end_of, map_miles, spot_count }
 
 pub const miles_of_sight = 10
 
@@ -13,6 +13,9 @@ pub type Logbook {
   last_refuge: Refuge,
   moves_since: List<Move> = [],
 }
+
+// Where the moves that have been recorded leave her.
+pub spec fn Logbook.position(self) -> Spot { end_of(@last_refuge.spot, @moves_since) }
 
 pub fn Logbook.new(moon: Moon) -> Logbook {
   lander = moon.refuges[0]
@@ -28,6 +31,9 @@ pub fn Logbook.new(moon: Moon) -> Logbook {
 
 // Records a move, which ended at `spot`.
 pub fn Logbook.record(edit self, moon: Moon, move: Move, spot: Spot) {
+  proved require spot == @position().after(move)
+  claim @position() == spot
+
   @chart_around(spot)
   @moves_since.push(move)
   refuge = moon.refuge_at(spot) else return

@@ -47,6 +47,12 @@ pub fn Spot.after(self, move: Move) -> Spot {
   Spot { x: (@x + move.dx).clamp(0, map_miles - 1), y: (@y + move.dy).clamp(0, map_miles - 1) }
 }
 
+// Where these moves lead, whatever the light.
+pub spec fn end_of(start: Spot, moves: [Move]) -> Spot {
+  last = moves.last() else return start
+  end_of(start, moves[..moves.size - 1]).after(last)
+}
+
 pub fn Spot.steps_to(self, other: Spot) -> Int { max((other.x - @x).abs(), (other.y - @y).abs()) }
 
 pub fn Spot.squared_distance(self, other: Spot) -> Int {
