@@ -2,6 +2,7 @@
 import site
 import widgets/dialog
 import widgets/toasts
+import ./rules/expedition { Expedition }
 import ./state/game
 import ./views/guide { Guide }
 import ./views/keys
@@ -14,6 +15,15 @@ import ./views/timeline { Timeline }
 import ./views/tools { MapTools }
 
 const config = site.Config { wasm: ["site/src/engine"] }
+
+// Whatever handler is added, she only takes a step in a walk, or as a save is replayed.
+claim never uses Expedition.advance except [game.walk, Expedition.replay]
+
+// Otherwise, only the rover, a landing or a save can move her.
+claim never uses Expedition.rescue except [game.call_rover, Expedition.replay]
+claim never uses Expedition.new except [game.resumed]
+claim never uses game.restore except [game.land_on, game.follow_other_tab]
+claim never uses game.land_on except [MoonMenu]
 
 view Page() {
   <main class="game dark" on.keydown={keys.press(event)}>

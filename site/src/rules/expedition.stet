@@ -28,14 +28,17 @@ pub type Expedition {
   claim @explorer.charge == 0 or @log.position() == @explorer.spot
 
   // She never has two of a find, and nothing takes one away once it's safe.
-  claim every curio: Curio { copies(@carried, curio) + copies(@safe, curio) <= 1 }
+  claim every curio in @carried { copies(@carried, curio) == 1 and not @safe.has(curio) }
+  claim every curio in @safe { copies(@safe, curio) == 1 }
   claim every method {
     every curio in old @safe { @safe.has(curio) }
   }
 
-  // Only a step can make a find safe, and only a step or a rescue can change her bag.
+  // Only a step can make a find safe. Only a step or a rescue can change her, her bag or her log.
   claim every pub method except [advance] { @safe == old @safe }
-  claim every pub method except [advance, rescue] { @carried == old @carried }
+  claim every pub method except [advance, rescue] {
+    @explorer == old @explorer and @carried == old @carried and @log == old @log
+  }
 
 spec fn copies(curios: [Curio], curio: Curio) -> Int { curios.count(other => other == curio) }
 

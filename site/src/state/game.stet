@@ -21,6 +21,11 @@ live saved = storage.slot("expedition", Saved {}, on.outside_change: follow_othe
 pub var moon = engine.make_moon(@saved.value.moon)
 pub var expedition = resumed(@moon, @saved.value.journal)
 
+// Playing runs the preview forward, and only walking spends her time.
+type Activity = idle | playing | walking
+
+var activity = Activity.idle
+
 // How far into the future the map is looking.
 pub var hours_ahead = 0
 
@@ -30,8 +35,8 @@ var leg_sizes = List<Int>()
 pub live is_first_visit = @saved.found is none
 pub live preview = @expedition.preview(@moon)
 pub live plan_end = @preview[@preview.size - 1]
-pub live is_walking = walk.running
-pub live is_playing = play.running
+pub live is_walking = @activity == :walking
+pub live is_playing = @activity == :playing
 
 // A wait lasts from the end of the plan to the hour that's shown, or else for an hour.
 pub live hours_to_wait = max(@hours_ahead - @expedition.plan.size, 1)
@@ -64,9 +69,27 @@ pub fn land_on(number: MoonNumber) {
   save()
 }
 
-pub fn plan_wait() { add_leg(List.filled(@hours_to_wait, Move.wait)) }
+// Her place, hour, charge, finds and log are as they were.
+spec fn leaves_her_alone(was: Expedition, now: Expedition) -> Bool {
+  now.explorer == was.explorer
+    and now.carried == was.carried
+    and now.safe == was.safe
+    and now.log == was.log
+}
 
-pub fn plan_to(spot: Spot) { add_leg(@plan_end.spot.line_to(spot)) }
+spec fn starts_no_walk(was: Activity, now: Activity) -> Bool { now != :walking or was == :walking }
+
+pub fn plan_wait() {
+  claim leaves_her_alone(old @expedition, @expedition) and starts_no_walk(old @activity, @activity)
+
+  add_leg(List.filled(@hours_to_wait, Move.wait))
+}
+
+pub fn plan_to(spot: Spot) {
+  claim leaves_her_alone(old @expedition, @expedition) and starts_no_walk(old @activity, @activity)
+
+  add_leg(@plan_end.spot.line_to(spot))
+}
 
 // There's no planning past the point where her suit would be empty.
 fn add_leg(moves: [Move]) {
@@ -76,28 +99,40 @@ fn add_leg(moves: [Move]) {
 }
 
 pub fn undo_leg() {
+  claim leaves_her_alone(old @expedition, @expedition) and starts_no_walk(old @activity, @activity)
+
   size = @leg_sizes.pop() else return
 
   // She may have walked some of that leg already.
   set_plan(@expedition.plan[..max(@expedition.plan.size - size, 0)])
 }
 
-pub fn clear_plan() { set_plan([]) }
+pub fn clear_plan() {
+  claim leaves_her_alone(old @expedition, @expedition) and starts_no_walk(old @activity, @activity)
+
+  set_plan([])
+}
+
+pub fn ask_for_route(find: Find) {
+  if plan_route(find) {
+    save()
+  } else {
+    toasts.show("The lander can find no safe route from here.", kind: :warning)
+  }
+}
 
 // Replaces the plan with a route that fetches a find, unless she has it already, and ends at a
-// refuge.
-pub fn ask_for_route(find: Find) {
+// refuge. Returns false if there's none.
+fn plan_route(find: Find) -> Bool {
+  claim leaves_her_alone(old @expedition, @expedition) and starts_no_walk(old @activity, @activity)
+
   explorer = @expedition.explorer
   target = if @expedition.progress(find) == :hidden { find.spot } else { explorer.spot }
-  route = engine.find_route(@moon.almanac, explorer, target, @homes) else {
-    toasts.show("The lander can find no safe route from here.", kind: :warning)
-    return
-  }
-
+  route = engine.find_route(@moon.almanac, explorer, target, @homes) else return false
   if route != @expedition.plan { @expedition.count_hint() }
   @leg_sizes = [route.size]
   set_plan(route)
-  save()
+  true
 }
 
 // A changed plan stops her, so that she never walks one that the player hasn't seen.
@@ -107,33 +142,37 @@ fn set_plan(take moves: List<Move>) {
 }
 
 pub fn look_ahead(hours: Int) {
-  walk.stop()
-  play.stop()
+  claim leaves_her_alone(old @expedition, @expedition) and starts_no_walk(old @activity, @activity)
+
+  @activity = :idle
   @hours_ahead = hours.clamp(0, @furthest_ahead)
 }
 
 pub fn play_or_pause() {
-  if play.running { play.stop() } else { play() }
+  claim leaves_her_alone(old @expedition, @expedition) and starts_no_walk(old @activity, @activity)
+
+  @activity = if @activity == :playing { :idle } else { :playing }
 }
 
-action play() {
-  skip if running
+task play {
+  run while @is_playing
 
-  walk.stop()
   if @hours_ahead == @furthest_ahead { @hours_ahead = 0 }
   while @hours_ahead < @furthest_ahead {
     await sleep(step_time)
     @hours_ahead += 1
   }
+
+  @activity = :idle
 }
 
 pub action walk_or_stop() {
   skip if running
 
-  if walk.running {
-    walk.stop()
+  if @is_walking {
+    @activity = :idle
   } else if not @expedition.plan.is_empty() and not @expedition.explorer.is_stranded() {
-    if not @plan_end.is_stranded() or await accepts_stranding() { walk() }
+    if not @plan_end.is_stranded() or await accepts_stranding() { @activity = :walking }
   }
 }
 
@@ -156,10 +195,8 @@ pub fn call_rover() {
   toasts.show("She wakes at the lander, with a full suit.")
 }
 
-action walk() {
-  skip if running
-
-  play.stop()
+task walk {
+  run while @is_walking
 
   // The sun needs a moment to swing back to the present.
   if replace(edit @hours_ahead, 0) > 1 { await sleep(step_time * 2) }
@@ -167,8 +204,10 @@ action walk() {
     await sleep(step_time)
     was_complete = @expedition.is_complete(@moon)
     take_step()
-    if @expedition.is_complete(@moon) and not was_complete { return }
+    if @expedition.is_complete(@moon) and not was_complete { break }
   }
+
+  @activity = :idle
 }
 
 fn take_step() {

@@ -72,5 +72,20 @@ test "playing runs through a day without spending any of it, and can be paused" 
   tab.click("Play the coming light")
   wait(9s)
   expect tab.value("Hours ahead") == "60"
+  expect tab.attribute("Play the coming light", "aria-pressed") == "false"
   expect suit(tab) == "Day 1, hour 0 | Charge 24 / 24 | In sunlight, +1 a step"
+}
+
+test "playing the light stops her walk, and walking stops the light" {
+  set_time_limit(120s)
+  tab = begin()
+  click_map(tab, 8, -2)
+  tab.click("Walk")
+  wait(800ms)
+  tab.click("Play the coming light")
+  wait(1600ms)
+  expect text_of(tab, ".clock") == "Day 1, hour 3" and tab.value("Hours ahead") == "10"
+  walk(tab)
+  wait(1s)
+  expect text_of(tab, ".clock") == "Day 1, hour 8" and tab.value("Hours ahead") == "0"
 }
