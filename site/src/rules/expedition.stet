@@ -44,7 +44,7 @@ spec fn copies(curios: [Curio], curio: Curio) -> Int { curios.count(other => oth
 
 pub fn Expedition.new(moon: Moon) -> Expedition {
   claim result.explorer == Explorer { spot: moon.lander(), hour: 0, charge: full_charge }
-  claim result.carried.is_empty() and result.safe.is_empty()
+  claim result.carried.is_empty() and result.safe.is_empty() and result.journal.is_empty()
 
   Expedition { explorer: Explorer { spot: moon.lander(), hour: 0 }, log: Logbook(moon) }
 }
@@ -75,6 +75,7 @@ pub fn Expedition.advance(edit self, moon: Moon) {
   }
 
   claim if @explorer.charge == 0 { @log == old @log }
+  claim @journal == old @journal + [:step(old @plan[0])]
 
   move = @plan.remove(0)
   @explorer = @explorer.step(moon.almanac, move)
@@ -122,6 +123,7 @@ pub fn Expedition.rescue(edit self, moon: Moon) {
   claim @explorer.spot == moon.lander() and @explorer.charge == full_charge
   claim @explorer.hour % hours_per_day == 0
   claim @safe == old @safe and @carried.is_empty()
+  claim @journal == old @journal + [:rescue]
   claim if old @explorer.hour >= 0 {
     hours_per_day < @explorer.hour - old @explorer.hour <= 2 * hours_per_day
   }
@@ -137,10 +139,18 @@ pub fn Expedition.rescue(edit self, moon: Moon) {
   @journal.push(:rescue)
 }
 
-pub fn Expedition.count_hint(edit self) { @journal.push(:hint) }
+pub fn Expedition.count_hint(edit self) {
+  // A replay refuses a hint that's given to an empty suit, so one would ruin her save.
+  proved require not @explorer.is_stranded()
+  claim @journal == old @journal + [:hint]
+
+  @journal.push(:hint)
+}
 
 // Returns none if the journal tells of something that couldn't have happened.
 pub fn Expedition.replay(moon: Moon, journal: [Entry]) -> Expedition? {
+  claim if result is some(resumed) { resumed.journal == journal and resumed.plan.is_empty() }
+
   var expedition = Expedition(moon)
   for entry in journal {
     if expedition.explorer.is_stranded() != (entry == :rescue) { return none }

@@ -65,6 +65,7 @@ test "a journal replays to the same expedition" (legs: List<(Move, u8)>) {
   for (move, steps) in legs {
     walk(edit expedition, moon, List.filled(steps % 10, move))
     if expedition.explorer.is_stranded() { expedition.rescue(moon) }
+    if steps % 3 == 0 { expedition.count_hint() }
   }
 
   expect Expedition.replay(moon, expedition.journal) == expedition

@@ -9,6 +9,7 @@ import ../rules/finds { Find }
 import ../rules/moon { Moon, MoonNumber }
 import ../rules/outlook { hours_covered }
 import ../rules/spot { Move, Spot }
+import ../rules/trips { gets_there_and_back }
 import ./news
 
 pub const step_time = 150ms
@@ -43,9 +44,8 @@ pub live hours_to_wait = max(@hours_ahead - @expedition.plan.size, 1)
 
 // Whether the plan leaves her some charge, but too little to reach a refuge and stay there.
 pub live is_dead_end =
-  not @plan_end.is_stranded() and not engine.can_get_home(@moon.almanac, @plan_end, @homes)
+  not @plan_end.is_stranded() and not engine.can_get_home(@moon.almanac, @plan_end, homes(@moon))
 
-live homes = @moon.refuges.map(refuge => refuge.spot)
 live furthest_ahead = hours_covered(@expedition.plan.size)
 
 fn resumed(site: Moon, journal: [Entry]) -> Expedition {
@@ -121,19 +121,36 @@ pub fn ask_for_route(find: Find) {
   }
 }
 
-// Replaces the plan with a route that fetches a find, unless she has it already, and ends at a
-// refuge. Returns false if there's none.
+// Replaces the plan with a hint, or returns false if there's none to give.
 fn plan_route(find: Find) -> Bool {
   claim leaves_her_alone(old @expedition, @expedition) and starts_no_walk(old @activity, @activity)
 
-  explorer = @expedition.explorer
-  target = if @expedition.progress(find) == :hidden { find.spot } else { explorer.spot }
-  route = engine.find_route(@moon.almanac, explorer, target, @homes) else return false
+  route = route_for(@moon, @expedition, find) else return false
   if route != @expedition.plan { @expedition.count_hint() }
   @leg_sizes = [route.size]
   set_plan(route)
   true
 }
+
+// A route that fetches a find, unless she has it already, and ends at a refuge.
+fn route_for(site: Moon, so_far: Expedition, find: Find) -> List<Move>? {
+  claim if result is some(moves) {
+    has_it = so_far.carried.has(find.curio) or so_far.safe.has(find.curio)
+    by_way_of = if has_it { so_far.explorer.spot } else { find.spot }
+    gets_there_and_back(
+      site.almanac,
+      so_far.explorer,
+      moves,
+      by_way_of,
+      site.refuges.map(refuge => refuge.spot),
+    )
+  }
+
+  target = if so_far.progress(find) == :hidden { find.spot } else { so_far.explorer.spot }
+  engine.find_route(site.almanac, so_far.explorer, target, homes(site))
+}
+
+fn homes(site: Moon) -> List<Spot> { site.refuges.map(refuge => refuge.spot) }
 
 // A changed plan stops her, so that she never walks one that the player hasn't seen.
 fn set_plan(take moves: List<Move>) {
