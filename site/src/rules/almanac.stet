@@ -64,6 +64,13 @@ pub fn Almanac.light(self, spot: Spot, hour: Int) -> Light {
   if (day & whole_day) == 0 { :lasting_shadow } else { :shadow }
 }
 
+// The claim of `Almanac.of` is only about the first day's sunlight. That decides all the rest.
+pub proof fn the_first_day_decides(almanac: Almanac, spot: Spot, hour: Int) {
+  claim almanac.light(spot, hour) == almanac.light(spot, hour.floor_mod(hours_per_day))
+  claim (almanac.light(spot, hour) == :lasting_shadow)
+    == every other in 0..hours_per_day { almanac.light(spot, other) != :sunlight }
+}
+
 pub fn Almanac.is_always_dark(self, spot: Spot) -> Bool {
   claim if result {
     every hour: Int { @light(spot, hour) == :lasting_shadow }

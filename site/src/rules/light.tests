@@ -1,3 +1,4 @@
+import math { pi }
 import ./sun { bearing, elevation, heights_per_sample, hours_per_day }
 
 fn is_lit(relief: Relief, hour: Int, x: Int, y: Int) -> Bool {
@@ -34,4 +35,16 @@ test "a shadow swings clockwise through every hour, and keeps its length" {
 test "the skyline is the slope up to the block, or level where there's none" {
   expect skyline(sundial(), Sun.at(0.0), 20, 25) == heights_per_sample * parts / 4
   expect skyline(sundial(), Sun.at(30.0), 20, 25) == 0
+}
+
+// Most rays pass between samples, so this also tries how heights are read there.
+test "on a tilted plain, the skyline is the plain's own slope toward the sun, at every hour" {
+  plain = Relief(41, (x, y) => u16(4000 + 90 * x - 40 * y))
+  for hour in 0..60 {
+    angle = F64(hour) * 6.0 * pi / 180.0
+    slope = max(90.0 * angle.sin() + 40.0 * angle.cos(), 0.0) / F64(heights_per_sample)
+    sun = Sun.at(F64(hour))
+    expect (F64(skyline(plain, sun, 20, 21)) / F64(sun.drop) - slope / 0.08).abs() < 0.01
+    expect is_lit(plain, hour, 20, 21) == (slope < 0.08)
+  }
 }
