@@ -6,13 +6,15 @@ It's a web page that draws on a 2D canvas, written in Stet. Stet's pages are exp
 
     stet run --watch    # serves the page, and needs Node 22.15 or later
     stet test           # the page's own tests need Chromium
+    stet test --scripts # also plays 99 moons
     stet prove
+    slow/every_moon.sh  # plays all 9,999, in over half an hour
 
 ## How to play
 
 - **Look ahead.** Drag the sun along the timeline, and the map shows the light at that hour. The timeline has her skyline, which hides the sun when she'd be in shadow, and a bar for her charge.
 - **Plan.** Click or tap the map to add a straight leg. Wait fills the time up to the hour that you're looking at. Time stands still until you press Walk.
-- **Mind the suit.** It holds 24. A step, or a wait, takes an hour. It gives 1 if it ends in sunlight, and takes 2 in shadow or 3 in lasting shadow. If the suit runs out, a rover takes her to the lander, which costs more than a day and the finds in her bag.
+- **Mind the suit.** It holds 24. A step, or a wait, takes an hour. It gives 1 if it ends in sunlight, and takes 2 in shadow or 3 in lasting shadow. If the suit runs out, a rover takes her to the lander, which costs more than a day and the finds in her bag. She has to arrive with some charge left: a step that empties the suit picks up no find, and reaches no refuge.
 - **Read her log.** It lists her finds, refuges and lasting shadows, and her quickest crossing each way between two refuges, with the hours when it's open. Chart draws it as a map. Hint plans a whole trip, and is counted at the end.
 
 Drag to pan, and scroll or pinch to zoom. "How to play" lists the keys. The browser keeps one expedition, but not a plan that she hasn't walked yet. There are 9,999 moons, each made from its number.
@@ -20,12 +22,13 @@ Drag to pan, and scroll or pinch to zoom. "How to play" lists the keys. The brow
 ## The rules, and how they're kept
 
 **A spot is lit only when the sun clears its own horizon.**
-- Proved: at each hour, a spot is lit exactly when all the ground toward the sun is lower, as seen from there, than the sun is. The skyline's slope agrees. The horizon is measured along the sun's nearest ray, which passes within a sixteenth of a mile of the spot's middle, and it ends at the edge of the map.
-- Only tested: where the sun is at each hour, and how heights are read between samples, both of which the proof shares with the code. Also that the picture is bright on just the lit spots, which is checked for every spot and hour of moon 1.
+- Proved: at each hour, a spot is lit exactly when all the ground toward the sun is lower, as seen from there, than the sun is. The skyline's slope agrees. The horizon is measured along the sun's nearest ray, which passes within a sixteenth of a mile of the spot's middle, and it ends at the edge of the map. Every day has the same light, and a spot is in lasting shadow exactly when it's lit at no hour.
+- Only tested: where the sun is at each hour, and how heights are read between samples, both of which the proof shares with the code. Also that the picture is bright on just the lit spots, which is checked for every spot and hour of moon 1, and that it changes when she lands on another moon.
 
 **The preview always matches what happens.**
-- Proved: each step that she takes gives the place, hour and charge that the preview had for it, and leaves the rest of the preview as it was.
-- Only tested: that the map, the timeline and the words show that preview.
+- Proved: each step that she takes gives the place, hour and charge that the preview had for it, and leaves the rest of the preview as it was. The hours that the timeline is given begin with that same preview, each with the light that she'd be in.
+- Proved: adding a leg or a wait, Undo, Clear, looking ahead, pressing Play and planning a hint all leave her place, hour, charge, finds and log alone, and none sets her walking. The compiler also checks that no handler has her take a step, except in a walk or as a save is replayed. These rest on Stet's experimental model of a page.
+- Only tested: that the map, the timeline and the words show that preview, and that each control calls the right function. Also that she's left alone while the light plays on, and as a hint is saved.
 
 **Charge is gained and spent in whole units per step.**
 - Proved: a step takes an hour, and changes her charge by the whole number for the light where it ends, within 0 to 24. The dark always costs something, sunlight never does, and an empty suit goes nowhere.
@@ -33,14 +36,26 @@ Drag to pan, and scroll or pinch to zoom. "How to play" lists the keys. The brow
 
 **Finds are placed only where a tested route gets there and back.**
 - Checked for every find, as its moon is made: a search proposes a route, and the page walks it with her own steps. Ground that hasn't room for eight such finds is thrown away.
-- Proved: no find escapes that check. Each lies where the sun never shines, and its route leaves the lander at hour 0 with a full suit, reaches it, and returns without running out. A rescue puts her back in that position, and a route works alike on any day. A hint passes the same check, from where she stands to a refuge where she can wait a day.
-- Only tested: that the search finds the routes that exist, and so that making a moon ever finishes. The tests make three moons. The search looks three days ahead, and the warning that a plan leaves no way to safety rests on it.
+- Proved: no find escapes that check. Each lies where the sun never shines, and its route leaves the lander at hour 0 with a full suit, reaches it, and returns without running out. A rescue puts her back in that position, and a route works alike on any day. A hint passes the same check: it goes from where she stands, by way of its find unless she has that, to a refuge where she can wait a day.
+- Only tested: that the search finds the routes that exist, and so that making a moon ever finishes. slow/every_moon.sh makes all 9,999, finds a route to each refuge and back, and finishes each moon by its hints, in the log's order. The gate does that for 99 of them. The search looks three days ahead, and the warning that a plan leaves no way to safety rests on it.
 
-It's also proved that a crossing is marked open at just the hours when a full suit could repeat its moves. Recording those moves and wording the hours are only tested, as are the rest of the log, the chart, saving and the controls.
+**A find is only safe once she has stood on it, and then on a refuge.**
+- Proved: she starts with none. A step gives her a find exactly when it ends on that find with some charge left, and makes her bag safe exactly when it ends on a refuge with some charge left. Walking never loses one, and she never has two of one. A rescue empties her bag, and leaves what's safe. A moon is complete exactly when all its finds are safe.
+- Only tested, on every moon: that its finds are all different and in different places. Of two on one spot, she'd only get the first.
+
+**A crossing goes where it says, when it says.**
+- Proved: its moves lead from the first refuge that it names to the second. It's marked open at just the hours when a full suit could repeat them, and get there.
+- Only tested: that those are the very moves that she made, that the log keeps the quickest, and how the hours are worded.
+
+**A moon never changes, so a save goes on from where she was, and friends get the same moon.**
+- Proved: each step, rescue and counted hint adds just itself to the journal. A replay either refuses a journal or keeps all of it.
+- Only tested: that a replay gives back the same expedition. That's tried on generated walks, on every moon, and in the page on two whole expeditions that were saved in January 2027. Each moon's light, refuges, shadows and finds are compared with playtest/fingerprints.txt, whenever it's played by the scripts above.
+
+The rest of the log, the chart and the controls are only tested. That includes the ending, which puts the whole chart in the frame wherever she finishes.
 
 ## The code
 
-In site/src, rules/ has the game and its claims, with no vars or views. picture/ draws it, state/ has the vars, and views/ has the markup. engine.stet names the heavy work, which runs as Wasm. A save is a moon's number and a journal of steps, so a change to the terrain or the rules changes what an old save replays to.
+In site/src, rules/ has the game and its claims, with no vars or views. picture/ draws it, state/ has the vars, and views/ has the markup. engine.stet names the heavy work, which runs as Wasm. A save is a moon's number and a journal of steps, so a change to the terrain or the rules changes what an old save replays to. After one, run slow/every_moon.sh, whose program is in playtest/. If a fingerprint or a save in site/src/saves no longer matches, players' saves won't either, so mend the code and leave those files as they are.
 
 The page uses Stet's look, icons, dialog, toasts, tabs, shortcuts and extra/gestures. It leaves out these parts:
 - extra/zoomable enlarges its markup, but the marks on this map keep their size and the camera follows her. It uses the gestures underneath that part.

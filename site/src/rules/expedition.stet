@@ -24,7 +24,7 @@ pub type Expedition {
   pub readonly log: Logbook,
   pub readonly journal: List<Entry> = [],
 }
-  // The log misses none of her moves, so its crossings are walks that she really made.
+  // The moves in her log lead to where she is, which is what makes a crossing end at its refuge.
   claim @explorer.charge == 0 or @log.position() == @explorer.spot
 
   // She never has two of a find, and nothing takes one away once it's safe.
