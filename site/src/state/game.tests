@@ -42,6 +42,18 @@ test "another tab's save takes over, even in the middle of a walk" {
   expect suit(tab) == at_the_first_find and tab.is_disabled("Walk")
 }
 
+// A tab that's frozen, or in the back/forward cache, isn't told of another tab's saves.
+test "a tab that slept through a whole expedition doesn't save over it" {
+  set_time_limit(120s)
+  tab = begin()
+  tab.store(:local, "expedition", finished_moon_9999, is_heard: false)
+  tab.click("Wait 1 h")
+  walk(tab)
+  expect text_of(tab, ".clock, .moon-number") == "Day 11, hour 10 | Moon 9999"
+  tab.reload()
+  expect text_of(tab, ".clock, .moon-number") == "Day 11, hour 10 | Moon 9999"
+}
+
 test "a save that makes no sense starts a new expedition" {
   set_time_limit(120s)
   tab = begin()
