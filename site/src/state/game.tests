@@ -1,4 +1,4 @@
-import test_tabs { css, wait }
+import test_tabs { BrowserTab, css, wait }
 import ../player {
   begin, click_map, finished_moon_1, finished_moon_9999, resume, suit, text_of, walk,
 }
@@ -52,6 +52,68 @@ test "a tab that slept through a whole expedition doesn't save over it" {
   expect text_of(tab, ".clock, .moon-number") == "Day 11, hour 10 | Moon 9999"
   tab.reload()
   expect text_of(tab, ".clock, .moon-number") == "Day 11, hour 10 | Moon 9999"
+}
+
+// All that a player can do that's saved.
+type Deed = step | hint | rescue | landing
+
+fn do_deed(tab: BrowserTab, deed: Deed) {
+  match deed {
+    :step => {
+      tab.click("Wait 1 h")
+      walk(tab)
+    }
+    :hint => tab.click("Hint for Stillwater")
+    :rescue => tab.click("Call the rover")
+    :landing => {
+      tab.click("Another moon")
+      tab.click("Land")
+    }
+  }
+}
+
+// Twelve steps to the east empty her suit.
+fn journal_before(deed: Deed) -> List<Entry> {
+  List.filled(if deed == :rescue { 12 } else { 1 }, Entry.step(:east))
+}
+
+test "whatever is done in a tab that missed a save, that save stays, and the tab goes on from it" {
+  set_time_limit(5m)
+  deed = each(Deed.all)
+  tab = resume(json.encode(Saved { journal: journal_before(deed) }))
+  missed = json.encode(Saved { journal: List.filled(30, Entry.step(:wait)) })
+  tab.store(:local, "expedition", missed, is_heard: false)
+  do_deed(tab, deed)
+  wait(1s)
+  expect tab.stored(:local, "expedition") == missed
+  expect text_of(tab, ".clock, .moon-number") == "Day 1, hour 30 | Moon 1"
+  expect tab.is_disabled("Walk")
+
+  do_deed(tab, :step)
+  tab.reload()
+  expect text_of(tab, ".clock") == "Day 1, hour 31"
+}
+
+test "whatever is done while the storage is full still happens, and is saved once there's room" {
+  set_time_limit(5m)
+  (deed, after_two_steps) = each(
+    (Deed.step, "Day 1, hour 4 | Moon 1"),
+    (Deed.hint, "Day 1, hour 3 | Moon 1"),
+    (Deed.rescue, "Day 3, hour 2 | Moon 1"),
+    (Deed.landing, "Day 1, hour 2 | Moon 2"),
+  )
+
+  tab = resume(json.encode(Saved { journal: journal_before(deed) }))
+  tab.set_storage_full(true)
+  do_deed(tab, deed)
+  for is_full in [true, false] {
+    tab.set_storage_full(is_full)
+    for key in ["escape", "w", "g"] { tab.press(key) }
+    wait(1s)
+  }
+
+  tab.reload()
+  expect text_of(tab, ".clock, .moon-number") == after_two_steps
 }
 
 test "a save that makes no sense starts a new expedition" {
