@@ -58,10 +58,21 @@ fn restore(game: Saved) {
   clear_plan()
 }
 
-fn follow_other_tab() { restore(@saved.value) }
+// If the save has only been erased, there's nothing to follow, and her next step saves it again.
+fn follow_other_tab() { restore(@saved.found else return) }
 
-fn save() {
+// A frozen tab isn't told of other tabs' saves. If this one has missed any, it goes on from the
+// latest and returns false, and what has just been done here is dropped.
+fn save() -> ignorable Bool {
+  last_heard = copy @saved.value
+  @saved.read_again()
+  if @saved.found is some(latest) and latest != last_heard {
+    toasts.show("Her expedition has moved on in another tab, so this one has caught up.")
+    return false
+  }
+
   @saved.set(Saved { moon: @moon.number, journal: @expedition.journal })
+  true
 }
 
 pub fn land_on(number: MoonNumber) {
@@ -207,9 +218,8 @@ fn accepts_stranding() -> Bool {
 pub fn call_rover() {
   if not @expedition.explorer.is_stranded() { return }
   @expedition.rescue(@moon)
-  save()
   clear_plan()
-  toasts.show("She wakes at the lander, with a full suit.")
+  if save() { toasts.show("She wakes at the lander, with a full suit.") }
 }
 
 task walk {
@@ -230,7 +240,7 @@ task walk {
 fn take_step() {
   before = @expedition
   @expedition.advance(@moon)
-  save()
+  if not save() { return }
   lines = news.between(before, @expedition)
   if not lines.is_empty() { toasts.show(lines.join(" "), kind: :success) }
 }

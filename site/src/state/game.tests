@@ -1,4 +1,4 @@
-import test_tabs { BrowserTab, css, wait }
+import test_tabs { BrowserTab, css, open_tab, wait }
 import ../player {
   begin, click_map, finished_moon_1, finished_moon_9999, resume, suit, text_of, walk,
 }
@@ -87,7 +87,7 @@ test "whatever is done in a tab that missed a save, that save stays, and the tab
   wait(1s)
   expect tab.stored(:local, "expedition") == missed
   expect text_of(tab, ".clock, .moon-number") == "Day 1, hour 30 | Moon 1"
-  expect tab.is_disabled("Walk")
+  expect tab.is_disabled("Walk") and text_of(tab, ".toast").contains("moved on in another tab")
 
   do_deed(tab, :step)
   tab.reload()
@@ -114,6 +114,30 @@ test "whatever is done while the storage is full still happens, and is saved onc
 
   tab.reload()
   expect text_of(tab, ".clock, .moon-number") == after_two_steps
+}
+
+test "if the browser erases her save, she goes on, and is saved again" {
+  set_time_limit(120s)
+  tab = resume(json.encode(Saved { journal: [:step(:east)] }))
+  tab.store(:local, "expedition", none, is_heard: each(true, false))
+  do_deed(tab, :step)
+  tab.reload()
+  expect text_of(tab, ".clock") == "Day 1, hour 2"
+}
+
+test "two tabs that walk at once end up with the same expedition" {
+  set_time_limit(120s)
+  first = resume(json.encode(Saved {}))
+  second = open_tab("/")
+  second.set_frame_rate(2)
+  for (tab, key) in [(first, "left"), (second, "right")] {
+    for _ in 0..3 { tab.press(key) }
+  }
+
+  first.press("g")
+  second.press("g")
+  wait(3s)
+  expect first.screen() == second.screen() and text_of(first, ".clock") == "Day 1, hour 3"
 }
 
 test "a save that makes no sense starts a new expedition" {
