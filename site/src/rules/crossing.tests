@@ -1,4 +1,4 @@
-import ./helpers { at, two_shores }
+import ./helpers { almanac_where, at, two_shores }
 
 fn eastward(from_x: Int, miles: Int) -> Crossing {
   (from, to) =
@@ -15,6 +15,14 @@ test "a window can run on into the next day" { expect eastward(0, 30).windows() 
 
 test "a walk along the shore never closes" {
   expect eastward(0, 9).is_open_at == List.filled(60, true) and eastward(0, 9).windows().is_empty()
+}
+
+// Seven miles of lasting shadow leave her 3, and the far refuge is dark from hour 0 to hour 10. To
+// last there, she has to arrive as that night ends, or in time to gain 23 by the next.
+test "a crossing is closed at the hours when she'd get there only to run out" {
+  almanac = almanac_where((spot, hour) => spot == at(0, 5) or (spot == at(8, 5) and hour > 10))
+  (from, to) = (Refuge { name: "A", spot: at(0, 5) }, Refuge { name: "B", spot: at(8, 5) })
+  expect Crossing(almanac, from, to, List.filled(8, Move.east)).windows() == [(2, 32)]
 }
 
 test "the windows list each open hour once, and no other" (bits: u64) {
