@@ -26,6 +26,13 @@ pub fn Crossing.new(almanac: Almanac, from: Refuge, to: Refuge, moves: [Move]) -
     }
   }
 
+  // The log never sends her to a refuge where she'd run out.
+  claim every hour in 0..hours_per_day {
+    if result.is_open_at[hour] {
+      walked(almanac, Explorer { spot: from.spot, hour }, moves).can_wait_a_day(almanac)
+    }
+  }
+
   is_open_at = List.filled_by(hours_per_day, hour => {
     not Explorer { spot: from.spot, hour }.forecast(almanac, moves)[moves.size].is_stranded()
   })
