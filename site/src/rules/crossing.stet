@@ -13,7 +13,8 @@ pub type Crossing {
 }
   claim @from != @to and end_of(@from.spot, @moves) == @to.spot
 
-// It's open at an hour if a full suit that sets out then, and makes the same moves, gets across.
+// It's open at an hour if a full suit that sets out then, and makes the same moves, gets across
+// with enough charge to stay.
 pub fn Crossing.new(almanac: Almanac, from: Refuge, to: Refuge, moves: [Move]) -> Crossing {
   proved require from != to and end_of(from.spot, moves) == to.spot
   claim result.from == from and result.to == to and result.moves == moves
@@ -22,7 +23,7 @@ pub fn Crossing.new(almanac: Almanac, from: Refuge, to: Refuge, moves: [Move]) -
     if result.is_open_at[hour] {
       arrival.charge > 0 and arrival.spot == to.spot
     } else {
-      arrival.charge == 0
+      not arrival.can_wait_a_day(almanac)
     }
   }
 
@@ -34,14 +35,15 @@ pub fn Crossing.new(almanac: Almanac, from: Refuge, to: Refuge, moves: [Move]) -
   }
 
   is_open_at = List.filled_by(hours_per_day, hour => {
-    not Explorer { spot: from.spot, hour }.forecast(almanac, moves)[moves.size].is_stranded()
+    arrival = Explorer { spot: from.spot, hour }.forecast(almanac, moves)[moves.size]
+    arrival.can_wait_a_day(almanac)
   })
 
   Crossing { from, to, moves, is_open_at }
 }
 
 // The first and last hour of each run of open ones, which may go on into the next day. A crossing
-// that never closes has no runs.
+// that never closes, or never opens, has no runs.
 pub fn Crossing.windows(self) -> List<(Int, Int)> {
   var windows = List<(Int, Int)>()
   for first in 0..hours_per_day {

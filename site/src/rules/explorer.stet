@@ -64,7 +64,9 @@ pub fn Explorer.forecast(self, almanac: Almanac, moves: [Move]) -> List<Explorer
 // Even a refuge may be dark for a few hours, so just reaching one isn't always enough.
 pub fn Explorer.can_wait_a_day(self, almanac: Almanac) -> Bool {
   claim result == (walked(almanac, self, day_of_waiting).charge > 0)
+  claim if result { @charge > 0 }
 
+  proof if @charge == 0 { an_empty_suit_stays_empty(almanac, self, day_of_waiting, 0) }
   not @forecast(almanac, day_of_waiting)[day_of_waiting.size].is_stranded()
 }
 

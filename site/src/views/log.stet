@@ -103,7 +103,7 @@ view Crossings() {
   <p class="lead">
     <strong>"{@log.crossings.size} logged."</strong>
     " Walk from one refuge to another, and she works out when a full suit "
-    "could set out to do the same."
+    "could set out to do the same, with enough left to stay there."
   </p>
   <ul>
     for i, crossing in @log.crossings key i { <CrossingEntry crossing={crossing}/> }
