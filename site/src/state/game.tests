@@ -150,6 +150,15 @@ test "a save that makes no sense starts a new expedition" {
   expect text_of(tab, ".clock") == "Day 1, hour 0"
 }
 
+const lost_notice = "Her saved expedition couldn't be resumed, so she has started afresh."
+
+test "a save that can't be replayed isn't dropped without a word" {
+  set_time_limit(120s)
+  tab = resume(`{"moon":1,"journal":[{"step":"east"},"rescue"]}`)
+  wait(1s)
+  expect tab.is_visible(lost_notice)
+}
+
 // She's in the dark with a find in her bag, so even one stray hour would show.
 test "planning, looking ahead and asking for a hint leave her as she is, and so does a reload" {
   set_time_limit(120s)
