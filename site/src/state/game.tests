@@ -159,6 +159,37 @@ test "a save that can't be replayed isn't dropped without a word" {
   expect tab.is_visible(lost_notice)
 }
 
+test "any save is either resumed, or else reported and kept" {
+  set_time_limit(5m)
+  (save, hour, is_lost) = each(
+    (json.encode(Saved {}), 0, false),
+    (json.encode(Saved { journal: journal_before(:rescue) }), 12, false),
+    (json.encode(Saved { journal: journal_before(:rescue) + [:step(:west)] }), 0, true),
+    (`{"moon":1,"journal":[{"step":"up"}]}`, 0, true),
+    (finished_moon_1[..500], 0, true),
+  )
+
+  tab = resume(save)
+  wait(10s)
+  expect text_of(tab, ".clock") == "Day 1, hour {hour}" and tab.is_visible(lost_notice) == is_lost
+  if not is_lost { return }
+
+  if tab.is_visible("Step outside") { tab.click("Step outside") }
+  for key in ["w", "g"] { tab.press(key) }
+  wait(1s)
+  expect tab.stored(:local, "expedition") == json.encode(Saved { journal: [:step(:wait)] })
+  expect tab.stored_keys(:local).any(key => tab.stored(:local, key) == save)
+}
+
+test "another tab's save that can't be replayed is reported and kept too" {
+  set_time_limit(120s)
+  (tab, save) = (begin(), json.encode(Saved { journal: [:rescue] }))
+  tab.store(:local, "expedition", save)
+  do_deed(tab, :step)
+  expect tab.is_visible(lost_notice)
+  expect tab.stored_keys(:local).any(key => tab.stored(:local, key) == save)
+}
+
 // She's in the dark with a find in her bag, so even one stray hour would show.
 test "planning, looking ahead and asking for a hint leave her as she is, and so does a reload" {
   set_time_limit(120s)
