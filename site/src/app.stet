@@ -26,7 +26,7 @@ claim never uses game.restore except [game.land_on, game.follow_other_tab]
 claim never uses game.land_on except [MoonMenu]
 
 // Nothing gets around `save`, which has to look out for what other tabs have saved.
-claim never uses Storage.set except [game.save]
+claim never uses Storage.set except [game.save, game.report_lost_save]
 
 view Page() {
   <main class="game dark" on.keydown={keys.press(event)}>

@@ -59,7 +59,26 @@ fn restore(game: Saved) {
 }
 
 // If the save has only been erased, there's nothing to follow, and her next step saves it again.
-fn follow_other_tab() { restore(@saved.found else return) }
+fn follow_other_tab() {
+  restore(@saved.found else return)
+  report_lost_save()
+}
+
+task check_first_save { report_lost_save() }
+
+// Her next step will replace a save that couldn't be resumed, so this keeps a copy for a mended
+// page to read. The slot does that itself, as "expedition.unread", if it can't even read the text.
+fn report_lost_save() {
+  was_refused = @expedition.journal != @saved.value.journal
+  if was_refused {
+    _ = Storage.set(:local, "expedition.refused", json.encode(@saved.value))
+  }
+
+  if was_refused or @saved.is_unreadable {
+    notice = "Her saved expedition couldn't be resumed, so she has started afresh."
+    toasts.show(notice, kind: :warning, duration: 0s)
+  }
+}
 
 // A frozen tab isn't told of other tabs' saves. If this one has missed any, it goes on from the
 // latest and returns false, and what has just been done here is dropped.
