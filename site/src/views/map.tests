@@ -1,5 +1,5 @@
 import test_tabs { TestColor, css }
-import ../player { begin, click_map, color, point_away, point_to, settle, summary }
+import ../player { begin, click_map, color, point_away, point_to, resume, settle, summary }
 
 with test_tabs
 
@@ -41,6 +41,16 @@ test "a tap plans a walk, but a pinch or an interrupted touch doesn't" {
   tab.finger_down(map, 400.0, 300.0)
   tab.finger_up()
   expect tab.is_enabled("Walk")
+}
+
+// On moon 227, a find is 3 miles east of the lander, which is 11 pixels at this zoom.
+test "on a phone that's zoomed out, a tap on the lander plans a walk there, and not to a find" {
+  set_time_limit(120s)
+  tab = resume(`{"moon":227,"journal":[]}`)
+  tab.resize(360, 700)
+  for key in ["-", "-", "-", "-", "-", "left"] { tab.press(key) }
+  click_map(tab, 0, 0)
+  expect summary(tab) == "After 2 hours she'll be in sunlight, with 24 charge."
 }
 
 test "ground that was out of the frame while the sun moved has the right light when it's shown" {
