@@ -8,6 +8,9 @@ const largest_scale = 40.0
 // The map can be pulled this many pixels into the frame, to get its corners clear of the controls.
 const slack = 110.0
 
+// A click this many pixels from a landmark means that place.
+const snap_pixels = 12.0
+
 // A place on the map in miles, or in the frame in pixels.
 pub data Point { x: F64, y: F64 }
 
@@ -46,6 +49,11 @@ pub fn Camera.spot_under(self, pixel: Point) -> Spot? {
     x: try Mile.of(try place.x.floor().to_int()),
     y: try Mile.of(try place.y.floor().to_int()),
   }
+}
+
+pub fn Camera.spot_meant_by(self, pixel: Point, landmarks: [Spot]) -> Spot? {
+  near = landmarks.first_where(spot => @pixel_of(spot).distance_to(pixel) < snap_pixels)
+  if near is none { @spot_under(pixel) } else { near }
 }
 
 // The ground under the gesture stays under it, unless that would lose the map.

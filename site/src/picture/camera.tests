@@ -47,3 +47,27 @@ test "the whole map is shown in any frame, from any spot" (
   expect camera.to_frame(Point { x: 0.0, y: 0.0 }).distance_to(middle.moved(-half, -half)) < 0.001
   expect camera.to_frame(Point { x: 96.0, y: 96.0 }).distance_to(middle.moved(half, half)) < 0.001
 }
+
+type Nearby = Int where 44 <= it <= 52
+type Scale = Int where 2 <= it <= 40
+
+test "at any zoom, a click on a landmark's ground means that landmark, whatever is near it" (
+  places: List<(Nearby, Nearby)>,
+  scale: Scale,
+) {
+  camera = Camera { ..centered, scale: F64(scale) }
+  landmarks = places.map(((x, y)) => Spot { x, y })
+  for landmark in landmarks {
+    for (east, south) in [(0.0, 0.0), (0.4, 0.4), (-0.4, 0.4), (0.4, -0.4), (-0.4, -0.4)] {
+      pixel = camera.to_frame(middle_of(landmark).moved(east, south))
+      expect camera.spot_meant_by(pixel, landmarks) == landmark
+    }
+  }
+}
+
+test "a click means a landmark that's less than 12 pixels away, and otherwise the ground" {
+  landmark = Spot { x: 50, y: 48 }
+  middle = centered.pixel_of(landmark)
+  expect centered.spot_meant_by(middle.moved(11.0, 0.0), [landmark]) == landmark
+  expect centered.spot_meant_by(middle.moved(13.0, 0.0), [landmark]) == Spot { x: 51, y: 48 }
+}

@@ -4,9 +4,6 @@ import ../picture/camera { Camera, Point, middle_of }
 import ../rules/spot { Spot }
 import ./game
 
-// A click this many pixels from a find or a refuge means that place.
-const snap_pixels = 12.0
-
 // The sun jumps over all but this many hours of a long swing, which would otherwise flicker.
 const widest_swing = 15.0
 
@@ -52,8 +49,7 @@ pub fn start_over() {
 
 pub fn spot_meant_by(pixel: Point) -> Spot? {
   landmarks = game.moon.finds.map(find => find.spot) + game.moon.refuges.map(refuge => refuge.spot)
-  near = landmarks.first_where(spot => @camera.pixel_of(spot).distance_to(pixel) < snap_pixels)
-  if near is none { @camera.spot_under(pixel) } else { near }
+  @camera.spot_meant_by(pixel, landmarks)
 }
 
 pub fn circle_sun(seconds: F64) { @shown_hour += 2.5 * seconds }
