@@ -52,8 +52,9 @@ pub fn Camera.spot_under(self, pixel: Point) -> Spot? {
 }
 
 pub fn Camera.spot_meant_by(self, pixel: Point, landmarks: [Spot]) -> Spot? {
-  near = landmarks.first_where(spot => @pixel_of(spot).distance_to(pixel) < snap_pixels)
-  if near is none { @spot_under(pixel) } else { near }
+  nearest = landmarks.min_by(spot => @pixel_of(spot).distance_to(pixel))
+  if nearest is some(spot) and @pixel_of(spot).distance_to(pixel) < snap_pixels { return spot }
+  @spot_under(pixel)
 }
 
 // The ground under the gesture stays under it, unless that would lose the map.

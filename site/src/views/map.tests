@@ -49,8 +49,9 @@ test "on a phone that's zoomed out, a tap on the lander plans a walk there, and 
   tab = resume(`{"moon":227,"journal":[]}`)
   tab.resize(360, 700)
   for key in ["-", "-", "-", "-", "-", "left"] { tab.press(key) }
+  expect summary(tab) == "After 1 hour she'll be in shadow, with 22 charge."
   click_map(tab, 0, 0)
-  expect summary(tab) == "After 2 hours she'll be in sunlight, with 24 charge."
+  expect summary(tab) == "After 2 hours she'll be in sunlight, with 23 charge."
 }
 
 test "ground that was out of the frame while the sun moved has the right light when it's shown" {
