@@ -1,5 +1,5 @@
 import test_tabs { wait }
-import ../player { begin, summary, text_of }
+import ../player { begin, click_map, summary, text_of }
 
 with test_tabs
 
@@ -27,4 +27,17 @@ test "the arrows belong to the slider or the tabs while those have the focus" {
   expect tab.value("Hours ahead") == "2" and tab.is_disabled("Walk")
   tab.press("w")
   expect summary(tab) == "After 2 hours she'll be in sunlight, with 24 charge."
+}
+
+test "an Escape that's held as it closes a dialog doesn't go on to clear the plan" {
+  set_time_limit(120s)
+  tab = begin()
+  click_map(tab, 8, -2)
+  tab.click("How to play")
+  tab.key_down("escape")
+  wait(500ms)
+  tab.key_repeat("escape")
+  tab.key_up("escape")
+  expect not tab.is_visible("Step outside")
+  expect summary(tab) == "After 8 hours she'll be in lasting shadow, with 10 charge."
 }
