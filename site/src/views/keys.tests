@@ -1,4 +1,4 @@
-import test_tabs { wait }
+import test_tabs { BrowserTab, wait }
 import ../player { begin, click_map, summary, text_of }
 
 with test_tabs
@@ -40,4 +40,26 @@ test "an Escape that's held as it closes a dialog doesn't go on to clear the pla
   tab.key_up("escape")
   expect not tab.is_visible("Step outside")
   expect summary(tab) == "After 8 hours she'll be in lasting shadow, with 10 charge."
+}
+
+// What the page shows once a key has been held for this many repeats, with a step already planned.
+fn screen_after(tab: BrowserTab, key: Str, repeats: Int) -> Text {
+  tab.press("right")
+  tab.key_down(key)
+  for _ in 0..repeats { tab.key_repeat(key) }
+  tab.key_up(key)
+  tab.screen()
+}
+
+test "a held key repeats only if it adds up, so a switch is thrown just once" {
+  set_time_limit(5m)
+  tab = begin()
+  for (key, adds_up) in [("g", false), ("p", false), ("m", false), ("w", true), (".", true)] {
+    tab.reload()
+    tab.click("Step outside")
+    once = screen_after(tab, key, 0)
+    tab.reload()
+    tab.click("Step outside")
+    expect (screen_after(tab, key, 1) != once) == adds_up
+  }
 }
