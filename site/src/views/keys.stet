@@ -39,10 +39,17 @@ const commands: List<Command<Order>> = [
   Command { id: :find_her, label: "Go to her", keys: "f" },
 ]
 
+// Whether holding its key gives an order again. An Escape may be held over from closing a dialog.
+table repeats(order: Order) -> Bool {
+  :plan(_) or :wait or :undo or :look(_) or :zoom_in or :zoom_out => true
+  :walk or :clear or :play or :chart or :find_her                 => false
+}
+
 var listener = shortcuts.Listener()
 
 pub fn press(event: KeyEvent) {
   order = @listener.press(event, commands) else return
+  if event.repeat and not repeats(order) { return }
   match order {
     :plan(move) => plan_step(move)
     :wait => game.plan_wait()
