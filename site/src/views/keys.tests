@@ -1,5 +1,5 @@
 import test_tabs { BrowserTab, wait }
-import ../player { begin, click_map, summary, text_of }
+import ../player { begin, click_map, color, settle, summary, text_of }
 
 with test_tabs
 
@@ -62,4 +62,18 @@ test "a held key repeats only if it adds up, so a switch is thrown just once" {
     tab.click("Step outside")
     expect (screen_after(tab, key, 1) != once) == adds_up
   }
+}
+
+test "Shift and an arrow pan the map by five miles at the first zoom, and plan nothing" {
+  set_time_limit(120s)
+  tab = begin()
+  for (key, east, south) in [("right", 5, 0), ("down", 0, 5), ("left", -5, 0), ("up", 0, -5)] {
+    before = color(tab, east - 10, south - 7)
+    expect color(tab, -10, -7) != before
+    tab.press("shift+{key}")
+    settle()
+    expect color(tab, -10, -7) == before
+  }
+
+  expect tab.is_disabled("Walk")
 }
