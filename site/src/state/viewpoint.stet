@@ -1,8 +1,11 @@
 // How the player is looking at the map. The game moves in whole steps, and these glide after it.
 import extra/gestures { Motion }
 import ../picture/camera { Camera, Point, middle_of }
-import ../rules/spot { Spot }
+import ../rules/spot { Move, Spot }
 import ./game
+
+// How far a key pans the map.
+const pan_pixels = 70.0
 
 // The sun jumps over all but this many hours of a long swing, which would otherwise flicker.
 const widest_swing = 15.0
@@ -29,6 +32,10 @@ pub fn zoom_out() { zoom(1.0 / 1.5) }
 
 fn zoom(scale: F64) {
   follow(Motion { x: @camera.width / 2.0, y: @camera.height / 2.0, scale })
+}
+
+pub fn pan(way: Move) {
+  follow(Motion { x: 0.0, y: 0.0, dx: -pan_pixels * F64(way.dx), dy: -pan_pixels * F64(way.dy) })
 }
 
 pub fn show_whole_chart() {

@@ -13,6 +13,7 @@ type Order =
   | look(hours: Int)
   | play
   | chart
+  | pan(Move)
   | find_her
   | zoom_in
   | zoom_out
@@ -34,6 +35,10 @@ const commands: List<Command<Order>> = [
   Command { id: :look(1), label: "An hour later", keys: "." },
   Command { id: :play, label: "Play the light", keys: "p" },
   Command { id: :chart, label: "Show the chart", keys: "m" },
+  Command { id: :pan(:north), label: "Look north", keys: "shift+up" },
+  Command { id: :pan(:south), label: "Look south", keys: "shift+down" },
+  Command { id: :pan(:west), label: "Look west", keys: "shift+left" },
+  Command { id: :pan(:east), label: "Look east", keys: "shift+right" },
   Command { id: :zoom_in, label: "Closer", keys: "plus" },
   Command { id: :zoom_out, label: "Further", keys: "-" },
   Command { id: :find_her, label: "Go to her", keys: "f" },
@@ -41,8 +46,8 @@ const commands: List<Command<Order>> = [
 
 // Whether holding its key gives an order again. An Escape may be held over from closing a dialog.
 table repeats(order: Order) -> Bool {
-  :plan(_) or :wait or :undo or :look(_) or :zoom_in or :zoom_out => true
-  :walk or :clear or :play or :chart or :find_her                 => false
+  :plan(_) or :wait or :undo or :look(_) or :pan(_) or :zoom_in or :zoom_out => true
+  :walk or :clear or :play or :chart or :find_her                            => false
 }
 
 var listener = shortcuts.Listener()
@@ -59,6 +64,7 @@ pub fn press(event: KeyEvent) {
     :look(hours) => game.look_ahead(game.hours_ahead + hours)
     :play => game.play_or_pause()
     :chart => viewpoint.toggle_chart()
+    :pan(way) => viewpoint.pan(way)
     :find_her => viewpoint.look_at(game.expedition.explorer.spot)
     :zoom_in => viewpoint.zoom_in()
     :zoom_out => viewpoint.zoom_out()
