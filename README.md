@@ -15,9 +15,11 @@ It's a web page that draws on a 2D canvas, written in Stet. Stet's pages are exp
 - **Look ahead.** Drag the sun along the timeline, and the map shows the light at that hour. The timeline has her skyline, which hides the sun when she'd be in shadow, and a bar for her charge.
 - **Plan.** Click or tap the map to add a straight leg. Wait fills the time up to the hour that you're looking at. Time stands still until you press Walk.
 - **Mind the suit.** It holds 24. A step, or a wait, takes an hour. It gives 1 if it ends in sunlight, and takes 2 in shadow or 3 in lasting shadow. If the suit runs out, a rover takes her to the lander, which costs more than a day and the finds in her bag. She has to arrive with some charge left: a step that empties the suit picks up no find, and reaches no refuge.
-- **Read her log.** It lists her finds, refuges and lasting shadows, and her quickest crossing each way between two refuges, with the hours when it's open. Chart draws it as a map. Hint plans a whole trip, and is counted at the end.
+- **Read her log.** It lists her finds, refuges and lasting shadows, and her quickest crossing each way between two refuges, with the hours when it's open, which are those when a full suit would get across with enough charge to stay. Chart draws it as a map. Hint plans a whole trip, and is counted at the end.
 
-Drag to pan, and scroll or pinch to zoom. "How to play" lists the keys. The browser keeps one expedition, but not a plan that she hasn't walked yet. There are 9,999 moons, each made from its number.
+Drag to pan, and scroll or pinch to zoom. "How to play" lists the keys. There are 9,999 moons, each made from its number.
+
+The browser keeps one expedition, but not a plan that she hasn't walked yet. Every tab follows the latest save. One that slept through a save catches up at its next step, hint, rescue or landing, which is dropped. If a save can't be resumed, the page says so and starts afresh, and keeps a copy in the browser as "expedition.refused" or "expedition.unread".
 
 ## The rules, and how they're kept
 
@@ -28,7 +30,7 @@ Drag to pan, and scroll or pinch to zoom. "How to play" lists the keys. The brow
 **The preview always matches what happens.**
 - Proved: each step that she takes gives the place, hour and charge that the preview had for it, and leaves the rest of the preview as it was. The hours that the timeline is given begin with that same preview, each with the light that she'd be in.
 - Proved: adding a leg or a wait, Undo, Clear, looking ahead, pressing Play and planning a hint all leave her place, hour, charge, finds and log alone, and none sets her walking. The compiler also checks that no handler has her take a step, except in a walk or as a save is replayed. These rest on Stet's experimental model of a page.
-- Only tested: that the map, the timeline and the words show that preview, and that each control calls the right function. Also that she's left alone while the light plays on, and as a hint is saved.
+- Only tested: that the map, the timeline and the words show that preview, and that each control calls the right function. Also that she's left alone while the light plays on, and as a hint is saved, unless that finds a newer save to catch up with.
 
 **Charge is gained and spent in whole units per step.**
 - Proved: a step takes an hour, and changes her charge by the whole number for the light where it ends, within 0 to 24. The dark always costs something, sunlight never does, and an empty suit goes nowhere.
@@ -44,14 +46,25 @@ Drag to pan, and scroll or pinch to zoom. "How to play" lists the keys. The brow
 - Only tested, on every moon: that its finds are all different and in different places. Of two on one spot, she'd only get the first.
 
 **A crossing goes where it says, when it says.**
-- Proved: its moves lead from the first refuge that it names to the second. It's marked open at just the hours when a full suit could repeat them, and get there.
+- Proved: its moves lead from the first refuge that it names to the second. It's marked open at just the hours when a full suit could repeat them, get there, and then wait a day without running out.
 - Only tested: that those are the very moves that she made, that the log keeps the quickest, and how the hours are worded.
 
 **A moon never changes, so a save goes on from where she was, and friends get the same moon.**
 - Proved: each step, rescue and counted hint adds just itself to the journal. A replay either refuses a journal or keeps all of it.
 - Only tested: that a replay gives back the same expedition. That's tried on generated walks, on every moon, and in the page on two whole expeditions that were saved in January 2027. Each moon's light, refuges, shadows and finds are compared with playtest/fingerprints.txt, whenever it's played by the scripts above.
+- Only tested: that a tab never saves over a save that it missed, and that one which can't be resumed is reported and kept. The compiler checks that nothing else writes to the storage. A browser has no lock on it, so two tabs that save within a few milliseconds can still lose a step.
 
-The rest of the log, the chart and the controls are only tested. That includes the ending, which puts the whole chart in the frame wherever she finishes.
+The rest of the log, the chart and the controls are only tested. That includes the ending, which puts the whole chart in the frame wherever she finishes, though the controls float over its edges.
+
+## Questions for the owner
+
+The spec doesn't settle these. Each says what the page does now, and then the alternative.
+
+1. **Should an unwalked plan be kept?** A reload, Clear, Escape, a hint or another tab's save drops it, and Undo can't bring it back. A hint that's asked for again after a reload is counted twice. The plan could be saved, and Undo could restore it.
+2. **Should arriving on her last charge count?** A step that empties the suit on a refuge loses her bag to the rescue. The page warns before that walk. The refuge could take her in.
+3. **May the controls cover the chart?** On a phone they hide its top sixth, which on moon 1 has a find and a refuge, until it's dragged clear. The ending could shrink the chart, or hide them.
+4. **Should a click on the lander's picture mean the lander?** It's drawn beside its ▲, so at the first zoom that click plans a walk that ends two miles west of the refuge. It could snap to the ▲, but then the ground under the picture couldn't be clicked without zooming.
+5. **Should there be ground beyond the map?** Nothing there casts a shadow, so the edges are sunnier than real ground would be. Refuges keep 7 miles inside, but a route may use that light. Adding ground would change every moon, and break every save.
 
 ## The code
 
