@@ -1,5 +1,8 @@
 import test_tabs { TestColor, css }
-import ../player { begin, click_map, color, point_away, point_to, resume, settle, summary }
+import ../player {
+  begin, click_map, click_pixel, color, point_away, point_to, resume, settle, summary, text_of,
+  walk,
+}
 
 with test_tabs
 
@@ -52,6 +55,34 @@ test "on a phone that's zoomed out, a tap on the lander plans a walk there, and 
   expect summary(tab) == "After 1 hour she'll be in shadow, with 22 charge."
   click_map(tab, 0, 0)
   expect summary(tab) == "After 2 hours she'll be in sunlight, with 23 charge."
+}
+
+test "a click on the lander's picture takes her home" {
+  set_time_limit(120s)
+  tab = begin()
+  click_map(tab, 8, -2)
+  click_pixel(tab, -25.0, -3.0)
+  expect summary(tab) == "After 16 hours she'll be in sunlight, with 2 charge."
+  walk(tab)
+  expect text_of(tab, ".find.safe .place") == "Stillwater"
+}
+
+test "on a phone that's zoomed out, the lander's picture, its ▲ and a find can each be tapped" {
+  set_time_limit(120s)
+  tab = resume(`{"moon":227,"journal":[]}`)
+  tab.resize(360, 700)
+  for key in ["-", "-", "-", "-", "-", "left"] { tab.press(key) }
+  frame = tab.bounding_box(css("#map"))
+  for (east, south, outcome) in [
+    (-25.0, -3.0, "After 2 hours she'll be in sunlight, with 23 charge."),
+    (0.0, 0.0, "After 2 hours she'll be in sunlight, with 23 charge."),
+    (11.25, 0.0, "After 5 hours she'll be in lasting shadow, with 15 charge."),
+  ] {
+    tab.finger_down(css("#map"), frame.width / 2.0 + east, frame.height / 2.0 + south)
+    tab.finger_up()
+    expect summary(tab) == outcome
+    tab.click("Undo")
+  }
 }
 
 test "ground that was out of the frame while the sun moved has the right light when it's shown" {
