@@ -50,18 +50,27 @@ pub fn click_map(tab: BrowserTab, east: Int, south: Int) {
   point_away(tab)
 }
 
-// A click this many pixels east and south of the middle of the frame, whatever the zoom.
-pub fn click_pixel(tab: BrowserTab, east: F64, south: F64) {
+pub fn color(tab: BrowserTab, east: Int, south: Int) -> TestColor {
+  (x, y) = pixel(tab, east, south)
+  tab.color_at(css("#map"), x, y)
+}
+
+// These measure in pixels from the middle of the frame, for marks that keep their size at any zoom.
+pub fn point_to_pixel(tab: BrowserTab, east: F64, south: F64) {
   (x, y) = pixel(tab, 0, 0)
   tab.point_at(css("#map"), x + east, y + south)
+}
+
+pub fn click_pixel(tab: BrowserTab, east: F64, south: F64) {
+  point_to_pixel(tab, east, south)
   tab.pointer_down()
   tab.pointer_up()
   point_away(tab)
 }
 
-pub fn color(tab: BrowserTab, east: Int, south: Int) -> TestColor {
-  (x, y) = pixel(tab, east, south)
-  tab.color_at(css("#map"), x, y)
+pub fn pixel_color(tab: BrowserTab, east: F64, south: F64) -> TestColor {
+  (x, y) = pixel(tab, 0, 0)
+  tab.color_at(css("#map"), x + east, y + south)
 }
 
 pub fn walk(tab: BrowserTab) {

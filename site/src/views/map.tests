@@ -1,7 +1,7 @@
-import test_tabs { TestColor, css }
+import test_tabs { BrowserTab, TestColor, css }
 import ../player {
-  begin, click_map, click_pixel, color, point_away, point_to, resume, settle, summary, text_of,
-  walk,
+  begin, click_map, click_pixel, color, pixel_color, point_away, point_to, point_to_pixel, resume,
+  settle, summary, text_of, walk,
 }
 
 with test_tabs
@@ -85,6 +85,45 @@ test "on a phone that's zoomed out, the lander's picture, its ▲ and a find can
   }
 }
 
+const white = TestColor { r: 255, g: 255, b: 255, a: 255 }
+const gold = TestColor { r: 0xff, g: 0xc8, b: 0x57, a: 255 }
+
+// Some of the pixels that are painted in the lander's colors, to the west of her as she starts.
+fn landers_pixels(tab: BrowserTab) -> List<(F64, F64)> {
+  var painted = List<(F64, F64)>()
+  for east in -42..-14 by 3 {
+    for south in -15..9 by 3 {
+      paint = pixel_color(tab, F64(east), F64(south))
+      if paint == gold or min(paint.r, paint.b) > 200 { painted.push((F64(east), F64(south))) }
+    }
+  }
+
+  painted
+}
+
+test "at any zoom, all of the lander's picture means its refuge, to a click and to the pointer" {
+  set_time_limit(5m)
+  (key, presses) = each(("-", 4), ("-", 1), ("plus", 0), ("plus", 3))
+  tab = begin()
+  tab.resize(360, 700)
+  for _ in 0..presses { tab.press(key) }
+  settle()
+  painted = landers_pixels(tab)
+  expect painted.size >= 12
+
+  tab.press("right")
+  for (east, south) in painted {
+    click_pixel(tab, east, south)
+    expect summary(tab) == "After 2 hours she'll be in sunlight, with 24 charge."
+    tab.press("backspace")
+  }
+
+  // The white tag that gives her charge is centered over the end of the leg that's previewed.
+  point_to_pixel(tab, painted[0].0, painted[0].1)
+  settle()
+  expect pixel_color(tab, -26.0, -31.0) == white and pixel_color(tab, 26.0, -31.0) == white
+}
+
 test "ground that was out of the frame while the sun moved has the right light when it's shown" {
   set_time_limit(120s)
   tab = begin()
@@ -118,7 +157,7 @@ test "the pointer previews a leg from the end of the plan, and marks where it wo
 test "the sun is drawn in the north at hour 0, and in the east at hour 15" {
   set_time_limit(120s)
   (tab, map) = (begin(), css("#map"))
-  (frame, gold) = (tab.bounding_box(map), TestColor { r: 0xff, g: 0xc8, b: 0x57, a: 255 })
+  frame = tab.bounding_box(map)
   expect tab.color_at(map, frame.width / 2.0, 24.0) == gold
   tab.type("Hours ahead", "15")
   settle()
