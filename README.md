@@ -13,7 +13,7 @@ It's a web page that draws on a 2D canvas, written in Stet. Stet's pages are exp
 ## How to play
 
 - **Look ahead.** Drag the sun along the timeline, and the map shows the light at that hour. The timeline has her skyline, which hides the sun when she'd be in shadow, and a bar for her charge.
-- **Plan.** Click or tap the map to add a straight leg. Wait fills the time up to the hour that you're looking at. Time stands still until you press Walk.
+- **Plan.** Click or tap the map to add a straight leg. A click on a find, a ▲ or the lander's picture means that place, and where they crowd together, the nearest. Wait fills the time up to the hour that you're looking at. Time stands still until you press Walk.
 - **Mind the suit.** It holds 24. A step, or a wait, takes an hour. It gives 1 if it ends in sunlight, and takes 2 in shadow or 3 in lasting shadow. If the suit runs out, a rover takes her to the lander, which costs more than a day and the finds in her bag. She has to arrive with some charge left: a step that empties the suit picks up no find, and reaches no refuge.
 - **Read her log.** It lists her finds, refuges and lasting shadows, and her quickest crossing each way between two refuges, with the hours when it's open, which are those when a full suit would get across with enough charge to stay. Chart draws it as a map. Hint plans a whole trip, and is counted at the end.
 
@@ -63,8 +63,7 @@ The spec doesn't settle these. Each says what the page does now, and then the al
 1. **Should an unwalked plan be kept?** A reload, Clear, Escape, a hint or another tab's save drops it, and Undo can't bring it back. A hint that's asked for again after a reload is counted twice. The plan could be saved, and Undo could restore it.
 2. **Should arriving on her last charge count?** A step that empties the suit on a refuge loses her bag to the rescue. The page warns before that walk. The refuge could take her in.
 3. **May the controls cover the chart?** On a phone they hide its top sixth, which on moon 1 has a find and a refuge, until it's dragged clear. The ending could shrink the chart, or hide them.
-4. **Should a click on the lander's picture mean the lander?** It's drawn beside its ▲, so at the first zoom that click plans a walk that ends two miles west of the refuge. It could snap to the ▲, but then the ground under the picture couldn't be clicked without zooming.
-5. **Should there be ground beyond the map?** Nothing there casts a shadow, so the edges are sunnier than real ground would be. Refuges keep 7 miles inside, but a route may use that light. Adding ground would change every moon, and break every save.
+4. **Should there be ground beyond the map?** Nothing there casts a shadow, so the edges are sunnier than real ground would be. Refuges keep 7 miles inside, but a route may use that light. Adding ground would change every moon, and break every save.
 
 ## The code
 

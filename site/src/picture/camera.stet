@@ -8,9 +8,6 @@ const largest_scale = 40.0
 // The map can be pulled this many pixels into the frame, to get its corners clear of the controls.
 const slack = 110.0
 
-// A click this many pixels from a landmark means that place.
-const snap_pixels = 12.0
-
 // A place on the map in miles, or in the frame in pixels.
 pub data Point { x: F64, y: F64 }
 
@@ -23,6 +20,13 @@ pub fn Point.moved(self, dx: F64, dy: F64) -> Point { Point { x: @x + dx, y: @y 
 pub fn Point.toward(self, other: Point, share: F64) -> Point {
   Point { x: @x + (other.x - @x) * share, y: @y + (other.y - @y) * share }
 }
+
+// Something that's drawn for a spot, with its middle this many pixels to the east and south of it.
+// A click that's within `reach` pixels of that middle means the spot.
+pub data Mark { spot: Spot, east: F64 = 0.0, south: F64 = 0.0, reach: F64 = 12.0 }
+
+// It's beside its spot, so that she doesn't hide it, and it reaches to the tips of its legs.
+pub fn lander_picture(spot: Spot) -> Mark { Mark { spot, east: -25.0, south: -2.0, reach: 15.5 } }
 
 // `focus` is in the middle of the frame, and `scale` is the pixels in a mile.
 pub data Camera { focus: Point, scale: F64 = 14.0, width: F64 = 1.0, height: F64 = 1.0 }
@@ -43,6 +47,10 @@ pub fn Camera.to_map(self, pixel: Point) -> Point {
 
 pub fn Camera.pixel_of(self, spot: Spot) -> Point { @to_frame(middle_of(spot)) }
 
+pub fn Camera.pixel_of_mark(self, mark: Mark) -> Point {
+  @pixel_of(mark.spot).moved(mark.east, mark.south)
+}
+
 pub fn Camera.spot_under(self, pixel: Point) -> Spot? {
   place = @to_map(pixel)
   Spot {
@@ -51,10 +59,10 @@ pub fn Camera.spot_under(self, pixel: Point) -> Spot? {
   }
 }
 
-pub fn Camera.spot_meant_by(self, pixel: Point, landmarks: [Spot]) -> Spot? {
-  nearest = landmarks.min_by(spot => @pixel_of(spot).distance_to(pixel))
-  if nearest is some(spot) and @pixel_of(spot).distance_to(pixel) < snap_pixels { return spot }
-  @spot_under(pixel)
+pub fn Camera.spot_meant_by(self, pixel: Point, marks: [Mark]) -> Spot? {
+  in_reach = marks.filter(mark => @pixel_of_mark(mark).distance_to(pixel) < mark.reach)
+  nearest = in_reach.min_by(mark => @pixel_of_mark(mark).distance_to(pixel))
+  if nearest is some(mark) { mark.spot } else { @spot_under(pixel) }
 }
 
 // The ground under the gesture stays under it, unless that would lose the map.

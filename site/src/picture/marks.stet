@@ -91,14 +91,12 @@ pub fn draw_explorer(pen: Pen, at: Point, light: Light) {
   fill_outlined(pen, "#f0a030")
 }
 
-// It's drawn beside its spot, so that she doesn't hide it.
-pub fn draw_lander(pen: Pen, spot: Point) {
-  at = spot.moved(-25.0, -3.0)
-  trace_shape(pen, at, [(-11, 8), (-6, 0), (6, 0), (11, 8), (6, 0), (-6, 0)])
+pub fn draw_lander(pen: Pen, at: Point) {
+  trace_shape(pen, at, [(-11, 7), (-6, -1), (6, -1), (11, 7), (6, -1), (-6, -1)])
   stroke_outlined(pen, brush.white, 1.5)
-  trace_shape(pen, at, [(-5, -3), (-3, -10), (3, -10), (5, -3)])
+  trace_shape(pen, at, [(-5, -4), (-3, -11), (3, -11), (5, -4)])
   fill_outlined(pen, brush.white)
-  trace_shape(pen, at, [(-7, -3), (7, -3), (7, 3), (-7, 3)])
+  trace_shape(pen, at, [(-7, -4), (7, -4), (7, 2), (-7, 2)])
   fill_outlined(pen, brush.sunlight)
 }
 

@@ -6,7 +6,7 @@ import ../rules/logbook { Logbook }
 import ../rules/moon { Moon }
 import ../rules/spot { Spot }
 import ./brush { Pen }
-import ./camera { Camera, Point }
+import ./camera { Camera, Point, lander_picture }
 import ./layers { Layers }
 import ./marks
 
@@ -67,7 +67,7 @@ fn Scene.draw_chart_notes(self, pen: Pen, moon: Moon, log: Logbook) {
 }
 
 fn Scene.draw_landmarks(self, pen: Pen, moon: Moon, expedition: Expedition) {
-  marks.draw_lander(pen, @camera.pixel_of(moon.lander()))
+  marks.draw_lander(pen, @camera.pixel_of_mark(lander_picture(moon.lander())))
   for refuge in moon.refuges {
     @draw_name(pen, refuge.spot, refuge.name, brush.sunlight)
     marks.draw_refuge(pen, @camera.pixel_of(refuge.spot), expedition.log.refuges.has(refuge))

@@ -1,6 +1,6 @@
 // How the player is looking at the map. The game moves in whole steps, and these glide after it.
 import extra/gestures { Motion }
-import ../picture/camera { Camera, Point, middle_of }
+import ../picture/camera { Camera, Mark, Point, lander_picture, middle_of }
 import ../rules/spot { Move, Spot }
 import ./game
 
@@ -55,8 +55,10 @@ pub fn start_over() {
 }
 
 pub fn spot_meant_by(pixel: Point) -> Spot? {
-  landmarks = game.moon.finds.map(find => find.spot) + game.moon.refuges.map(refuge => refuge.spot)
-  @camera.spot_meant_by(pixel, landmarks)
+  marks = game.moon.finds.map(find => Mark { spot: find.spot })
+    + game.moon.refuges.map(refuge => Mark { spot: refuge.spot })
+    + [lander_picture(game.moon.lander())]
+  @camera.spot_meant_by(pixel, marks)
 }
 
 pub fn circle_sun(seconds: F64) { @shown_hour += 2.5 * seconds }

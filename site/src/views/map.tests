@@ -103,7 +103,7 @@ fn landers_pixels(tab: BrowserTab) -> List<(F64, F64)> {
 
 test "at any zoom, all of the lander's picture means its refuge, to a click and to the pointer" {
   set_time_limit(5m)
-  (key, presses) = each(("-", 4), ("-", 1), ("plus", 0), ("plus", 3))
+  (key, presses) = each(("-", 4), ("-", 1), ("+", 0), ("+", 3))
   tab = begin()
   tab.resize(360, 700)
   for _ in 0..presses { tab.press(key) }
