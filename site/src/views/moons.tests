@@ -1,4 +1,4 @@
-import test_tabs { BrowserTab, TestColor, css, wait }
+import test_tabs { BoundingBox, BrowserTab, TestColor, css, wait }
 import ../player { begin, click_map, color, finished_moon_1, resume, settle, suit, text_of, walk }
 
 with test_tabs
@@ -75,6 +75,37 @@ test "the whole chart stays in the frame, even if she hadn't finished gliding to
   tab.store(:local, "expedition", finished_moon_1)
   tab.click("See her chart")
   expect_whole_chart(tab)
+}
+
+// Where the chart is in the window. It's found by looking for its top edge, above the frame's
+// middle.
+fn chart_box(tab: BrowserTab) -> BoundingBox {
+  settle()
+  frame = tab.bounding_box(css("#map"))
+  (x, y) = (frame.width / 2.0, frame.height / 2.0)
+  var half = 0.0, beyond = y
+  while beyond - half > 0.5 {
+    guess = (half + beyond) / 2.0
+    if tab.color_at(css("#map"), x, y - guess).a == 255 { half = guess } else { beyond = guess }
+  }
+
+  BoundingBox {
+    x: frame.x + x - half,
+    y: frame.y + y - half,
+    width: 2.0 * half,
+    height: 2.0 * half,
+  }
+}
+
+test "no panel covers the ending's chart, which is still large" {
+  set_time_limit(120s)
+  (width, height, least_across) = each((360, 700, 300.0), (1280, 800, 576.0))
+  tab = resume(finished_moon_1)
+  tab.resize(width, height)
+  tab.click("See her chart")
+  chart = chart_box(tab)
+  expect chart.width >= least_across
+  expect tab.bounding_boxes(css(".glass")).count(panel => panel.overlaps(chart)) == 0
 }
 
 test "another moon starts afresh, but not if its number is wrong or the player backs out" {
