@@ -108,6 +108,53 @@ test "no panel covers the ending's chart, which is still large" {
   expect tab.bounding_boxes(css(".glass")).count(panel => panel.overlaps(chart)) == 0
 }
 
+// Moon 1's save, but for its last step, which goes northwest to the last refuge.
+fn one_step_from_the_end() -> Text {
+  finished_moon_1[..finished_moon_1.find_last(',') else panic("it has many steps")] + "]}"
+}
+
+fn is_in_window(box: BoundingBox, width: Int, height: Int) -> Bool {
+  box.x >= 0.0
+    and box.y >= 0.0
+    and box.x + box.width <= F64(width)
+    and box.y + box.height <= F64(height)
+}
+
+// Names and marks may stick out past the paper, so the whole canvas has to be clear.
+fn expect_clear_chart(tab: BrowserTab, width: Int, height: Int) {
+  expect_whole_chart(tab)
+  frame = tab.bounding_box(css("#map"))
+  floating = tab.bounding_boxes(css(".stage > :not(#map), .toast"))
+  expect floating.count(box => box.overlaps(frame)) == 0
+  for target in [css("#map"), css(".suit"), css(".tools"), css(".footnote"), "Walk"] {
+    expect is_in_window(tab.bounding_box(target), width, height)
+  }
+}
+
+test "in any window, nothing covers the ending's chart, not even the news of her last step" {
+  set_time_limit(5m)
+  (width, height) = each((360, 640), (360, 700), (700, 640), (832, 640), (900, 1400), (1280, 800))
+  tab = resume(one_step_from_the_end())
+  tab.resize(width, height)
+  tab.press("q")
+  walk(tab)
+  tab.click("See her chart")
+  expect tab.is_visible(css(".toast"))
+  expect_clear_chart(tab, width, height)
+}
+
+test "the ending's chart stays whole and clear as the window changes" {
+  set_time_limit(5m)
+  tab = resume(finished_moon_1)
+  tab.click("See her chart")
+  for width in [360, 575, 576, 831, 832, 1000, 1120, 2560] {
+    for height in [640, 830, 1440] {
+      tab.resize(width, height)
+      expect_clear_chart(tab, width, height)
+    }
+  }
+}
+
 test "another moon starts afresh, but not if its number is wrong or the player backs out" {
   set_time_limit(120s)
   tab = begin()
