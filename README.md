@@ -16,6 +16,7 @@ It's a web page that draws on a 2D canvas, written in Stet. Stet's pages are exp
 - **Plan.** Click or tap the map to add a straight leg. A click on a find, a ▲ or the lander's picture means that place, and where they crowd together, the nearest. Wait fills the time up to the hour that you're looking at. Time stands still until you press Walk.
 - **Mind the suit.** It holds 24. A step, or a wait, takes an hour. It gives 1 if it ends in sunlight, and takes 2 in shadow or 3 in lasting shadow. If the suit runs out, a rover takes her to the lander, which costs more than a day and the finds in her bag. She has to arrive with some charge left: a step that empties the suit picks up no find, and reaches no refuge.
 - **Read her log.** It lists her finds, refuges and lasting shadows, and her quickest crossing each way between two refuges, with the hours when it's open, which are those when a full suit would get across with enough charge to stay. Chart draws it as a map. Hint plans a whole trip, and is counted at the end.
+- **See her chart.** Once every find is safe, the ending shows all of it, with the panels beside it and nothing on top. It stays whole until you pan or zoom. Chart goes back to the map, and she can roam on in either.
 
 Drag to pan, and scroll or pinch to zoom. "How to play" lists the keys. There are 9,999 moons, each made from its number.
 
@@ -54,7 +55,7 @@ The browser keeps one expedition, but not a plan that she hasn't walked yet. Eve
 - Only tested: that a replay gives back the same expedition. That's tried on generated walks, on every moon, and in the page on two whole expeditions that were saved in January 2027. Each moon's light, refuges, shadows and finds are compared with playtest/fingerprints.txt, whenever it's played by the scripts above.
 - Only tested: that a tab never saves over a save that it missed, and that one which can't be resumed is reported and kept. The compiler checks that nothing else writes to the storage. A browser has no lock on it, so two tabs that save within a few milliseconds can still lose a step.
 
-The rest of the log, the chart and the controls are only tested. That includes the ending, which puts the whole chart in the frame wherever she finishes, though the controls float over its edges.
+The rest of the log, the chart and the controls are only tested. That includes the ending, where the whole chart is tried in windows from 360 by 640 to 2560 by 1440.
 
 ## Questions for the owner
 
@@ -62,8 +63,7 @@ The spec doesn't settle these. Each says what the page does now, and then the al
 
 1. **Should an unwalked plan be kept?** A reload, Clear, Escape, a hint or another tab's save drops it, and Undo can't bring it back. A hint that's asked for again after a reload is counted twice. The plan could be saved, and Undo could restore it.
 2. **Should arriving on her last charge count?** A step that empties the suit on a refuge loses her bag to the rescue. The page warns before that walk. The refuge could take her in.
-3. **May the controls cover the chart?** On a phone they hide its top sixth, which on moon 1 has a find and a refuge, until it's dragged clear. The ending could shrink the chart, or hide them.
-4. **Should there be ground beyond the map?** Nothing there casts a shadow, so the edges are sunnier than real ground would be. Refuges keep 7 miles inside, but a route may use that light. Adding ground would change every moon, and break every save.
+3. **Should there be ground beyond the map?** Nothing there casts a shadow, so the edges are sunnier than real ground would be. Refuges keep 7 miles inside, but a route may use that light. Adding ground would change every moon, and break every save.
 
 ## The code
 

@@ -84,10 +84,47 @@ h1, h2 { margin: 0; font: italic 1.75rem/1.25 var(--font-heading); color: var(--
 /* On a phone, the map and the plan fill the screen, and the log is below them. */
 @media (width < 52rem) {
   .game {
-    grid-template: "stage" max(16rem, 100svh - 16.5rem) "dock" auto "side" auto / minmax(0, 1fr);
+    --stage-height: max(16rem, 100svh - 16.5rem);
+    grid-template: "stage" var(--stage-height) "dock" auto "side" auto / minmax(0, 1fr);
     height: auto;
   }
 
   .side-panel { border-top: 1px solid var(--line); border-left: 0 }
   .toasts { --toasts-inset: 0.5rem 0.5rem auto 0.5rem }
+}
+
+/* Round the ending's chart, nothing floats. The panels have rows of their own, above and below it,
+   and the toasts are over the foot of the log. */
+.framed .stage {
+  display: grid;
+  grid-template: "suit tools" auto "map map" minmax(0, 1fr) "key key" auto / minmax(0, 1fr) auto;
+}
+
+.framed #map { grid-area: map; scroll-margin-top: 7rem }
+.framed .glass { position: static; margin: 0.75rem }
+.framed .suit { grid-area: suit; justify-self: start }
+.framed .tools { grid-area: tools; place-self: start end }
+.framed .footnote { grid-area: key; justify-content: center; justify-self: center }
+.framed .toasts { --toasts-inset: auto 0.75rem 3.75rem auto; width: 19.5rem }
+
+/* In a small window, they're pared down to leave the chart more room. */
+@media (width < 70rem) {
+  .framed .glass { margin: 0; padding: 0.25rem 0.6rem; border: 0; background: none }
+  .framed .suit { min-width: 0; width: min(16.5rem, 100%); row-gap: 0.1rem }
+}
+
+/* On a phone, the toasts are over the timeline. */
+@media (width < 52rem) {
+  .game.framed { --stage-height: max(16rem, 100svh - 15rem) }
+  .framed .toasts { --toasts-inset: var(--stage-height) 0.5rem auto 0.5rem; width: auto }
+}
+
+@media (width < 36rem) {
+  .framed .tools { display: grid; grid: auto auto / auto-flow auto; width: auto; padding-left: 0 }
+}
+
+/* A wide window has more room beside the chart than above it. */
+@media (aspect-ratio >= 7 / 5), (width < 52rem) and (aspect-ratio >= 1) {
+  .framed .stage { grid-template: "map tools" auto "map suit" auto "map key" minmax(0, 1fr) / minmax(0, 1fr) 18rem }
+  .framed .footnote { align-self: end; justify-content: start }
 }

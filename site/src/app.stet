@@ -4,6 +4,7 @@ import widgets/dialog
 import widgets/toasts
 import ./rules/expedition { Expedition }
 import ./state/game
+import ./state/viewpoint
 import ./views/guide { Guide }
 import ./views/keys
 import ./views/log { Logbook }
@@ -29,7 +30,7 @@ claim never uses game.land_on except [MoonMenu]
 claim never uses Storage.set except [game.save, game.report_lost_save]
 
 view Page() {
-  <main class="game dark" on.keydown={keys.press(event)}>
+  <main class="game dark" class.framed={viewpoint.is_chart_framed} on.keydown={keys.press(event)}>
     <div class="stage">
       <MapCanvas/>
       <Suit/>

@@ -63,14 +63,22 @@ pub fn glow(pen: Pen, at: Point, radius: F64, color: Str) {
   pen.fill()
 }
 
+const tag_font = "600 11px system-ui, sans-serif"
+pub const tag_height = 18.0
+
+pub fn tag_width(pen: Pen, words: Str) -> F64 {
+  pen.font = tag_font
+  pen.measure_text(words).width + 12.0
+}
+
 // Words on a rounded plate, which is centered on `at`.
 pub fn tag(pen: Pen, at: Point, words: Str, color: Str, plate: Str = "#05060fb8") {
-  pen.font = "600 11px system-ui, sans-serif"
+  pen.font = tag_font
   pen.text_align = :center
   pen.text_baseline = :middle
-  width = pen.measure_text(words).width + 12.0
+  width = tag_width(pen, words)
   pen.begin_path()
-  pen.round_rect(at.x - width / 2.0, at.y - 9.0, width, 18, 9)
+  pen.round_rect(at.x - width / 2.0, at.y - tag_height / 2.0, width, tag_height, tag_height / 2.0)
   pen.fill_style = plate
   pen.fill()
   pen.fill_style = color

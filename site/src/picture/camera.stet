@@ -8,6 +8,12 @@ const largest_scale = 40.0
 // The map can be pulled this many pixels into the frame, to get its corners clear of the controls.
 const slack = 110.0
 
+// When the whole map is shown, this many pixels are left round it, for the marks near its edges.
+const margin = 8.0
+
+// The middle of a name is this many pixels from its spot.
+const name_drop = 24.0
+
 // A place on the map in miles, or in the frame in pixels.
 pub data Point { x: F64, y: F64 }
 
@@ -28,8 +34,15 @@ pub data Mark { spot: Spot, east: F64 = 0.0, south: F64 = 0.0, reach: F64 = 12.0
 // It's beside its spot, so that she doesn't hide it, and it reaches to the tips of its legs.
 pub fn lander_picture(spot: Spot) -> Mark { Mark { spot, east: -25.0, south: -2.0, reach: 15.5 } }
 
-// `focus` is in the middle of the frame, and `scale` is the pixels in a mile.
-pub data Camera { focus: Point, scale: F64 = 14.0, width: F64 = 1.0, height: F64 = 1.0 }
+// `focus` is in the middle of the frame, and `scale` is the pixels in a mile. Once it shows the
+// whole map, it does so in a frame of any size, until the player moves it.
+pub data Camera {
+  focus: Point,
+  scale: F64 = 14.0,
+  width: F64 = 1.0,
+  height: F64 = 1.0,
+  shows_whole_map: Bool = false,
+}
 
 pub fn Camera.to_frame(self, place: Point) -> Point {
   Point {
@@ -68,18 +81,21 @@ pub fn Camera.spot_meant_by(self, pixel: Point, marks: [Mark]) -> Spot? {
 // The ground under the gesture stays under it, unless that would lose the map.
 pub fn Camera.follow(edit self, motion: Motion) {
   held = @to_map(Point { x: motion.x - motion.dx, y: motion.y - motion.dy })
-  @scale = min(max(@scale * motion.scale, min(@width, @height) / map_width), largest_scale)
+  least_scale = min(min(@width, @height) / map_width, @scale)
+  @scale = min(max(@scale * motion.scale, least_scale), largest_scale)
   under = @to_map(Point { x: motion.x, y: motion.y })
   @look_at(Point { x: @focus.x + held.x - under.x, y: @focus.y + held.y - under.y })
 }
 
-// Zooming out isn't enough, since the slack lets the map stay partly out of the frame.
 pub fn Camera.show_whole_map(edit self) {
-  @follow(Motion { x: 0.0, y: 0.0, scale: 0.0 })
+  side = max(min(@width, @height) - 2.0 * margin, 1.0)
+  @scale = min(side / map_width, largest_scale)
   @focus = Point { x: map_width / 2.0, y: map_width / 2.0 }
+  @shows_whole_map = true
 }
 
 pub fn Camera.look_at(edit self, place: Point) {
+  @shows_whole_map = false
   @focus = Point {
     x: within_map(place.x, (@width - 2.0 * slack) / @scale),
     y: within_map(place.y, (@height - 2.0 * slack) / @scale),
@@ -97,14 +113,27 @@ pub fn Camera.resize(edit self, width: F64, height: F64) {
   if width > @width { @scale = max(@scale, width / (0.75 * map_width)) }
   @width = max(width, 1.0)
   @height = max(height, 1.0)
-  @follow(Motion { x: 0.0, y: 0.0 })
+  @scale = max(@scale, min(@width, @height) / map_width)
+  if @shows_whole_map { @show_whole_map() } else { @follow(Motion { x: 0.0, y: 0.0 }) }
 }
 
-// Moves just enough to keep a place in the middle half of the frame.
+// Moves just enough to keep a place in the middle half of the frame, unless it shows them all.
 pub fn Camera.keep_in_view(edit self, place: Point) {
+  if @shows_whole_map { return }
   (across, down) = (@width / @scale / 4.0, @height / @scale / 4.0)
   @look_at(Point {
     x: @focus.x.clamp(place.x - across, place.x + across),
     y: @focus.y.clamp(place.y - down, place.y + down),
   })
+}
+
+// The middle of a name of this size. It's under its spot, but on the whole map, one
+// that would leave the frame goes above it, or is moved in from the side.
+pub fn Camera.pixel_of_name(self, spot: Spot, width: F64, height: F64) -> Point {
+  under = @pixel_of(spot).moved(0.0, name_drop)
+  if not @shows_whole_map { return under }
+  Point {
+    x: max(min(under.x, @width - width / 2.0), width / 2.0),
+    y: if under.y + height / 2.0 > @height { under.y - 2.0 * name_drop } else { under.y },
+  }
 }

@@ -41,11 +41,41 @@ test "the whole map is shown in any frame, from any spot" (
   camera.resize(F64(width), F64(height))
   camera.show_whole_map()
 
-  // It's centered, and as large as the frame and the closest zoom allow.
-  (middle, half) =
-    (Point { x: F64(width) / 2.0, y: F64(height) / 2.0 }, F64(min(min(width, height), 3840)) / 2.0)
+  // It's centered, and as large as the frame, its margin and the closest zoom allow.
+  middle = Point { x: F64(width) / 2.0, y: F64(height) / 2.0 }
+  half = F64((min(width, height) - 16).clamp(1, 3840)) / 2.0
   expect camera.to_frame(Point { x: 0.0, y: 0.0 }).distance_to(middle.moved(-half, -half)) < 0.001
   expect camera.to_frame(Point { x: 96.0, y: 96.0 }).distance_to(middle.moved(half, half)) < 0.001
+}
+
+test "the whole map stays whole as the frame changes and as she walks, until it's moved" (
+  width: Pixels,
+  height: Pixels,
+  her: Spot,
+) {
+  var camera = centered, fresh = Camera { ..centered, width: F64(width), height: F64(height) }
+  camera.show_whole_map()
+  camera.resize(F64(width), F64(height))
+  camera.keep_in_view(middle_of(her))
+  fresh.show_whole_map()
+  expect camera == fresh
+
+  camera.follow(Motion { x: 0.0, y: 0.0, scale: 0.5 })
+  expect not camera.shows_whole_map and camera.scale == fresh.scale
+}
+
+type Roomy = Int where 200 <= it <= 3000
+
+test "on the whole map, any name is all in the frame, and clear of its own mark" (
+  spot: Spot,
+  width: Roomy,
+  height: Roomy,
+) {
+  var camera = Camera { ..centered, width: F64(width), height: F64(height) }
+  camera.show_whole_map()
+  name = camera.pixel_of_name(spot, 120.0, 18.0)
+  expect 60.0 <= name.x <= camera.width - 60.0 and 9.0 <= name.y <= camera.height - 9.0
+  expect (name.y - camera.pixel_of(spot).y).abs() > 23.0
 }
 
 type Nearby = Int where 44 <= it <= 52

@@ -81,7 +81,8 @@ fn Scene.draw_landmarks(self, pen: Pen, moon: Moon, expedition: Expedition) {
 
 fn Scene.draw_name(self, pen: Pen, spot: Spot, name: Str, color: Str) {
   if @camera.scale < least_scale_for_names { return }
-  brush.tag(pen, @camera.pixel_of(spot).moved(0.0, 24.0), name, color)
+  at = @camera.pixel_of_name(spot, brush.tag_width(pen, name), brush.tag_height)
+  brush.tag(pen, at, name, color)
 }
 
 // A ring shows where the plan has her at the hour that's shown.

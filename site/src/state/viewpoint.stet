@@ -15,6 +15,11 @@ pub var camera = Camera { focus: @figure }
 pub var shown_hour = F64(game.expedition.explorer.hour)
 pub var shows_chart = false
 
+// Once the ending has shown her chart, the panels stand beside it whenever it's up.
+var has_shown_ending = false
+pub live is_chart_framed =
+  @shows_chart and @has_shown_ending and game.expedition.is_complete(game.moon)
+
 // Where the mouse is resting on the map.
 var pointer: Point? = none
 
@@ -40,14 +45,13 @@ pub fn pan(way: Move) {
 
 pub fn show_whole_chart() {
   @shows_chart = true
+  @has_shown_ending = true
   @camera.show_whole_map()
-
-  // If she were still gliding, the camera would go after her.
-  @figure = middle_of(game.expedition.explorer.spot)
 }
 
 pub fn start_over() {
   @shows_chart = false
+  @has_shown_ending = false
   @shown_hour = F64(game.expedition.explorer.hour)
   @figure = middle_of(game.expedition.explorer.spot)
   before = replace(edit @camera, Camera { focus: @figure })

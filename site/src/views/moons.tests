@@ -1,4 +1,6 @@
 import test_tabs { BoundingBox, BrowserTab, TestColor, css, wait }
+import ../picture/camera { Camera, Point }
+import ../rules/spot { Mile, Spot }
 import ../player { begin, click_map, color, finished_moon_1, resume, settle, suit, text_of, walk }
 
 with test_tabs
@@ -28,12 +30,12 @@ test "a whole expedition, from the landing to the chart" {
   expect_whole_chart(tab)
 }
 
-// The chart is the largest square that fits the frame, so there's paper just inside that square's
-// corners, and none beside them.
+// The chart is the largest square that fits the frame with 8 pixels to spare, so there's paper just
+// inside that square's corners, and none beside them.
 fn expect_whole_chart(tab: BrowserTab) {
   settle()
   frame = tab.bounding_box(css("#map"))
-  half = min(frame.width, frame.height) / 2.0
+  half = min(frame.width, frame.height) / 2.0 - 8.0
   for (east, south) in [(-1.0, -1.0), (1.0, -1.0), (1.0, 1.0), (-1.0, 1.0)] {
     (x, y) = (frame.width / 2.0 + east * (half - 3.0), frame.height / 2.0 + south * (half - 3.0))
     (beside_x, beside_y) = if frame.width > frame.height {
@@ -66,7 +68,7 @@ test "the ending shows the whole chart on a phone that was scrolled to the log" 
   tab.store(:local, "expedition", finished_moon_1)
   settle()
   tab.click("See her chart")
-  expect_whole_chart(tab)
+  expect_clear_chart(tab, 360, 700)
 }
 
 test "the whole chart stays in the frame, even if she hadn't finished gliding to her refuge" {
@@ -126,6 +128,7 @@ fn expect_clear_chart(tab: BrowserTab, width: Int, height: Int) {
   frame = tab.bounding_box(css("#map"))
   floating = tab.bounding_boxes(css(".stage > :not(#map), .toast"))
   expect floating.count(box => box.overlaps(frame)) == 0
+  expect not tab.bounding_box(css(".suit")).overlaps(tab.bounding_box(css(".tools")))
   for target in [css("#map"), css(".suit"), css(".tools"), css(".footnote"), "Walk"] {
     expect is_in_window(tab.bounding_box(target), width, height)
   }
@@ -153,6 +156,61 @@ test "the ending's chart stays whole and clear as the window changes" {
       expect_clear_chart(tab, width, height)
     }
   }
+}
+
+const finds_on_moon_1: List<(Mile, Mile)> = [
+  (55, 43), (62, 25), (73, 51), (18, 55), (48, 77), (85, 35), (84, 9), (84, 85),
+]
+
+const refuges_on_moon_1: List<(Mile, Mile)> = [
+  (47, 45), (64, 62), (27, 34), (9, 60), (81, 76), (28, 9), (11, 88), (88, 16),
+]
+
+test "all eight finds and all eight refuges are on the ending's chart" {
+  set_time_limit(120s)
+  (width, height) = each((360, 700), (1280, 800))
+  tab = resume(finished_moon_1)
+  tab.resize(width, height)
+  tab.click("See her chart")
+  expect_clear_chart(tab, width, height)
+
+  frame = tab.bounding_box(css("#map"))
+  var camera = Camera { focus: Point { x: 0.0, y: 0.0 }, width: frame.width, height: frame.height }
+  camera.show_whole_map()
+  for (x, y) in finds_on_moon_1 {
+    tick = camera.pixel_of(Spot { x, y }).moved(-1.0, 3.5)
+    paint = tab.color_at(css("#map"), tick.x, tick.y)
+    expect paint.g > 150 and paint.r < paint.g - 60
+  }
+
+  // She's standing on the last refuge, so that one is white.
+  for (x, y) in refuges_on_moon_1 {
+    at = camera.pixel_of(Spot { x, y })
+    expect tab.color_at(css("#map"), at.x + 3.0, at.y + 1.0).r == 255
+  }
+}
+
+test "from the ending's chart she can roam on, go back to the map, and return to the chart" {
+  set_time_limit(120s)
+  (width, height) = each((360, 640), (1280, 800))
+  tab = resume(finished_moon_1)
+  tab.resize(width, height)
+  map = tab.bounding_box(css("#map"))
+  tab.click("See her chart")
+  tab.press("left")
+  walk(tab)
+  expect text_of(tab, ".clock") == "Day 8, hour 28"
+  expect_clear_chart(tab, width, height)
+
+  tab.click("Chart")
+  expect tab.bounding_box(css("#map")) == map and not tab.is_visible("Sunny ground")
+  tab.click("Chart")
+  expect_clear_chart(tab, width, height)
+
+  tab.click("Zoom in")
+  settle()
+  frame = tab.bounding_box(css("#map"))
+  expect tab.color_at(css("#map"), frame.width / 2.0, 2.0).a == 255
 }
 
 test "another moon starts afresh, but not if its number is wrong or the player backs out" {
