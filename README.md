@@ -14,13 +14,19 @@ It's a web page that draws on a 2D canvas, written in Stet. Stet's pages are exp
 
 - **Look ahead.** Drag the sun along the timeline, and the map shows the light at that hour. The timeline has her skyline, which hides the sun when she'd be in shadow, and a bar for her charge.
 - **Plan.** Click or tap the map to add a straight leg. A click on a find, a ▲ or the lander's picture means that place, and where they crowd together, the nearest. Wait fills the time up to the hour that you're looking at. Time stands still until you press Walk.
-- **Mind the suit.** It holds 24. A step, or a wait, takes an hour. It gives 1 if it ends in sunlight, and takes 2 in shadow or 3 in lasting shadow. If the suit runs out, a rover takes her to the lander, which costs more than a day and the finds in her bag. She has to arrive with some charge left: a step that empties the suit picks up no find, and reaches no refuge.
-- **Read her log.** It lists her finds, refuges and lasting shadows, and her quickest crossing each way between two refuges, with the hours when it's open, which are those when a full suit would get across with enough charge to stay. Chart draws it as a map. Hint plans a whole trip, and is counted at the end.
+- **Change your mind.** Undo takes back the latest change to the plan: a leg, a wait, Clear, Escape or a hint. Clear with no plan isn't a change, nor is a hint that the plan already is. A step or a reload forgets the plans that were cleared or replaced, and Undo then takes legs off what's left. A rescue or a landing leaves no plan, and nothing to undo.
+- **Mind the suit.** It holds 24. A step, or a wait, takes an hour. It gives 1 if it ends in sunlight, and takes 2 in shadow or 3 in lasting shadow. If the suit runs out, a rover takes her to the lander, which costs more than a day and the finds in her bag. She has to arrive with some charge left: a step that empties the suit picks up no find, and reaches no refuge. The page warns before such a walk.
+- **Read her log.** It lists her finds, refuges and lasting shadows, and her quickest crossing each way between two refuges, with the hours when it's open, which are those when a full suit would get across with enough charge to stay. Chart draws it as a map. Hint plans a whole trip, and is counted at the end, unless the plan was already that very route. Undo never lowers the count.
 - **See her chart.** Once every find is safe, the ending shows all of it, with the panels beside it and nothing on top. It stays whole until you pan or zoom. Chart goes back to the map, and she can roam on in either.
 
-Drag to pan, and scroll or pinch to zoom. "How to play" lists the keys. There are 9,999 moons, each made from its number.
+Drag to pan, and scroll or pinch to zoom. "How to play" lists the keys. There are 9,999 moons, each made from its number. There's no ground beyond the map, since a moon must never change. So nothing there casts a shadow, and the edges are sunnier than real ground would be.
 
-The browser keeps one expedition, but not a plan that she hasn't walked yet. Every tab follows the latest save. One that slept through a save catches up at its next step, hint, rescue or landing, which is dropped. If a save can't be resumed, the page says so and starts afresh, and keeps a copy in the browser as "expedition.refused" or "expedition.unread".
+The browser keeps one expedition, and one plan.
+- A reload brings back all that she hasn't yet walked of the plan, with its legs, and shows the light at its end. She stands still until you press Walk.
+- Each tab has its own plan, and a reload gives the one that was changed last. A tab drops its plan when another takes a step, calls the rover or lands, but not when another plans or asks for a hint.
+- A tab that slept through such a save catches up at its next step, rescue, landing or change of plan, which is dropped.
+- While the storage is full, the page says so and play goes on.
+- If a save can't be resumed, the page says so and starts afresh. It keeps a copy in the browser as "expedition.refused" or "expedition.unread", and has no way to restore that.
 
 ## The rules, and how they're kept
 
@@ -56,14 +62,6 @@ The browser keeps one expedition, but not a plan that she hasn't walked yet. Eve
 - Only tested: that a tab never saves over a save that it missed, and that one which can't be resumed is reported and kept. The compiler checks that nothing else writes to the storage. A browser has no lock on it, so two tabs that save within a few milliseconds can still lose a step.
 
 The rest of the log, the chart and the controls are only tested. That includes the ending, where the whole chart is tried in windows from 360 by 640 to 2560 by 1440.
-
-## Questions for the owner
-
-The spec doesn't settle these. Each says what the page does now, and then the alternative.
-
-1. **Should an unwalked plan be kept?** A reload, Clear, Escape, a hint or another tab's save drops it, and Undo can't bring it back. A hint that's asked for again after a reload is counted twice. The plan could be saved, and Undo could restore it.
-2. **Should arriving on her last charge count?** A step that empties the suit on a refuge loses her bag to the rescue. The page warns before that walk. The refuge could take her in.
-3. **Should there be ground beyond the map?** Nothing there casts a shadow, so the edges are sunnier than real ground would be. Refuges keep 7 miles inside, but a route may use that light. Adding ground would change every moon, and break every save.
 
 ## The code
 
