@@ -73,8 +73,9 @@ fn fault_in_play(moon: Moon) -> Text? {
   var expedition = Expedition(moon)
   for find in moon.finds {
     if expedition.progress(find) == :safe { continue }
-    expedition.plan = engine.find_route(moon.almanac, expedition.explorer, find.spot, homes)
+    route = engine.find_route(moon.almanac, expedition.explorer, find.spot, homes)
       else return "there's no hint for {find.place}"
+    expedition.change_plan(:replace(route))
     while not expedition.plan.is_empty() { expedition.advance(moon) }
   }
 

@@ -5,6 +5,7 @@ import ./explorer { Explorer, full_charge, walked }
 import ./finds { Find }
 import ./logbook { Logbook }
 import ./moon { Moon }
+import ./plan { Change, Plan }
 import ./search { Reach }
 import ./spot { Move }
 import ./sun { hours_per_day }
@@ -18,7 +19,7 @@ pub type Progress = hidden | carried | safe
 
 pub type Expedition {
   pub readonly explorer: Explorer,
-  pub plan: List<Move> = [],
+  pub readonly plan: Plan = Plan(),
   pub readonly carried: List<Curio> = [],
   pub readonly safe: List<Curio> = [],
   pub readonly log: Logbook,
@@ -51,8 +52,11 @@ pub fn Expedition.new(moon: Moon) -> Expedition {
 
 // Her as she is now, and then after each step of the plan.
 pub fn Expedition.preview(self, moon: Moon) -> List<Explorer> {
-  @explorer.forecast(moon.almanac, @plan)
+  @explorer.forecast(moon.almanac, @plan.moves())
 }
+
+// Returns false if that's no change.
+pub fn Expedition.change_plan(edit self, change: Change) -> ignorable Bool { @plan.apply(change) }
 
 // Takes the first step of the plan.
 pub fn Expedition.advance(edit self, moon: Moon) {
@@ -60,8 +64,8 @@ pub fn Expedition.advance(edit self, moon: Moon) {
 
   // What happens is what the preview showed, and the rest of the preview still stands.
   claim @explorer == (old self).preview(moon)[1]
-  claim @plan == old @plan[1..]
-  claim every ahead in 0..=@plan.size {
+  claim @plan.moves() == old @plan.moves()[1..]
+  claim every ahead in 0..=@plan.size() {
     @preview(moon)[ahead] == (old self).preview(moon)[ahead + 1]
   }
 
@@ -75,9 +79,9 @@ pub fn Expedition.advance(edit self, moon: Moon) {
   }
 
   claim if @explorer.charge == 0 { @log == old @log }
-  claim @journal == old @journal + [:step(old @plan[0])]
+  claim @journal == old @journal + [:step(old @plan.moves()[0])]
 
-  move = @plan.remove(0)
+  move = @plan.take_first()
   @explorer = @explorer.step(moon.almanac, move)
   @journal.push(:step(move))
   if @explorer.is_stranded() { return }
@@ -133,7 +137,7 @@ pub fn Expedition.rescue(edit self, moon: Moon) {
     hour: (@explorer.hour / hours_per_day + 2) * hours_per_day,
   }
 
-  @plan = []
+  @plan = Plan()
   @carried = []
   @log.set_out_from(moon.refuges[0])
   @journal.push(:rescue)
@@ -156,7 +160,7 @@ pub fn Expedition.replay(moon: Moon, journal: [Entry]) -> Expedition? {
     if expedition.explorer.is_stranded() != (entry == :rescue) { return none }
     match entry {
       :step(move) => {
-        expedition.plan = [move]
+        expedition.plan = Plan([[move]])
         expedition.advance(moon)
       }
       :rescue => expedition.rescue(moon)

@@ -1,7 +1,7 @@
 import ./helpers { almanac_where, at, small_moon }
 
 fn walk(edit expedition: Expedition, moon: Moon, moves: [Move]) {
-  expedition.plan = moves
+  expedition.change_plan(:replace(moves))
   while not expedition.plan.is_empty() and not expedition.explorer.is_stranded() {
     expedition.advance(moon)
   }

@@ -18,20 +18,20 @@ pub fn hours_covered(planned: Int) -> Int {
 
 pub fn hours_ahead(moon: Moon, expedition: Expedition) -> List<Hour> {
   // It begins with the whole preview, and that's just the part that is marked as planned.
-  claim result.size > expedition.plan.size
-  claim every ahead in 0..=expedition.plan.size {
+  claim result.size > expedition.plan.size()
+  claim every ahead in 0..=expedition.plan.size() {
     result[ahead].explorer == expedition.preview(moon)[ahead]
   }
 
   claim every ahead in 0..result.size {
     hour = result[ahead]
-    hour.is_planned == (ahead <= expedition.plan.size)
+    hour.is_planned == (ahead <= expedition.plan.size())
       and hour.light == moon.almanac.light(hour.explorer.spot, expedition.explorer.hour + ahead)
   }
 
-  planned = expedition.plan.size
+  planned = expedition.plan.size()
   waits = List.filled(hours_covered(planned) - planned, Move.wait)
-  stages = expedition.explorer.forecast(moon.almanac, expedition.plan + waits)
+  stages = expedition.explorer.forecast(moon.almanac, expedition.plan.moves() + waits)
   List.filled_by(stages.size, ahead => {
     // An empty suit's own clock stops, but the sun goes on.
     (spot, hour) = (stages[ahead].spot, expedition.explorer.hour + ahead)

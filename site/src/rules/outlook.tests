@@ -8,7 +8,7 @@ test "the outlook begins with the preview, and its skyline hides the sun just wh
   set_time_limit(120s)
   moon = Moon(1)
   var expedition = Expedition(moon)
-  expedition.plan = moon.finds[7].route
+  expedition.change_plan(:replace(moon.finds[7].route))
   expedition.advance(moon)
 
   hours = hours_ahead(moon, expedition)

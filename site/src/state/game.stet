@@ -8,6 +8,7 @@ import ../rules/expedition { Entry, Expedition }
 import ../rules/finds { Find }
 import ../rules/moon { Moon, MoonNumber }
 import ../rules/outlook { hours_covered }
+import ../rules/plan { Change }
 import ../rules/spot { Move, Spot }
 import ../rules/trips { gets_there_and_back }
 import ./news
@@ -30,9 +31,6 @@ var activity = Activity.idle
 // How far into the future the map is looking.
 pub var hours_ahead = 0
 
-// How many moves each addition gave the plan, so that Undo can take back a whole one.
-var leg_sizes = List<Int>()
-
 pub live is_first_visit = @saved.found is none
 pub live preview = @expedition.preview(@moon)
 pub live plan_end = @preview[@preview.size - 1]
@@ -40,13 +38,13 @@ pub live is_walking = @activity == :walking
 pub live is_playing = @activity == :playing
 
 // A wait lasts from the end of the plan to the hour that's shown, or else for an hour.
-pub live hours_to_wait = max(@hours_ahead - @expedition.plan.size, 1)
+pub live hours_to_wait = max(@hours_ahead - @expedition.plan.size(), 1)
 
 // Whether the plan leaves her some charge, but too little to reach a refuge and stay there.
 pub live is_dead_end =
   not @plan_end.is_stranded() and not engine.can_get_home(@moon.almanac, @plan_end, homes(@moon))
 
-live furthest_ahead = hours_covered(@expedition.plan.size)
+live furthest_ahead = hours_covered(@expedition.plan.size())
 
 fn resumed(site: Moon, journal: [Entry]) -> Expedition {
   Expedition.replay(site, journal) else Expedition(site)
@@ -124,23 +122,19 @@ pub fn plan_to(spot: Spot) {
 // There's no planning past the point where her suit would be empty.
 fn add_leg(moves: [Move]) {
   if moves.is_empty() or @plan_end.is_stranded() { return }
-  @leg_sizes.push(moves.size)
-  set_plan(@expedition.plan + copy moves)
+  change_plan(:add(moves))
 }
 
 pub fn undo_leg() {
   claim leaves_her_alone(old @expedition, @expedition) and starts_no_walk(old @activity, @activity)
 
-  size = @leg_sizes.pop() else return
-
-  // She may have walked some of that leg already.
-  set_plan(@expedition.plan[..max(@expedition.plan.size - size, 0)])
+  if @expedition.plan.can_undo() { change_plan(:undo) }
 }
 
 pub fn clear_plan() {
   claim leaves_her_alone(old @expedition, @expedition) and starts_no_walk(old @activity, @activity)
 
-  set_plan([])
+  change_plan(:replace([]))
 }
 
 pub fn ask_for_route(find: Find) {
@@ -156,9 +150,8 @@ fn plan_route(find: Find) -> Bool {
   claim leaves_her_alone(old @expedition, @expedition) and starts_no_walk(old @activity, @activity)
 
   route = route_for(@moon, @expedition, find) else return false
-  if route != @expedition.plan { @expedition.count_hint() }
-  @leg_sizes = [route.size]
-  set_plan(route)
+  if route != @expedition.plan.moves() { @expedition.count_hint() }
+  change_plan(:replace(route))
   true
 }
 
@@ -183,9 +176,9 @@ fn route_for(site: Moon, so_far: Expedition, find: Find) -> List<Move>? {
 fn homes(site: Moon) -> List<Spot> { site.refuges.map(refuge => refuge.spot) }
 
 // A changed plan stops her, so that she never walks one that the player hasn't seen.
-fn set_plan(take moves: List<Move>) {
-  @expedition.plan = moves
-  look_ahead(@expedition.plan.size)
+fn change_plan(change: Change) {
+  @expedition.change_plan(change)
+  look_ahead(@expedition.plan.size())
 }
 
 pub fn look_ahead(hours: Int) {

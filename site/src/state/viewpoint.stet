@@ -17,6 +17,7 @@ pub var shows_chart = false
 
 // Once the ending has shown her chart, the panels stand beside it whenever it's up.
 var has_shown_ending = false
+
 pub live is_chart_framed =
   @shows_chart and @has_shown_ending and game.expedition.is_complete(game.moon)
 

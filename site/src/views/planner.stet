@@ -26,7 +26,9 @@ pub view Planner() {
 view PlanButtons() {
   live has_plan = not game.expedition.plan.is_empty()
 
-  <button class="ghost" disabled={not @has_plan} on.click={game.undo_leg()}>"Undo"</button>
+  <button class="ghost" disabled={not game.expedition.plan.can_undo()} on.click={game.undo_leg()}>
+    "Undo"
+  </button>
   <button class="ghost" disabled={not @has_plan} on.click={game.clear_plan()}>"Clear"</button>
   <button class="wait" disabled={game.plan_end.is_stranded()} on.click={game.plan_wait()}>
     "Wait {game.hours_to_wait} h"
