@@ -11,6 +11,12 @@ import test_tabs { BrowserTab, TestColor, becomes_true, css, open_blank_tab, ope
 pub const finished_moon_1: Str = embed "saves/moon_1.json"
 pub const finished_moon_9999: Str = embed "saves/moon_9999.json"
 
+// What the page says of the round trip, of its first leg, of Stillwater's hint, and of no plan.
+pub const round_trip = "After 16 hours she'll be in sunlight, with 2 charge."
+pub const way_there = "After 8 hours she'll be in lasting shadow, with 10 charge."
+pub const hinted_trip = "After 16 hours she'll be in sunlight, with 9 charge."
+pub const no_plan = "Click or tap the map to plan a walk."
+
 pub fn begin() -> BrowserTab {
   tab = open_tab("/")
   tab.set_frame_rate(2)
@@ -73,6 +79,11 @@ pub fn pixel_color(tab: BrowserTab, east: F64, south: F64) -> TestColor {
   tab.color_at(css("#map"), x + east, y + south)
 }
 
+pub fn plan_round_trip(tab: BrowserTab) {
+  click_map(tab, 8, -2)
+  click_map(tab, 0, 0)
+}
+
 pub fn walk(tab: BrowserTab) {
   tab.click("Walk")
   expect becomes_true(1m, () => not tab.is_visible("Stop"))
@@ -83,3 +94,18 @@ pub fn text_of(tab: BrowserTab, selector: Str) -> Text { tab.texts(css(selector)
 pub fn summary(tab: BrowserTab) -> Text { text_of(tab, ".summary") }
 
 pub fn suit(tab: BrowserTab) -> Text { text_of(tab, ".suit p") }
+
+// What the page says after each Undo, until that's disabled.
+pub fn undo_all(tab: BrowserTab) -> List<Text> {
+  var summaries = List<Text>()
+  while tab.is_enabled("Undo") {
+    tab.click("Undo")
+    summaries.push(summary(tab))
+  }
+
+  summaries
+}
+
+pub fn hints_saved(tab: BrowserTab) -> Int {
+  (tab.stored(:local, "expedition") else "").split_text("hint").list().size - 1
+}

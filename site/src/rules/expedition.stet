@@ -41,11 +41,16 @@ pub type Expedition {
     @explorer == old @explorer and @carried == old @carried and @log == old @log
   }
 
+  // Whatever moves her forgets the earlier plans, so Undo can't bring one back to a different
+  // start.
+  claim every pub method { @explorer == old @explorer or @plan.has_no_past() }
+
 spec fn copies(curios: [Curio], curio: Curio) -> Int { curios.count(other => other == curio) }
 
 pub fn Expedition.new(moon: Moon) -> Expedition {
   claim result.explorer == Explorer { spot: moon.lander(), hour: 0, charge: full_charge }
   claim result.carried.is_empty() and result.safe.is_empty() and result.journal.is_empty()
+  claim not result.plan.can_undo()
 
   Expedition { explorer: Explorer { spot: moon.lander(), hour: 0 }, log: Logbook(moon) }
 }
@@ -56,7 +61,11 @@ pub fn Expedition.preview(self, moon: Moon) -> List<Explorer> {
 }
 
 // Returns false if that's no change.
-pub fn Expedition.change_plan(edit self, change: Change) -> ignorable Bool { @plan.apply(change) }
+pub fn Expedition.change_plan(edit self, change: Change) -> ignorable Bool {
+  claim @journal == old @journal
+
+  @plan.apply(change)
+}
 
 // Takes the first step of the plan.
 pub fn Expedition.advance(edit self, moon: Moon) {
@@ -126,7 +135,7 @@ pub fn Expedition.rescue(edit self, moon: Moon) {
   // Every find's tested route begins like this, so no game becomes impossible to finish.
   claim @explorer.spot == moon.lander() and @explorer.charge == full_charge
   claim @explorer.hour % hours_per_day == 0
-  claim @safe == old @safe and @carried.is_empty()
+  claim @safe == old @safe and @carried.is_empty() and not @plan.can_undo()
   claim @journal == old @journal + [:rescue]
   claim if old @explorer.hour >= 0 {
     hours_per_day < @explorer.hour - old @explorer.hour <= 2 * hours_per_day
@@ -153,7 +162,7 @@ pub fn Expedition.count_hint(edit self) {
 
 // Returns none if the journal tells of something that couldn't have happened.
 pub fn Expedition.replay(moon: Moon, journal: [Entry]) -> Expedition? {
-  claim if result is some(resumed) { resumed.journal == journal and resumed.plan.is_empty() }
+  claim if result is some(resumed) { resumed.journal == journal and not resumed.plan.can_undo() }
 
   var expedition = Expedition(moon)
   for entry in journal {

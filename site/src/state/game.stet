@@ -53,7 +53,7 @@ fn resumed(site: Moon, journal: [Entry]) -> Expedition {
 fn restore(game: Saved) {
   if game.moon != @moon.number { @moon = engine.make_moon(game.moon) }
   @expedition = resumed(@moon, game.journal)
-  clear_plan()
+  look_ahead(0)
 }
 
 // If the save has only been erased, there's nothing to follow, and her next step saves it again.
@@ -125,7 +125,7 @@ fn add_leg(moves: [Move]) {
   change_plan(:add(moves))
 }
 
-pub fn undo_leg() {
+pub fn undo() {
   claim leaves_her_alone(old @expedition, @expedition) and starts_no_walk(old @activity, @activity)
 
   if @expedition.plan.can_undo() { change_plan(:undo) }
@@ -230,7 +230,7 @@ fn accepts_stranding() -> Bool {
 pub fn call_rover() {
   if not @expedition.explorer.is_stranded() { return }
   @expedition.rescue(@moon)
-  clear_plan()
+  look_ahead(0)
   if save() { toasts.show("She wakes at the lander, with a full suit.") }
 }
 

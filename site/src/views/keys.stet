@@ -29,7 +29,7 @@ const commands: List<Command<Order>> = [
   Command { id: :plan(:southeast), label: "Southeast", keys: "c" },
   Command { id: :wait, label: "Wait", keys: "w" },
   Command { id: :walk, label: "Walk, or stop", keys: "g" },
-  Command { id: :undo, label: "Undo a leg", keys: "backspace" },
+  Command { id: :undo, label: "Undo", keys: "backspace" },
   Command { id: :clear, label: "Clear the plan", keys: "escape" },
   Command { id: :look(-1), label: "An hour earlier", keys: "," },
   Command { id: :look(1), label: "An hour later", keys: "." },
@@ -59,7 +59,7 @@ pub fn press(event: KeyEvent) {
     :plan(move) => plan_step(move)
     :wait => game.plan_wait()
     :walk => game.walk_or_stop()
-    :undo => game.undo_leg()
+    :undo => game.undo()
     :clear => game.clear_plan()
     :look(hours) => game.look_ahead(game.hours_ahead + hours)
     :play => game.play_or_pause()

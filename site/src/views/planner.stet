@@ -26,7 +26,7 @@ pub view Planner() {
 view PlanButtons() {
   live has_plan = not game.expedition.plan.is_empty()
 
-  <button class="ghost" disabled={not game.expedition.plan.can_undo()} on.click={game.undo_leg()}>
+  <button class="ghost" disabled={not game.expedition.plan.can_undo()} on.click={game.undo()}>
     "Undo"
   </button>
   <button class="ghost" disabled={not @has_plan} on.click={game.clear_plan()}>"Clear"</button>

@@ -1,5 +1,8 @@
 import test_tabs { css, wait }
-import ../player { begin, click_map, suit, summary, walk }
+import ../player {
+  begin, click_map, hinted_trip, hints_saved, no_plan, plan_round_trip, round_trip, suit, summary,
+  undo_all, walk, way_there,
+}
 
 with test_tabs
 
@@ -25,7 +28,36 @@ test "Undo takes back one leg, even if its spot was clicked twice, and Clear tak
   expect summary(tab) == "After 8 hours she'll be in lasting shadow, with 10 charge."
   click_map(tab, 0, 0)
   tab.click("Clear")
-  expect tab.is_disabled("Walk") and tab.is_disabled("Undo")
+  expect tab.is_disabled("Walk") and tab.is_disabled("Clear")
+  expect undo_all(tab) == [round_trip, way_there, no_plan]
+}
+
+test "Undo takes back an Escape and a hint, but the hint is still counted" {
+  set_time_limit(120s)
+  tab = begin()
+  plan_round_trip(tab)
+  for _ in 0..2 { tab.press("escape") }
+  tab.click("Undo")
+  expect summary(tab) == round_trip
+  for _ in 0..2 { tab.click("Hint for Stillwater") }
+  expect summary(tab) == hinted_trip
+  expect undo_all(tab) == [round_trip, way_there, no_plan] and hints_saved(tab) == 1
+
+  tab.click("Hint for Stillwater")
+  expect hints_saved(tab) == 2
+}
+
+test "a step forgets the plans that were cleared, and Undo takes legs off what's left" {
+  set_time_limit(120s)
+  tab = begin()
+  tab.click("Hint for Stillwater")
+  tab.click("Clear")
+  plan_round_trip(tab)
+  tab.click("Walk")
+  wait(800ms)
+  expect undo_all(tab) == ["After 5 hours she'll be in lasting shadow, with 10 charge.", no_plan]
+  wait(1s)
+  expect suit(tab).starts_with("Day 1, hour 3 | Charge 22")
 }
 
 test "Stop halts her partway, and the rest of the plan still holds" {
@@ -73,6 +105,7 @@ test "a walk that empties her suit has to be confirmed, and the rescue costs her
   tab.click("Call the rover")
   expect suit(tab) == "Day 3, hour 0 | Charge 24 / 24 | In sunlight, +1 a step"
   expect tab.count(css(".find.hidden")) == 8 and tab.is_disabled("Walk")
+  expect tab.is_disabled("Undo")
 }
 
 test "a plan that leaves no way back says so, and then there's no hint to give" {
