@@ -58,6 +58,9 @@ h1, h2 { margin: 0; font: italic 1.75rem/1.25 var(--font-heading); color: var(--
 
 .toasts { --toasts-inset: auto auto 12.7rem 0.75rem }
 
+/* A full storage brings up a notice at each change of plan, so it's kept off the plan's buttons. */
+#notices { inset: 0.75rem 0.75rem auto auto; width: 19.5rem; margin: 0; transform: none; translate: none }
+
 .dock {
   grid-area: dock;
   display: grid;
@@ -91,6 +94,7 @@ h1, h2 { margin: 0; font: italic 1.75rem/1.25 var(--font-heading); color: var(--
 
   .side-panel { border-top: 1px solid var(--line); border-left: 0 }
   .toasts { --toasts-inset: 0.5rem 0.5rem auto 0.5rem }
+  #notices { inset: auto 0.75rem 9rem; width: auto }
 }
 
 /* Round the ending's chart, nothing floats. The panels have rows of their own, above and below it,

@@ -26,8 +26,16 @@ claim never uses Expedition.new except [game.resumed]
 claim never uses game.restore except [game.land_on, game.follow_other_tab]
 claim never uses game.land_on except [MoonMenu]
 
-// Nothing gets around `save`, which has to look out for what other tabs have saved.
+// Nothing gets around `save`, and these callers of it look first at what other tabs have saved.
 claim never uses Storage.set except [game.save, game.report_lost_save]
+
+claim never uses game.save except [
+  game.land_on,
+  game.ask_for_route,
+  game.change_plan,
+  game.call_rover,
+  game.take_step,
+]
 
 view Page() {
   <main class="game dark" class.framed={viewpoint.is_chart_framed} on.keydown={keys.press(event)}>

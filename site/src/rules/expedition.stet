@@ -4,8 +4,8 @@ import ./curios { Curio }
 import ./explorer { Explorer, full_charge, walked }
 import ./finds { Find }
 import ./logbook { Logbook }
-import ./moon { Moon }
-import ./plan { Change, Plan }
+import ./moon { Moon, MoonNumber }
+import ./plan { Change, Leg, Plan }
 import ./search { Reach }
 import ./spot { Move }
 import ./sun { hours_per_day }
@@ -13,6 +13,10 @@ import ./sun { hours_per_day }
 // Replaying these on the same moon gives the same expedition, so they're all that has to be saved.
 pub type Entry = step(Move) | rescue | hint
 Entry is Json
+
+// A plan as it's saved, with the point that it starts from.
+pub data SavedPlan { moon: MoonNumber, start: Explorer, legs: List<Leg> }
+SavedPlan is Json
 
 // A find is only safe once she has carried it to a refuge.
 pub type Progress = hidden | carried | safe
@@ -63,8 +67,30 @@ pub fn Expedition.preview(self, moon: Moon) -> List<Explorer> {
 // Returns false if that's no change.
 pub fn Expedition.change_plan(edit self, change: Change) -> ignorable Bool {
   claim @journal == old @journal
+  claim if change is :replace(moves) {
+    @plan.moves() == moves and result == (moves != old @plan.moves())
+  }
 
   @plan.apply(change)
+}
+
+pub fn Expedition.plan_to_save(self, moon: Moon) -> SavedPlan {
+  claim result.moon == moon.number and result.start == @explorer and result.legs == @plan.legs
+
+  SavedPlan { moon: moon.number, start: @explorer, legs: @plan.legs }
+}
+
+// From any other point, the same moves would be a walk that the player has never seen.
+pub fn Expedition.resume_plan(edit self, moon: Moon, saved: SavedPlan) {
+  claim if saved.moon == moon.number and saved.start == @explorer {
+    @plan.legs == saved.legs and @plan.has_no_past()
+  } else {
+    @plan == old @plan
+  }
+
+  claim @journal == old @journal
+
+  if saved.moon == moon.number and saved.start == @explorer { @plan = Plan(saved.legs) }
 }
 
 // Takes the first step of the plan.
@@ -155,7 +181,7 @@ pub fn Expedition.rescue(edit self, moon: Moon) {
 pub fn Expedition.count_hint(edit self) {
   // A replay refuses a hint that's given to an empty suit, so one would ruin her save.
   proved require not @explorer.is_stranded()
-  claim @journal == old @journal + [:hint]
+  claim @journal == old @journal + [:hint] and identical(@plan, old @plan)
 
   @journal.push(:hint)
 }

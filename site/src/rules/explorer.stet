@@ -1,4 +1,5 @@
 // The explorer and her suit: what one step does, and what a list of them will do.
+import json { Json }
 import ./almanac { Almanac, Light }
 import ./spot { Move, Spot, end_of }
 import ./sun { hours_per_day }
@@ -9,6 +10,7 @@ pub type Charge = Int where 0 <= it <= full_charge
 
 // The hour is counted from the landing.
 pub data Explorer { spot: Spot, hour: Int, charge: Charge = full_charge }
+Explorer is Json
 
 // What a step does to her charge, by the light in which it ends.
 pub table charge_from(light: Light) -> Int {

@@ -12,6 +12,7 @@ pub type Index = Int where 0 <= it < spot_count
 
 // x runs east and y runs south.
 pub data Spot { x: Mile, y: Mile }
+Spot is Json
 
 pub table Move | dx: Int | dy: Int {
   wait         | 0       | 0

@@ -4,7 +4,7 @@ import storage
 import widgets/dialog
 import widgets/toasts
 import ../engine
-import ../rules/expedition { Entry, Expedition }
+import ../rules/expedition { Entry, Expedition, SavedPlan }
 import ../rules/finds { Find }
 import ../rules/moon { Moon, MoonNumber }
 import ../rules/outlook { hours_covered }
@@ -20,8 +20,12 @@ Saved is Json
 
 live saved = storage.slot("expedition", Saved {}, on.outside_change: follow_other_tab())
 
+// The plan has a key of its own, so that planning doesn't disturb another tab or race its steps.
+// It's only read as the page opens.
+live saved_plan = storage.slot<SavedPlan?>("plan", none)
+
 pub var moon = engine.make_moon(@saved.value.moon)
-pub var expedition = resumed(@moon, @saved.value.journal)
+pub var expedition = reloaded(@moon, @saved.value.journal, @saved_plan.value)
 
 // Playing runs the preview forward, and only walking spends her time.
 type Activity = idle | playing | walking
@@ -29,9 +33,9 @@ type Activity = idle | playing | walking
 var activity = Activity.idle
 
 // How far into the future the map is looking.
-pub var hours_ahead = 0
+pub var hours_ahead = @expedition.plan.size()
 
-pub live is_first_visit = @saved.found is none
+pub live is_first_visit = @saved.found is none and @saved_plan.value is none
 pub live preview = @expedition.preview(@moon)
 pub live plan_end = @preview[@preview.size - 1]
 pub live is_walking = @activity == :walking
@@ -48,6 +52,12 @@ live furthest_ahead = hours_covered(@expedition.plan.size())
 
 fn resumed(site: Moon, journal: [Entry]) -> Expedition {
   Expedition.replay(site, journal) else Expedition(site)
+}
+
+fn reloaded(site: Moon, journal: [Entry], last_plan: SavedPlan?) -> Expedition {
+  var so_far = resumed(site, journal)
+  if last_plan is some(kept) { so_far.resume_plan(site, kept) }
+  so_far
 }
 
 fn restore(game: Saved) {
@@ -79,8 +89,8 @@ fn report_lost_save() {
 }
 
 // A frozen tab isn't told of other tabs' saves. If this one has missed any, it goes on from the
-// latest and returns false, and what has just been done here is dropped.
-fn save() -> ignorable Bool {
+// latest, and this returns false.
+fn is_up_to_date() -> Bool {
   last_heard = copy @saved.value
   @saved.read_again()
   if @saved.found is some(latest) and latest != last_heard {
@@ -88,11 +98,21 @@ fn save() -> ignorable Bool {
     return false
   }
 
-  @saved.set(Saved { moon: @moon.number, journal: @expedition.journal })
   true
 }
 
+// Planning leaves the journal's key alone, unless a full or erased storage has left that behind.
+fn save(is_only_plan: Bool = false) {
+  game = Saved { moon: @moon.number, journal: @expedition.journal }
+  is_behind = @saved.has_failed or (@saved.found is none and game != Saved {})
+  if is_behind or not is_only_plan { @saved.set(game) }
+
+  // Without the steps that lead to it, this plan would only displace one that can be resumed.
+  if not @saved.has_failed { @saved_plan.set(@expedition.plan_to_save(@moon)) }
+}
+
 pub fn land_on(number: MoonNumber) {
+  if not is_up_to_date() { return }
   restore(Saved { moon: number })
   save()
 }
@@ -107,17 +127,9 @@ spec fn leaves_her_alone(was: Expedition, now: Expedition) -> Bool {
 
 spec fn starts_no_walk(was: Activity, now: Activity) -> Bool { now != :walking or was == :walking }
 
-pub fn plan_wait() {
-  claim leaves_her_alone(old @expedition, @expedition) and starts_no_walk(old @activity, @activity)
+pub fn plan_wait() { add_leg(List.filled(@hours_to_wait, Move.wait)) }
 
-  add_leg(List.filled(@hours_to_wait, Move.wait))
-}
-
-pub fn plan_to(spot: Spot) {
-  claim leaves_her_alone(old @expedition, @expedition) and starts_no_walk(old @activity, @activity)
-
-  add_leg(@plan_end.spot.line_to(spot))
-}
+pub fn plan_to(spot: Spot) { add_leg(@plan_end.spot.line_to(spot)) }
 
 // There's no planning past the point where her suit would be empty.
 fn add_leg(moves: [Move]) {
@@ -126,33 +138,37 @@ fn add_leg(moves: [Move]) {
 }
 
 pub fn undo() {
-  claim leaves_her_alone(old @expedition, @expedition) and starts_no_walk(old @activity, @activity)
-
   if @expedition.plan.can_undo() { change_plan(:undo) }
 }
 
-pub fn clear_plan() {
-  claim leaves_her_alone(old @expedition, @expedition) and starts_no_walk(old @activity, @activity)
+pub fn clear_plan() { change_plan(:replace([])) }
 
-  change_plan(:replace([]))
+fn change_plan(change: Change) {
+  if is_up_to_date() and apply(change) { save(is_only_plan: true) }
 }
 
 pub fn ask_for_route(find: Find) {
-  if plan_route(find) {
-    save()
-  } else {
-    toasts.show("The lander can find no safe route from here.", kind: :warning)
+  if not is_up_to_date() { return }
+  match plan_route(find) {
+    :counted => save()
+    :already_planned => {}
+    :no_route => toasts.show("The lander can find no safe route from here.", kind: :warning)
   }
 }
 
-// Replaces the plan with a hint, or returns false if there's none to give.
-fn plan_route(find: Find) -> Bool {
-  claim leaves_her_alone(old @expedition, @expedition) and starts_no_walk(old @activity, @activity)
+type Hint = counted | already_planned | no_route
 
-  route = route_for(@moon, @expedition, find) else return false
-  if route != @expedition.plan.moves() { @expedition.count_hint() }
-  change_plan(:replace(route))
-  true
+// Replaces the plan with a hint.
+fn plan_route(find: Find) -> Hint {
+  claim leaves_her_alone(old @expedition, @expedition) and starts_no_walk(old @activity, @activity)
+  claim (result == :counted) == (@expedition.plan.moves() != old @expedition.plan.moves())
+  claim @expedition.journal
+    == old @expedition.journal + if result == :counted { [:hint] } else { [] }
+
+  route = route_for(@moon, @expedition, find) else return :no_route
+  if not apply(:replace(route)) { return :already_planned }
+  @expedition.count_hint()
+  :counted
 }
 
 // A route that fetches a find, unless she has it already, and ends at a refuge.
@@ -175,10 +191,18 @@ fn route_for(site: Moon, so_far: Expedition, find: Find) -> List<Move>? {
 
 fn homes(site: Moon) -> List<Spot> { site.refuges.map(refuge => refuge.spot) }
 
-// A changed plan stops her, so that she never walks one that the player hasn't seen.
-fn change_plan(change: Change) {
-  @expedition.change_plan(change)
+// Returns false if that's no change. It stops her, so that she never walks a plan that the player
+// hasn't seen.
+fn apply(change: Change) -> Bool {
+  claim leaves_her_alone(old @expedition, @expedition) and starts_no_walk(old @activity, @activity)
+  claim @expedition.journal == old @expedition.journal
+  claim if change is :replace(moves) {
+    @expedition.plan.moves() == moves and result == (moves != old @expedition.plan.moves())
+  }
+
+  is_changed = @expedition.change_plan(change)
   look_ahead(@expedition.plan.size())
+  is_changed
 }
 
 pub fn look_ahead(hours: Int) {
@@ -228,10 +252,11 @@ fn accepts_stranding() -> Bool {
 }
 
 pub fn call_rover() {
-  if not @expedition.explorer.is_stranded() { return }
+  if not @expedition.explorer.is_stranded() or not is_up_to_date() { return }
   @expedition.rescue(@moon)
   look_ahead(0)
-  if save() { toasts.show("She wakes at the lander, with a full suit.") }
+  save()
+  toasts.show("She wakes at the lander, with a full suit.")
 }
 
 task walk {
@@ -250,9 +275,10 @@ task walk {
 }
 
 fn take_step() {
+  if not is_up_to_date() { return }
   before = @expedition
   @expedition.advance(@moon)
-  if not save() { return }
+  save()
   lines = news.between(before, @expedition)
   if not lines.is_empty() { toasts.show(lines.join(" "), kind: :success) }
 }

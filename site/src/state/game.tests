@@ -1,6 +1,7 @@
 import test_tabs { BrowserTab, css, open_tab, wait }
 import ../player {
-  begin, click_map, finished_moon_1, finished_moon_9999, resume, suit, text_of, walk,
+  begin, click_map, color, finished_moon_1, finished_moon_9999, hinted_trip, hints_saved, no_plan,
+  plan_round_trip, resume, round_trip, settle, suit, summary, text_of, undo_all, walk, way_there,
 }
 
 with test_tabs
@@ -25,6 +26,7 @@ test "a whole expedition that was saved earlier replays to the ending that it ha
 
   tab = resume(save)
   expect tab.is_visible("Every find is safe")
+  expect summary(tab) == no_plan and tab.is_disabled("Undo")
   expect text_of(tab, ".clock, .charge") == ending and text_of(tab, ".tally dd") == tally
 }
 
@@ -46,8 +48,8 @@ test "another tab's save takes over, even in the middle of a walk" {
 test "a tab that slept through a whole expedition doesn't save over it" {
   set_time_limit(120s)
   tab = begin()
-  tab.store(:local, "expedition", finished_moon_9999, is_heard: false)
   tab.click("Wait 1 h")
+  tab.store(:local, "expedition", finished_moon_9999, is_heard: false)
   walk(tab)
   expect text_of(tab, ".clock, .moon-number") == "Day 11, hour 10 | Moon 9999"
   tab.reload()
@@ -55,14 +57,17 @@ test "a tab that slept through a whole expedition doesn't save over it" {
 }
 
 // All that a player can do that's saved.
-type Deed = step | hint | rescue | landing
+type Deed = step | hint | rescue | landing | leg | undo | clear
 
 fn do_deed(tab: BrowserTab, deed: Deed) {
   match deed {
     :step => {
-      tab.click("Wait 1 h")
+      if tab.is_disabled("Walk") { tab.click("Wait 1 h") }
       walk(tab)
     }
+    :leg => tab.click("Wait 1 h")
+    :undo => tab.click("Undo")
+    :clear => tab.click("Clear")
     :hint => tab.click("Hint for Stillwater")
     :rescue => tab.click("Call the rover")
     :landing => {
@@ -81,6 +86,7 @@ test "whatever is done in a tab that missed a save, that save stays, and the tab
   set_time_limit(5m)
   deed = each(Deed.all)
   tab = resume(json.encode(Saved { journal: journal_before(deed) }))
+  if deed != :rescue { do_deed(tab, :leg) }
   missed = json.encode(Saved { journal: List.filled(30, Entry.step(:wait)) })
   tab.store(:local, "expedition", missed, is_heard: false)
   do_deed(tab, deed)
@@ -88,6 +94,7 @@ test "whatever is done in a tab that missed a save, that save stays, and the tab
   expect tab.stored(:local, "expedition") == missed
   expect text_of(tab, ".clock, .moon-number") == "Day 1, hour 30 | Moon 1"
   expect tab.is_disabled("Walk") and text_of(tab, ".toast").contains("moved on in another tab")
+  expect tab.is_disabled("Undo")
 
   do_deed(tab, :step)
   tab.reload()
@@ -212,4 +219,113 @@ test "planning, looking ahead and asking for a hint leave her as she is, and so 
 
   tab.reload()
   expect suit(tab) == at_the_first_find and tab.count(css(".carried")) == 1
+}
+
+test "a reload brings back the plan, its legs and the light at its end, and she stands still" {
+  set_time_limit(120s)
+  tab = begin()
+  now = color(tab, -10, -7)
+  tab.click("Wait 1 h")
+  tab.click("Clear")
+  plan_round_trip(tab)
+  settle()
+  at_its_end = color(tab, -10, -7)
+  tab.reload()
+  wait(3s)
+  expect text_of(tab, ".clock, .charge") == "Day 1, hour 0 | Charge 24 / 24"
+  expect summary(tab) == round_trip and text_of(tab, ".previewed") == "Preview of Day 1, hour 16"
+  expect color(tab, -10, -7) == at_its_end and at_its_end != now
+  expect undo_all(tab) == [way_there, no_plan]
+}
+
+test "a reload in the middle of a walk brings back the rest of it" {
+  set_time_limit(120s)
+  tab = begin()
+  plan_round_trip(tab)
+  tab.click("Walk")
+  wait(800ms)
+  tab.reload()
+  wait(3s)
+  expect text_of(tab, ".clock, .charge") == "Day 1, hour 3 | Charge 22 / 24"
+  expect summary(tab) == "After 13 hours she'll be in sunlight, with 2 charge."
+  tab.click("Undo")
+  expect summary(tab) == "After 5 hours she'll be in lasting shadow, with 10 charge."
+
+  tab.click("Clear")
+  do_deed(tab, :step)
+  expect summary(tab) == no_plan and tab.is_disabled("Undo")
+}
+
+test "a hint that's asked for again after a reload is counted once" {
+  set_time_limit(120s)
+  tab = begin()
+  tab.click("Hint for Stillwater")
+  tab.reload()
+  expect summary(tab) == hinted_trip
+  tab.click("Hint for Stillwater")
+  expect summary(tab) == hinted_trip and hints_saved(tab) == 1 and undo_all(tab) == [no_plan]
+}
+
+test "a reload gives the plan as Undo or Clear left it" {
+  set_time_limit(120s)
+  tab = begin()
+  plan_round_trip(tab)
+  for (buttons, outcome) in [(["Clear", "Undo"], round_trip), (["Undo", "Clear"], no_plan)] {
+    for button in buttons { tab.click(button) }
+    tab.reload()
+    expect summary(tab) == outcome and tab.is_enabled("Undo") == (outcome != no_plan)
+  }
+}
+
+// She's back at the very point that the plan started from.
+test "landing on the same moon leaves no plan and nothing to undo, even after a reload" {
+  set_time_limit(120s)
+  tab = begin()
+  plan_round_trip(tab)
+  tab.click("Another moon")
+  tab.type("Moon number", "1")
+  tab.click("Land")
+  expect summary(tab) == no_plan and tab.is_disabled("Undo")
+  tab.reload()
+  expect summary(tab) == no_plan and tab.is_disabled("Undo")
+}
+
+// Moons 10 and 2 have their landers on the same spot.
+test "a saved plan is left out if it's damaged, or starts on another moon or at another point" {
+  set_time_limit(120s)
+  tab = resume(json.encode(Saved { moon: 10 }))
+  tab.click("Wait 1 h")
+  plan = tab.stored(:local, "plan") else panic("it has just been saved")
+  for (game, text, comes_back) in [
+    (Saved { moon: 10 }, plan, true),
+    (Saved { moon: 2 }, plan, false),
+    (Saved { moon: 10, journal: [:step(:wait)] }, plan, false),
+    (Saved { moon: 10 }, plan.replace(`["wait"]`, "[]"), false),
+  ] {
+    tab.store(:local, "expedition", json.encode(game), is_heard: false)
+    tab.store(:local, "plan", text, is_heard: false)
+    tab.reload()
+    expect tab.is_enabled("Undo") == comes_back and not tab.is_visible(lost_notice)
+  }
+}
+
+test "planning works while the storage is full, and a plan is saved with its steps once there's room" {
+  set_time_limit(120s)
+  (width, height) = each((360, 700), (1280, 800))
+  tab = begin()
+  tab.resize(width, height)
+  tab.set_storage_full(true)
+  plan_round_trip(tab)
+  notice = tab.bounding_box(css("#notices"))
+  expect tab.bounding_boxes(css(".game button, #map")).count(box => box.overlaps(notice)) == 0
+  tab.click("Clear")
+  tab.click("Undo")
+  expect summary(tab) == round_trip
+  tab.click("Walk")
+  wait(800ms)
+  tab.set_storage_full(false)
+  tab.click("Undo")
+  tab.reload()
+  expect text_of(tab, ".clock") == "Day 1, hour 3"
+  expect summary(tab) == "After 5 hours she'll be in lasting shadow, with 10 charge."
 }

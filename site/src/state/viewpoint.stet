@@ -12,7 +12,7 @@ const widest_swing = 15.0
 
 pub var figure = middle_of(game.expedition.explorer.spot)
 pub var camera = Camera { focus: @figure }
-pub var shown_hour = F64(game.expedition.explorer.hour)
+pub var shown_hour = F64(game.expedition.explorer.hour + game.hours_ahead)
 pub var shows_chart = false
 
 // Once the ending has shown her chart, the panels stand beside it whenever it's up.

@@ -42,6 +42,11 @@ test "an Escape that's held as it closes a dialog doesn't go on to clear the pla
   expect summary(tab) == "After 8 hours she'll be in lasting shadow, with 10 charge."
 }
 
+fn start_afresh(tab: BrowserTab) {
+  tab.press("escape")
+  tab.reload()
+}
+
 // What the page shows once a key has been held for this many repeats, with a step already planned.
 fn screen_after(tab: BrowserTab, key: Str, repeats: Int) -> Text {
   tab.press("right")
@@ -54,12 +59,11 @@ fn screen_after(tab: BrowserTab, key: Str, repeats: Int) -> Text {
 test "a held key repeats only if it adds up, so a switch is thrown just once" {
   set_time_limit(5m)
   tab = begin()
+  tab.press("right")
   for (key, adds_up) in [("g", false), ("p", false), ("m", false), ("w", true), (".", true)] {
-    tab.reload()
-    tab.click("Step outside")
+    start_afresh(tab)
     once = screen_after(tab, key, 0)
-    tab.reload()
-    tab.click("Step outside")
+    start_afresh(tab)
     expect (screen_after(tab, key, 1) != once) == adds_up
   }
 }
