@@ -18,6 +18,13 @@ pub const step_time = 150ms
 data Saved { moon: MoonNumber = 1, journal: List<Entry> = [] }
 Saved is Json
 
+// A hint doesn't move her, so a plan that was made before one still stands.
+fn Saved.adds_only_hints_to(self, earlier: Saved) -> Bool {
+  @moon == earlier.moon
+    and @journal.starts_with(earlier.journal)
+    and @journal[earlier.journal.size..].all(entry => entry == :hint)
+}
+
 live saved = storage.slot("expedition", Saved {}, on.outside_change: follow_other_tab())
 
 // The plan has a key of its own, so that planning doesn't disturb another tab or race its steps.
@@ -60,6 +67,8 @@ fn reloaded(site: Moon, journal: [Entry], last_plan: SavedPlan?) -> Expedition {
   so_far
 }
 
+fn game_to_save() -> Saved { Saved { moon: @moon.number, journal: @expedition.journal } }
+
 fn restore(game: Saved) {
   if game.moon != @moon.number { @moon = engine.make_moon(game.moon) }
   @expedition = resumed(@moon, game.journal)
@@ -68,8 +77,15 @@ fn restore(game: Saved) {
 
 // If the save has only been erased, there's nothing to follow, and her next step saves it again.
 fn follow_other_tab() {
-  restore(@saved.found else return)
-  report_lost_save()
+  latest = copy @saved.found else return
+  if latest.adds_only_hints_to(game_to_save()) {
+    for _ in @expedition.journal.size..latest.journal.size {
+      if not @expedition.explorer.is_stranded() { @expedition.count_hint() }
+    }
+  } else {
+    restore(latest)
+    report_lost_save()
+  }
 }
 
 task check_first_save { report_lost_save() }
@@ -89,11 +105,11 @@ fn report_lost_save() {
 }
 
 // A frozen tab isn't told of other tabs' saves. If this one has missed any, it goes on from the
-// latest, and this returns false.
+// latest, and this returns false unless all that it missed was hints.
 fn is_up_to_date() -> Bool {
-  last_heard = copy @saved.value
+  (last_heard, game) = (copy @saved.value, game_to_save())
   @saved.read_again()
-  if @saved.found is some(latest) and latest != last_heard {
+  if @saved.found is some(latest) and latest != last_heard and not latest.adds_only_hints_to(game) {
     toasts.show("Her expedition has moved on in another tab, so this one has caught up.")
     return false
   }
@@ -103,7 +119,7 @@ fn is_up_to_date() -> Bool {
 
 // Planning leaves the journal's key alone, unless a full or erased storage has left that behind.
 fn save(is_only_plan: Bool = false) {
-  game = Saved { moon: @moon.number, journal: @expedition.journal }
+  game = game_to_save()
   is_behind = @saved.has_failed or (@saved.found is none and game != Saved {})
   if is_behind or not is_only_plan { @saved.set(game) }
 

@@ -135,8 +135,7 @@ test "if the browser erases her save, she goes on, and is saved again" {
 test "two tabs that walk at once end up with the same expedition" {
   set_time_limit(120s)
   first = resume(json.encode(Saved {}))
-  second = open_tab("/")
-  second.set_frame_rate(2)
+  second = open_second_tab()
   for (tab, key) in [(first, "left"), (second, "right")] {
     for _ in 0..3 { tab.press(key) }
   }
@@ -328,4 +327,100 @@ test "planning works while the storage is full, and a plan is saved with its ste
   tab.reload()
   expect text_of(tab, ".clock") == "Day 1, hour 3"
   expect summary(tab) == "After 5 hours she'll be in lasting shadow, with 10 charge."
+}
+
+fn open_second_tab() -> BrowserTab {
+  tab = open_tab("/")
+  tab.set_frame_rate(2)
+  tab
+}
+
+test "where two tabs plan from the same point, each keeps its plan, and a reload gives the latest" {
+  set_time_limit(120s)
+  first = resume(json.encode(Saved {}))
+  second = open_second_tab()
+  plan_round_trip(first)
+  second.click("Hint for Stillwater")
+  wait(1s)
+  expect summary(first) == round_trip and summary(second) == hinted_trip
+
+  // The second tab's plan is that hint already, so asking again isn't a change.
+  first.click("Undo")
+  second.click("Hint for Stillwater")
+  second.reload()
+  expect summary(second) == way_there and hints_saved(second) == 1
+}
+
+// Plays in a second browser, and gives `tab` all that was saved there without telling it.
+fn sleep_through(tab: BrowserTab, play: fn(BrowserTab)) {
+  other = open_tab("/", browser: "other")
+  other.set_frame_rate(2)
+  other.click("Step outside")
+  play(other)
+  for key in other.stored_keys(:local) {
+    tab.store(:local, key, other.stored(:local, key), is_heard: false)
+  }
+}
+
+test "a plan that's made in a tab that slept through a walk is dropped, and the walk stays" {
+  set_time_limit(120s)
+  tab = begin()
+  sleep_through(tab, other => {
+    click_map(other, 8, -2)
+    walk(other)
+  })
+
+  tab.click("Wait 1 h")
+  for _ in 0..2 {
+    expect suit(tab) == at_the_first_find and tab.count(css(".carried")) == 1
+    expect summary(tab) == no_plan and tab.is_disabled("Undo")
+    tab.reload()
+  }
+}
+
+test "planning in a tab that slept through half a walk leaves the other half saved" {
+  set_time_limit(120s)
+  tab = begin()
+  sleep_through(tab, other => {
+    plan_round_trip(other)
+    other.click("Walk")
+    wait(800ms)
+    other.click("Stop")
+  })
+
+  tab.click("Wait 1 h")
+  tab.reload()
+  expect summary(tab) == "After 13 hours she'll be in sunlight, with 2 charge."
+}
+
+test "a tab that slept through only a hint goes on with its own plan, and that hint still counts" {
+  set_time_limit(5m)
+  (deed, hour, hints, outcome) =
+    each((Deed.undo, 0, 1, way_there), (Deed.hint, 0, 2, hinted_trip), (Deed.step, 16, 1, no_plan))
+
+  tab = begin()
+  plan_round_trip(tab)
+  sleep_through(tab, other => other.click("Hint for The Hush"))
+  do_deed(tab, deed)
+  tab.reload()
+  expect text_of(tab, ".clock") == "Day 1, hour {hour}"
+  expect summary(tab) == outcome and hints_saved(tab) == hints
+}
+
+test "planning in one tab while she walks in another neither stops her nor loses a step" {
+  set_time_limit(120s)
+  walker = resume(json.encode(Saved {}))
+  planner = open_second_tab()
+  plan_round_trip(walker)
+  walker.click("Walk")
+  for _ in 0..6 {
+    for key in ["w", "escape", "backspace"] { planner.press(key) }
+    wait(400ms)
+  }
+
+  wait(1s)
+  planner.reload()
+  for tab in [walker, planner] {
+    expect text_of(tab, ".clock, .lead strong") == "Day 1, hour 16 | 1 of 8 safe."
+  }
 }
