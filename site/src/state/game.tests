@@ -424,3 +424,18 @@ test "planning in one tab while she walks in another neither stops her nor loses
     expect text_of(tab, ".clock, .lead strong") == "Day 1, hour 16 | 1 of 8 safe."
   }
 }
+
+test "a tab whose last save failed doesn't plan over the steps that another has saved since" {
+  set_time_limit(120s)
+  tab = resume(json.encode(Saved {}))
+  tab.set_storage_full(true)
+  do_deed(tab, :step)
+  tab.set_storage_full(false)
+  tab.store(:local, "expedition", json.encode(Saved {
+    journal: List.filled(30, Entry.step(:wait)),
+  }))
+
+  do_deed(tab, :leg)
+  tab.reload()
+  expect text_of(tab, ".clock") == "Day 1, hour 30"
+}
