@@ -84,8 +84,18 @@ fn journal_before(deed: Deed) -> List<Entry> {
 
 test "whatever is done in a tab that missed a save, that save stays, and the tab goes on from it" {
   set_time_limit(5m)
-  deed = each(Deed.all)
-  tab = resume(json.encode(Saved { journal: journal_before(deed) }))
+  (deed, was_full) = (each(Deed.all), each(false, true))
+
+  // Her last step is taken here, so that the storage can refuse it.
+  journal = journal_before(deed)
+  tab = resume(json.encode(Saved { journal: journal[1..] }))
+  tab.set_storage_full(was_full)
+  tab.press("right")
+  tab.click("Walk")
+  if deed == :rescue { tab.click("Walk anyway") }
+  wait(1s)
+  tab.set_storage_full(false)
+
   if deed != :rescue { do_deed(tab, :leg) }
   missed = json.encode(Saved { journal: List.filled(30, Entry.step(:wait)) })
   tab.store(:local, "expedition", missed, is_heard: false)
@@ -438,4 +448,19 @@ test "a tab whose last save failed doesn't plan over the steps that another has 
   do_deed(tab, :leg)
   tab.reload()
   expect text_of(tab, ".clock") == "Day 1, hour 30"
+}
+
+test "steps that a full storage couldn't take aren't lost when another tab plans" {
+  set_time_limit(120s)
+  (deed, hints) = each((Deed.leg, 0), (Deed.hint, 1))
+  walker = resume(json.encode(Saved {}))
+  planner = open_second_tab()
+  walker.set_storage_full(true)
+  do_deed(walker, :step)
+  walker.set_storage_full(false)
+  do_deed(planner, deed)
+  wait(1s)
+  do_deed(walker, :leg)
+  planner.reload()
+  expect text_of(planner, ".clock") == "Day 1, hour 1" and hints_saved(planner) == hints
 }
