@@ -25,7 +25,11 @@ fn Saved.adds_only_hints_to(self, earlier: Saved) -> Bool {
     and @journal[earlier.journal.size..].all(entry => entry == :hint)
 }
 
-live saved = storage.slot("expedition", Saved {}, on.outside_change: follow_other_tab())
+const save_key = "expedition"
+live saved = storage.slot(save_key, Saved {}, on.outside_change: hear_other_tab())
+
+// What the storage held when this tab last looked. While it's full, she gets ahead of that.
+var last_stored = @saved.value
 
 // The plan has a key of its own, so that planning doesn't disturb another tab or race its steps.
 // It's only read as the page opens.
@@ -67,8 +71,6 @@ fn reloaded(site: Moon, journal: [Entry], last_plan: SavedPlan?) -> Expedition {
   so_far
 }
 
-fn game_to_save() -> Saved { Saved { moon: @moon.number, journal: @expedition.journal } }
-
 fn restore(game: Saved) {
   if game.moon != @moon.number { @moon = engine.make_moon(game.moon) }
   @expedition = resumed(@moon, game.journal)
@@ -76,10 +78,12 @@ fn restore(game: Saved) {
 }
 
 // If the save has only been erased, there's nothing to follow, and her next step saves it again.
-fn follow_other_tab() {
-  latest = copy @saved.found else return
-  if latest.adds_only_hints_to(game_to_save()) {
-    for _ in @expedition.journal.size..latest.journal.size {
+fn hear_other_tab() { follow_other_tab(@saved.found else return) }
+
+fn follow_other_tab(take latest: Saved) {
+  before = replace(edit @last_stored, latest)
+  if latest.adds_only_hints_to(before) {
+    for _ in before.journal.size..latest.journal.size {
       if not @expedition.explorer.is_stranded() { @expedition.count_hint() }
     }
   } else {
@@ -93,9 +97,9 @@ task check_first_save { report_lost_save() }
 // Her next step will replace a save that couldn't be resumed, so this keeps a copy for a mended
 // page to read. The slot does that itself, as "expedition.unread", if it can't even read the text.
 fn report_lost_save() {
-  was_refused = @expedition.journal != @saved.value.journal
+  was_refused = @expedition.journal != @last_stored.journal
   if was_refused {
-    _ = Storage.set(:local, "expedition.refused", json.encode(@saved.value))
+    _ = Storage.set(:local, "expedition.refused", json.encode(@last_stored))
   }
 
   if was_refused or @saved.is_unreadable {
@@ -107,24 +111,37 @@ fn report_lost_save() {
 // A frozen tab isn't told of other tabs' saves. If this one has missed any, it goes on from the
 // latest, and this returns false unless all that it missed was hints.
 fn is_up_to_date() -> Bool {
-  (last_heard, game) = (copy @saved.value, game_to_save())
-  @saved.read_again()
-  if @saved.found is some(latest) and latest != last_heard and not latest.adds_only_hints_to(game) {
-    toasts.show("Her expedition has moved on in another tab, so this one has caught up.")
-    return false
+  before = copy @last_stored
+  latest = read_storage() else return true
+  follow_other_tab(latest)
+  if latest.adds_only_hints_to(before) { return true }
+  toasts.show("Her expedition has moved on in another tab, so this one has caught up.")
+  false
+}
+
+// A slot that couldn't save keeps its own value, and no longer reads what other tabs have saved.
+fn read_storage() -> Saved? {
+  if @saved.has_failed {
+    return json.try_decode<Saved>(try Storage.get(:local, save_key))
   }
 
-  true
+  @saved.read_again()
+  @saved.found
 }
 
 // Planning leaves the journal's key alone, unless a full or erased storage has left that behind.
 fn save(is_only_plan: Bool = false) {
-  game = game_to_save()
+  game = Saved { moon: @moon.number, journal: @expedition.journal }
   is_behind = @saved.has_failed or (@saved.found is none and game != Saved {})
-  if is_behind or not is_only_plan { @saved.set(game) }
+  if is_behind or not is_only_plan {
+    @saved.set(game)
 
-  // Without the steps that lead to it, this plan would only displace one that can be resumed.
-  if not @saved.has_failed { @saved_plan.set(@expedition.plan_to_save(@moon)) }
+    // Without the steps that lead to it, this plan would only displace one that can be resumed.
+    if @saved.has_failed { return }
+    @last_stored = game
+  }
+
+  @saved_plan.set(@expedition.plan_to_save(@moon))
 }
 
 pub fn land_on(number: MoonNumber) {
