@@ -23,9 +23,9 @@ Drag to pan, and scroll or pinch to zoom. "How to play" lists the keys. There ar
 
 The browser keeps one expedition, and one plan.
 - A reload brings back all that she hasn't yet walked of the plan, with its legs, and shows the light at its end. She stands still until you press Walk.
-- Each tab has its own plan, and a reload gives the one that was changed last. A tab drops its plan when another takes a step, calls the rover or lands, but not when another plans or asks for a hint.
-- A tab that slept through such a save catches up at its next step, rescue, landing or change of plan, which is dropped.
-- While the storage is full, the page says so and play goes on.
+- Each tab has its own plan, and a reload gives the one that was changed last. A tab drops its plan when another moves her, but not when another plans or asks for a hint.
+- Every tab follows the latest steps. One that slept through some, or whose own save has failed, catches up at its next step, rescue, landing or change of plan, which is dropped.
+- While the storage is full, the page says so and play goes on. All of it is saved at the next step or change of plan that finds room, unless another tab has saved steps first.
 - If a save can't be resumed, the page says so and starts afresh. It keeps a copy in the browser as "expedition.refused" or "expedition.unread", and has no way to restore that.
 
 ## The rules, and how they're kept
@@ -36,8 +36,14 @@ The browser keeps one expedition, and one plan.
 
 **The preview always matches what happens.**
 - Proved: each step that she takes gives the place, hour and charge that the preview had for it, and leaves the rest of the preview as it was. The hours that the timeline is given begin with that same preview, each with the light that she'd be in.
-- Proved: adding a leg or a wait, Undo, Clear, looking ahead, pressing Play and planning a hint all leave her place, hour, charge, finds and log alone, and none sets her walking. The compiler also checks that no handler has her take a step, except in a walk or as a save is replayed. These rest on Stet's experimental model of a page.
-- Only tested: that the map, the timeline and the words show that preview, and that each control calls the right function. Also that she's left alone while the light plays on, and as a hint is saved, unless that finds a newer save to catch up with.
+- Proved: changing the plan by a leg, a wait, Undo, Clear or a hint, looking ahead and pressing Play all leave her place, hour, charge, finds and log alone, and none sets her walking. The compiler also checks that no handler has her take a step, except in a walk or as a save is replayed. These rest on Stet's experimental model of a page.
+- Only tested: that the map, the timeline and the words show that preview, and that each control calls the right function. Also that she's left alone while the light plays on, and as a plan or a hint is saved, unless there's a newer save to catch up with.
+
+**A plan that comes back is the same walk, from the same point.**
+- Proved: Undo after a leg, a wait, Clear or a hint gives back just the plan that was there before, with its legs and all that could be undone then. Replacing a plan with the same moves changes nothing. A hint is counted exactly when it changes the moves, and no other change of plan touches the journal.
+- Proved: a step or a rescue forgets the earlier plans, and Undo then takes off the last leg. A rescue, or a new expedition, has nothing to undo.
+- Proved: a plan is saved with its moon, place, hour and charge, and its legs are resumed exactly when all four are the same.
+- Only tested: that a step keeps the other legs as they were, and that Undo is enabled just when it has something to take back, both against a plain model. Also that each change is saved and read back, which plan wins between tabs, and what happens when the storage is full.
 
 **Charge is gained and spent in whole units per step.**
 - Proved: a step takes an hour, and changes her charge by the whole number for the light where it ends, within 0 to 24. The dark always costs something, sunlight never does, and an empty suit goes nowhere.
@@ -59,16 +65,16 @@ The browser keeps one expedition, and one plan.
 **A moon never changes, so a save goes on from where she was, and friends get the same moon.**
 - Proved: each step, rescue and counted hint adds just itself to the journal. A replay either refuses a journal or keeps all of it.
 - Only tested: that a replay gives back the same expedition. That's tried on generated walks, on every moon, and in the page on two whole expeditions that were saved in January 2027. Each moon's light, refuges, shadows and finds are compared with playtest/fingerprints.txt, whenever it's played by the scripts above.
-- Only tested: that a tab never saves over a save that it missed, and that one which can't be resumed is reported and kept. The compiler checks that nothing else writes to the storage. A browser has no lock on it, so two tabs that save within a few milliseconds can still lose a step.
+- Only tested: that a tab never saves over a save that it missed, and that one which can't be resumed is reported and kept. The compiler checks that nothing else writes to the storage. A browser has no lock on it, so two tabs that save a step or a hint within a few milliseconds can still lose a step. Other planning writes to a key of its own.
 
 The rest of the log, the chart and the controls are only tested. That includes the ending, where the whole chart is tried in windows from 360 by 640 to 2560 by 1440.
 
 ## The code
 
-In site/src, rules/ has the game and its claims, with no vars or views. picture/ draws it, state/ has the vars, and views/ has the markup. engine.stet names the heavy work, which runs as Wasm. A save is a moon's number and a journal of steps, so a change to the terrain or the rules changes what an old save replays to. After one, run slow/every_moon.sh, whose program is in playtest/. If a fingerprint or a save in site/src/saves no longer matches, players' saves won't either, so mend the code and leave those files as they are.
+In site/src, rules/ has the game and its claims, with no vars or views. picture/ draws it, state/ has the vars, and views/ has the markup. engine.stet names the heavy work, which runs as Wasm. A save is a moon's number and a journal of steps, with the plan kept apart, so a change to the terrain or the rules changes what an old save replays to. After one, run slow/every_moon.sh, whose program is in playtest/. If a fingerprint or a save in site/src/saves no longer matches, players' saves won't either, so mend the code and leave those files as they are.
 
 The page uses Stet's look, icons, dialog, toasts, tabs, shortcuts and extra/gestures. It leaves out these parts:
 - extra/zoomable enlarges its markup, but the marks on this map keep their size and the camera follows her. It uses the gestures underneath that part.
-- extra/undo restores whole earlier values, and an earlier plan may have steps that she has since walked.
+- extra/undo keeps a whole copy for each change, and a held key adds legs by the hundred. Undo also has to go on taking legs off when there's no history.
 - extra/data_table has nothing to do, since the log is short lists of notes.
 - Tooltips aren't needed, since every button has words or a familiar icon.
