@@ -24,7 +24,7 @@ Drag to pan, and scroll or pinch to zoom. "How to play" lists the keys. There ar
 The browser keeps one expedition, and one plan.
 - A reload brings back all that she hasn't yet walked of the plan, with its legs, and shows the light at its end. She stands still until you press Walk.
 - Each tab has its own plan, and a reload gives the one that was changed last. A tab drops its plan when another moves her, but not when another plans or asks for a hint.
-- Every tab follows the latest steps. One that slept through some, or whose own save has failed, catches up at its next step, rescue, landing or change of plan, which is dropped.
+- Every tab follows the latest steps. One that missed some, while it slept or after its own save failed, catches up at its next step, rescue, landing or change of plan, which is dropped.
 - While the storage is full, the page says so and play goes on. All of it is saved at the next step or change of plan that finds room, unless another tab has saved steps first.
 - If a save can't be resumed, the page says so and starts afresh. It keeps a copy in the browser as "expedition.refused" or "expedition.unread", and has no way to restore that.
 
@@ -65,7 +65,7 @@ The browser keeps one expedition, and one plan.
 **A moon never changes, so a save goes on from where she was, and friends get the same moon.**
 - Proved: each step, rescue and counted hint adds just itself to the journal. A replay either refuses a journal or keeps all of it.
 - Only tested: that a replay gives back the same expedition. That's tried on generated walks, on every moon, and in the page on two whole expeditions that were saved in January 2027. Each moon's light, refuges, shadows and finds are compared with playtest/fingerprints.txt, whenever it's played by the scripts above.
-- Only tested: that a tab never saves over a save that it missed, and that one which can't be resumed is reported and kept. The compiler checks that nothing else writes to the storage. A browser has no lock on it, so two tabs that save a step or a hint within a few milliseconds can still lose a step. Other planning writes to a key of its own.
+- Only tested: that a tab never saves over a save that it missed, and that one which can't be resumed is reported and kept. The compiler checks that nothing else writes to the storage. A browser has no lock on it, so two tabs that save a step or a hint within a few milliseconds can still lose a step. Other planning only writes the plan's own key, unless there are steps that couldn't be saved before.
 
 The rest of the log, the chart and the controls are only tested. That includes the ending, where the whole chart is tried in windows from 360 by 640 to 2560 by 1440.
 
