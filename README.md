@@ -13,16 +13,20 @@ It's a web page that draws on a 2D canvas, written in Stet. Stet's pages are exp
 ## How to play
 
 - **Look ahead.** Drag the sun along the timeline, and the map shows the light at that hour. The timeline has her skyline, which hides the sun when she'd be in shadow, and a bar for her charge.
-- **Plan.** Click or tap the map to add a straight leg. A click on a find, a ▲ or the lander's picture means that place, and where they crowd together, the nearest. Wait fills the time up to the hour that you're looking at. Time stands still until you press Walk.
-- **Change your mind.** Undo takes back the latest change to the plan: a leg, a wait, Clear, Escape or a hint. Clear with no plan isn't a change, nor is a hint that the plan already is. A step or a reload forgets the plans that were cleared or replaced, and Undo then takes legs off what's left. A rescue or a landing leaves no plan, and nothing to undo.
-- **Mind the suit.** It holds 24. A step, or a wait, takes an hour. It gives 1 if it ends in sunlight, and takes 2 in shadow or 3 in lasting shadow. If the suit runs out, a rover takes her to the lander, which costs more than a day and the finds in her bag. She has to arrive with some charge left: a step that empties the suit picks up no find, and reaches no refuge. The page warns before such a walk.
-- **Read her log.** It lists her finds, refuges and lasting shadows, and her quickest crossing each way between two refuges, with the hours when it's open, which are those when a full suit would get across with enough charge to stay. Chart draws it as a map. Hint plans a whole trip, and is counted at the end, unless the plan was already that very route. Undo never lowers the count.
+- **Plan.** Click or tap the map to add a straight leg. A click on a find, a ▲ or the lander's picture means that place, and where they crowd together, the nearest. Wait fills the time up to the hour that you're looking at. Time stands still until you press Walk. A route can go on past the point where her suit would be empty. That part looks out of reach, and she stops short of it.
+- **See when to leave.** While the plan has a step, the strip offers each opening wait from 0 to 59 hours, in place of all the waiting that the plan begins with. It marks and lists the good ones, which are those that give a plan with no warning, and any can be chosen. Sliding along it previews each, and letting go chooses one.
+- **Drag the route.** A square marks each corner, which is where a leg ends. Dragging one straightens the walking leg on each side, by way of the new spot, and takes its waits along. Dragging any other step splits its leg there first. The step nearest the pointer is taken, then the one that she's on nearest to the hour shown, then the later. Escape, a second finger, or a drop off the map or where it began, cancels the drag. So does any other change of plan, and she can't set out during one. By keys, D picks up the step at the hour shown, the keys that plan a step move it, and D drops it.
+- **Wait anywhere.** Linger puts in an hour's wait just after the hour shown, as part of any wait that's there already, and Hurry takes one out. Both leave the hour shown as it is. A drag or a choice of wait shows the plan's end, once it's let go.
+- **Change your mind.** Undo takes back the latest change to the plan: a leg, a wait, a choice of wait, a drag, Linger, Hurry, Clear, Escape or a hint. One that leaves the moves as they were isn't a change. A step or a reload forgets the plans that were cleared or replaced, and Undo then takes legs off what's left. A rescue or a landing leaves no plan, and nothing to undo.
+- **Mind the suit.** It holds 24. A step, or a wait, takes an hour. It gives 1 if it ends in sunlight, and takes 2 in shadow or 3 in lasting shadow. If the suit runs out, a rover takes her to the lander, which costs more than a day and the finds in her bag. She has to arrive with some charge left: a step that empties the suit picks up no find, and reaches no refuge. The page warns before such a walk. Once her suit is empty, there's no strip, and nothing can be added or reshaped until the rover has come.
+- **Read her log.** It lists her finds, refuges and lasting shadows, and her quickest crossing each way between two refuges, with the hours when it's open, which are those when a full suit would get across with enough charge to stay. Chart draws it as a map. Hint plans a whole trip, with a new leg wherever its move changes, and brings all of it into view. It's counted at the end, unless the plan was already that very route. Undo never lowers the count.
 - **See her chart.** Once every find is safe, the ending shows all of it, with the panels beside it and nothing on top. It stays whole until you pan or zoom. Chart goes back to the map, and she can roam on in either.
 
-Drag to pan, and scroll or pinch to zoom. "How to play" lists the keys. There are 9,999 moons, each made from its number. There's no ground beyond the map, since a moon must never change. So nothing there casts a shadow, and the edges are sunnier than real ground would be.
+Drag anywhere but the route to pan, or anywhere at all while she walks, and scroll or pinch to zoom. "How to play" lists the keys. There are 9,999 moons, each made from its number. There's no ground beyond the map, since a moon must never change. So nothing there casts a shadow, and the edges are sunnier than real ground would be.
 
 The browser keeps one expedition, and one plan.
 - A reload brings back all that she hasn't yet walked of the plan, with its legs, and shows the light at its end. She stands still until you press Walk.
+- A hint that was saved before hints came as legs is still one leg. A drag treats each wait inside it as a corner.
 - Each tab has its own plan, and a reload gives the one that was changed last. A tab drops its plan when another moves her, but not when another plans or asks for a hint.
 - Every tab follows the latest steps. One that missed some, while it slept or after its own save failed, catches up at its next step, rescue, landing or change of plan, which is dropped.
 - While the storage is full, the page says so and play goes on. All of it is saved at the next step or change of plan that finds room, unless another tab has saved steps first.
