@@ -3,7 +3,10 @@
 // They play on moon 1. Its first find is in Stillwater, 8 miles east and 2 north of the lander. A
 // straight walk there at hour 0 has 2 steps in sunlight, 4 in shadow and 2 in lasting shadow. The
 // way back has 1 in lasting shadow, 1 in shadow, 2 in sunlight, 3 in shadow and 1 in sunlight.
+import json
 import test_tabs { BrowserTab, TestColor, becomes_true, css, open_blank_tab, open_tab, wait }
+import ./rules/expedition { SavedPlan }
+import ./rules/plan { Leg }
 
 // Whole expeditions, just as the page saved them in January 2027. Players have saves like these, so
 // if one stops replaying, mend the code and leave the save as it is. The first follows each hint in
@@ -109,3 +112,10 @@ pub fn undo_all(tab: BrowserTab) -> List<Text> {
 pub fn hints_saved(tab: BrowserTab) -> Int {
   (tab.stored(:local, "expedition") else "").split_text("hint").list().size - 1
 }
+
+pub fn saved_legs(tab: BrowserTab) -> List<Leg> {
+  saved = json.try_decode<SavedPlan>(tab.stored(:local, "plan") else return [])
+  saved?.legs else panic("the page saves plans that can be read")
+}
+
+pub fn leg_sizes(tab: BrowserTab) -> List<Int> { saved_legs(tab).map(leg => Int(leg.size)) }

@@ -14,6 +14,9 @@ pub const signal = "#6ff0e0"
 pub const empty = "#ff6b6b"
 pub const white = "#ffffff"
 
+// For the part of a route that she'd never get to.
+pub const out_of_reach = "#9aa0b4"
+
 // Every shape has a dark edge, so that it shows on lit ground as well as in shadow.
 pub fn fill_outlined(pen: Pen, color: Str) {
   pen.line_width = 3

@@ -5,7 +5,7 @@ import ../rules/almanac { Almanac, Light }
 import ../rules/crossing { Crossing }
 import ../rules/expedition { Progress }
 import ../rules/explorer { Explorer }
-import ../rules/spot { map_miles }
+import ../rules/spot { Spot, map_miles }
 import ../rules/sun { bearing }
 import ./brush {
   Pen, disc, fill_outlined, glow, stroke_outlined, tag, trace_circle, trace_line, trace_shape,
@@ -48,12 +48,24 @@ pub fn draw_border(pen: Pen, camera: Camera) {
 pub fn draw_route(pen: Pen, camera: Camera, almanac: Almanac, stages: [Explorer]) {
   trace_line(pen, stages.map(stage => camera.pixel_of(stage.spot)))
   stroke_outlined(pen, brush.white, 1.0)
-  radius = (camera.scale / 4.0).clamp(2.0, 5.0)
   for stage in stages[1..] {
     color = if stage.is_stranded() { brush.empty } else { color_of(stage.light(almanac)) }
 
-    disc(pen, camera.pixel_of(stage.spot), radius, color)
+    disc(pen, camera.pixel_of(stage.spot), bead_radius(camera), color)
   }
+}
+
+fn bead_radius(camera: Camera) -> F64 { (camera.scale / 4.0).clamp(2.0, 5.0) }
+
+// Past the point where her suit would be empty, the line is broken and the beads are small and gray.
+pub fn draw_out_of_reach(pen: Pen, camera: Camera, route: [Spot], stages: [Explorer]) {
+  emptied = stages.find_where(stage => stage.is_stranded()) else return
+  pixels = route[emptied..].map(spot => camera.pixel_of(spot))
+  trace_line(pen, pixels)
+  pen.set_line_dash([2.0, 4.0])
+  stroke_outlined(pen, brush.out_of_reach, 1.0)
+  pen.set_line_dash([])
+  for pixel in pixels[1..] { disc(pen, pixel, bead_radius(camera) * 0.7, brush.out_of_reach) }
 }
 
 pub fn draw_charge_tag(pen: Pen, at: Point, charge: Int) {
@@ -64,9 +76,9 @@ pub fn draw_charge_tag(pen: Pen, at: Point, charge: Int) {
   }
 }
 
-pub fn draw_ring(pen: Pen, at: Point) {
+pub fn draw_ring(pen: Pen, at: Point, color: Str = brush.white) {
   trace_circle(pen, at, 9.0)
-  stroke_outlined(pen, brush.white, 1.5)
+  stroke_outlined(pen, color, 1.5)
 }
 
 // This makes her easy to spot on any ground.
@@ -124,10 +136,7 @@ pub fn draw_find(pen: Pen, at: Point, progress: Progress) {
 }
 
 pub fn draw_crossing(pen: Pen, camera: Camera, crossing: Crossing) {
-  var spots = List.filled(1, crossing.from.spot)
-  for i, move in crossing.moves { spots.push(spots[i].after(move)) }
-
-  trace_line(pen, spots.map(spot => camera.pixel_of(spot)))
+  trace_line(pen, crossing.from.spot.trail(crossing.moves).map(spot => camera.pixel_of(spot)))
   pen.line_width = 3
   pen.stroke_style = "#c2381f"
   pen.stroke()

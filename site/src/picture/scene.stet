@@ -35,13 +35,16 @@ pub fn Scene.draw(self, pen: Pen, edit layers: Layers, moon: Moon, expedition: E
   }
 
   (feet, light) = (@camera.to_frame(@figure), expedition.explorer.light(moon.almanac))
-  preview = expedition.preview(moon)
+  (route, preview) = (expedition.route(), expedition.preview(moon))
   marks.draw_halo(pen, feet, light)
   @draw_landmarks(pen, moon, expedition)
+  marks.draw_out_of_reach(pen, @camera, route, preview)
   marks.draw_route(pen, @camera, moon.almanac, preview)
   marks.draw_explorer(pen, feet, light)
-  @draw_future_self(pen, preview)
-  @draw_next_leg(pen, moon, preview[preview.size - 1])
+  @draw_future_self(pen, route, preview)
+  if not expedition.explorer.is_stranded() {
+    @draw_next_leg(pen, moon, Explorer { ..preview[preview.size - 1], spot: route[route.size - 1] })
+  }
 }
 
 fn Scene.clear(self, pen: Pen) {
@@ -85,25 +88,34 @@ fn Scene.draw_name(self, pen: Pen, spot: Spot, name: Str, color: Str) {
   brush.tag(pen, at, name, color)
 }
 
-// A ring shows where the plan has her at the hour that's shown.
-fn Scene.draw_future_self(self, pen: Pen, preview: [Explorer]) {
+// A ring shows where she'd be at the hour that's shown. If she'd have stopped short, a gray one
+// shows where the plan has her.
+fn Scene.draw_future_self(self, pen: Pen, route: [Spot], preview: [Explorer]) {
   last = preview.size - 1
   ahead = min(@hour - F64(preview[0].hour), F64(last))
   if ahead <= 0.0 { return }
   steps = ahead.to_int_clamped(0, last)
-  (from, to) =
-    (@camera.pixel_of(preview[steps].spot), @camera.pixel_of(preview[min(steps + 1, last)].spot))
-  marks.draw_ring(pen, from.toward(to, ahead - F64(steps)))
+  (from, to) = (@camera.pixel_of(route[steps]), @camera.pixel_of(route[min(steps + 1, last)]))
+  planned = from.toward(to, ahead - F64(steps))
+  if preview[steps].is_stranded() {
+    marks.draw_ring(pen, planned, color: brush.out_of_reach)
+    marks.draw_ring(pen, @camera.pixel_of(preview[steps].spot))
+  } else {
+    marks.draw_ring(pen, planned)
+  }
 }
 
 // What a click would add to the plan.
 fn Scene.draw_next_leg(self, pen: Pen, moon: Moon, start: Explorer) {
   goal = @pointed_spot else return
-  stages = start.forecast(moon.almanac, start.spot.line_to(goal))
+  moves = start.spot.line_to(goal)
+  stages = start.forecast(moon.almanac, moves)
   end = stages[stages.size - 1]
   pen.global_alpha = 0.7
-  marks.draw_route(pen, @camera, moon.almanac, stages)
+  marks.draw_out_of_reach(pen, @camera, start.spot.trail(moves), stages)
+  if not start.is_stranded() { marks.draw_route(pen, @camera, moon.almanac, stages) }
   marks.draw_ring(pen, @camera.pixel_of(goal))
   pen.global_alpha = 1
-  marks.draw_charge_tag(pen, @camera.pixel_of(end.spot), end.charge)
+  tagged = if start.is_stranded() { goal } else { end.spot }
+  marks.draw_charge_tag(pen, @camera.pixel_of(tagged), end.charge)
 }

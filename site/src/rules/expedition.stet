@@ -7,7 +7,7 @@ import ./logbook { Logbook }
 import ./moon { Moon, MoonNumber }
 import ./plan { Change, Leg, Plan }
 import ./search { Reach }
-import ./spot { Move }
+import ./spot { Move, Spot }
 import ./sun { hours_per_day }
 
 // Replaying these on the same moon gives the same expedition, so they're all that has to be saved.
@@ -63,6 +63,9 @@ pub fn Expedition.new(moon: Moon) -> Expedition {
 pub fn Expedition.preview(self, moon: Moon) -> List<Explorer> {
   @explorer.forecast(moon.almanac, @plan.moves())
 }
+
+// The ground that the plan covers, hour by hour, even past the point where her suit would be empty.
+pub fn Expedition.route(self) -> List<Spot> { @explorer.spot.trail(@plan.moves()) }
 
 // Returns false if that's no change.
 pub fn Expedition.change_plan(edit self, change: Change) -> ignorable Bool {

@@ -54,6 +54,17 @@ pub spec fn end_of(start: Spot, moves: [Move]) -> Spot {
   end_of(start, moves[..moves.size - 1]).after(last)
 }
 
+// This spot, and then where each move leads, whatever the light.
+pub fn Spot.trail(self, moves: [Move]) -> List<Spot> {
+  claim result.size == moves.size + 1
+  claim every taken in 0..=moves.size { result[taken] == end_of(self, moves[..taken]) }
+
+  var spots: List<Spot> = [self]
+  for i, move in moves { spots.push(spots[i].after(move)) }
+
+  spots
+}
+
 pub fn Spot.steps_to(self, other: Spot) -> Int { max((other.x - @x).abs(), (other.y - @y).abs()) }
 
 pub fn Spot.squared_distance(self, other: Spot) -> Int {

@@ -49,6 +49,8 @@ pub var hours_ahead = @expedition.plan.size()
 pub live is_first_visit = @saved.found is none and @saved_plan.value is none
 pub live preview = @expedition.preview(@moon)
 pub live plan_end = @preview[@preview.size - 1]
+pub live route = @expedition.route()
+pub live route_end = @route[@route.size - 1]
 pub live is_walking = @activity == :walking
 pub live is_playing = @activity == :playing
 
@@ -162,11 +164,10 @@ spec fn starts_no_walk(was: Activity, now: Activity) -> Bool { now != :walking o
 
 pub fn plan_wait() { add_leg(List.filled(@hours_to_wait, Move.wait)) }
 
-pub fn plan_to(spot: Spot) { add_leg(@plan_end.spot.line_to(spot)) }
+pub fn plan_to(spot: Spot) { add_leg(@route_end.line_to(spot)) }
 
-// There's no planning past the point where her suit would be empty.
 fn add_leg(moves: [Move]) {
-  if moves.is_empty() or @plan_end.is_stranded() { return }
+  if moves.is_empty() or @expedition.explorer.is_stranded() { return }
   change_plan(:add(moves))
 }
 
@@ -198,8 +199,8 @@ fn plan_route(find: Find) -> Hint {
   claim @expedition.journal
     == old @expedition.journal + if result == :counted { [:hint] } else { [] }
 
-  route = route_for(@moon, @expedition, find) else return :no_route
-  if not apply(:replace(route)) { return :already_planned }
+  moves = route_for(@moon, @expedition, find) else return :no_route
+  if not apply(:replace(moves)) { return :already_planned }
   @expedition.count_hint()
   :counted
 }

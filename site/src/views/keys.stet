@@ -72,9 +72,9 @@ pub fn press(event: KeyEvent) {
 }
 
 fn plan_step(move: Move) {
-  game.plan_to(game.plan_end.spot.after(move))
+  game.plan_to(game.route_end.after(move))
   viewpoint.point_at(none)
-  viewpoint.keep_in_view(game.plan_end.spot)
+  viewpoint.keep_in_view(game.route_end)
 }
 
 pub view KeyList() { <shortcuts.Sheet commands={commands}/> }

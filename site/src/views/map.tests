@@ -30,6 +30,22 @@ test "each bead of a plan has the color of the light that she'll meet there" {
   expect color(tab, 7, -2) == TestColor { r: 0xc0, g: 0x8b, b: 0xff, a: 255 }
 }
 
+test "past the point where her suit would be empty, the route is gray, and so is the next leg" {
+  set_time_limit(120s)
+  tab = begin()
+  click_map(tab, 8, -2)
+  click_map(tab, 14, -8)
+  click_map(tab, 14, -4)
+  point_to(tab, 10, 0)
+  settle()
+  expect color(tab, 12, -6) == TestColor { r: 0xff, g: 0x6b, b: 0x6b, a: 255 }
+  for (east, south) in [(13, -7), (14, -8), (14, -5)] {
+    expect color(tab, east, south) == TestColor { r: 0x9a, g: 0xa0, b: 0xb4, a: 255 }
+  }
+
+  expect 100 < color(tab, 13, -3).r < 0x9a
+}
+
 test "a tap plans a walk, but a pinch or an interrupted touch doesn't" {
   set_time_limit(120s)
   (tab, map) = (begin(), css("#map"))

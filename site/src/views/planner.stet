@@ -30,9 +30,7 @@ view PlanButtons() {
     "Undo"
   </button>
   <button class="ghost" disabled={not @has_plan} on.click={game.clear_plan()}>"Clear"</button>
-  <button class="wait" disabled={game.plan_end.is_stranded()} on.click={game.plan_wait()}>
-    "Wait {game.hours_to_wait} h"
-  </button>
+  <button class="wait" on.click={game.plan_wait()}>"Wait {game.hours_to_wait} h"</button>
   <button class="primary" disabled={not @has_plan} on.click={game.walk_or_stop()}>
     <Icon name={icons.footprints}/>
     if game.is_walking { "Stop" } else { "Walk" }

@@ -1,7 +1,7 @@
 import test_tabs { css, wait }
 import ../player {
-  begin, click_map, hinted_trip, hints_saved, no_plan, plan_round_trip, round_trip, suit, summary,
-  undo_all, walk, way_there,
+  begin, click_map, hinted_trip, hints_saved, leg_sizes, no_plan, plan_round_trip, round_trip, suit,
+  summary, undo_all, walk, way_there,
 }
 
 with test_tabs
@@ -72,7 +72,7 @@ test "Stop halts her partway, and the rest of the plan still holds" {
   expect summary(tab) == "After 5 hours she'll be in lasting shadow, with 10 charge."
 }
 
-test "a click while she's walking stops her, and can't plan past an empty suit" {
+test "a click while she's walking stops her, and can plan past an empty suit" {
   set_time_limit(120s)
   tab = begin()
   click_map(tab, 8, -2)
@@ -81,11 +81,35 @@ test "a click while she's walking stops her, and can't plan past an empty suit" 
   click_map(tab, 13, -4)
   click_map(tab, 0, 0)
   wait(3s)
-  expect summary(tab) == "Her suit would be empty after 9 hours."
-  tab.click("Undo")
+  for _ in 0..2 {
+    expect summary(tab) == "Her suit would be empty after 9 hours."
+    tab.click("Undo")
+  }
+
   expect summary(tab) == "After 5 hours she'll be in lasting shadow, with 10 charge."
   tab.click("Undo")
   expect tab.is_disabled("Walk")
+}
+
+// Her suit empties at the twelfth step, which is a mile short of the second leg's end.
+test "clicks, keys and waits go on from the route's end, but she stops where her suit empties" {
+  set_time_limit(120s)
+  tab = begin()
+  click_map(tab, 8, -2)
+  click_map(tab, 13, -4)
+  click_map(tab, 13, 2)
+  tab.click("Wait 1 h")
+  tab.press("left")
+  expect summary(tab) == "Her suit would be empty after 12 hours."
+  expect leg_sizes(tab) == [8, 5, 6, 1, 1] and tab.value("Hours ahead") == "21"
+
+  tab.click("Walk")
+  tab.click("Walk anyway")
+  wait(5s)
+  expect suit(tab).starts_with("Day 1, hour 12 | Charge 0")
+  click_map(tab, 0, 0)
+  tab.press("w")
+  expect leg_sizes(tab) == [1, 6, 1, 1]
 }
 
 test "a walk that empties her suit has to be confirmed, and the rescue costs her the find" {
