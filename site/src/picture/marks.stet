@@ -57,7 +57,8 @@ pub fn draw_route(pen: Pen, camera: Camera, almanac: Almanac, stages: [Explorer]
 
 fn bead_radius(camera: Camera) -> F64 { (camera.scale / 4.0).clamp(2.0, 5.0) }
 
-// Past the point where her suit would be empty, the line is broken and the beads are small and gray.
+// Past the point where her suit would be empty, the line is broken and the beads are small and
+// gray.
 pub fn draw_out_of_reach(pen: Pen, camera: Camera, route: [Spot], stages: [Explorer]) {
   emptied = stages.find_where(stage => stage.is_stranded()) else return
   pixels = route[emptied..].map(spot => camera.pixel_of(spot))
@@ -65,7 +66,9 @@ pub fn draw_out_of_reach(pen: Pen, camera: Camera, route: [Spot], stages: [Explo
   pen.set_line_dash([2.0, 4.0])
   stroke_outlined(pen, brush.out_of_reach, 1.0)
   pen.set_line_dash([])
-  for pixel in pixels[1..] { disc(pen, pixel, bead_radius(camera) * 0.7, brush.out_of_reach) }
+  for pixel in pixels[1..] {
+    disc(pen, pixel, bead_radius(camera) * 0.7, brush.out_of_reach)
+  }
 }
 
 pub fn draw_charge_tag(pen: Pen, at: Point, charge: Int) {

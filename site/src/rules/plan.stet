@@ -3,7 +3,8 @@ import ./spot { Move }
 
 pub type Leg = List<Move> where it.size > 0
 
-// All that the player can do to a plan. Clear replaces it with no moves, and a hint with its route.
+// All that the player can do to a plan. Clear replaces it with no moves, and a hint with its route,
+// which gets a new leg wherever its move changes.
 pub type Change = add(List<Move>) | replace(List<Move>) | undo
 
 // What Undo has to know about a change.
@@ -51,7 +52,7 @@ pub fn Plan.apply(edit self, change: Change) -> ignorable Bool {
     :replace(moves) => {
       if moves == @moves() { return false }
       @history.push(:replaced(@legs))
-      @legs = if moves.is_empty() { [] } else { [moves] }
+      @legs = runs_of(moves)
     }
     :undo => {
       if not @can_undo() { return false }
@@ -60,6 +61,19 @@ pub fn Plan.apply(edit self, change: Change) -> ignorable Bool {
   }
 
   true
+}
+
+fn runs_of(moves: [Move]) -> List<Leg> {
+  claim result.flat_map(leg => leg) == moves
+
+  var legs = List<Leg>(), start = 0
+  for i, move in moves {
+    if moves.get(i + 1) == move { continue }
+    legs.push(moves[start..i + 1])
+    start = i + 1
+  }
+
+  legs
 }
 
 fn Plan.undone(take self) -> Plan {

@@ -18,13 +18,23 @@ type Copies = List<List<List<Move>>>
 
 fn leg_by_leg(legs: [List<Move>]) -> Copies { List.filled_by(legs.size + 1, n => copy legs[..n]) }
 
+fn hinted_legs(moves: [Move]) -> List<List<Move>> {
+  var legs = List<List<Move>>()
+  for i, move in moves {
+    if i == 0 or move != moves[i - 1] { legs.push([]) }
+    legs[legs.size - 1].push(move)
+  }
+
+  legs
+}
+
 fn model_after(take copies: Copies, deed: Deed) -> Copies {
   legs = copy copies[copies.size - 1]
   match deed {
     :leg(ways) => if ways.is_empty() { copies } else { copies + [legs + [moves_of(ways)]] }
     :hint(ways) => {
       is_same = legs.flat_map(leg => leg) == moves_of(ways)
-      if is_same { copies } else { copies + [[moves_of(ways)].filter(leg => leg.size > 0)] }
+      if is_same { copies } else { copies + [hinted_legs(moves_of(ways))] }
     }
     :clear => if legs.is_empty() { copies } else { copies + [[]] }
     :undo => copy copies[..max(copies.size - 1, 1)]

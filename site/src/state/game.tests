@@ -1,7 +1,8 @@
 import test_tabs { BrowserTab, css, open_tab, wait }
 import ../player {
-  begin, click_map, color, finished_moon_1, finished_moon_9999, hinted_trip, hints_saved, no_plan,
-  plan_round_trip, resume, round_trip, settle, suit, summary, text_of, undo_all, walk, way_there,
+  begin, click_map, color, finished_moon_1, finished_moon_9999, hinted_trip, hints_saved, leg_sizes,
+  no_plan, plan_round_trip, resume, round_trip, settle, suit, summary, text_of, undo_all, walk,
+  way_there,
 }
 
 with test_tabs
@@ -272,7 +273,20 @@ test "a hint that's asked for again after a reload is counted once" {
   tab.reload()
   expect summary(tab) == hinted_trip
   tab.click("Hint for Stillwater")
-  expect summary(tab) == hinted_trip and hints_saved(tab) == 1 and undo_all(tab) == [no_plan]
+  expect summary(tab) == hinted_trip and hints_saved(tab) == 1 and undo_all(tab).size == 6
+}
+
+test "a hint comes as legs, but is one change" {
+  set_time_limit(120s)
+  tab = begin()
+  tab.click("Hint for Stillwater")
+  expect summary(tab) == hinted_trip and leg_sizes(tab) == [3, 3, 2, 2, 3, 3]
+  expect undo_all(tab) == [no_plan]
+
+  tab.click("Hint for Stillwater")
+  tab.reload()
+  tab.click("Undo")
+  expect summary(tab).starts_with("After 13 hours") and summary(tab).ends_with("with 12 charge.")
 }
 
 test "a reload gives the plan as Undo or Clear left it" {
