@@ -9,7 +9,7 @@ import ../site/src/engine
 import ../site/src/rules/expedition { Expedition }
 import ../site/src/rules/explorer { Explorer }
 import ../site/src/rules/moon { Moon, MoonNumber }
-import ../site/src/rules/search { Reach }
+import ../site/src/rules/search { Reach, quickest }
 import ../site/src/rules/trips { tested_route }
 
 const batch_size = 50
@@ -35,7 +35,12 @@ fn examine_batch(first: Int) {
 
 fn examine(number: MoonNumber) -> Report {
   moon = engine.make_moon(number)
-  faults = [fault_in_finds(moon), fault_in_refuges(moon), fault_in_play(moon)]
+  faults = [
+    fault_in_finds(moon),
+    fault_in_refuges(moon),
+    fault_in_safety(moon),
+    fault_in_play(moon),
+  ]
   Report { number, fingerprint: fingerprint(moon), faults: faults.filter_map(fault => fault) }
 }
 
@@ -66,6 +71,21 @@ fn fault_in_refuges(moon: Moon) -> Text? {
   })
 
   "there's no route to {cut_off.name} and back"
+}
+
+// The page warns by a table, and hints by a search. They're compared at each find, where it's
+// close.
+fn fault_in_safety(moon: Moon) -> Text? {
+  homes = moon.refuges.map(refuge => refuge.spot)
+  safety = engine.make_safety(moon.almanac, homes)
+  for i, find in moon.finds {
+    explorer = Explorer { spot: find.spot, hour: moon.number + 7 * i, charge: 6 + 2 * i }
+    if safety.is_in_reach_of(explorer) != (quickest(moon.almanac, explorer, homes) is not none) {
+      return "the warning and the search disagree at {find.place}"
+    }
+  }
+
+  none
 }
 
 fn fault_in_play(moon: Moon) -> Text? {

@@ -5,6 +5,7 @@ import ./rules/almanac { Almanac }
 import ./rules/explorer { Explorer }
 import ./rules/moon { Moon, MoonNumber }
 import ./rules/relief { Relief }
+import ./rules/safety { Safety }
 import ./rules/search { Reach }
 import ./rules/spot { Move, Spot }
 import ./rules/trips { gets_there_and_back, tested_route }
@@ -33,6 +34,4 @@ export fn find_route(
   tested_route(almanac, Reach(almanac, start), target, homes)
 }
 
-export fn can_get_home(almanac: Almanac, start: Explorer, homes: [Spot]) -> Bool {
-  search.quickest(almanac, start, homes) is not none
-}
+export fn make_safety(almanac: Almanac, homes: [Spot]) -> Safety { Safety(almanac, homes) }

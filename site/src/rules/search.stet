@@ -8,7 +8,7 @@ import ./spot { Move, Spot, spot_count }
 import ./sun { hours_per_day }
 
 // The search gives up on a leg of a journey that takes longer than this.
-const most_hours = 3 * hours_per_day
+pub const most_hours = 3 * hours_per_day
 
 // For each hour from the start, the most charge that she can have at each spot, or else zero.
 pub type Reach { pub readonly start: Explorer, hours: List<List<u8>> }

@@ -58,8 +58,9 @@ pub live is_playing = @activity == :playing
 pub live hours_to_wait = max(@hours_ahead - @expedition.plan.size(), 1)
 
 // Whether the plan leaves her some charge, but too little to reach a refuge and stay there.
-pub live is_dead_end =
-  not @plan_end.is_stranded() and not engine.can_get_home(@moon.almanac, @plan_end, homes(@moon))
+pub live is_dead_end = not @plan_end.is_stranded() and not @safety.is_in_reach_of(@plan_end)
+
+live safety = engine.make_safety(@moon.almanac, homes(@moon))
 
 live furthest_ahead = hours_covered(@expedition.plan.size())
 
