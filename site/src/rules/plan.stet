@@ -4,8 +4,10 @@ import ./spot { Move }
 pub type Leg = List<Move> where it.size > 0
 
 // All that the player can do to a plan. Clear replaces it with no moves, and a hint with its route,
-// which gets a new leg wherever its move changes.
-pub type Change = add(List<Move>) | replace(List<Move>) | undo
+// which gets a new leg wherever its move changes. reshaping.stet works out the legs for the rest.
+pub type Change = add(List<Move>) | replace(List<Move>) | reshape(List<Leg>) | undo
+
+pub fn moves_in(legs: [Leg]) -> List<Move> { legs.flat_map(leg => leg) }
 
 // What Undo has to know about a change.
 type Done = added_leg | replaced(List<Leg>)
@@ -15,7 +17,7 @@ pub type Plan { pub readonly legs: List<Leg>, history: List<Done> = [] }
 
 pub fn Plan.new(take legs: List<Leg> = []) -> Plan { Plan { legs } }
 
-pub fn Plan.moves(self) -> List<Move> { @legs.flat_map(leg => leg) }
+pub fn Plan.moves(self) -> List<Move> { moves_in(@legs) }
 
 pub fn Plan.size(self) -> Int { @moves().size }
 
@@ -31,6 +33,7 @@ pub fn Plan.apply(edit self, change: Change) -> ignorable Bool {
   claim result == match change {
     :add(moves) => not moves.is_empty()
     :replace(moves) => moves != old @moves()
+    :reshape(legs) => moves_in(legs) != old @moves()
     :undo => old @can_undo()
   }
 
@@ -38,6 +41,7 @@ pub fn Plan.apply(edit self, change: Change) -> ignorable Bool {
   claim match change {
     :add(moves) => @moves() == old @moves() + moves
     :replace(moves) => @moves() == moves
+    :reshape(legs) => @moves() == moves_in(legs) and if result { @legs == legs }
     :undo => if result and old @has_no_past() { @legs == (old @legs)[..old @legs.size - 1] }
   }
 
@@ -49,11 +53,8 @@ pub fn Plan.apply(edit self, change: Change) -> ignorable Bool {
       @legs.push(Leg.of(copy moves) else return false)
       @history.push(:added_leg)
     }
-    :replace(moves) => {
-      if moves == @moves() { return false }
-      @history.push(:replaced(@legs))
-      @legs = runs_of(moves)
-    }
+    :replace(moves) => return @replace_legs(runs_of(moves))
+    :reshape(legs) => return @replace_legs(legs)
     :undo => {
       if not @can_undo() { return false }
       self = @undone()
@@ -63,8 +64,14 @@ pub fn Plan.apply(edit self, change: Change) -> ignorable Bool {
   true
 }
 
+fn Plan.replace_legs(edit self, take legs: List<Leg>) -> Bool {
+  if moves_in(legs) == @moves() { return false }
+  @history.push(:replaced(replace(edit @legs, legs)))
+  true
+}
+
 fn runs_of(moves: [Move]) -> List<Leg> {
-  claim result.flat_map(leg => leg) == moves
+  claim moves_in(result) == moves
 
   var legs = List<Leg>(), start = 0
   for i, move in moves {

@@ -7,7 +7,7 @@ test "a step shortens the first leg, and a leg that's all walked is gone" {
 
 // Two moves are enough, and make it likely that a hint is the plan already.
 type Way = here | east
-type Deed = leg(List<Way>) | hint(List<Way>) | clear | undo | step | reload
+type Deed = leg(List<Way>) | hint(List<Way>) | reshape(List<Way>) | clear | undo | step | reload
 
 fn moves_of(ways: [Way]) -> List<Move> {
   ways.map(way => if way == :east { Move.east } else { Move.wait })
@@ -36,6 +36,10 @@ fn model_after(take copies: Copies, deed: Deed) -> Copies {
       is_same = legs.flat_map(leg => leg) == moves_of(ways)
       if is_same { copies } else { copies + [hinted_legs(moves_of(ways))] }
     }
+    :reshape(ways) => {
+      is_same = legs.flat_map(leg => leg) == moves_of(ways)
+      if is_same { copies } else { copies + [moves_of(ways).map(move => [move])] }
+    }
     :clear => if legs.is_empty() { copies } else { copies + [[]] }
     :undo => copy copies[..max(copies.size - 1, 1)]
     :step => {
@@ -52,6 +56,7 @@ test "a plan and its Undo agree with a list of whole copies" (deeds: List<Deed>)
     match deed {
       :leg(ways) => plan.apply(:add(moves_of(ways)))
       :hint(ways) => plan.apply(:replace(moves_of(ways)))
+      :reshape(ways) => plan.apply(:reshape(moves_of(ways).map(move => [move])))
       :clear => plan.apply(:replace([]))
       :undo => plan.apply(:undo)
       :step => if not plan.is_empty() { _ = plan.take_first() }

@@ -41,6 +41,11 @@ pub fn Safety.is_in_reach_of(self, explorer: Explorer) -> Bool {
   explorer.charge > @hours[explorer.hour.floor_mod(hours_per_day)][explorer.spot.index()]
 }
 
+// She has some charge, but too little to reach a refuge and stay there.
+pub fn Safety.is_dead_end(self, explorer: Explorer) -> Bool {
+  not explorer.is_stranded() and not @is_in_reach_of(explorer)
+}
+
 fn shortfalls_for_staying(almanac: Almanac, homes: [Spot], hour: Int) -> Shortfalls {
   var shortfalls = List.filled(spot_count, hopeless)
   for spot in homes {

@@ -57,8 +57,7 @@ pub live is_playing = @activity == :playing
 // A wait lasts from the end of the plan to the hour that's shown, or else for an hour.
 pub live hours_to_wait = max(@hours_ahead - @expedition.plan.size(), 1)
 
-// Whether the plan leaves her some charge, but too little to reach a refuge and stay there.
-pub live is_dead_end = not @plan_end.is_stranded() and not @safety.is_in_reach_of(@plan_end)
+pub live is_dead_end = @safety.is_dead_end(@plan_end)
 
 live safety = engine.make_safety(@moon.almanac, homes(@moon))
 
