@@ -56,7 +56,7 @@ dialog, .toast { border-color: var(--line); background: var(--panel) }
 
 h1, h2 { margin: 0; font: italic 1.75rem/1.25 var(--font-heading); color: var(--sunlight) }
 
-.toasts { --toasts-inset: auto auto 12.7rem 0.75rem }
+.toasts { --toasts-inset: auto auto 15rem 0.75rem }
 
 /* A full storage brings up a notice at each change of plan, so it's kept off the plan's buttons. */
 #notices { inset: 0.75rem 0.75rem auto auto; width: 19.5rem; margin: 0; transform: none; translate: none }
@@ -64,8 +64,8 @@ h1, h2 { margin: 0; font: italic 1.75rem/1.25 var(--font-heading); color: var(--
 .dock {
   grid-area: dock;
   display: grid;
-  gap: 0.6rem;
-  padding: 0.7rem 1rem;
+  gap: 0.4rem;
+  padding: 0.5rem 1rem;
   border-top: 1px solid var(--line);
   background: var(--panel);
 }
@@ -87,14 +87,20 @@ h1, h2 { margin: 0; font: italic 1.75rem/1.25 var(--font-heading); color: var(--
 /* On a phone, the map and the plan fill the screen, and the log is below them. */
 @media (width < 52rem) {
   .game {
-    --stage-height: max(16rem, 100svh - 16.5rem);
+    --dock-height: 19rem;
+    --stage-height: max(16rem, 100svh - var(--dock-height));
     grid-template: "stage" var(--stage-height) "dock" auto "side" auto / minmax(0, 1fr);
     height: auto;
   }
 
   .side-panel { border-top: 1px solid var(--line); border-left: 0 }
   .toasts { --toasts-inset: 0.5rem 0.5rem auto 0.5rem }
-  #notices { inset: auto 0.75rem 9rem; width: auto }
+  #notices { inset: auto 0.75rem 11.25rem 5.25rem; width: auto }
+}
+
+/* Buttons are taller on a touch screen. */
+@media (width < 52rem) and (pointer: coarse) {
+  .game { --dock-height: 19.75rem }
 }
 
 /* Round the ending's chart, nothing floats. The panels have rows of their own, above and below it,
@@ -104,6 +110,7 @@ h1, h2 { margin: 0; font: italic 1.75rem/1.25 var(--font-heading); color: var(--
   grid-template: "suit tools" auto "map map" minmax(0, 1fr) "key key" auto / minmax(0, 1fr) auto;
 }
 
+.framed .departure.unused { display: none }
 .framed #map { grid-area: map; scroll-margin-top: 7rem }
 .framed .glass { position: static; margin: 0.75rem }
 .framed .suit { grid-area: suit; justify-self: start }
@@ -119,7 +126,7 @@ h1, h2 { margin: 0; font: italic 1.75rem/1.25 var(--font-heading); color: var(--
 
 /* On a phone, the toasts are over the timeline. */
 @media (width < 52rem) {
-  .game.framed { --stage-height: max(16rem, 100svh - 15rem) }
+  .game.framed:has(.departure.unused) { --stage-height: max(16rem, 100svh - var(--dock-height) + 4.4rem) }
   .framed .toasts { --toasts-inset: var(--stage-height) 0.5rem auto 0.5rem; width: auto }
 }
 

@@ -5,6 +5,7 @@ import widgets/toasts
 import ./rules/expedition { Expedition }
 import ./state/game
 import ./state/viewpoint
+import ./views/departure { Departure }
 import ./views/guide { Guide }
 import ./views/keys
 import ./views/log { Logbook }
@@ -46,6 +47,7 @@ view Page() {
     </div>
     <section class="dock" aria-label="The plan">
       <Timeline/>
+      <Departure/>
       <Planner/>
     </section>
     <aside class="side-panel">

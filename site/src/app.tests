@@ -1,5 +1,5 @@
 import test_tabs { css }
-import ./player { begin }
+import ./player { begin, begin_on_phone, click_map }
 
 with test_tabs
 
@@ -10,6 +10,26 @@ test "on a phone, the map and the Walk button fit on the screen together" {
   walk_button = tab.bounding_box("Walk")
   expect not tab.overflows_horizontally(css("html")) and walk_button.y + walk_button.height < 700.0
   expect not tab.bounding_box(css(".suit")).overlaps(tab.bounding_box(css(".tools")))
+}
+
+// A wait of 3 hours at Stillwater gives the longest warning.
+test "the map keeps its size as the plan changes, with the strip and Walk in sight" {
+  set_time_limit(120s)
+  (width, height, has_touch) =
+    each((360, 700, true), (360, 700, false), (900, 700, false), (1120, 800, false))
+  tab = if has_touch { begin_on_phone() } else { begin() }
+  tab.resize(width, height)
+  map = tab.bounding_box(css("#map"))
+  click_map(tab, 8, -2)
+  for key in ["w", "w", "w", ".", "w"] {
+    tab.press(key)
+    expect tab.bounding_box(css("#map")) == map and map.y == 0.0 and map.height > 370.0
+    expect not tab.overflows_horizontally(css("html"))
+    for target in ["Opening wait", css("#good-waits"), "Walk"] {
+      box = tab.bounding_box(target)
+      expect box.y > map.height and box.y + box.height < F64(height)
+    }
+  }
 }
 
 test "on a phone, a hint from far down the log brings the map back into sight" {

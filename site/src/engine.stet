@@ -2,8 +2,10 @@
 import ./picture/chart
 import ./picture/ground { Ground, Patch }
 import ./rules/almanac { Almanac }
+import ./rules/departures
 import ./rules/explorer { Explorer }
 import ./rules/moon { Moon, MoonNumber }
+import ./rules/plan { Leg }
 import ./rules/relief { Relief }
 import ./rules/safety { Safety }
 import ./rules/search { Reach }
@@ -35,3 +37,9 @@ export fn find_route(
 }
 
 export fn make_safety(almanac: Almanac, homes: [Spot]) -> Safety { Safety(almanac, homes) }
+
+export fn good_waits(almanac: Almanac, safety: Safety, start: Explorer, legs: [Leg]) -> List<Bool> {
+  claim departures.are_the_good_waits(result, almanac, safety, start, legs)
+
+  departures.good_waits(almanac, safety, start, legs)
+}

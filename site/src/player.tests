@@ -28,6 +28,18 @@ pub fn begin() -> BrowserTab {
   tab
 }
 
+// A touch screen has larger buttons than a window of the same size.
+pub fn begin_on_phone() -> BrowserTab {
+  tab = open_blank_tab()
+  tab.add_touch_screen()
+  tab.resize(360, 700)
+  tab.visit("/")
+  tab.set_frame_rate(2)
+  tab.click("Step outside")
+  settle()
+  tab
+}
+
 pub fn resume(save: Str) -> BrowserTab {
   tab = open_blank_tab()
   tab.store(:local, "expedition", save, is_heard: false)
@@ -95,6 +107,17 @@ pub fn walk(tab: BrowserTab) {
 pub fn text_of(tab: BrowserTab, selector: Str) -> Text { tab.texts(css(selector)).join(" | ") }
 
 pub fn summary(tab: BrowserTab) -> Text { text_of(tab, ".summary") }
+
+// The summary as the tickets give it, such as "16 hours, 2 charge", or else its whole warning.
+pub fn outcome(tab: BrowserTab) -> Text {
+  words = summary(tab)
+  match words.words().list()[..] {
+    ["After", hours, unit, .., charge, "charge."] => "{hours} {unit}, {charge} charge"
+    else => words
+  }
+}
+
+pub fn good_waits(tab: BrowserTab) -> Text { text_of(tab, "#good-waits") }
 
 pub fn suit(tab: BrowserTab) -> Text { text_of(tab, ".suit p") }
 

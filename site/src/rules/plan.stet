@@ -23,6 +23,8 @@ pub fn Plan.size(self) -> Int { @moves().size }
 
 pub fn Plan.is_empty(self) -> Bool { @legs.is_empty() }
 
+pub fn Plan.has_a_step(self) -> Bool { @moves().any(move => move != :wait) }
+
 pub fn Plan.can_undo(self) -> Bool { not @is_empty() or not @history.is_empty() }
 
 // Undo can only shorten such a plan, since it remembers no other.

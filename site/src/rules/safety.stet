@@ -9,7 +9,7 @@ import ./spot { Spot, all_spots, map_miles, spot_count }
 import ./sun { hours_per_day }
 
 // For each spot, the most charge that's too little. Where it's a full charge, nothing is enough.
-type Shortfalls = List<u8> where it.size == spot_count
+pub type Shortfalls = List<u8> where it.size == spot_count
 
 const hopeless = u8(full_charge)
 

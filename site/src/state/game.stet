@@ -9,7 +9,9 @@ import ../rules/finds { Find }
 import ../rules/moon { Moon, MoonNumber }
 import ../rules/outlook { hours_covered }
 import ../rules/plan { Change }
+import ../rules/reshaping { OpeningWait, opening_wait, with_opening_wait }
 import ../rules/spot { Move, Spot }
+import ../rules/sun { hours_per_day }
 import ../rules/trips { gets_there_and_back }
 import ./news
 
@@ -43,11 +45,20 @@ type Activity = idle | playing | walking
 
 var activity = Activity.idle
 
-// How far into the future the map is looking.
-pub var hours_ahead = @expedition.plan.size()
+// A change that's still in the player's hand. The page shows it, but it isn't made or saved.
+type Draft = opening(OpeningWait)
+
+var draft: Draft? = none
+
+pub live has_draft = @draft is not none
+pub live shown = if @draft is some(draft) { drafted(@expedition, draft) } else { @expedition }
+
+// How far into the future the map is looking. A draft may shorten the timeline for a while.
+var chosen_hour = @expedition.plan.size()
+pub live hours_ahead = min(@chosen_hour, @furthest_ahead)
 
 pub live is_first_visit = @saved.found is none and @saved_plan.value is none
-pub live preview = @expedition.preview(@moon)
+pub live preview = @shown.preview(@moon)
 pub live plan_end = @preview[@preview.size - 1]
 pub live route = @expedition.route()
 pub live route_end = @route[@route.size - 1]
@@ -59,9 +70,12 @@ pub live hours_to_wait = max(@hours_ahead - @expedition.plan.size(), 1)
 
 pub live is_dead_end = @safety.is_dead_end(@plan_end)
 
-live safety = engine.make_safety(@moon.almanac, homes(@moon))
+pub live can_choose_wait = @shown.plan.has_a_step() and not @shown.explorer.is_stranded()
+pub live present_wait = opening_wait(@shown.plan.moves())
+pub live good_waits = engine.good_waits(@moon.almanac, @safety, @shown.explorer, @shown.plan.legs)
 
-live furthest_ahead = hours_covered(@expedition.plan.size())
+live safety = engine.make_safety(@moon.almanac, homes(@moon))
+live furthest_ahead = hours_covered(@shown.plan.size())
 
 fn resumed(site: Moon, journal: [Entry]) -> Expedition {
   Expedition.replay(site, journal) else Expedition(site)
@@ -76,6 +90,7 @@ fn reloaded(site: Moon, journal: [Entry], last_plan: SavedPlan?) -> Expedition {
 fn restore(game: Saved) {
   if game.moon != @moon.number { @moon = engine.make_moon(game.moon) }
   @expedition = resumed(@moon, game.journal)
+  @draft = none
   look_ahead(0)
 }
 
@@ -177,6 +192,44 @@ pub fn undo() {
 
 pub fn clear_plan() { change_plan(:replace([])) }
 
+fn change_for(so_far: Expedition, draft: Draft) -> Change {
+  match draft {
+    :opening(hours) => :reshape(with_opening_wait(so_far.plan.legs, hours))
+  }
+}
+
+fn drafted(take so_far: Expedition, draft: Draft) -> Expedition {
+  var changed = so_far
+  changed.change_plan(change_for(changed, draft))
+  changed
+}
+
+// She stops, since the page no longer shows the plan that she's walking.
+pub fn try_wait(hours: OpeningWait) {
+  if not @can_choose_wait { return }
+  if @is_walking { @activity = :idle }
+  @draft = :opening(hours)
+}
+
+pub fn choose_wait(hours: OpeningWait) {
+  cancel_draft()
+  if @can_choose_wait { change_plan(change_for(@expedition, :opening(hours))) }
+}
+
+// From a wait that's longer than any on the strip, the first that's earlier is the strip's last.
+pub fn leave_earlier() {
+  choose_wait(OpeningWait.of(min(@present_wait, hours_per_day) - 1) else return)
+}
+
+pub fn leave_later() { choose_wait(OpeningWait.of(@present_wait + 1) else return) }
+
+pub fn drop_draft() {
+  draft_in_hand = @draft.take() else return
+  change_plan(change_for(@expedition, draft_in_hand))
+}
+
+pub fn cancel_draft() { @draft = none }
+
 fn change_plan(change: Change) {
   if is_up_to_date() and apply(change) { save(is_only_plan: true) }
 }
@@ -234,6 +287,7 @@ fn apply(change: Change) -> Bool {
     @expedition.plan.moves() == moves and result == (moves != old @expedition.plan.moves())
   }
 
+  @draft = none
   is_changed = @expedition.change_plan(change)
   look_ahead(@expedition.plan.size())
   is_changed
@@ -243,7 +297,7 @@ pub fn look_ahead(hours: Int) {
   claim leaves_her_alone(old @expedition, @expedition) and starts_no_walk(old @activity, @activity)
 
   @activity = :idle
-  @hours_ahead = hours.clamp(0, @furthest_ahead)
+  @chosen_hour = hours.clamp(0, @furthest_ahead)
 }
 
 pub fn play_or_pause() {
@@ -255,10 +309,10 @@ pub fn play_or_pause() {
 task play {
   run while @is_playing
 
-  if @hours_ahead == @furthest_ahead { @hours_ahead = 0 }
+  if @hours_ahead == @furthest_ahead { @chosen_hour = 0 }
   while @hours_ahead < @furthest_ahead {
     await sleep(step_time)
-    @hours_ahead += 1
+    @chosen_hour += 1
   }
 
   @activity = :idle
@@ -267,6 +321,7 @@ task play {
 pub action walk_or_stop() {
   skip if running
 
+  if @has_draft { return }
   if @is_walking {
     @activity = :idle
   } else if not @expedition.plan.is_empty() and not @expedition.explorer.is_stranded() {
@@ -297,7 +352,7 @@ task walk {
   run while @is_walking
 
   // The sun needs a moment to swing back to the present.
-  if replace(edit @hours_ahead, 0) > 1 { await sleep(step_time * 2) }
+  if replace(edit @chosen_hour, 0) > 1 { await sleep(step_time * 2) }
   while not @expedition.plan.is_empty() and not @expedition.explorer.is_stranded() {
     await sleep(step_time)
     was_complete = @expedition.is_complete(@moon)

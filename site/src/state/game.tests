@@ -58,7 +58,7 @@ test "a tab that slept through a whole expedition doesn't save over it" {
 }
 
 // All that a player can do that's saved.
-type Deed = step | hint | rescue | landing | leg | undo | clear
+type Deed = step | hint | rescue | landing | leg | undo | clear | opening_wait
 
 fn do_deed(tab: BrowserTab, deed: Deed) {
   match deed {
@@ -69,6 +69,7 @@ fn do_deed(tab: BrowserTab, deed: Deed) {
     :leg => tab.click("Wait 1 h")
     :undo => tab.click("Undo")
     :clear => tab.click("Clear")
+    :opening_wait => tab.click("Leave an hour later")
     :hint => tab.click("Hint for Stillwater")
     :rescue => tab.click("Call the rover")
     :landing => {
@@ -98,6 +99,7 @@ test "whatever is done in a tab that missed a save, that save stays, and the tab
   tab.set_storage_full(false)
 
   if deed != :rescue { do_deed(tab, :leg) }
+  if deed == :opening_wait { tab.press("left") }
   missed = json.encode(Saved { journal: List.filled(30, Entry.step(:wait)) })
   tab.store(:local, "expedition", missed, is_heard: false)
   do_deed(tab, deed)

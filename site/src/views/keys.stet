@@ -7,6 +7,8 @@ import ../state/viewpoint
 type Order =
   | plan(Move)
   | wait
+  | leave_earlier
+  | leave_later
   | walk
   | undo
   | clear
@@ -28,6 +30,8 @@ const commands: List<Command<Order>> = [
   Command { id: :plan(:southwest), label: "Southwest", keys: "z" },
   Command { id: :plan(:southeast), label: "Southeast", keys: "c" },
   Command { id: :wait, label: "Wait", keys: "w" },
+  Command { id: :leave_earlier, label: "Leave an hour earlier", keys: "[" },
+  Command { id: :leave_later, label: "Leave an hour later", keys: "]" },
   Command { id: :walk, label: "Walk, or stop", keys: "g" },
   Command { id: :undo, label: "Undo", keys: "backspace" },
   Command { id: :clear, label: "Clear the plan", keys: "escape" },
@@ -47,7 +51,8 @@ const commands: List<Command<Order>> = [
 // Whether holding its key gives an order again. An Escape may be held over from closing a dialog.
 table repeats(order: Order) -> Bool {
   :plan(_) or :wait or :undo or :look(_) or :pan(_) or :zoom_in or :zoom_out => true
-  :walk or :clear or :play or :chart or :find_her                            => false
+  :leave_earlier or :leave_later                  => true
+  :walk or :clear or :play or :chart or :find_her => false
 }
 
 var listener = shortcuts.Listener()
@@ -58,9 +63,11 @@ pub fn press(event: KeyEvent) {
   match order {
     :plan(move) => plan_step(move)
     :wait => game.plan_wait()
+    :leave_earlier => game.leave_earlier()
+    :leave_later => game.leave_later()
     :walk => game.walk_or_stop()
     :undo => game.undo()
-    :clear => game.clear_plan()
+    :clear => if game.has_draft { game.cancel_draft() } else { game.clear_plan() }
     :look(hours) => game.look_ahead(game.hours_ahead + hours)
     :play => game.play_or_pause()
     :chart => viewpoint.toggle_chart()

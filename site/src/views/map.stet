@@ -55,9 +55,9 @@ fn keep_drawn(canvas: HTMLCanvasElement) {
     }
 
     scene = current_scene()
-    if drawn == (scene, game.expedition) { continue }
-    scene.draw(pen, edit layers, game.moon, game.expedition)
-    drawn = (scene, game.expedition)
+    if drawn == (scene, game.shown) { continue }
+    scene.draw(pen, edit layers, game.moon, game.shown)
+    drawn = (scene, game.shown)
   }
 }
 

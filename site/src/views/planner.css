@@ -1,14 +1,11 @@
 .planner { display: flex; align-items: center; gap: 0.4rem }
-.summary { flex: 1 }
 .primary, .wait { min-width: 6rem }
+
+/* There's room for two lines, so that the map and the buttons stay put as the words change. */
+.summary { flex: 1; align-content: center; min-height: 2lh; font-size: 0.875rem; line-height: 1.2; text-wrap: wrap }
 
 @media (width < 70rem) {
   .planner { flex-wrap: wrap }
   .summary { flex-basis: 100% }
-  button { flex: 1 }
-}
-
-/* There's room for two lines, so that the buttons stay put as the words change. */
-@media (width < 52rem) {
-  .summary { min-height: 2lh }
+  button { flex: 1; padding-inline: 0.4rem }
 }

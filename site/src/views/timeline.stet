@@ -9,7 +9,7 @@ import ./words
 const sky_height = 52.0
 const bottom = 104
 
-live hours = outlook.hours_ahead(game.moon, game.expedition)
+live hours = outlook.hours_ahead(game.moon, game.shown)
 
 // A tall skyline is squeezed, so that it never leaves the drawing.
 fn skyline_y(hour: Hour) -> F64 { sky_height / (1.0 + hour.skyline) }
@@ -28,7 +28,7 @@ fn caption(ahead: Int) -> Text {
 }
 
 // Otherwise the arrows would plan steps, and not move the slider.
-fn keep_arrows(event: KeyEvent) {
+pub fn keep_arrows(event: KeyEvent) {
   if event.key.starts_with("Arrow") { event.stop_propagation() }
 }
 

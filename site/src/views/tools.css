@@ -10,9 +10,10 @@
   margin-left: 0.75rem;
   padding: 0.35rem 0.7rem;
   font-size: 0.8rem;
+  pointer-events: none;
 }
 
-.footnote button { font-size: inherit }
+.footnote button { font-size: inherit; pointer-events: auto }
 
 .swatch::before {
   content: "";

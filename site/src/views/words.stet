@@ -29,6 +29,21 @@ pub fn plan_summary(almanac: Almanac, now: Explorer, end: Explorer) -> Text {
   "After {span} she'll be in {light_name(end.light(almanac))}, with {end.charge} charge."
 }
 
+pub fn good_waits(marks: [Bool]) -> Text {
+  var runs = List<Text>(), first = 0
+  for wait, is_good in marks {
+    if not is_good {
+      first = wait + 1
+    } else if marks.get(wait + 1) != true {
+      runs.push(if first == wait { "{wait}" } else { "{first} to {wait}" })
+    }
+  }
+
+  last = runs.pop() else return "No wait is good."
+  if runs.is_empty() { return "Good waits: {last}." }
+  "Good waits: {runs.join(", ")}{if runs.size > 1 { "," } else { "" }} and {last}."
+}
+
 pub fn opening_hours(crossing: Crossing) -> Text {
   if crossing.is_open_at.all(is_open => is_open) { return "Leave at any hour." }
   if not crossing.is_open_at.has(true) { return "It never leaves her enough charge to stay." }

@@ -14,3 +14,10 @@ test "a crossing's hours are put into words, even if it's always open or never i
   (from, to) = (Refuge { name: "A", spot: at(0, 5) }, Refuge { name: "B", spot: at(miles, 5) })
   expect opening_hours(Crossing(almanac, from, to, List.filled(miles, Move.east))) == wording
 }
+
+test good_waits {
+  [false, false]                                      => "No wait is good."
+  [false, true]                                       => "Good waits: 1."
+  [true, true, false, true]                           => "Good waits: 0 to 1 and 3."
+  [true, false, true, true, true, false, true, false] => "Good waits: 0, 2 to 4, and 6."
+}
