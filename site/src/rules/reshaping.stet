@@ -21,6 +21,40 @@ pub fn with_opening_wait(legs: [Leg], hours: OpeningWait) -> List<Leg> {
   as_legs(List.filled(hours, Move.wait)) + cut(legs, opening_wait(moves_in(legs))).1
 }
 
+// The wait joins a leg of waiting that's beside it, and otherwise is a leg of its own.
+pub fn lingering(legs: [Leg], hour: Int) -> List<Leg> {
+  spec moves = moves_in(legs)
+  require 0 <= hour < moves_in(legs).size
+  claim moves_in(result) == moves[..hour] + [:wait] + moves[hour..]
+
+  (index, into) = leg_after(legs, hour)
+  if is_all_waiting(legs[index]) {
+    return with_leg(legs, index, legs[index][..into] + [:wait] + legs[index][into..])
+  }
+
+  if into == 0 and index > 0 and is_all_waiting(legs[index - 1]) {
+    return with_leg(legs, index - 1, legs[index - 1] + [:wait])
+  }
+
+  (before, after) = cut(legs, hour)
+  before + as_legs([:wait]) + after
+}
+
+pub fn hurrying(legs: [Leg], hour: Int) -> List<Leg> {
+  spec moves = moves_in(legs)
+  require 0 <= hour < moves_in(legs).size and moves_in(legs)[hour] == :wait
+  claim moves_in(result) == moves[..hour] + moves[hour + 1..]
+
+  (index, into) = leg_after(legs, hour)
+  with_leg(legs, index, legs[index][..into] + legs[index][into + 1..])
+}
+
+fn is_all_waiting(leg: Leg) -> Bool { leg.all(move => move == :wait) }
+
+fn with_leg(legs: [Leg], index: Int, take moves: List<Move>) -> List<Leg> {
+  legs[..index] + as_legs(moves) + legs[index + 1..]
+}
+
 // One leg, unless it would have no length.
 fn as_legs(take moves: List<Move>) -> List<Leg> {
   if moves.is_empty() { [] } else { [moves] }

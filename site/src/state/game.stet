@@ -8,8 +8,8 @@ import ../rules/expedition { Entry, Expedition, SavedPlan }
 import ../rules/finds { Find }
 import ../rules/moon { Moon, MoonNumber }
 import ../rules/outlook { hours_covered }
-import ../rules/plan { Change }
-import ../rules/reshaping { OpeningWait, opening_wait, with_opening_wait }
+import ../rules/plan { Change, Leg }
+import ../rules/reshaping { OpeningWait, hurrying, lingering, opening_wait, with_opening_wait }
 import ../rules/spot { Move, Spot }
 import ../rules/sun { hours_per_day }
 import ../rules/trips { gets_there_and_back }
@@ -73,6 +73,16 @@ pub live is_dead_end = @safety.is_dead_end(@plan_end)
 pub live can_choose_wait = @shown.plan.has_a_step() and not @shown.explorer.is_stranded()
 pub live present_wait = opening_wait(@shown.plan.moves())
 pub live good_waits = engine.good_waits(@moon.almanac, @safety, @shown.explorer, @shown.plan.legs)
+
+pub live can_linger = @next_move is not none
+pub live can_hurry = @next_move == Move.wait
+
+// The move just after the hour that's shown, if it's one that can still be changed.
+live next_move = if @has_draft or @expedition.explorer.is_stranded() {
+  none
+} else {
+  @expedition.plan.moves().get(@hours_ahead)
+}
 
 live safety = engine.make_safety(@moon.almanac, homes(@moon))
 live furthest_ahead = hours_covered(@shown.plan.size())
@@ -192,6 +202,23 @@ pub fn undo() {
 
 pub fn clear_plan() { change_plan(:replace([])) }
 
+pub fn linger() {
+  if @can_linger {
+    reshape_at_hour_shown(lingering(@expedition.plan.legs, @hours_ahead))
+  }
+}
+
+pub fn hurry() {
+  if @can_hurry {
+    reshape_at_hour_shown(hurrying(@expedition.plan.legs, @hours_ahead))
+  }
+}
+
+fn reshape_at_hour_shown(take legs: List<Leg>) {
+  hour = @hours_ahead
+  if change_plan(:reshape(legs)) { look_ahead(hour) }
+}
+
 fn change_for(so_far: Expedition, draft: Draft) -> Change {
   match draft {
     :opening(hours) => :reshape(with_opening_wait(so_far.plan.legs, hours))
@@ -230,8 +257,11 @@ pub fn drop_draft() {
 
 pub fn cancel_draft() { @draft = none }
 
-fn change_plan(change: Change) {
-  if is_up_to_date() and apply(change) { save(is_only_plan: true) }
+// Returns false if that's no change, or if this tab had to catch up instead.
+fn change_plan(change: Change) -> ignorable Bool {
+  is_changed = is_up_to_date() and apply(change)
+  if is_changed { save(is_only_plan: true) }
+  is_changed
 }
 
 pub fn ask_for_route(find: Find) {

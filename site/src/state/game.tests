@@ -58,7 +58,7 @@ test "a tab that slept through a whole expedition doesn't save over it" {
 }
 
 // All that a player can do that's saved.
-type Deed = step | hint | rescue | landing | leg | undo | clear | opening_wait
+type Deed = step | hint | rescue | landing | leg | undo | clear | opening_wait | linger
 
 fn do_deed(tab: BrowserTab, deed: Deed) {
   match deed {
@@ -69,6 +69,10 @@ fn do_deed(tab: BrowserTab, deed: Deed) {
     :leg => tab.click("Wait 1 h")
     :undo => tab.click("Undo")
     :clear => tab.click("Clear")
+    :linger => {
+      tab.press(",")
+      tab.click("Linger")
+    }
     :opening_wait => tab.click("Leave an hour later")
     :hint => tab.click("Hint for Stillwater")
     :rescue => tab.click("Call the rover")

@@ -7,6 +7,8 @@ import ../state/viewpoint
 type Order =
   | plan(Move)
   | wait
+  | linger
+  | hurry
   | leave_earlier
   | leave_later
   | walk
@@ -30,6 +32,8 @@ const commands: List<Command<Order>> = [
   Command { id: :plan(:southwest), label: "Southwest", keys: "z" },
   Command { id: :plan(:southeast), label: "Southeast", keys: "c" },
   Command { id: :wait, label: "Wait", keys: "w" },
+  Command { id: :linger, label: "Linger at the hour shown", keys: "l" },
+  Command { id: :hurry, label: "Hurry at the hour shown", keys: "h" },
   Command { id: :leave_earlier, label: "Leave an hour earlier", keys: "[" },
   Command { id: :leave_later, label: "Leave an hour later", keys: "]" },
   Command { id: :walk, label: "Walk, or stop", keys: "g" },
@@ -51,8 +55,8 @@ const commands: List<Command<Order>> = [
 // Whether holding its key gives an order again. An Escape may be held over from closing a dialog.
 table repeats(order: Order) -> Bool {
   :plan(_) or :wait or :undo or :look(_) or :pan(_) or :zoom_in or :zoom_out => true
-  :leave_earlier or :leave_later                  => true
-  :walk or :clear or :play or :chart or :find_her => false
+  :linger or :hurry or :leave_earlier or :leave_later                        => true
+  :walk or :clear or :play or :chart or :find_her                            => false
 }
 
 var listener = shortcuts.Listener()
@@ -63,6 +67,8 @@ pub fn press(event: KeyEvent) {
   match order {
     :plan(move) => plan_step(move)
     :wait => game.plan_wait()
+    :linger => game.linger()
+    :hurry => game.hurry()
     :leave_earlier => game.leave_earlier()
     :leave_later => game.leave_later()
     :walk => game.walk_or_stop()

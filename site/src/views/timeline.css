@@ -6,7 +6,8 @@
   gap: 0.25rem 0.6rem;
 }
 
-button { grid-row: span 2; align-self: start }
+.buttons { display: grid; grid-template-rows: repeat(3, 1fr); gap: 3px; width: 3.5rem; height: 104px }
+button { height: auto; min-height: 0; padding: 0; font-size: 0.8rem }
 
 .strip {
   grid-column: span 2;
@@ -64,6 +65,7 @@ input::-moz-range-thumb {
 .bar.spent { fill: var(--empty); opacity: 1 }
 
 p { font-size: 0.8rem; font-variant-numeric: tabular-nums }
+.caption { grid-column: span 2 }
 .advice { color: var(--muted-foreground) }
 
 @media (width < 70rem) {

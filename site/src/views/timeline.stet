@@ -34,14 +34,17 @@ pub fn keep_arrows(event: KeyEvent) {
 
 pub view Timeline() {
   <div class="timeline">
-    <button
-      class="icon"
-      aria-label="Play the coming light"
-      aria-pressed={game.is_playing}
-      on.click={game.play_or_pause()}
-    >
-      <Icon name={if game.is_playing { icons.pause } else { icons.play }}/>
-    </button>
+    <div class="buttons">
+      <button
+        aria-label="Play the coming light"
+        aria-pressed={game.is_playing}
+        on.click={game.play_or_pause()}
+      >
+        <Icon name={if game.is_playing { icons.pause } else { icons.play }}/>
+      </button>
+      <button disabled={not game.can_linger} on.click={game.linger()}>"Linger"</button>
+      <button disabled={not game.can_hurry} on.click={game.hurry()}>"Hurry"</button>
+    </div>
     <div class="strip">
       <input
         type="range"

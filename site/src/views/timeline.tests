@@ -1,5 +1,8 @@
 import test_tabs { BrowserTab, TestColor, css, wait }
-import ../player { begin, click_map, color, settle, suit, summary, text_of, walk }
+import ../player {
+  begin, click_map, color, leg_sizes, outcome, plan_round_trip, settle, suit, summary, text_of,
+  walk,
+}
 
 with test_tabs
 
@@ -88,4 +91,38 @@ test "playing the light stops her walk, and walking stops the light" {
   walk(tab)
   wait(1s)
   expect text_of(tab, ".clock") == "Day 1, hour 8" and tab.value("Hours ahead") == "0"
+}
+
+test "Linger and Hurry change the wait just after the hour shown, and leave that hour shown" {
+  set_time_limit(120s)
+  tab = begin()
+  plan_round_trip(tab)
+  tab.type("Hours ahead", "11")
+  expect tab.is_disabled("Hurry")
+  for _ in 0..5 { tab.click("Linger") }
+  expect outcome(tab) == "21 hours, 10 charge" and tab.value("Hours ahead") == "11"
+  expect leg_sizes(tab) == [8, 3, 5, 5]
+  tab.click("Hurry")
+  expect outcome(tab) == "20 hours, 6 charge" and tab.value("Hours ahead") == "11"
+  tab.click("Undo")
+  expect outcome(tab) == "21 hours, 10 charge" and tab.value("Hours ahead") == "21"
+  expect tab.is_disabled("Linger") and tab.is_disabled("Hurry")
+}
+
+test "the keys linger and hurry only where the buttons could, and lingering stops her walk" {
+  set_time_limit(120s)
+  tab = begin()
+  plan_round_trip(tab)
+  for key in ["l", "h", ",", "h"] { tab.press(key) }
+  expect outcome(tab) == "16 hours, 2 charge"
+  for key in ["l", "l", "h"] { tab.press(key) }
+  expect leg_sizes(tab) == [8, 7, 1, 1]
+
+  tab.click("Undo")
+  for _ in 0..2 { tab.press("backspace") }
+  tab.click("Walk")
+  wait(800ms)
+  tab.press("l")
+  wait(2s)
+  expect text_of(tab, ".clock") == "Day 1, hour 3" and leg_sizes(tab) == [1, 5, 8]
 }
