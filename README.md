@@ -15,7 +15,7 @@ It's a web page that draws on a 2D canvas, written in Stet. Stet's pages are exp
 - **Look ahead.** Drag the sun along the timeline, and the map shows the light at that hour. The timeline has her skyline, which hides the sun when she'd be in shadow, and a bar for her charge.
 - **Plan.** Click or tap the map to add a straight leg. A click on a find, a ▲ or the lander's picture means that place, and where they crowd together, the nearest. Wait fills the time up to the hour that you're looking at. Time stands still until you press Walk. A route can go on past the point where her suit would be empty. That part looks out of reach, and she stops short of it.
 - **See when to leave.** While the plan has a step, the strip offers each opening wait from 0 to 59 hours, in place of all the waiting that the plan begins with. It marks and lists the good ones, which are those that give a plan with no warning, and any can be chosen. Sliding along it previews each, and letting go chooses one.
-- **Drag the route.** A square marks each corner, which is where a leg ends. Dragging one straightens the walking leg on each side, by way of the new spot, and takes its waits along. Dragging any other step splits its leg there first. The step nearest the pointer is taken, then the one that she's on nearest to the hour shown, then the later. Escape, a second finger, or a drop off the map or where it began, cancels the drag. So does any other change of plan, and she can't set out during one. By keys, D picks up the step at the hour shown, the keys that plan a step move it, and D drops it.
+- **Drag the route.** A square marks each corner, which is where a leg ends. Dragging one straightens the walking leg on each side, by way of the new spot, and takes its waits along. Dragging any other step splits its leg there first. The step nearest the pointer is taken, then the one that she's on nearest to the hour shown, then the later. Escape, a second finger, or a drop off the map or where it began, cancels the drag. So does any other change of plan, while Walk drops it first. Her own spot can't be dragged, and nor can a wait that opens the plan. By keys, D picks up the step at the hour shown, the keys that plan a step move it, and D drops it.
 - **Wait anywhere.** Linger puts in an hour's wait just after the hour shown, as part of any wait that's there already, and Hurry takes one out. Both leave the hour shown as it is. A drag or a choice of wait shows the plan's end, once it's let go.
 - **Change your mind.** Undo takes back the latest change to the plan: a leg, a wait, a choice of wait, a drag, Linger, Hurry, Clear, Escape or a hint. One that leaves the moves as they were isn't a change. A step or a reload forgets the plans that were cleared or replaced, and Undo then takes legs off what's left. A rescue or a landing leaves no plan, and nothing to undo.
 - **Mind the suit.** It holds 24. A step, or a wait, takes an hour. It gives 1 if it ends in sunlight, and takes 2 in shadow or 3 in lasting shadow. If the suit runs out, a rover takes her to the lander, which costs more than a day and the finds in her bag. She has to arrive with some charge left: a step that empties the suit picks up no find, and reaches no refuge. The page warns before such a walk. Once her suit is empty, there's no strip, and nothing can be added or reshaped until the rover has come.

@@ -84,6 +84,9 @@ h1, h2 { margin: 0; font: italic 1.75rem/1.25 var(--font-heading); color: var(--
   touch-action: none;
 }
 
+#map.over-route { cursor: grab }
+#map.dragging { cursor: grabbing }
+
 /* On a phone, the map and the plan fill the screen, and the log is below them. */
 @media (width < 52rem) {
   .game {

@@ -39,7 +39,12 @@ claim never uses game.save except [
 ]
 
 view Page() {
-  <main class="game dark" class.framed={viewpoint.is_chart_framed} on.keydown={keys.press(event)}>
+  <main
+    class="game dark"
+    class.framed={viewpoint.is_chart_framed}
+    on.keydown={keys.press(event)}
+    on.pointerdown={map.hear_press(event)}
+  >
     <div class="stage">
       <MapCanvas/>
       <Suit/>

@@ -52,7 +52,7 @@ pub fn resume(save: Str) -> BrowserTab {
 pub fn settle() { wait(1500ms) }
 
 // Places are given in miles east and south of the middle of the frame, where she starts.
-fn pixel(tab: BrowserTab, east: Int, south: Int) -> (F64, F64) {
+pub fn pixel(tab: BrowserTab, east: Int, south: Int) -> (F64, F64) {
   frame = tab.bounding_box(css("#map"))
   (frame.width / 2.0 + 14.0 * F64(east), frame.height / 2.0 + 14.0 * F64(south))
 }
@@ -67,6 +67,19 @@ pub fn point_away(tab: BrowserTab) { tab.hover(css(".summary")) }
 pub fn click_map(tab: BrowserTab, east: Int, south: Int) {
   point_to(tab, east, south)
   tab.pointer_down()
+  tab.pointer_up()
+  point_away(tab)
+}
+
+// Presses on one place and moves to another, without letting go.
+pub fn begin_drag(tab: BrowserTab, from: (Int, Int), to: (Int, Int)) {
+  point_to(tab, from.0, from.1)
+  tab.pointer_down()
+  point_to(tab, to.0, to.1)
+}
+
+pub fn drag(tab: BrowserTab, from: (Int, Int), to: (Int, Int)) {
+  begin_drag(tab, from, to)
   tab.pointer_up()
   point_away(tab)
 }

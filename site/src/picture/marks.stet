@@ -5,6 +5,8 @@ import ../rules/almanac { Almanac, Light }
 import ../rules/crossing { Crossing }
 import ../rules/expedition { Progress }
 import ../rules/explorer { Explorer }
+import ../rules/plan { Leg, moves_in }
+import ../rules/reshaping { opening_wait }
 import ../rules/spot { Spot, map_miles }
 import ../rules/sun { bearing }
 import ./brush {
@@ -68,6 +70,21 @@ pub fn draw_out_of_reach(pen: Pen, camera: Camera, route: [Spot], stages: [Explo
   pen.set_line_dash([])
   for pixel in pixels[1..] {
     disc(pen, pixel, bead_radius(camera) * 0.7, brush.out_of_reach)
+  }
+}
+
+// A square round each spot where a leg ends. Waiting before she sets out doesn't make a corner.
+pub fn draw_corners(pen: Pen, camera: Camera, legs: [Leg], route: [Spot], stages: [Explorer]) {
+  (half, sets_out) = (bead_radius(camera) + 2.5, opening_wait(moves_in(legs)))
+  var hour = 0
+  for leg in legs {
+    hour += leg.size
+    if hour <= sets_out { continue }
+    at = camera.pixel_of(route[hour])
+    pen.begin_path()
+    pen.rect(at.x - half, at.y - half, 2.0 * half, 2.0 * half)
+    color = if stages[hour].is_stranded() { brush.out_of_reach } else { brush.white }
+    stroke_outlined(pen, color, 2.0)
   }
 }
 

@@ -20,6 +20,7 @@ pub data Scene {
   hour: F64,
   figure: Point,
   pointed_spot: Spot?,
+  dragged_spot: Spot?,
   shows_chart: Bool,
 }
 
@@ -41,7 +42,12 @@ pub fn Scene.draw(self, pen: Pen, edit layers: Layers, moon: Moon, expedition: E
   marks.draw_out_of_reach(pen, @camera, route, preview)
   marks.draw_route(pen, @camera, moon.almanac, preview)
   marks.draw_explorer(pen, feet, light)
+  marks.draw_corners(pen, @camera, expedition.plan.legs, route, preview)
   @draw_future_self(pen, route, preview)
+  if @dragged_spot is some(spot) {
+    marks.draw_ring(pen, @camera.pixel_of(spot), color: brush.signal)
+  }
+
   if not expedition.explorer.is_stranded() {
     @draw_next_leg(pen, moon, Explorer { ..preview[preview.size - 1], spot: route[route.size - 1] })
   }

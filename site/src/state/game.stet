@@ -9,7 +9,9 @@ import ../rules/finds { Find }
 import ../rules/moon { Moon, MoonNumber }
 import ../rules/outlook { hours_covered }
 import ../rules/plan { Change, Leg }
-import ../rules/reshaping { OpeningWait, hurrying, lingering, opening_wait, with_opening_wait }
+import ../rules/reshaping {
+  Drag, OpeningWait, dragged, hurrying, is_step, lingering, opening_wait, with_opening_wait,
+}
 import ../rules/spot { Move, Spot }
 import ../rules/sun { hours_per_day }
 import ../rules/trips { gets_there_and_back }
@@ -46,11 +48,12 @@ type Activity = idle | playing | walking
 var activity = Activity.idle
 
 // A change that's still in the player's hand. The page shows it, but it isn't made or saved.
-type Draft = opening(OpeningWait)
+type Draft = opening(OpeningWait) | drag(Drag)
 
 var draft: Draft? = none
 
 pub live has_draft = @draft is not none
+pub live dragged_to: Spot? = if @draft is some(:drag(drag)) { drag.to } else { none }
 pub live shown = if @draft is some(draft) { drafted(@expedition, draft) } else { @expedition }
 
 // How far into the future the map is looking. A draft may shorten the timeline for a while.
@@ -74,11 +77,12 @@ pub live can_choose_wait = @shown.plan.has_a_step() and not @shown.explorer.is_s
 pub live present_wait = opening_wait(@shown.plan.moves())
 pub live good_waits = engine.good_waits(@moon.almanac, @safety, @shown.explorer, @shown.plan.legs)
 
+pub live can_drag = not @is_walking and not @expedition.explorer.is_stranded()
 pub live can_linger = @next_move is not none
 pub live can_hurry = @next_move == Move.wait
 
 // The move just after the hour that's shown, if it's one that can still be changed.
-live next_move = if @has_draft or @expedition.explorer.is_stranded() {
+live next_move = if @expedition.explorer.is_stranded() {
   none
 } else {
   @expedition.plan.moves().get(@hours_ahead)
@@ -222,6 +226,7 @@ fn reshape_at_hour_shown(take legs: List<Leg>) {
 fn change_for(so_far: Expedition, draft: Draft) -> Change {
   match draft {
     :opening(hours) => :reshape(with_opening_wait(so_far.plan.legs, hours))
+    :drag(drag) => :reshape(dragged(so_far.plan.legs, so_far.explorer.spot, drag))
   }
 }
 
@@ -250,9 +255,20 @@ pub fn leave_earlier() {
 
 pub fn leave_later() { choose_wait(OpeningWait.of(@present_wait + 1) else return) }
 
+pub fn pick_up(hour: Int) {
+  if not @can_drag or not is_step(@expedition.plan.moves(), hour) { return }
+  @draft = :drag(Drag { hour, to: @route[hour] })
+}
+
+pub fn drag_to(spot: Spot) {
+  if @draft is some(:drag(drag)) and drag.to != spot { @draft = :drag(Drag { ..drag, to: spot }) }
+}
+
+// A drop where the drag began leaves even the hour shown as it is.
 pub fn drop_draft() {
-  draft_in_hand = @draft.take() else return
-  change_plan(change_for(@expedition, draft_in_hand))
+  in_hand = @draft.take() else return
+  if in_hand is :drag(drag) and drag.to == @route[drag.hour] { return }
+  change_plan(change_for(@expedition, in_hand))
 }
 
 pub fn cancel_draft() { @draft = none }
@@ -351,7 +367,8 @@ task play {
 pub action walk_or_stop() {
   skip if running
 
-  if @has_draft { return }
+  // She walks the plan that's shown.
+  drop_draft()
   if @is_walking {
     @activity = :idle
   } else if not @expedition.plan.is_empty() and not @expedition.explorer.is_stranded() {

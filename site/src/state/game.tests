@@ -1,8 +1,8 @@
 import test_tabs { BrowserTab, css, open_tab, wait }
 import ../player {
-  begin, click_map, color, finished_moon_1, finished_moon_9999, hinted_trip, hints_saved, leg_sizes,
-  no_plan, plan_round_trip, resume, round_trip, settle, suit, summary, text_of, undo_all, walk,
-  way_there,
+  begin, click_map, color, drag, finished_moon_1, finished_moon_9999, hinted_trip, hints_saved,
+  leg_sizes, no_plan, plan_round_trip, resume, round_trip, settle, suit, summary, text_of, undo_all,
+  walk, way_there,
 }
 
 with test_tabs
@@ -58,7 +58,7 @@ test "a tab that slept through a whole expedition doesn't save over it" {
 }
 
 // All that a player can do that's saved.
-type Deed = step | hint | rescue | landing | leg | undo | clear | opening_wait | linger
+type Deed = step | hint | rescue | landing | leg | undo | clear | opening_wait | linger | drag
 
 fn do_deed(tab: BrowserTab, deed: Deed) {
   match deed {
@@ -73,6 +73,7 @@ fn do_deed(tab: BrowserTab, deed: Deed) {
       tab.press(",")
       tab.click("Linger")
     }
+    :drag => drag(tab, (0, 0), (0, -4))
     :opening_wait => tab.click("Leave an hour later")
     :hint => tab.click("Hint for Stillwater")
     :rescue => tab.click("Call the rover")
@@ -103,7 +104,7 @@ test "whatever is done in a tab that missed a save, that save stays, and the tab
   tab.set_storage_full(false)
 
   if deed != :rescue { do_deed(tab, :leg) }
-  if deed == :opening_wait { tab.press("left") }
+  if deed is :opening_wait | :drag { tab.press("left") }
   missed = json.encode(Saved { journal: List.filled(30, Entry.step(:wait)) })
   tab.store(:local, "expedition", missed, is_heard: false)
   do_deed(tab, deed)

@@ -22,7 +22,7 @@ pub live is_chart_framed =
   @shows_chart and @has_shown_ending and game.expedition.is_complete(game.moon)
 
 // Where the mouse is resting on the map.
-var pointer: Point? = none
+pub var pointer: Point? = none
 
 pub live pointed_spot = if @pointer is some(pixel) { spot_meant_by(pixel) } else { none }
 

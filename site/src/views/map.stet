@@ -2,6 +2,7 @@
 import browser
 import extra/gestures
 import ../picture/camera { Point }
+import ../picture/grip { Grip }
 import ../picture/layers { Layers }
 import ../picture/scene { Scene }
 import ../rules/expedition { Expedition }
@@ -11,14 +12,26 @@ import ./guide
 
 var pointers = gestures.Pointers()
 
+// The pointer that was pressed on the route. If its drag is canceled, it does nothing until it
+// lifts.
+var holder: (Int, Grip)? = none
+
+live is_over_route = if viewpoint.pointer is some(pixel) {
+  grip_at(pixel) is not none
+} else {
+  false
+}
+
 fn current_scene() -> Scene {
+  is_busy = game.is_walking or game.has_draft or @holder is not none
   Scene {
     camera: viewpoint.camera,
     pixel_ratio: min(window.device_pixel_ratio, 2.0),
     hour: viewpoint.shown_hour,
     figure: viewpoint.figure,
     shows_chart: viewpoint.shows_chart,
-    pointed_spot: if game.is_walking { none } else { viewpoint.pointed_spot },
+    pointed_spot: if is_busy { none } else { viewpoint.pointed_spot },
+    dragged_spot: game.dragged_to,
   }
 }
 
@@ -61,16 +74,55 @@ fn keep_drawn(canvas: HTMLCanvasElement) {
   }
 }
 
+fn grip_at(pixel: Point, is_finger: Bool = false) -> Grip? {
+  if not game.can_drag { return none }
+  (start, moves) = (game.expedition.explorer.spot, game.expedition.plan.moves())
+  Grip.at(viewpoint.camera, pixel, start, moves, game.hours_ahead, is_finger: is_finger)
+}
+
+fn pixel_of(event: PointerEvent) -> Point { Point { x: event.x, y: event.y } }
+
+fn press_pointer(event: PointerEvent) {
+  if event.button != 0 { return }
+  @pointers.press(event)
+  game.cancel_draft()
+  @holder = none
+  if @pointers.count() == 1 and grip_at(pixel_of(event), is_finger: event.touch) is some(grip) {
+    @holder = (event.id, grip)
+    game.pick_up(grip.hour)
+  }
+}
+
+// A second finger cancels a drag wherever on the page it lands.
+pub fn hear_press(event: PointerEvent) {
+  if @holder is some((id, _)) and id != event.id { game.cancel_draft() }
+}
+
 fn move_pointer(event: PointerEvent) {
-  if @pointers.move(event) is some(motion) { viewpoint.follow(motion) }
-  viewpoint.point_at(if event.touch { none } else { Point { x: event.x, y: event.y } })
+  pixel = pixel_of(event)
+  viewpoint.point_at(if event.touch { none } else { pixel })
+  motion = @pointers.move(event) else return
+  if @holder is some((_, grip)) {
+    game.drag_to(grip.target(viewpoint.camera, pixel, viewpoint.spot_meant_by(pixel)))
+  } else {
+    viewpoint.follow(motion)
+  }
 }
 
 fn lift_pointer(event: PointerEvent) {
   is_tap = @pointers.lift(event)
-  if is_tap and viewpoint.spot_meant_by(Point { x: event.x, y: event.y }) is some(spot) {
-    game.plan_to(spot)
+  if @holder is some((id, _)) and id == event.id {
+    @holder = none
+    if game.dragged_to is none { return }
+    game.drop_draft()
   }
+
+  if is_tap and viewpoint.spot_meant_by(pixel_of(event)) is some(spot) { game.plan_to(spot) }
+}
+
+fn lose_pointer(event: PointerEvent) {
+  @pointers.cancel(event)
+  if @holder.take() is not none { game.cancel_draft() }
 }
 
 pub view MapCanvas() {
@@ -79,11 +131,13 @@ pub view MapCanvas() {
     role="img"
     aria-label="Map of the pole"
     tabindex="0"
+    class.over-route={@is_over_route}
+    class.dragging={game.dragged_to is not none}
     on.mount={await keep_drawn(element)}
-    on.pointerdown={if event.button == 0 { @pointers.press(event) }}
+    on.pointerdown={press_pointer(event)}
     on.pointermove={move_pointer(event)}
     on.pointerup={lift_pointer(event)}
-    on.pointercancel={@pointers.cancel(event)}
+    on.pointercancel={lose_pointer(event)}
     on.pointerleave={viewpoint.point_at(none)}
     on.wheel.prevent={viewpoint.follow(gestures.wheel(event, always_zooms: true))}
   ></canvas>

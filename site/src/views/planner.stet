@@ -31,7 +31,7 @@ view PlanButtons() {
   </button>
   <button class="ghost" disabled={not @has_plan} on.click={game.clear_plan()}>"Clear"</button>
   <button class="wait" on.click={game.plan_wait()}>"Wait {game.hours_to_wait} h"</button>
-  <button class="primary" disabled={not @has_plan or game.has_draft} on.click={game.walk_or_stop()}>
+  <button class="primary" disabled={not @has_plan} on.click={game.walk_or_stop()}>
     <Icon name={icons.footprints}/>
     if game.is_walking { "Stop" } else { "Walk" }
   </button>
