@@ -1,12 +1,14 @@
 // The keyboard, with which the whole game can be played.
 import widgets/shortcuts { Command }
-import ../rules/spot { Move }
+import ../rules/reshaping { step_at }
+import ../rules/spot { Move, Spot }
 import ../state/game
 import ../state/viewpoint
 
 type Order =
   | plan(Move)
   | wait
+  | drag
   | linger
   | hurry
   | leave_earlier
@@ -32,6 +34,7 @@ const commands: List<Command<Order>> = [
   Command { id: :plan(:southwest), label: "Southwest", keys: "z" },
   Command { id: :plan(:southeast), label: "Southeast", keys: "c" },
   Command { id: :wait, label: "Wait", keys: "w" },
+  Command { id: :drag, label: "Pick up the step at the hour shown, or drop it", keys: "d" },
   Command { id: :linger, label: "Linger at the hour shown", keys: "l" },
   Command { id: :hurry, label: "Hurry at the hour shown", keys: "h" },
   Command { id: :leave_earlier, label: "Leave an hour earlier", keys: "[" },
@@ -56,7 +59,7 @@ const commands: List<Command<Order>> = [
 table repeats(order: Order) -> Bool {
   :plan(_) or :wait or :undo or :look(_) or :pan(_) or :zoom_in or :zoom_out => true
   :linger or :hurry or :leave_earlier or :leave_later                        => true
-  :walk or :clear or :play or :chart or :find_her                            => false
+  :drag or :walk or :clear or :play or :chart or :find_her                   => false
 }
 
 var listener = shortcuts.Listener()
@@ -65,8 +68,13 @@ pub fn press(event: KeyEvent) {
   order = @listener.press(event, commands) else return
   if event.repeat and not repeats(order) { return }
   match order {
-    :plan(move) => plan_step(move)
+    :plan(move) => if game.dragged_to is some(spot) {
+      nudge(spot.after(move))
+    } else {
+      plan_step(move)
+    }
     :wait => game.plan_wait()
+    :drag => if game.dragged_to is none { pick_up() } else { game.drop_draft() }
     :linger => game.linger()
     :hurry => game.hurry()
     :leave_earlier => game.leave_earlier()
@@ -88,6 +96,18 @@ fn plan_step(move: Move) {
   game.plan_to(game.route_end.after(move))
   viewpoint.point_at(none)
   viewpoint.keep_in_view(game.route_end)
+}
+
+// A slider that had the focus would keep the arrows.
+fn pick_up() {
+  game.pick_up(step_at(game.expedition.plan.moves(), game.hours_ahead) else return)
+  nudge(game.dragged_to else return)
+  Window.focus("map")
+}
+
+fn nudge(spot: Spot) {
+  game.drag_to(spot)
+  viewpoint.keep_in_view(spot)
 }
 
 pub view KeyList() { <shortcuts.Sheet commands={commands}/> }

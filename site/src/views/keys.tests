@@ -1,5 +1,5 @@
 import test_tabs { BrowserTab, wait }
-import ../player { begin, click_map, color, settle, summary, text_of }
+import ../player { begin, click_map, color, leg_sizes, outcome, settle, summary, text_of }
 
 with test_tabs
 
@@ -80,4 +80,32 @@ test "Shift and an arrow pan the map by five miles at the first zoom, and plan n
   }
 
   expect tab.is_disabled("Walk")
+}
+
+test "the step at the hour shown can be dragged by keys, as one change, or put back by Escape" {
+  set_time_limit(120s)
+  tab = begin()
+  click_map(tab, 17, 17)
+  for (last_key, legs) in [("escape", [17]), ("d", [17, 8])] {
+    tab.type("Hours ahead", "8")
+    tab.press("d")
+    for key in ["c", "right", "right", "right", "right", "right", "right", "right", "right"] {
+      tab.press(key)
+    }
+
+    expect outcome(tab) == "25 hours, 15 charge" and text_of(tab, ".footnote").contains("D drops")
+    tab.press(last_key)
+    expect leg_sizes(tab) == legs and not text_of(tab, ".footnote").contains("D drops")
+  }
+
+  expect outcome(tab) == "25 hours, 15 charge" and tab.value("Hours ahead") == "25"
+  tab.press("backspace")
+  expect leg_sizes(tab) == [17]
+}
+
+test "there's nothing to pick up in a plan with no step, so the arrows go on planning" {
+  set_time_limit(120s)
+  tab = begin()
+  for key in ["d", "w", "d", "right"] { tab.press(key) }
+  expect leg_sizes(tab) == [1, 1]
 }

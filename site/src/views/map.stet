@@ -22,6 +22,8 @@ live is_over_route = if viewpoint.pointer is some(pixel) {
   false
 }
 
+pub live is_dragging_by_keys = game.dragged_to is not none and @holder is none
+
 fn current_scene() -> Scene {
   is_busy = game.is_walking or game.has_draft or @holder is not none
   Scene {

@@ -2,6 +2,7 @@
 import icons { Icon }
 import ../state/game
 import ../state/viewpoint
+import ./map
 import ./words
 
 pub view MapTools() {
@@ -25,7 +26,9 @@ pub view MapTools() {
       <Icon name={icons.plus}/>
     </button>
   </div>
-  if viewpoint.shows_chart {
+  if map.is_dragging_by_keys {
+    <p class="footnote glass" role="status">"The arrows move it. D drops it, and Escape cancels."</p>
+  } else if viewpoint.shows_chart {
     <ChartKey/>
   } else if game.hours_ahead > 0 {
     <p class="footnote glass">
