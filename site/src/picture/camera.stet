@@ -11,6 +11,12 @@ const slack = 110.0
 // When the whole map is shown, this many pixels are left round it, for the marks near its edges.
 const margin = 8.0
 
+// A route that's brought into view has this many pixels round it, which is room for her figure.
+const route_margin = 28.0
+
+// The note that the map is a preview comes with a plan, and takes this many pixels at the foot.
+const footnote_height = 44.0
+
 // The middle of a name is this many pixels from its spot.
 const name_drop = 24.0
 
@@ -26,6 +32,9 @@ pub fn Point.moved(self, dx: F64, dy: F64) -> Point { Point { x: @x + dx, y: @y 
 pub fn Point.toward(self, other: Point, share: F64) -> Point {
   Point { x: @x + (other.x - @x) * share, y: @y + (other.y - @y) * share }
 }
+
+// A panel that floats over the frame, with its edges in pixels.
+pub data Panel { left: F64, top: F64, right: F64, bottom: F64 }
 
 // Something that's drawn for a spot, with its middle this many pixels to the east and south of it.
 // A click that's within `reach` pixels of that middle means the spot.
@@ -126,6 +135,31 @@ pub fn Camera.keep_in_view(edit self, place: Point) {
     y: @focus.y.clamp(place.y - down, place.y + down),
   })
 }
+
+// Zooms out and moves just enough to show all of a route, clear of the panels at the top.
+pub fn Camera.bring_into_view(edit self, route: [Spot], panels: [Panel]) {
+  var first = middle_of(route.first() else return), last = first
+  for place in route.map(middle_of) {
+    first = Point { x: min(first.x, place.x), y: min(first.y, place.y) }
+    last = Point { x: max(last.x, place.x), y: max(last.y, place.y) }
+  }
+
+  // These are the pixels that there's room for, from the middle of the frame.
+  covered = panels.filter(panel => panel.top < @height / 2.0).map(panel => panel.bottom).max()
+  aside = @width / 2.0 - route_margin
+  above = @height / 2.0 - route_margin - (covered else 0.0)
+  below = @height / 2.0 - route_margin / 2.0 - footnote_height
+
+  @scale = min(@scale, scale_to_fit(last.x - first.x, 2.0 * aside))
+  @scale = min(@scale, scale_to_fit(last.y - first.y, above + below))
+  @shows_whole_map = false
+  @focus = Point {
+    x: min(max(@focus.x, last.x - aside / @scale), first.x + aside / @scale),
+    y: min(max(@focus.y, last.y - below / @scale), first.y + above / @scale),
+  }
+}
+
+fn scale_to_fit(miles: F64, pixels: F64) -> F64 { max(pixels, 1.0) / max(miles, 1.0) }
 
 // The middle of a name of this size. It's under its spot, but on the whole map, one
 // that would leave the frame goes above it, or is moved in from the side.

@@ -118,3 +118,24 @@ test "a find that's out of reach doesn't take a click on the lander's foot" {
   marks = [Mark { spot: find }, lander_picture(lander)]
   expect camera.spot_meant_by(foot, marks) == lander
 }
+
+type Tall = Int where 300 <= it <= 3000
+
+test "any route can be brought into view, clear of the panels and no closer than before" (
+  route: List<Spot>,
+  width: Roomy,
+  height: Tall,
+) {
+  var camera = Camera { ..centered, width: F64(width), height: F64(height) }
+  camera.bring_into_view(route, [Panel { left: 12.0, top: 12.0, right: 228.0, bottom: 128.0 }])
+  expect camera.scale <= centered.scale
+  for pixel in route.map(spot => camera.pixel_of(spot)) {
+    expect 20.0 < pixel.x < camera.width - 20.0 and 150.0 < pixel.y < camera.height - 50.0
+  }
+}
+
+test "a route that's in view already leaves the camera alone" {
+  var camera = centered
+  camera.bring_into_view([Spot { x: 40, y: 44 }, Spot { x: 60, y: 50 }], [])
+  expect camera == centered
+}

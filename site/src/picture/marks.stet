@@ -51,10 +51,12 @@ pub fn draw_route(pen: Pen, camera: Camera, almanac: Almanac, stages: [Explorer]
   trace_line(pen, stages.map(stage => camera.pixel_of(stage.spot)))
   stroke_outlined(pen, brush.white, 1.0)
   for stage in stages[1..] {
-    color = if stage.is_stranded() { brush.empty } else { color_of(stage.light(almanac)) }
-
-    disc(pen, camera.pixel_of(stage.spot), bead_radius(camera), color)
+    disc(pen, camera.pixel_of(stage.spot), bead_radius(camera), bead_color(almanac, stage))
   }
+}
+
+fn bead_color(almanac: Almanac, stage: Explorer) -> Str {
+  if stage.is_stranded() { brush.empty } else { color_of(stage.light(almanac)) }
 }
 
 fn bead_radius(camera: Camera) -> F64 { (camera.scale / 4.0).clamp(2.0, 5.0) }
@@ -73,18 +75,33 @@ pub fn draw_out_of_reach(pen: Pen, camera: Camera, route: [Spot], stages: [Explo
   }
 }
 
-// A square round each spot where a leg ends. Waiting before she sets out doesn't make a corner.
-pub fn draw_corners(pen: Pen, camera: Camera, legs: [Leg], route: [Spot], stages: [Explorer]) {
-  (half, sets_out) = (bead_radius(camera) + 2.5, opening_wait(moves_in(legs)))
+// Where a leg ends, the bead is square and has a white rim. Waiting before she sets out doesn't
+// make a corner.
+pub fn draw_corners(
+  pen: Pen,
+  camera: Camera,
+  almanac: Almanac,
+  legs: [Leg],
+  route: [Spot],
+  stages: [Explorer],
+) {
+  (half, sets_out) = (bead_radius(camera) * 1.4, opening_wait(moves_in(legs)))
   var hour = 0
   for leg in legs {
     hour += leg.size
     if hour <= sets_out { continue }
+    is_reached = not stages[hour - 1].is_stranded()
     at = camera.pixel_of(route[hour])
     pen.begin_path()
     pen.rect(at.x - half, at.y - half, 2.0 * half, 2.0 * half)
-    color = if stages[hour].is_stranded() { brush.out_of_reach } else { brush.white }
-    stroke_outlined(pen, color, 2.0)
+    fill_outlined(
+      pen,
+      if is_reached { bead_color(almanac, stages[hour]) } else { brush.out_of_reach },
+    )
+    if not is_reached { continue }
+    pen.line_width = half / 3.0
+    pen.stroke_style = brush.white
+    pen.stroke()
   }
 }
 

@@ -42,7 +42,7 @@ pub fn Scene.draw(self, pen: Pen, edit layers: Layers, moon: Moon, expedition: E
   marks.draw_out_of_reach(pen, @camera, route, preview)
   marks.draw_route(pen, @camera, moon.almanac, preview)
   marks.draw_explorer(pen, feet, light)
-  marks.draw_corners(pen, @camera, expedition.plan.legs, route, preview)
+  marks.draw_corners(pen, @camera, moon.almanac, expedition.plan.legs, route, preview)
   @draw_future_self(pen, route, preview)
   if @dragged_spot is some(spot) {
     marks.draw_ring(pen, @camera.pixel_of(spot), color: brush.signal)

@@ -280,13 +280,17 @@ fn change_plan(change: Change) -> ignorable Bool {
   is_changed
 }
 
-pub fn ask_for_route(find: Find) {
-  if not is_up_to_date() { return }
-  match plan_route(find) {
+// Returns whether the plan is now that route.
+pub fn ask_for_route(find: Find) -> Bool {
+  if not is_up_to_date() { return false }
+  hint = plan_route(find)
+  match hint {
     :counted => save()
     :already_planned => {}
     :no_route => toasts.show("The lander can find no safe route from here.", kind: :warning)
   }
+
+  hint != :no_route
 }
 
 type Hint = counted | already_planned | no_route

@@ -1,6 +1,6 @@
 // How the player is looking at the map. The game moves in whole steps, and these glide after it.
 import extra/gestures { Motion }
-import ../picture/camera { Camera, Mark, Point, lander_picture, middle_of }
+import ../picture/camera { Camera, Mark, Panel, Point, lander_picture, middle_of }
 import ../rules/spot { Move, Spot }
 import ./game
 
@@ -31,6 +31,12 @@ pub fn resize(width: F64, height: F64) { @camera.resize(width, height) }
 pub fn point_at(pixel: Point?) { @pointer = pixel }
 pub fn keep_in_view(spot: Spot) { @camera.keep_in_view(middle_of(spot)) }
 pub fn look_at(spot: Spot) { @camera.look_at(middle_of(spot)) }
+
+// She's put in her place at once, since the camera would follow her if she were still gliding.
+pub fn show_route(panels: [Panel]) {
+  @figure = middle_of(game.expedition.explorer.spot)
+  @camera.bring_into_view(game.route, panels)
+}
 
 pub fn toggle_chart() { @shows_chart = not @shows_chart }
 pub fn zoom_in() { zoom(1.5) }

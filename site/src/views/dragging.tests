@@ -181,7 +181,7 @@ test "each corner has a square, and other steps don't" {
   for (east, south) in [(0, -4), (-4, -4), (-4, -6)] { click_map(tab, east, south) }
   settle()
   for (east, south, is_corner) in [(0, -4, true), (-4, -4, true), (-2, -4, false)] {
-    paint = pixel_color(tab, 14.0 * F64(east) - 3.0, 14.0 * F64(south) - 6.0)
+    paint = pixel_color(tab, 14.0 * F64(east) - 4.5, 14.0 * F64(south) - 4.0)
     expect (min(paint.r, paint.b) > 200) == is_corner
   }
 }

@@ -7,6 +7,7 @@ import ../rules/spot { Spot }
 import ../rules/sun { hours_per_day }
 import ../state/game
 import ../state/viewpoint
+import ./map
 import ./words
 
 table Section | title: Str {
@@ -25,8 +26,9 @@ fn show(spot: Spot) {
 }
 
 fn ask_for_hint(find: Find) {
-  game.ask_for_route(find)
+  has_route = game.ask_for_route(find)
   show(game.expedition.explorer.spot)
+  if has_route { viewpoint.show_route(map.panels()) }
 }
 
 pub view Logbook() {

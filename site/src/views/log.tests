@@ -1,5 +1,8 @@
-import test_tabs { css }
-import ../player { begin, click_map, color, settle, text_of, walk }
+import test_tabs { BoundingBox, TestColor, css, wait }
+import ../picture/camera { Camera, Panel, middle_of }
+import ../rules/plan { moves_in }
+import ../rules/spot { Spot }
+import ../player { begin, begin_on_phone, click_map, color, saved_legs, settle, text_of, walk }
 
 with test_tabs
 
@@ -61,4 +64,30 @@ test "a hint replaces the plan, and brings home a find that's already in her bag
   tab.click("Hint for Stillwater")
   walk(tab)
   expect text_of(tab, ".clock, .lead strong") == "Day 1, hour 16 | 1 of 8 safe."
+}
+
+// This works out where the camera should be, and then looks for the route there. Most of the way,
+// the chart is blank paper but for the route.
+test "all of a long hint is brought into view and clear of the panels, even if she was walking" {
+  set_time_limit(120s)
+  tab = if each(false, true) { begin_on_phone() } else { begin() }
+  for key in ["m", "right", "w", "g"] { tab.press(key) }
+  wait(500ms)
+  tab.click("Hint for The Icebox")
+  settle()
+
+  (frame, panels) = (tab.bounding_box(css("#map")), tab.bounding_boxes(css(".glass")))
+  route = Spot { x: 48, y: 45 }.trail(moves_in(saved_legs(tab)))
+  var expected = Camera { focus: middle_of(route[0]), width: frame.width, height: frame.height }
+  expected.bring_into_view(route, panels.map(box => {
+    Panel { left: box.x, top: box.y, right: box.x + box.width, bottom: box.y + box.height }
+  }))
+
+  expect route.has(Spot { x: 84, y: 85 }) and expected.scale < 9.0
+  for pixel in route.map(spot => expected.pixel_of(spot)) {
+    bead = BoundingBox { x: pixel.x - 4.0, y: pixel.y - 4.0, width: 8.0, height: 8.0 }
+    expect tab.color_at(css("#map"), pixel.x, pixel.y)
+      != TestColor { r: 236, g: 227, b: 204, a: 255 }
+    expect panels[..2].count(panel => panel.overlaps(bead)) == 0
+  }
 }

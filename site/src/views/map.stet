@@ -1,7 +1,8 @@
 // The canvas, and the gestures that it takes.
 import browser
+import page
 import extra/gestures
-import ../picture/camera { Point }
+import ../picture/camera { Panel, Point }
 import ../picture/grip { Grip }
 import ../picture/layers { Layers }
 import ../picture/scene { Scene }
@@ -35,6 +36,16 @@ fn current_scene() -> Scene {
     pointed_spot: if is_busy { none } else { viewpoint.pointed_spot },
     dragged_spot: game.dragged_to,
   }
+}
+
+// They're measured, since their sizes depend on the window, the font and the kind of pointer.
+pub fn panels() -> List<Panel> {
+  frame = page.rect("#map") else return []
+  [".suit", ".tools", ".footnote"].filter_map(selector => {
+    box = try page.rect(selector)
+    (left, top) = (box.x - frame.x, box.y - frame.y)
+    Panel { left, top, right: left + box.width, bottom: top + box.height }
+  })
 }
 
 fn measure(canvas: HTMLCanvasElement) {

@@ -27,7 +27,9 @@ pub view MapTools() {
     </button>
   </div>
   if map.is_dragging_by_keys {
-    <p class="footnote glass" role="status">"The arrows move it. D drops it, and Escape cancels."</p>
+    <p class="footnote glass" role="status">
+      "The arrows move it. D drops it, and Escape cancels."
+    </p>
   } else if viewpoint.shows_chart {
     <ChartKey/>
   } else if game.hours_ahead > 0 {
