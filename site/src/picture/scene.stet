@@ -13,6 +13,10 @@ import ./marks
 // Below this many pixels to a mile, names would crowd each other.
 const least_scale_for_names = 6.0
 
+// How many pixels a bead and her figure cover, from their middles.
+const bead_reach = 6.0
+const figure_reach = 13.0
+
 // How a frame looks at the expedition. `figure` is where the explorer is drawn, in miles.
 pub data Scene {
   camera: Camera,
@@ -28,7 +32,7 @@ pub fn Scene.draw(self, pen: Pen, edit layers: Layers, moon: Moon, expedition: E
   @clear(pen)
   if @shows_chart {
     layers.draw_chart(pen, @camera, expedition.log.is_charted)
-    @draw_chart_notes(pen, moon, expedition.log)
+    @draw_chart_notes(pen, expedition.log)
   } else {
     layers.draw_ground(pen, @camera, @hour)
     marks.draw_border(pen, @camera)
@@ -37,7 +41,9 @@ pub fn Scene.draw(self, pen: Pen, edit layers: Layers, moon: Moon, expedition: E
 
   (feet, light) = (@camera.to_frame(@figure), expedition.explorer.light(moon.almanac))
   (route, preview) = (expedition.route(), expedition.preview(moon))
+  names = @names(pen, moon, expedition.log)
   marks.draw_halo(pen, feet, light)
+  for name in names { name.draw(pen) }
   @draw_landmarks(pen, moon, expedition)
   marks.draw_out_of_reach(pen, @camera, route, preview)
   marks.draw_route(pen, @camera, moon.almanac, preview)
@@ -48,8 +54,11 @@ pub fn Scene.draw(self, pen: Pen, edit layers: Layers, moon: Moon, expedition: E
     marks.draw_ring(pen, @camera.pixel_of(spot), color: brush.signal)
   }
 
+  uncover(pen, names, route[1..].map(spot => @camera.pixel_of(spot)), bead_reach)
+  uncover(pen, names, [feet.moved(0.0, -figure_reach)], figure_reach)
   if not expedition.explorer.is_stranded() {
-    @draw_next_leg(pen, moon, Explorer { ..preview[preview.size - 1], spot: route[route.size - 1] })
+    end = Explorer { ..preview[preview.size - 1], spot: route[route.size - 1] }
+    @draw_next_leg(pen, moon, end, names)
   }
 }
 
@@ -63,35 +72,57 @@ fn Scene.clear(self, pen: Pen) {
   pen.line_join = :round
 }
 
-fn Scene.draw_chart_notes(self, pen: Pen, moon: Moon, log: Logbook) {
+fn Scene.draw_chart_notes(self, pen: Pen, log: Logbook) {
   marks.draw_polar_grid(pen, @camera)
   for crossing in log.crossings { marks.draw_crossing(pen, @camera, crossing) }
-
-  // A shadow that has a find is named beside that.
-  for shadow in moon.shadows {
-    if log.square_miles_charted(shadow) > 0 and moon.finds.all(find => find.place != shadow.name) {
-      @draw_name(pen, shadow.middle, shadow.name, brush.white)
-    }
-  }
 }
 
 fn Scene.draw_landmarks(self, pen: Pen, moon: Moon, expedition: Expedition) {
   marks.draw_lander(pen, @camera.pixel_of_mark(lander_picture(moon.lander())))
   for refuge in moon.refuges {
-    @draw_name(pen, refuge.spot, refuge.name, brush.sunlight)
     marks.draw_refuge(pen, @camera.pixel_of(refuge.spot), expedition.log.refuges.has(refuge))
   }
 
   for find in moon.finds {
     marks.draw_find(pen, @camera.pixel_of(find.spot), expedition.progress(find))
-    @draw_name(pen, find.spot, find.place, brush.signal)
   }
 }
 
-fn Scene.draw_name(self, pen: Pen, spot: Spot, name: Str, color: Str) {
-  if @camera.scale < least_scale_for_names { return }
-  at = @camera.pixel_of_name(spot, brush.tag_width(pen, name), brush.tag_height)
-  brush.tag(pen, at, name, color)
+data Name { words: Text, color: Text, at: Point, width: F64 }
+
+fn Scene.names(self, pen: Pen, moon: Moon, log: Logbook) -> List<Name> {
+  if @camera.scale < least_scale_for_names { return [] }
+
+  // A shadow that has a find is named beside that.
+  charted = moon.shadows.filter(shadow => {
+    @shows_chart
+      and log.square_miles_charted(shadow) > 0
+      and moon.finds.all(find => find.place != shadow.name)
+  })
+
+  charted.map(shadow => @name(pen, shadow.middle, shadow.name, brush.white))
+    + moon.refuges.map(refuge => @name(pen, refuge.spot, refuge.name, brush.sunlight))
+    + moon.finds.map(find => @name(pen, find.spot, find.place, brush.signal))
+}
+
+fn Scene.name(self, pen: Pen, spot: Spot, words: Str, color: Str) -> Name {
+  width = brush.tag_width(pen, words)
+  Name { words, color, at: @camera.pixel_of_name(spot, width, brush.tag_height), width }
+}
+
+fn Name.draw(self, pen: Pen) { brush.tag(pen, @at, @words, @color) }
+
+// Names are under the landmarks, but they're drawn again over whatever else has covered them, which
+// is anything within `radius` of these pixels.
+fn uncover(pen: Pen, names: [Name], pixels: [Point], radius: F64) {
+  for name in names {
+    is_covered = pixels.any(pixel => {
+      (pixel.x - name.at.x).abs() < name.width / 2.0 + radius
+        and (pixel.y - name.at.y).abs() < brush.tag_height / 2.0 + radius
+    })
+
+    if is_covered { name.draw(pen) }
+  }
 }
 
 // A ring shows where she'd be at the hour that's shown. If she'd have stopped short, a gray one
@@ -112,16 +143,17 @@ fn Scene.draw_future_self(self, pen: Pen, route: [Spot], preview: [Explorer]) {
 }
 
 // What a click would add to the plan.
-fn Scene.draw_next_leg(self, pen: Pen, moon: Moon, start: Explorer) {
+fn Scene.draw_next_leg(self, pen: Pen, moon: Moon, start: Explorer, names: [Name]) {
   goal = @pointed_spot else return
   moves = start.spot.line_to(goal)
-  stages = start.forecast(moon.almanac, moves)
+  (spots, stages) = (start.spot.trail(moves), start.forecast(moon.almanac, moves))
   end = stages[stages.size - 1]
   pen.global_alpha = 0.7
-  marks.draw_out_of_reach(pen, @camera, start.spot.trail(moves), stages)
+  marks.draw_out_of_reach(pen, @camera, spots, stages)
   if not start.is_stranded() { marks.draw_route(pen, @camera, moon.almanac, stages) }
   marks.draw_ring(pen, @camera.pixel_of(goal))
   pen.global_alpha = 1
+  uncover(pen, names, spots[1..].map(spot => @camera.pixel_of(spot)), bead_reach)
   tagged = if start.is_stranded() { goal } else { end.spot }
   marks.draw_charge_tag(pen, @camera.pixel_of(tagged), end.charge)
 }

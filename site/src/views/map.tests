@@ -179,3 +179,32 @@ test "the sun is drawn in the north at hour 0, and in the east at hour 15" {
   settle()
   expect tab.color_at(map, frame.width - 24.0, frame.height / 2.0) == gold
 }
+
+// Which pixels have its color, in a row through the middle of Stillwater's name.
+fn letters_of_stillwater(tab: BrowserTab) -> List<Bool> {
+  List.filled_by(24, i => {
+    paint = pixel_color(tab, 8.0 * 14.0 - 12.0 + F64(i), -2.0 * 14.0 + 24.0)
+    paint.g > 200 and paint.r < 150
+  })
+}
+
+test "a name can be read through the route, the pointer's preview and her figure" {
+  set_time_limit(120s)
+  tab = begin()
+  letters = letters_of_stillwater(tab)
+  expect letters.count(is_inked => is_inked) >= 4
+  for cover in ["preview", "route", "figure"] {
+    match cover {
+      "preview" => point_to(tab, 10, 0)
+      "route" => click_map(tab, 8, 0)
+      else => {
+        tab.press("down")
+        walk(tab)
+      }
+    }
+
+    settle()
+    now = letters_of_stillwater(tab)
+    expect List.filled_by(24, i => letters[i] and now[i]) == letters
+  }
+}
