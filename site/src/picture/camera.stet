@@ -17,6 +17,11 @@ const route_margin = 28.0
 // The note that the map is a preview comes with a plan, and takes this many pixels at the foot.
 const footnote_height = 44.0
 
+// The middle of the sun is this many pixels from the edge of the frame, and at least this many from
+// a panel.
+const sun_margin = 24.0
+const sun_clearance = 16.0
+
 // The middle of a name is this many pixels from its spot.
 const name_drop = 24.0
 
@@ -160,6 +165,24 @@ pub fn Camera.bring_into_view(edit self, route: [Spot], panels: [Panel]) {
 }
 
 fn scale_to_fit(miles: F64, pixels: F64) -> F64 { max(pixels, 1.0) / max(miles, 1.0) }
+
+// The sun goes round the edge of the frame, on the side that its light comes from. Where a panel
+// would hide it, it keeps its bearing and comes nearer the middle.
+pub fn Camera.pixel_of_sun(self, bearing: F64, panels: [Panel]) -> Point {
+  (east, south) = (bearing.sin(), -bearing.cos())
+  middle = Point { x: @width / 2.0, y: @height / 2.0 }
+  var reach = 1.0 / max(east.abs() / middle.x, south.abs() / middle.y) - sun_margin
+  loop {
+    at = middle.moved(east * reach, south * reach)
+    if reach <= 0.0 or not panels.any(panel => panel.would_hide_sun(at)) { return at }
+    reach -= 1.0
+  }
+}
+
+fn Panel.would_hide_sun(self, at: Point) -> Bool {
+  @left - sun_clearance < at.x < @right + sun_clearance
+    and @top - sun_clearance < at.y < @bottom + sun_clearance
+}
 
 // The middle of a name of this size. It's under its spot, but on the whole map, one
 // that would leave the frame goes above it, or is moved in from the side.

@@ -8,7 +8,6 @@ import ../rules/explorer { Explorer }
 import ../rules/plan { Leg, moves_in }
 import ../rules/reshaping { opening_wait }
 import ../rules/spot { Spot, map_miles }
-import ../rules/sun { bearing }
 import ./brush {
   Pen, disc, fill_outlined, glow, stroke_outlined, tag, trace_circle, trace_line, trace_shape,
 }
@@ -20,12 +19,7 @@ table color_of(light: Light) -> Str {
   :lasting_shadow => brush.lasting_shadow
 }
 
-// The sun goes round the edge of the frame, on the side that its light comes from.
-pub fn draw_sun(pen: Pen, camera: Camera, hour: F64) {
-  (east, south) = (bearing(hour).sin(), -bearing(hour).cos())
-  middle = Point { x: camera.width / 2.0, y: camera.height / 2.0 }
-  reach = 1.0 / max(east.abs() / middle.x, south.abs() / middle.y) - 24.0
-  at = middle.moved(east * reach, south * reach)
+pub fn draw_sun(pen: Pen, at: Point) {
   glow(pen, at, 80.0, brush.sunlight)
   glow(pen, at, 30.0, brush.white)
   trace_line(pen, List.filled_by(24, corner => {

@@ -5,8 +5,9 @@ import ../rules/explorer { Explorer }
 import ../rules/logbook { Logbook }
 import ../rules/moon { Moon }
 import ../rules/spot { Spot }
+import ../rules/sun { bearing }
 import ./brush { Pen }
-import ./camera { Camera, Point, lander_picture }
+import ./camera { Camera, Panel, Point, lander_picture }
 import ./layers { Layers }
 import ./marks
 
@@ -20,6 +21,7 @@ const figure_reach = 13.0
 // How a frame looks at the expedition. `figure` is where the explorer is drawn, in miles.
 pub data Scene {
   camera: Camera,
+  panels: List<Panel>,
   pixel_ratio: F64,
   hour: F64,
   figure: Point,
@@ -36,7 +38,7 @@ pub fn Scene.draw(self, pen: Pen, edit layers: Layers, moon: Moon, expedition: E
   } else {
     layers.draw_ground(pen, @camera, @hour)
     marks.draw_border(pen, @camera)
-    marks.draw_sun(pen, @camera, @hour)
+    marks.draw_sun(pen, @camera.pixel_of_sun(bearing(@hour), @panels))
   }
 
   (feet, light) = (@camera.to_frame(@figure), expedition.explorer.light(moon.almanac))

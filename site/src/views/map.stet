@@ -29,6 +29,7 @@ fn current_scene() -> Scene {
   is_busy = game.is_walking or game.has_draft or @holder is not none
   Scene {
     camera: viewpoint.camera,
+    panels: panels(),
     pixel_ratio: min(window.device_pixel_ratio, 2.0),
     hour: viewpoint.shown_hour,
     figure: viewpoint.figure,

@@ -1,7 +1,8 @@
-import test_tabs { BrowserTab, TestColor, css }
+import test_tabs { BoundingBox, BrowserTab, TestColor, css }
+import ../rules/sun { bearing }
 import ../player {
-  begin, click_map, click_pixel, color, pixel_color, point_away, point_to, point_to_pixel, resume,
-  settle, summary, text_of, walk,
+  begin, begin_on_phone, click_map, click_pixel, color, pixel_color, point_away, point_to,
+  point_to_pixel, resume, settle, summary, text_of, walk,
 }
 
 with test_tabs
@@ -206,5 +207,24 @@ test "a name can be read through the route, the pointer's preview and her figure
     settle()
     now = letters_of_stillwater(tab)
     expect List.filled_by(24, i => letters[i] and now[i]) == letters
+  }
+}
+
+// It's looked for along its bearing, from the edge of the frame inward.
+test "on a phone, no panel hides the sun" {
+  set_time_limit(120s)
+  (tab, map) = (begin_on_phone(), css("#map"))
+  frame = tab.bounding_box(map)
+  for hour in [0, 3, 7, 30, 52, 56] {
+    tab.type("Hours ahead", "{hour}")
+    settle()
+    (east, south) = (bearing(F64(hour)).sin(), -bearing(F64(hour)).cos())
+    along = List
+      .filled_by(22, i => 260.0 - 10.0 * F64(i))
+      .map(reach => (frame.width / 2.0 + east * reach, frame.height / 2.0 + south * reach))
+      .filter(((x, y)) => 0.0 < x < frame.width and 0.0 < y < frame.height)
+    sun = along.first_where(((x, y)) => tab.color_at(map, x, y) == gold) else panic("no sun")
+    core = BoundingBox { x: sun.0 - 2.0, y: sun.1 - 2.0, width: 4.0, height: 4.0 }
+    expect tab.bounding_boxes(css(".glass")).count(panel => panel.overlaps(core)) == 0
   }
 }
