@@ -15,10 +15,12 @@ dd { margin: 0; font-size: 0.85rem; color: var(--light) }
 .primary { width: 100%; margin-top: 1rem }
 
 @media (width < 52rem) {
-  .guide { margin: auto auto 0.75rem }
+  .guide { margin: auto auto 0.75rem; padding: 1rem; font-size: 0.875rem; line-height: 1.35 }
+  ol { margin: 0.7rem 0 }
+  .rates { margin: 0.25rem 0 0 }
   .guide::backdrop { background: none }
   h2 { font-size: 1.9rem }
-  .story { font-size: 1rem }
+  .story { font-size: 0.95rem; line-height: 1.3 }
 }
 
 @media (hover: none) and (width < 52rem) {

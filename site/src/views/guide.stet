@@ -37,6 +37,14 @@ pub view Guide() {
           " to plan a walk, leg by leg. Time stands still until you press Walk."
         </li>
         <li>
+          <strong>"Choose when to leave"</strong>
+          " on the strip. A tall, bright wait is one that keeps her safe."
+        </li>
+        <li>
+          <strong>"Drag the route"</strong>
+          " to bend it. Linger puts in a wait at the hour shown, and Hurry takes one out."
+        </li>
+        <li>
           <strong>"Dash in"</strong>
           " for each "
           <span class="find">"◆ find"</span>

@@ -34,14 +34,14 @@ const commands: List<Command<Order>> = [
   Command { id: :plan(:southwest), label: "Southwest", keys: "z" },
   Command { id: :plan(:southeast), label: "Southeast", keys: "c" },
   Command { id: :wait, label: "Wait", keys: "w" },
-  Command { id: :drag, label: "Pick up the step at the hour shown, or drop it", keys: "d" },
+  Command { id: :drag, label: "Pick up the step at the hour shown for the arrows to move, or drop it", keys: "d" },
   Command { id: :linger, label: "Linger at the hour shown", keys: "l" },
   Command { id: :hurry, label: "Hurry at the hour shown", keys: "h" },
   Command { id: :leave_earlier, label: "Leave an hour earlier", keys: "[" },
   Command { id: :leave_later, label: "Leave an hour later", keys: "]" },
   Command { id: :walk, label: "Walk, or stop", keys: "g" },
   Command { id: :undo, label: "Undo", keys: "backspace" },
-  Command { id: :clear, label: "Clear the plan", keys: "escape" },
+  Command { id: :clear, label: "Cancel a drag, or clear the plan", keys: "escape" },
   Command { id: :look(-1), label: "An hour earlier", keys: "," },
   Command { id: :look(1), label: "An hour later", keys: "." },
   Command { id: :play, label: "Play the light", keys: "p" },
