@@ -22,9 +22,9 @@ pub view Departure() {
 view WaitStrip() {
   live thumb: OpeningWait = min(game.present_wait, longest)
   live leaving = if game.present_wait == 0 {
-    "Leave now."
+    "She leaves now."
   } else {
-    "Leave in {words.hours(game.present_wait)}."
+    "She leaves in {words.hours(game.present_wait)}."
   }
 
   <div class="chooser">

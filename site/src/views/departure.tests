@@ -88,7 +88,7 @@ test "a wait that leaves her no way to safety isn't good, and there may be none 
 
   tab.click("Clear")
   click_map(tab, 15, -20)
-  expect good_waits(tab) == "No wait is good." and tab.count(css(".waits .good")) == 0
+  expect good_waits(tab) == "There are no good waits." and tab.count(css(".waits .good")) == 0
 }
 
 test "the good waits go by her present hour and charge, and are just those with no warning" {
@@ -104,7 +104,8 @@ test "the good waits go by her present hour and charge, and are just those with 
     tab.press("]")
   }
 
-  expect text_of(tab, ".leaving") == "Leave in 59 hours." and tab.is_disabled("Leave an hour later")
+  expect text_of(tab, ".leaving") == "She leaves in 59 hours."
+    and tab.is_disabled("Leave an hour later")
 }
 
 test "sliding along the strip previews each wait, and only the last is chosen or saved" {
@@ -147,7 +148,7 @@ test "the arrow keys belong to the strip while it has the focus, and a reload ke
   plan_round_trip(tab)
   for key in ["end", "left", "["] { tab.press_in(strip, key) }
   tab.reload()
-  expect text_of(tab, ".leaving") == "Leave in 57 hours." and leg_sizes(tab) == [57, 8, 8]
+  expect text_of(tab, ".leaving") == "She leaves in 57 hours." and leg_sizes(tab) == [57, 8, 8]
 }
 
 test "a wait that's longer than the strip isn't marked, and the strip's last can replace it" {
@@ -157,7 +158,7 @@ test "a wait that's longer than the strip isn't marked, and the strip's last can
   tab.click("Wait 60 h")
   tab.click("Wait 1 h")
   plan_round_trip(tab)
-  expect text_of(tab, ".leaving") == "Leave in 61 hours." and tab.count(css(".present")) == 0
+  expect text_of(tab, ".leaving") == "She leaves in 61 hours." and tab.count(css(".present")) == 0
   if each(true, false) { choose(tab, 59) } else { tab.press("[") }
   expect leg_sizes(tab) == [59, 8, 8]
 }

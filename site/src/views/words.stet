@@ -39,7 +39,7 @@ pub fn good_waits(marks: [Bool]) -> Text {
     }
   }
 
-  last = runs.pop() else return "No wait is good."
+  last = runs.pop() else return "There are no good waits."
   if runs.is_empty() { return "Good waits: {last}." }
   "Good waits: {runs.join(", ")}{if runs.size > 1 { "," } else { "" }} and {last}."
 }

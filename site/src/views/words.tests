@@ -16,7 +16,7 @@ test "a crossing's hours are put into words, even if it's always open or never i
 }
 
 test good_waits {
-  [false, false]                                      => "No wait is good."
+  [false, false]                                      => "There are no good waits."
   [false, true]                                       => "Good waits: 1."
   [true, true, false, true]                           => "Good waits: 0 to 1 and 3."
   [true, false, true, true, true, false, true, false] => "Good waits: 0, 2 to 4, and 6."
