@@ -1,8 +1,8 @@
 // When to leave: which opening waits give a plan with no warning.
 import ./almanac { Almanac }
-import ./explorer { Explorer, walked }
-import ./plan { Leg, moves_in }
-import ./reshaping { opening_wait, with_opening_wait }
+import ./explorer { Explorer, an_empty_suit_stays_empty, walked }
+import ./plan { Leg, joined, moves_in }
+import ./reshaping { OpeningWait, leaving_after, opening_wait }
 import ./safety { Safety }
 import ./spot { Move }
 import ./sun { hours_per_day }
@@ -28,7 +28,27 @@ pub spec fn are_the_good_waits(
   legs: [Leg],
 ) -> Bool {
   marks.size == hours_per_day and every wait in 0..hours_per_day {
-    end = walked(almanac, start, moves_in(with_opening_wait(legs, wait)))
+    end = walked(almanac, start, leaving_after(joined(legs), wait))
     marks[wait] == (not end.is_stranded() and not safety.is_dead_end(end))
+  }
+}
+
+// The strip never offers her, as good, a walk on which her suit would empty at any hour.
+pub proof fn a_good_wait_never_strands_her(
+  almanac: Almanac,
+  safety: Safety,
+  start: Explorer,
+  legs: [Leg],
+  wait: OpeningWait,
+  taken: Int,
+) {
+  moves = leaving_after(joined(legs), wait)
+
+  require good_waits(almanac, safety, start, legs)[wait] and 0 <= taken <= moves.size
+
+  claim walked(almanac, start, moves[..taken]).charge > 0
+
+  if walked(almanac, start, moves[..taken]).charge == 0 {
+    an_empty_suit_stays_empty(almanac, start, moves, taken)
   }
 }

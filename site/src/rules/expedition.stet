@@ -5,7 +5,7 @@ import ./explorer { Explorer, full_charge, walked }
 import ./finds { Find }
 import ./logbook { Logbook }
 import ./moon { Moon, MoonNumber }
-import ./plan { Change, Leg, Plan }
+import ./plan { Change, Leg, Plan, joined }
 import ./search { Reach }
 import ./spot { Move, Spot }
 import ./sun { hours_per_day }
@@ -73,6 +73,8 @@ pub fn Expedition.change_plan(edit self, change: Change) -> ignorable Bool {
   claim if change is :replace(moves) {
     @plan.moves() == moves and result == (moves != old @plan.moves())
   }
+
+  claim if change is :reshape(legs) { @plan.moves() == joined(legs) }
 
   @plan.apply(change)
 }

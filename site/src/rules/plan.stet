@@ -7,7 +7,14 @@ pub type Leg = List<Move> where it.size > 0
 // which gets a new leg wherever its move changes. reshaping.stet works out the legs for the rest.
 pub type Change = add(List<Move>) | replace(List<Move>) | reshape(List<Leg>) | undo
 
-pub fn moves_in(legs: [Leg]) -> List<Move> { legs.flat_map(leg => leg) }
+pub fn moves_in(legs: [Leg]) -> List<Move> {
+  claim result == joined(legs)
+
+  legs.flat_map(leg => leg)
+}
+
+// The same, for claims about lists of any length.
+pub spec fn joined(legs: [Leg]) -> [Move] { legs.flat_map(leg => leg) }
 
 // What Undo has to know about a change.
 type Done = added_leg | replaced(List<Leg>)
@@ -35,7 +42,7 @@ pub fn Plan.apply(edit self, change: Change) -> ignorable Bool {
   claim result == match change {
     :add(moves) => not moves.is_empty()
     :replace(moves) => moves != old @moves()
-    :reshape(legs) => moves_in(legs) != old @moves()
+    :reshape(legs) => joined(legs) != old @moves()
     :undo => old @can_undo()
   }
 
@@ -43,7 +50,7 @@ pub fn Plan.apply(edit self, change: Change) -> ignorable Bool {
   claim match change {
     :add(moves) => @moves() == old @moves() + moves
     :replace(moves) => @moves() == moves
-    :reshape(legs) => @moves() == moves_in(legs) and if result { @legs == legs }
+    :reshape(legs) => @moves() == joined(legs) and if result { @legs == legs }
     :undo => if result and old @has_no_past() { @legs == (old @legs)[..old @legs.size - 1] }
   }
 
@@ -73,10 +80,13 @@ fn Plan.replace_legs(edit self, take legs: List<Leg>) -> Bool {
 }
 
 fn runs_of(moves: [Move]) -> List<Leg> {
-  claim moves_in(result) == moves
+  claim joined(result) == moves
 
   var legs = List<Leg>(), start = 0
   for i, move in moves {
+    invariant 0 <= start <= i and joined(legs) == moves[..start]
+    invariant if i == moves.size { start == i }
+
     if moves.get(i + 1) == move { continue }
     legs.push(moves[start..i + 1])
     start = i + 1

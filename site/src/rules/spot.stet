@@ -76,6 +76,8 @@ pub fn Spot.is_within(self, miles: Int, other: Spot) -> Bool {
 }
 
 pub fn Spot.move_toward(self, other: Spot) -> Move {
+  claim if @steps_to(other) <= 1 { @after(result) == other }
+
   (dx, dy) = ((other.x - @x).clamp(-1, 1), (other.y - @y).clamp(-1, 1))
   Move.all.first_where(move => move.dx == dx and move.dy == dy)
     else panic("there's a move in every direction")
@@ -83,8 +85,20 @@ pub fn Spot.move_toward(self, other: Spot) -> Move {
 
 // The fewest moves that reach `goal`, keeping as near as they can to a straight line.
 pub fn Spot.line_to(self, goal: Spot) -> List<Move> {
+  claim end_of(self, result) == goal and result.size == @steps_to(goal)
+
   steps = @steps_to(goal)
-  List.filled_by(steps, i => @part_way(goal, i, steps).move_toward(@part_way(goal, i + 1, steps)))
+  if steps == 0 { return [] }
+  var moves = List<Move>()
+  for i in 0..steps {
+    invariant moves.size == i and end_of(self, moves) == @part_way(goal, i, steps)
+
+    proof shares_are_close(goal.x - @x, i, steps)
+    proof shares_are_close(goal.y - @y, i, steps)
+    moves.push(@part_way(goal, i, steps).move_toward(@part_way(goal, i + 1, steps)))
+  }
+
+  moves
 }
 
 fn Spot.part_way(self, goal: Spot, step: Int, steps: Int) -> Spot {
@@ -92,4 +106,27 @@ fn Spot.part_way(self, goal: Spot, step: Int, steps: Int) -> Spot {
     x: @x + (2 * (goal.x - @x) * step + steps).floor_div(2 * steps),
     y: @y + (2 * (goal.y - @y) * step + steps).floor_div(2 * steps),
   }
+}
+
+// So no step of a line skips a spot.
+proof fn shares_are_close(miles: Int, step: Int, steps: Int) {
+  require steps > 0 and miles.abs() <= steps
+
+  here = (2 * miles * step + steps).floor_div(2 * steps)
+  next = (2 * miles * (step + 1) + steps).floor_div(2 * steps)
+  claim -1 <= next - here <= 1
+}
+
+// A walk can be taken in two parts.
+pub proof fn goes_on_from_the_end(start: Spot, first: [Move], then: [Move]) {
+  claim end_of(start, first + then) == end_of(end_of(start, first), then)
+
+  if then.size > 0 { goes_on_from_the_end(start, first, then[..then.size - 1]) }
+}
+
+pub proof fn waiting_goes_nowhere(start: Spot, moves: [Move]) {
+  require every move in moves { move == :wait }
+  claim end_of(start, moves) == start
+
+  if moves.size > 0 { waiting_goes_nowhere(start, moves[..moves.size - 1]) }
 }

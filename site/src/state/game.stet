@@ -8,7 +8,7 @@ import ../rules/expedition { Entry, Expedition, SavedPlan }
 import ../rules/finds { Find }
 import ../rules/moon { Moon, MoonNumber }
 import ../rules/outlook { hours_covered }
-import ../rules/plan { Change, Leg }
+import ../rules/plan { Change, Leg, joined }
 import ../rules/reshaping {
   Drag, OpeningWait, dragged, hurrying, is_step, lingering, opening_wait, with_opening_wait,
 }
@@ -238,6 +238,8 @@ fn drafted(take so_far: Expedition, draft: Draft) -> Expedition {
 
 // She stops, since the page no longer shows the plan that she's walking.
 pub fn try_wait(hours: OpeningWait) {
+  claim @expedition == old @expedition and starts_no_walk(old @activity, @activity)
+
   if not @can_choose_wait { return }
   if @is_walking { @activity = :idle }
   @draft = :opening(hours)
@@ -256,11 +258,15 @@ pub fn leave_earlier() {
 pub fn leave_later() { choose_wait(OpeningWait.of(@present_wait + 1) else return) }
 
 pub fn pick_up(hour: Int) {
+  claim @expedition == old @expedition and starts_no_walk(old @activity, @activity)
+
   if not @can_drag or not is_step(@expedition.plan.moves(), hour) { return }
   @draft = :drag(Drag { hour, to: @route[hour] })
 }
 
 pub fn drag_to(spot: Spot) {
+  claim @expedition == old @expedition and starts_no_walk(old @activity, @activity)
+
   if @draft is some(:drag(drag)) and drag.to != spot { @draft = :drag(Drag { ..drag, to: spot }) }
 }
 
@@ -336,6 +342,8 @@ fn apply(change: Change) -> Bool {
   claim if change is :replace(moves) {
     @expedition.plan.moves() == moves and result == (moves != old @expedition.plan.moves())
   }
+
+  claim if change is :reshape(legs) { @expedition.plan.moves() == joined(legs) }
 
   @draft = none
   is_changed = @expedition.change_plan(change)

@@ -34,7 +34,11 @@ const commands: List<Command<Order>> = [
   Command { id: :plan(:southwest), label: "Southwest", keys: "z" },
   Command { id: :plan(:southeast), label: "Southeast", keys: "c" },
   Command { id: :wait, label: "Wait", keys: "w" },
-  Command { id: :drag, label: "Pick up the step at the hour shown for the arrows to move, or drop it", keys: "d" },
+  Command {
+    id: :drag,
+    label: "Pick up the step at the hour shown for the arrows to move, or drop it",
+    keys: "d",
+  },
   Command { id: :linger, label: "Linger at the hour shown", keys: "l" },
   Command { id: :hurry, label: "Hurry at the hour shown", keys: "h" },
   Command { id: :leave_earlier, label: "Leave an hour earlier", keys: "[" },
