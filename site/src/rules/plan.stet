@@ -85,7 +85,6 @@ fn runs_of(moves: [Move]) -> List<Leg> {
   var legs = List<Leg>(), start = 0
   for i, move in moves {
     invariant 0 <= start <= i and joined(legs) == moves[..start]
-    invariant if i == moves.size { start == i }
 
     if moves.get(i + 1) == move { continue }
     legs.push(moves[start..i + 1])

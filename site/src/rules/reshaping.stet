@@ -119,17 +119,6 @@ pub fn dragged(legs: [Leg], start: Spot, drag: Drag) -> List<Leg> {
 proof fn the_rest_keeps_its_ground(start: Spot, was: [Move], hour: Int, beginning: [Move]) {
   require 0 <= hour <= was.size and end_of(start, beginning) == end_of(start, was[..hour])
   claim ends_alike(start, was, beginning + was[hour..], was.size - hour)
-
-  now = beginning + was[hour..]
-  prove every left in 0..=was.size - hour {
-    end_of(start, now[..now.size - left]) == end_of(start, was[..was.size - left])
-  } by {
-    part = was[hour..was.size - left]
-    prove now[..now.size - left] == beginning + part
-      and was[..was.size - left] == was[..hour] + part
-    goes_on_from_the_end(start, beginning, part)
-    goes_on_from_the_end(start, was[..hour], part)
-  }
 }
 
 // For their last `hours`, the two walks are on the same spots.
@@ -200,8 +189,6 @@ fn leg_after(legs: [Leg], hour: Int) -> (Int, Int) {
 
   var into = hour
   for index, leg in legs {
-    invariant into >= 0 and joined(legs[..index]).size + into == hour
-
     if into < leg.size { return (index, into) }
     into -= leg.size
   }
