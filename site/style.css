@@ -58,6 +58,11 @@ h1, h2 { margin: 0; font: italic 1.75rem/1.25 var(--font-heading); color: var(--
 
 .toasts { --toasts-inset: auto auto 15rem 0.75rem }
 
+/* The dock is taller in a narrow window. */
+@media (width < 70rem) {
+  .toasts { --toasts-inset: auto auto 19rem 0.75rem }
+}
+
 /* A full storage brings up a notice at each change of plan, so it's kept off the plan's buttons. */
 #notices { inset: 0.75rem 0.75rem auto auto; width: 19.5rem; margin: 0; transform: none; translate: none }
 

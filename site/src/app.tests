@@ -1,5 +1,5 @@
 import test_tabs { css }
-import ./player { begin, begin_on_phone, click_map }
+import ./player { begin, begin_on_phone, click_map, walk }
 
 with test_tabs
 
@@ -45,4 +45,15 @@ test "the page survives being used at random" {
   tab = begin()
   tab.run_random_steps(40)
   expect tab.count(css("#map")) == 1
+}
+
+test "a toast doesn't cover the dock" {
+  set_time_limit(120s)
+  tab = begin()
+  click_map(tab, 8, -2)
+  walk(tab)
+  for width in [360, 900, 1280] {
+    tab.resize(width, 700)
+    expect not tab.bounding_box(css(".toast")).overlaps(tab.bounding_box(css(".dock")))
+  }
 }

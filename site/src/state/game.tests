@@ -1,8 +1,8 @@
 import test_tabs { BrowserTab, css, open_tab, wait }
 import ../player {
   begin, click_map, color, drag, finished_moon_1, finished_moon_9999, hinted_trip, hints_saved,
-  leg_sizes, no_plan, plan_round_trip, resume, round_trip, settle, suit, summary, text_of, undo_all,
-  walk, way_there,
+  leg_sizes, no_plan, plan_round_trip, resume, round_trip, saved_legs, settle, suit, summary,
+  text_of, undo_all, walk, way_there,
 }
 
 with test_tabs
@@ -294,6 +294,24 @@ test "a hint comes as legs, but is one change" {
   tab.reload()
   tab.click("Undo")
   expect summary(tab).starts_with("After 13 hours") and summary(tab).ends_with("with 12 charge.")
+}
+
+// This is how a hint was saved before hints came as legs.
+test "a saved leg that turns and waits comes back as it was, and can be reshaped" {
+  set_time_limit(120s)
+  tab = resume(json.encode(Saved {}))
+  start = `{"spot":{"x":47,"y":45},"hour":0,"charge":24}`
+  plan = `{"moon":1,"start":` + start + `,"legs":[["wait","east","wait","east","north"]]}`
+  tab.store(:local, "plan", plan, is_heard: false)
+  tab.reload()
+  before = summary(tab)
+  expect before.starts_with("After 5 hours") and text_of(tab, ".leaving") == "She leaves in 1 hour."
+
+  drag(tab, (2, -1), (4, 0))
+  expect saved_legs(tab) == [[:wait, :east, :wait], [:east, :east, :east]]
+  tab.click("Undo")
+  expect summary(tab) == before and tab.stored(:local, "plan") == plan
+  expect undo_all(tab) == [no_plan]
 }
 
 test "a reload gives the plan as Undo or Clear left it" {

@@ -1,7 +1,7 @@
 .departure {
   --thumb: 1.25rem;
   display: grid;
-  grid-template: 2rem / minmax(0, 3fr) minmax(0, 2fr);
+  grid-template: 2rem / minmax(0, 1fr) 23rem;
   align-items: center;
   column-gap: 0.6rem;
 }
