@@ -14,15 +14,15 @@ It's a web page that draws on a 2D canvas, written in Stet. Stet's pages are exp
 
 - **Look ahead.** Drag the sun along the timeline, and the map shows the light at that hour. The timeline has her skyline, which hides the sun when she'd be in shadow, and a bar for her charge.
 - **Plan.** Click or tap the map to add a straight leg. A click on a find, a ▲ or the lander's picture means that place, and where they crowd together, the nearest. Wait fills the time up to the hour that you're looking at. Time stands still until you press Walk. A route can go on past the point where her suit would be empty. That part looks out of reach, and she stops short of it.
-- **See when to leave.** While the plan has a step, the strip offers each opening wait from 0 to 59 hours, in place of all the waiting that the plan begins with. It marks and lists the good ones, which are those that give a plan with no warning, and any can be chosen. Sliding along it previews each, and letting go chooses one.
-- **Drag the route.** A square marks each corner, which is where a leg ends. Dragging one straightens the walking leg on each side, by way of the new spot, and takes its waits along. Dragging any other step splits its leg there first. The step nearest the pointer is taken, then the one that she's on nearest to the hour shown, then the later. Escape, a second finger, or a drop off the map or where it began, cancels the drag. So does any other change of plan, while Walk drops it first. Her own spot can't be dragged, and nor can a wait that opens the plan. By keys, D picks up the step at the hour shown, the keys that plan a step move it, and D drops it.
+- **See when to leave.** While the plan has a step, the strip offers each opening wait from 0 to 59 hours, in place of all the waiting that the plan begins with. It marks and lists the good ones, which are those that give a plan with no warning, and any can be chosen. Sliding along it previews each, and letting go chooses one. The arrows beside it, or [ and ], go by an hour.
+- **Drag the route.** A square bead marks each corner, which is where a leg ends. Dragging one straightens the walking leg on each side, by way of the new spot, and takes its waits along. Dragging any other step splits its leg there first. The step nearest the pointer is taken, then the one that she's on nearest to the hour shown, then the later. Escape, a second finger, or a drop off the map or where it began, cancels the drag. So does any other change of plan, while Walk drops it first. Her own spot can't be dragged, and nor can a wait that opens the plan. By keys, D picks up the step at the hour shown, the keys that plan a step move it, and D drops it.
 - **Wait anywhere.** Linger puts in an hour's wait just after the hour shown, as part of any wait that's there already, and Hurry takes one out. Both leave the hour shown as it is. A drag or a choice of wait shows the plan's end, once it's let go.
 - **Change your mind.** Undo takes back the latest change to the plan: a leg, a wait, a choice of wait, a drag, Linger, Hurry, Clear, Escape or a hint. One that leaves the moves as they were isn't a change. A step or a reload forgets the plans that were cleared or replaced, and Undo then takes legs off what's left. A rescue or a landing leaves no plan, and nothing to undo.
 - **Mind the suit.** It holds 24. A step, or a wait, takes an hour. It gives 1 if it ends in sunlight, and takes 2 in shadow or 3 in lasting shadow. If the suit runs out, a rover takes her to the lander, which costs more than a day and the finds in her bag. She has to arrive with some charge left: a step that empties the suit picks up no find, and reaches no refuge. The page warns before such a walk. Once her suit is empty, there's no strip, and nothing can be added or reshaped until the rover has come.
 - **Read her log.** It lists her finds, refuges and lasting shadows, and her quickest crossing each way between two refuges, with the hours when it's open, which are those when a full suit would get across with enough charge to stay. Chart draws it as a map. Hint plans a whole trip, with a new leg wherever its move changes, and brings all of it into view. It's counted at the end, unless the plan was already that very route. Undo never lowers the count.
 - **See her chart.** Once every find is safe, the ending shows all of it, with the panels beside it and nothing on top. It stays whole until you pan or zoom. Chart goes back to the map, and she can roam on in either.
 
-Drag anywhere but the route to pan, or anywhere at all while she walks, and scroll or pinch to zoom. "How to play" lists the keys. There are 9,999 moons, each made from its number. There's no ground beyond the map, since a moon must never change. So nothing there casts a shadow, and the edges are sunnier than real ground would be.
+Drag anywhere but the route to pan, or anywhere at all while she walks. Scroll or pinch to zoom. A name is drawn over any beads or figure that would hide it, and the sun comes in from the edge to get round a panel. "How to play" lists the keys. There are 9,999 moons, each made from its number. There's no ground beyond the map, since a moon must never change. So nothing there casts a shadow, and the edges are sunnier than real ground would be.
 
 The browser keeps one expedition, and one plan.
 - A reload brings back all that she hasn't yet walked of the plan, with its legs, and shows the light at its end. She stands still until you press Walk.
@@ -40,11 +40,20 @@ The browser keeps one expedition, and one plan.
 
 **The preview always matches what happens.**
 - Proved: each step that she takes gives the place, hour and charge that the preview had for it, and leaves the rest of the preview as it was. The hours that the timeline is given begin with that same preview, each with the light that she'd be in.
-- Proved: changing the plan by a leg, a wait, Undo, Clear or a hint, looking ahead and pressing Play all leave her place, hour, charge, finds and log alone, and none sets her walking. The compiler also checks that no handler has her take a step, except in a walk or as a save is replayed. These rest on Stet's experimental model of a page.
-- Only tested: that the map, the timeline and the words show that preview, and that each control calls the right function. Also that she's left alone while the light plays on, and as a plan or a hint is saved, unless there's a newer save to catch up with.
+- Proved: any change of plan, looking ahead and pressing Play all leave her place, hour, charge, finds and log alone, and none sets her walking. A drag or a slide along the strip doesn't even change the plan until it's let go. The compiler also checks that no handler has her take a step, except in a walk or as a save is replayed. These rest on Stet's experimental model of a page.
+- Only tested: that the map, the timeline and the words show that preview, that a drop gives the plan that was shown, and that each control calls the right function. Also that she's left alone while the light plays on, and as a plan or a hint is saved, unless there's a newer save to catch up with.
+
+**A wait is marked good exactly when choosing it gives a plan with no warning.**
+- Proved: a wait is good exactly when the plan that it gives, walked from her place, hour and charge, ends with neither an empty suit nor a dead end. So her suit is never empty at any hour of it. Choosing a wait replaces all of the opening wait, and keeps every later move.
+- Only tested: what counts as a dead end. The strip and the warning share one table of that for each moon, which is compared with the search that gives hints, in made-up light and at every find of every moon. Also that the strip draws and words those waits.
+
+**An edit changes only the legs that it touches.**
+- Proved: a drag keeps every move outside the walk to the corner and the walk on from it, which each lie within one leg, and it keeps the corner's waits. Before and after that part, the route covers the very same spots. A drop where it began changes nothing. A straight leg ends on its goal, in the fewest steps.
+- Proved: Linger puts in one wait just after the hour that it's given, Hurry takes one out, and both keep every other move.
+- Only tested: where the legs then end, and that a drag straightens the whole of each, which is compared with a plain model. Also which step a pointer takes, where it's dropped, and what cancels a drag.
 
 **A plan that comes back is the same walk, from the same point.**
-- Proved: Undo after a leg, a wait, Clear or a hint gives back just the plan that was there before, with its legs and all that could be undone then. Replacing a plan with the same moves changes nothing. A hint is counted exactly when it changes the moves, and no other change of plan touches the journal.
+- Proved: Undo after any change of plan gives back just the plan that was there before, with its legs and all that could be undone then. Replacing a plan with the same moves changes nothing. A hint is counted exactly when it changes the moves, and no other change of plan touches the journal.
 - Proved: a step or a rescue forgets the earlier plans, and Undo then takes off the last leg. A rescue, or a new expedition, has nothing to undo.
 - Proved: a plan is saved with its moon, place, hour and charge, and its legs are resumed exactly when all four are the same.
 - Only tested: that a step keeps the other legs as they were, and that Undo is enabled just when it has something to take back, both against a plain model. Also that each change is saved and read back, which plan wins between tabs, and what happens when the storage is full.
@@ -56,7 +65,7 @@ The browser keeps one expedition, and one plan.
 **Finds are placed only where a tested route gets there and back.**
 - Checked for every find, as its moon is made: a search proposes a route, and the page walks it with her own steps. Ground that hasn't room for eight such finds is thrown away.
 - Proved: no find escapes that check. Each lies where the sun never shines, and its route leaves the lander at hour 0 with a full suit, reaches it, and returns without running out. A rescue puts her back in that position, and a route works alike on any day. A hint passes the same check: it goes from where she stands, by way of its find unless she has that, to a refuge where she can wait a day.
-- Only tested: that the search finds the routes that exist, and so that making a moon ever finishes. slow/every_moon.sh makes all 9,999, finds a route to each refuge and back, and finishes each moon by its hints, in the log's order. The gate does that for 99 of them. The search looks three days ahead, and the warning that a plan leaves no way to safety rests on it.
+- Only tested: that the search finds the routes that exist, and so that making a moon ever finishes. slow/every_moon.sh makes all 9,999, finds a route to each refuge and back, and finishes each moon by its hints, in the log's order. The gate does that for 99 of them. The search looks three days ahead, and so does the warning that a plan leaves no way to safety.
 
 **A find is only safe once she has stood on it, and then on a refuge.**
 - Proved: she starts with none. A step gives her a find exactly when it ends on that find with some charge left, and makes her bag safe exactly when it ends on a refuge with some charge left. Walking never loses one, and she never has two of one. A rescue empties her bag, and leaves what's safe. A moon is complete exactly when all its finds are safe.
@@ -80,5 +89,6 @@ In site/src, rules/ has the game and its claims, with no vars or views. picture/
 The page uses Stet's look, icons, dialog, toasts, tabs, shortcuts and extra/gestures. It leaves out these parts:
 - extra/zoomable enlarges its markup, but the marks on this map keep their size and the camera follows her. It uses the gestures underneath that part.
 - extra/undo keeps a whole copy for each change, and a held key adds legs by the hundred. Undo also has to go on taking legs off when there's no history.
+- widgets/range_slider has two thumbs. The strip needs one, so it's the browser's own slider.
 - extra/data_table has nothing to do, since the log is short lists of notes.
 - Tooltips aren't needed, since every button has words or a familiar icon.
