@@ -20,7 +20,7 @@ It's a web page that draws on a 2D canvas, written in Stet. Stet's pages are exp
 - **Change your mind.** Undo takes back the latest change to the plan: a leg, a wait, a choice of wait, a drag, Linger, Hurry, Clear, Escape or a hint. One that leaves the moves as they were isn't a change. A step or a reload forgets the plans that were cleared or replaced, and Undo then takes legs off what's left. A rescue or a landing leaves no plan, and nothing to undo.
 - **Mind the suit.** It holds 24. A step, or a wait, takes an hour. It gives 1 if it ends in sunlight, and takes 2 in shadow or 3 in lasting shadow. If the suit runs out, a rover takes her to the lander, which costs more than a day and the finds in her bag. She has to arrive with some charge left: a step that empties the suit picks up no find, and reaches no refuge. The page warns before such a walk. Once her suit is empty, there's no strip, and nothing can be added or reshaped until the rover has come.
 - **Read her log.** It lists her finds, refuges and lasting shadows, and her quickest crossing each way between two refuges, with the hours when it's open, which are those when a full suit would get across with enough charge to stay. Chart draws it as a map. Hint plans a whole trip, with a new leg wherever its move changes, and brings all of it into view. It's counted at the end, unless the plan was already that very route. Undo never lowers the count.
-- **See her chart.** Once every find is safe, the ending shows all of it, with the panels beside it and nothing on top. It stays whole until you pan or zoom. Chart goes back to the map, and she can roam on in either.
+- **See her chart.** Once every find is safe, the ending shows all of it, with the panels beside it and nothing on top. It stays whole until you pan or zoom, and shrinks to make room for the strip while the plan has a step. Chart goes back to the map, and she can roam on in either.
 
 Drag anywhere but the route to pan, or anywhere at all while she walks. Scroll or pinch to zoom. A name is drawn over any beads or figure that would hide it, and the sun comes in from the edge to get round a panel. "How to play" lists the keys. There are 9,999 moons, each made from its number. There's no ground beyond the map, since a moon must never change. So nothing there casts a shadow, and the edges are sunnier than real ground would be.
 
