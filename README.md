@@ -18,14 +18,16 @@ It's a web page that draws on a 2D canvas, written in Stet. Stet's pages are exp
 - **Drag the route.** A square bead marks each corner, which is where a leg ends. Dragging one straightens the walking leg on each side, by way of the new spot, and takes its waits along. Dragging any other step splits its leg there first. The step nearest the pointer is taken, then the one that she's on nearest to the hour shown, then the later. Escape, a second finger, or a drop off the map or where it began, cancels the drag. So does any other change of plan, while Walk drops it first. Her own spot can't be dragged, and nor can a wait that opens the plan. By keys, D picks up the step at the hour shown, the keys that plan a step move it, and D drops it.
 - **Wait anywhere.** Linger puts in an hour's wait just after the hour shown, as part of any wait that's there already, and Hurry takes one out. Both leave the hour shown as it is. A drag or a choice of wait shows the plan's end, once it's let go.
 - **Change your mind.** Undo takes back the latest change to the plan: a leg, a wait, a choice of wait, a drag, Linger, Hurry, Clear, Escape or a hint. One that leaves the moves as they were isn't a change. A step or a reload forgets the plans that were cleared or replaced, and Undo then takes legs off what's left. A rescue or a landing leaves no plan, and nothing to undo.
-- **Mind the suit.** It holds 24. A step, or a wait, takes an hour. It gives 1 if it ends in sunlight, and takes 2 in shadow or 3 in lasting shadow. If the suit runs out, a rover takes her to the lander, which costs more than a day and the finds in her bag. She has to arrive with some charge left: a step that empties the suit picks up no find, and reaches no refuge. The page warns before such a walk. Once her suit is empty, there's no strip, and nothing can be added or reshaped until the rover has come.
+- **Mind the suit.** It holds 24. A step, or a wait, takes an hour. It gives 1 if it ends in sunlight, and takes 2 in shadow or 3 in lasting shadow. She has to arrive with some charge left: a step that empties the suit picks up no find, and reaches no refuge. The page warns before such a walk. Once her suit is empty, there's no strip, and nothing can be added or reshaped until the rover has come.
+- **Call the rover.** It takes her to her last refuge, which is the one that she most recently stood on with some charge left. Passing over one counts, and so does waking at one, and the lander is a refuge like the others. She wakes at hour 0 of the day after next, with a full suit and no plan, and the finds in her bag go back where they lay. The ride logs no crossing, and her next one begins where she wakes. The warning before the walk names that refuge, which may be one that she reaches on the way. Afterward the page says where she is, and the map shows her.
 - **Read her log.** It lists her finds, refuges and lasting shadows, and her quickest crossing each way between two refuges, with the hours when it's open, which are those when a full suit would get across with enough charge to stay. Chart draws it as a map. Hint plans a whole trip, with a new leg wherever its move changes, and brings all of it into view. It's counted at the end, unless the plan was already that very route. Undo never lowers the count.
-- **See her chart.** Once every find is safe, the ending shows all of it, with the panels beside it and nothing on top. It stays whole until you pan or zoom, and shrinks to make room for the strip while the plan has a step. Chart goes back to the map, and she can roam on in either.
+- **See her chart.** Once every find is safe, the ending shows all of it, with the panels beside it and nothing on top. It stays whole until you pan or zoom, and a rescue leaves it whole. It shrinks to make room for the strip while the plan has a step, except where that would make it small on an upright phone. There the controls below it may need a scroll. Chart goes back to the map, and she can roam on in either.
 
 Drag anywhere but the route to pan, or anywhere at all while she walks. Scroll or pinch to zoom. A name is drawn over any beads or figure that would hide it, and the sun comes in from the edge to get round a panel. "How to play" lists the keys. There are 9,999 moons, each made from its number. There's no ground beyond the map, since a moon must never change. So nothing there casts a shadow, and the edges are sunnier than real ground would be.
 
 The browser keeps one expedition, and one plan.
 - A reload brings back all that she hasn't yet walked of the plan, with its legs, and shows the light at its end. She stands still until you press Walk.
+- A rescue that was saved when the rover only went to the lander still ends there, so the rest of that save replays as it was played.
 - A hint that was saved before hints came as legs is still one leg. A drag treats each wait inside it as a corner.
 - Each tab has its own plan, and a reload gives the one that was changed last. A tab drops its plan when another moves her, but not when another plans or asks for a hint.
 - Every tab follows the latest steps. One that missed some, while it slept or after its own save failed, catches up at its next step, rescue, landing or change of plan, which is dropped.
