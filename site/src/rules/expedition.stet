@@ -5,14 +5,18 @@ import ./explorer { Explorer, full_charge, walked }
 import ./finds { Find }
 import ./logbook { Logbook }
 import ./moon { Moon, MoonNumber }
+import ./places { Refuge }
 import ./plan { Change, Leg, Plan, joined }
 import ./search { Reach }
 import ./spot { Move, Spot }
 import ./sun { hours_per_day }
 
 // Replaying these on the same moon gives the same expedition, so they're all that has to be saved.
-pub type Entry = step(Move) | rescue | hint
+// A plain `rescue` is from when the rover only went to the lander, and its save goes on from there.
+pub type Entry = step(Move) | rescue | hint | rescue_to_refuge
 Entry is Json
+
+pub fn Entry.is_rescue(self) -> Bool { self is :rescue | :rescue_to_refuge }
 
 // A plan as it's saved, with the point that it starts from.
 pub data SavedPlan { moon: MoonNumber, start: Explorer, legs: List<Leg> }
@@ -158,29 +162,33 @@ pub fn Expedition.is_complete(self, moon: Moon) -> Bool {
   moon.finds.all(find => @progress(find) == :safe)
 }
 
-// The rover brings her in, which takes the rest of this day and all of the next. What she carried
-// goes back to where it lay.
-pub fn Expedition.rescue(edit self, moon: Moon) {
+// The rover takes her to her last refuge.
+pub fn Expedition.rescue(edit self) {
   require @explorer.is_stranded()
 
-  // Every find's tested route begins like this, so no game becomes impossible to finish.
-  claim @explorer.spot == moon.lander() and @explorer.charge == full_charge
+  claim @explorer.spot == old @log.last_refuge.spot and @explorer.charge == full_charge
   claim @explorer.hour % hours_per_day == 0
   claim @safe == old @safe and @carried.is_empty() and not @plan.can_undo()
-  claim @journal == old @journal + [:rescue]
+  claim @journal == old @journal + [:rescue_to_refuge]
   claim if old @explorer.hour >= 0 {
     hours_per_day < @explorer.hour - old @explorer.hour <= 2 * hours_per_day
   }
 
+  @ride_to(copy @log.last_refuge)
+  @journal.push(:rescue_to_refuge)
+}
+
+// A ride takes the rest of this day and all of the next. What she carried goes back to where it
+// lay.
+fn Expedition.ride_to(edit self, refuge: Refuge) {
   @explorer = Explorer {
-    spot: moon.lander(),
+    spot: refuge.spot,
     hour: (@explorer.hour / hours_per_day + 2) * hours_per_day,
   }
 
   @plan = Plan()
   @carried = []
-  @log.set_out_from(moon.refuges[0])
-  @journal.push(:rescue)
+  @log.set_out_from(refuge)
 }
 
 pub fn Expedition.count_hint(edit self) {
@@ -197,13 +205,17 @@ pub fn Expedition.replay(moon: Moon, journal: [Entry]) -> Expedition? {
 
   var expedition = Expedition(moon)
   for entry in journal {
-    if expedition.explorer.is_stranded() != (entry == :rescue) { return none }
+    if expedition.explorer.is_stranded() != entry.is_rescue() { return none }
     match entry {
       :step(move) => {
         expedition.plan = Plan([[move]])
         expedition.advance(moon)
       }
-      :rescue => expedition.rescue(moon)
+      :rescue_to_refuge => expedition.rescue()
+      :rescue => {
+        expedition.ride_to(moon.refuges[0])
+        expedition.journal.push(entry)
+      }
       :hint => expedition.count_hint()
     }
   }

@@ -21,17 +21,34 @@ test "a find is carried until she reaches a refuge, and is only found once" {
   expect expedition.is_complete(moon)
 }
 
-test "a rescue puts back what she carried, and isn't a crossing" {
+test "a rescue takes her to the refuge that she passed, puts back her bag, and isn't a crossing" {
   moon = small_moon()
   var expedition = Expedition(moon)
   walk(edit expedition, moon, List.filled(3, Move.south) + List.filled(12, Move.east))
   expect expedition.explorer == Explorer { spot: at(47, 53), hour: 11, charge: 0 }
   expect expedition.progress(moon.finds[1]) == :carried
 
-  expedition.rescue(moon)
-  expect expedition.explorer == Explorer { spot: at(39, 50), hour: 120, charge: 24 }
+  expedition.rescue()
+  expect expedition.explorer == Explorer { spot: at(39, 53), hour: 120, charge: 24 }
   expect expedition.progress(moon.finds[1]) == :hidden and expedition.plan.is_empty()
   walk(edit expedition, moon, [:wait])
+  expect expedition.log.crossings.size == 1
+
+  walk(edit expedition, moon, List.filled(3, Move.north))
+  expect expedition.log.crossings.map(it => "{it.from.name} in {it.moves.size}")
+    == ["The Lander in 3", "Knoll in 3"]
+}
+
+test "a rescue that was saved when the rover only went to the lander still ends there" {
+  (saved, spot) = each((`"rescue"`, at(39, 50)), (`"rescue_to_refuge"`, at(39, 53)))
+  dash = List.filled(8, Entry.step(:east))
+  journal = List.filled(3, Entry.step(:south)) + dash + [json.decode<Entry>(saved)]
+  var expedition = Expedition.replay(small_moon(), journal + dash) else panic("it could happen")
+  expect json.encode(expedition.journal[11]) == saved
+
+  // Waking there made it her last refuge.
+  expedition.rescue()
+  expect expedition.explorer == Explorer { spot, hour: 240, charge: 24 }
   expect expedition.log.crossings.size == 1
 }
 
@@ -57,6 +74,11 @@ test "a refuge that she reaches with her last charge saves nothing, and isn't lo
   expect expedition.progress(moon.finds[0]) == if has_arrived { :safe } else { :carried }
   expect expedition.log.refuges.has(moon.refuges[1]) == has_arrived
   expect expedition.log.crossings.is_empty() != has_arrived
+  if has_arrived { return }
+
+  expedition.rescue()
+  expect expedition.explorer.spot == moon.lander() and expedition.safe.is_empty()
+  expect expedition.log.refuges.size == 1 and expedition.log.crossings.is_empty()
 }
 
 test "a journal replays to the same expedition" (legs: List<(Move, u8)>) {
@@ -64,7 +86,7 @@ test "a journal replays to the same expedition" (legs: List<(Move, u8)>) {
   var expedition = Expedition(moon)
   for (move, steps) in legs {
     walk(edit expedition, moon, List.filled(steps % 10, move))
-    if expedition.explorer.is_stranded() { expedition.rescue(moon) }
+    if expedition.explorer.is_stranded() { expedition.rescue() }
     if steps % 3 == 0 { expedition.count_hint() }
   }
 
@@ -73,6 +95,7 @@ test "a journal replays to the same expedition" (legs: List<(Move, u8)>) {
 
 test "an impossible journal is refused" {
   expect Expedition.replay(small_moon(), [:rescue]) is none
+  expect Expedition.replay(small_moon(), [:rescue_to_refuge]) is none
   expect Expedition.replay(small_moon(), List.filled(8, Entry.step(:east))) is not none
   expect Expedition.replay(small_moon(), List.filled(9, Entry.step(:east))) is none
 }

@@ -10,7 +10,7 @@ pub type Logbook {
   pub readonly refuges: List<Refuge>,
   pub readonly crossings: List<Crossing> = [],
   pub readonly is_charted: List<Bool>,
-  last_refuge: Refuge,
+  pub readonly last_refuge: Refuge,
   moves_since: List<Move> = [],
 }
 

@@ -401,10 +401,10 @@ fn accepts_stranding() -> Bool {
 
 pub fn call_rover() {
   if not @expedition.explorer.is_stranded() or not is_up_to_date() { return }
-  @expedition.rescue(@moon)
+  @expedition.rescue()
   look_ahead(0)
   save()
-  toasts.show("She wakes at the lander, with a full suit.")
+  toasts.show(news.of_waking(@moon, @expedition.log.last_refuge))
 }
 
 task walk {

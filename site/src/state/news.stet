@@ -1,5 +1,7 @@
-// What's worth telling the player about a step.
+// What's worth telling the player about a step or a rescue.
 import ../rules/expedition { Expedition }
+import ../rules/moon { Moon }
+import ../rules/places { Refuge }
 
 pub fn between(before: Expedition, after: Expedition) -> List<Text> {
   found = after.carried.filter(curio => not before.carried.has(curio))
@@ -15,4 +17,12 @@ pub fn between(before: Expedition, after: Expedition) -> List<Text> {
   }
 
   lines
+}
+
+pub fn of_waking(moon: Moon, refuge: Refuge) -> Text {
+  "She wakes at {name_in_sentence(moon, refuge)}, with a full suit."
+}
+
+fn name_in_sentence(moon: Moon, refuge: Refuge) -> Text {
+  if refuge.spot == moon.lander() { "the lander" } else { refuge.name }
 }

@@ -62,7 +62,7 @@ view Ending() {
         <div><dt>"Charted"</dt><dd>"{@log.percent_charted()}%"</dd></div>
         <div><dt>"Refuges"</dt><dd>"{@log.refuges.size}"</dd></div>
         <div><dt>"Crossings"</dt><dd>"{@log.crossings.size}"</dd></div>
-        <div><dt>"Rescues"</dt><dd>"{@journal.count(entry => entry == :rescue)}"</dd></div>
+        <div><dt>"Rescues"</dt><dd>"{@journal.count(entry => entry.is_rescue())}"</dd></div>
         <div><dt>"Hints"</dt><dd>"{@journal.count(entry => entry == :hint)}"</dd></div>
       </dl>
       <footer>
