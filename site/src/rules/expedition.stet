@@ -71,6 +71,16 @@ pub fn Expedition.preview(self, moon: Moon) -> List<Explorer> {
 // The ground that the plan covers, hour by hour, even past the point where her suit would be empty.
 pub fn Expedition.route(self) -> List<Spot> { @explorer.spot.trail(@plan.moves()) }
 
+// Her last refuge, once she has walked as much of the plan as her suit allows.
+pub fn Expedition.refuge_after_plan(self, moon: Moon) -> Refuge {
+  var refuge = copy @log.last_refuge
+  for stage in @preview(moon)[1..] {
+    if not stage.is_stranded() and moon.refuge_at(stage.spot) is some(reached) { refuge = reached }
+  }
+
+  refuge
+}
+
 // Returns false if that's no change.
 pub fn Expedition.change_plan(edit self, change: Change) -> ignorable Bool {
   claim @journal == old @journal

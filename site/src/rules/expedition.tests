@@ -93,6 +93,45 @@ test "a journal replays to the same expedition" (legs: List<(Move, u8)>) {
   expect Expedition.replay(moon, expedition.journal) == expedition
 }
 
+// The model looks back through all the places where she has been, and doesn't use her log.
+test "she wakes at the refuge that was named, which is the last that she stood on with charge" (
+  plans: List<List<(Move, u8)>>,
+  is_knoll_dark: Bool,
+) {
+  var moon = small_moon()
+  if is_knoll_dark {
+    moon.almanac = almanac_where((spot, _) => spot.x < 40 and spot.y < 52)
+  }
+
+  var expedition = Expedition(moon), past: List<Explorer> = [expedition.explorer]
+  for legs in plans {
+    for (move, steps) in legs {
+      here = expedition.route().last() else panic("a route begins where she is")
+      expedition.change_plan(:add(match steps % 4 {
+        0 | 1 => here.line_to(moon.refuges[steps % 4].spot)
+        else => List.filled(steps % 7, move)
+      }))
+    }
+
+    named = expedition.refuge_after_plan(moon)
+    while not expedition.plan.is_empty() and not expedition.explorer.is_stranded() {
+      expedition.advance(moon)
+      past.push(expedition.explorer)
+    }
+
+    stood = past.last_where(her => her.charge > 0 and her.spot is Spot { x: 39, y: 50 | 53 })
+    expect stood?.spot == named.spot
+    if not expedition.explorer.is_stranded() { continue }
+
+    before = copy expedition
+    expedition.rescue()
+    past.push(expedition.explorer)
+    expect expedition.explorer.spot == named.spot and expedition.safe == before.safe
+    expect expedition.log.refuges == before.log.refuges
+    expect expedition.log.crossings == before.log.crossings
+  }
+}
+
 test "an impossible journal is refused" {
   expect Expedition.replay(small_moon(), [:rescue]) is none
   expect Expedition.replay(small_moon(), [:rescue_to_refuge]) is none

@@ -388,15 +388,18 @@ pub action walk_or_stop() {
   }
 }
 
+// A slider that's still held can change the plan behind the question, and a yes doesn't cover that.
 fn accepts_stranding() -> Bool {
-  await dialog.confirm(
+  asked_about = copy @preview
+  is_accepted = await dialog.confirm(
     "This walk will empty her suit",
-    detail: "The rover would need more than a day to fetch her, "
-      + "and any finds in her bag would go back where they lay.",
+    detail: news.of_stranding(@moon, @expedition.refuge_after_plan(@moon)),
     accept: "Walk anyway",
     decline: "Keep planning",
     is_destructive: true,
   )
+
+  is_accepted and @preview == asked_about
 }
 
 pub fn call_rover() {

@@ -19,6 +19,11 @@ pub fn between(before: Expedition, after: Expedition) -> List<Text> {
   lines
 }
 
+pub fn of_stranding(moon: Moon, refuge: Refuge) -> Text {
+  "The rover would need more than a day to take her to {name_in_sentence(moon, refuge)}, "
+    + "and any finds in her bag would go back where they lay."
+}
+
 pub fn of_waking(moon: Moon, refuge: Refuge) -> Text {
   "She wakes at {name_in_sentence(moon, refuge)}, with a full suit."
 }

@@ -1,5 +1,5 @@
 import json
-import test_tabs { BrowserTab, becomes_true, css }
+import test_tabs { BrowserTab, becomes_true, css, wait }
 import ../picture/camera { Camera, middle_of }
 import ../rules/spot { Spot, map_miles }
 import ../player { begin, finished_moon_1, point_away, resume, suit, summary, text_of, walk }
@@ -50,6 +50,18 @@ fn add_wait(tab: BrowserTab, hours: Int) {
   for _ in 0..hours { tab.click("Wait 1 h") }
 }
 
+// Presses Walk, and returns the refuge that the question names.
+fn ask_to_walk(tab: BrowserTab) -> Text {
+  tab.click("Walk")
+  named_refuge(tab)
+}
+
+fn named_refuge(tab: BrowserTab) -> Text {
+  question = text_of(tab, "dialog p")
+  rest = question.strip_prefix("The rover would need more than a day to take her to ") else question
+  rest.replace(", and any finds in her bag would go back where they lay.", "")
+}
+
 // Returns what the page then says.
 fn run_out_and_ride(tab: BrowserTab) -> Text {
   tab.click("Walk anyway")
@@ -76,7 +88,7 @@ fn wake_at_ember_crest() -> BrowserTab {
 
   click(tab, [:lost_glove])
   add_wait(tab, 1)
-  tab.click("Walk")
+  expect ask_to_walk(tab) == "Ember Crest"
   expect run_out_and_ride(tab) == "She wakes at Ember Crest, with a full suit."
   tab
 }
@@ -107,7 +119,7 @@ test "waking at a refuge counts as standing on it" {
   click(tab, [:lost_glove])
   add_wait(tab, 3)
   expect summary(tab) == "Her suit would be empty after 14 hours."
-  tab.click("Walk")
+  expect ask_to_walk(tab) == "Ember Crest"
   expect run_out_and_ride(tab) == "She wakes at Ember Crest, with a full suit."
   expect text_of(tab, ".clock") == "Day 6, hour 0"
 }
@@ -118,12 +130,12 @@ test "passing over a refuge counts, if she gets that far" {
   click(tab, [:ember_crest, :sundial_hill, :the_icebox])
   add_wait(tab, 1)
   expect summary(tab) == "Her suit would be empty after 15 hours."
-  tab.click("Walk")
+  expect ask_to_walk(tab) == "the lander"
   tab.click("Keep planning")
 
   choose_wait(tab, 37)
   expect summary(tab) == "Her suit would be empty after 81 hours."
-  tab.click("Walk")
+  expect ask_to_walk(tab) == "Sundial Hill"
   expect run_out_and_ride(tab) == "She wakes at Sundial Hill, with a full suit."
   expect text_of(tab, ".clock") == "Day 4, hour 0"
   expect log_page(tab, "Finds", ".find:not(.hidden)") == ""
@@ -139,7 +151,7 @@ test "the lander is her last refuge again once she has been back to it" {
   click(tab, [:lander, :stillwater])
   add_wait(tab, 2)
   expect summary(tab) == "Her suit would be empty after 87 hours."
-  tab.click("Walk")
+  expect ask_to_walk(tab) == "the lander"
   expect run_out_and_ride(tab) == "She wakes at the lander, with a full suit."
   expect text_of(tab, ".clock") == "Day 4, hour 0"
   expect log_page(tab, "Finds", ".find:first-child > small") == "8 steps away"
@@ -152,10 +164,32 @@ test "a refuge that she reaches with an empty suit isn't her last" {
   choose_wait(tab, 28)
   expect summary(tab) == "Her suit would be empty after 49 hours."
   expect tab.value("Hours ahead") == "49"
-  tab.click("Walk")
+  expect ask_to_walk(tab) == "the lander"
   expect run_out_and_ride(tab) == "She wakes at the lander, with a full suit."
   expect text_of(tab, ".clock") == "Day 3, hour 0"
   expect log_page(tab, "Refuges", ".refuge .place") == "The Lander" and crossings(tab) == ""
+}
+
+test "a yes only sets her walking the plan that the question was about" {
+  set_time_limit(120s)
+  tab = begin()
+  click(tab, [:ember_crest, :sundial_hill, :the_icebox])
+  add_wait(tab, 1)
+  strip = tab.bounding_box("Opening wait")
+  tab.point_at("Opening wait", 8.0, 16.0)
+  tab.pointer_down()
+  tab.press("g")
+  tab.press("]")
+  expect named_refuge(tab) == "the lander" and text_of(tab, ".leaving") == "She leaves now."
+
+  // Keys don't reach the plan, but the slider is still held.
+  box = tab.bounding_box(css("dialog"))
+  tab.point_at(css("dialog"), strip.x + strip.width * 37.5 / 60.0 - box.x, strip.y + 16.0 - box.y)
+  tab.pointer_up()
+  tab.click("Walk anyway")
+  wait(3s)
+  expect text_of(tab, ".clock, .leaving") == "Day 1, hour 0 | She leaves in 37 hours."
+  expect ask_to_walk(tab) == "Sundial Hill"
 }
 
 // She finishes on Sundial Hill with 15 charge, and eight steps to the north empty her suit.
