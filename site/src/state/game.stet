@@ -402,12 +402,14 @@ fn accepts_stranding() -> Bool {
   is_accepted and @preview == asked_about
 }
 
-pub fn call_rover() {
-  if not @expedition.explorer.is_stranded() or not is_up_to_date() { return }
+// Returns whether the rover came.
+pub fn call_rover() -> Bool {
+  if not @expedition.explorer.is_stranded() or not is_up_to_date() { return false }
   @expedition.rescue()
   look_ahead(0)
   save()
   toasts.show(news.of_waking(@moon, @expedition.log.last_refuge))
+  true
 }
 
 task walk {

@@ -38,6 +38,12 @@ pub fn show_route(panels: [Panel]) {
   @camera.bring_into_view(game.route, panels)
 }
 
+// The whole chart shows her already, and stays whole.
+pub fn show_her() {
+  @figure = middle_of(game.expedition.explorer.spot)
+  if not @camera.shows_whole_map { @camera.look_at(@figure) }
+}
+
 pub fn toggle_chart() { @shows_chart = not @shows_chart }
 pub fn zoom_in() { zoom(1.5) }
 pub fn zoom_out() { zoom(1.0 / 1.5) }

@@ -213,6 +213,19 @@ test "from the ending's chart she can roam on, go back to the map, and return to
   expect tab.color_at(css("#map"), frame.width / 2.0, 2.0).a == 255
 }
 
+test "a rescue leaves the ending's chart whole" {
+  set_time_limit(120s)
+  tab = resume(finished_moon_1)
+  tab.resize(1280, 800)
+  tab.click("See her chart")
+  for _ in 0..8 { tab.press("up") }
+  tab.click("Walk")
+  tab.click("Walk anyway")
+  wait(3s)
+  tab.click("Call the rover")
+  expect_clear_chart(tab, 1280, 800)
+}
+
 test "another moon starts afresh, but not if its number is wrong or the player backs out" {
   set_time_limit(120s)
   tab = begin()

@@ -1,7 +1,15 @@
 // What the plan comes to, and the buttons that change it or set her walking.
 import icons { Icon }
 import ../state/game
+import ../state/viewpoint
 import ./words
+
+// On a phone, the map may have been scrolled out of sight.
+fn call_rover() {
+  if not game.call_rover() { return }
+  viewpoint.show_her()
+  Window.scroll_into_view("map")
+}
 
 pub view Planner() {
   <div class="planner">
@@ -16,7 +24,7 @@ pub view Planner() {
       }
     </p>
     if game.expedition.explorer.is_stranded() {
-      <button class="primary" autofocus on.click={game.call_rover()}>"Call the rover"</button>
+      <button class="primary" autofocus on.click={call_rover()}>"Call the rover"</button>
     } else {
       <PlanButtons/>
     }

@@ -1,8 +1,12 @@
 import json
-import test_tabs { BrowserTab, becomes_true, css, wait }
+import test_tabs { BrowserTab, TestColor, becomes_true, css, wait }
 import ../picture/camera { Camera, middle_of }
-import ../rules/spot { Spot, map_miles }
-import ../player { begin, finished_moon_1, point_away, resume, suit, summary, text_of, walk }
+import ../rules/expedition { Entry }
+import ../rules/spot { Move, Spot, map_miles }
+import ../player {
+  begin, begin_on_phone, pixel_color, settle, finished_moon_1, point_away, resume, suit, summary,
+  text_of, walk,
+}
 
 with test_tabs
 
@@ -190,6 +194,29 @@ test "a yes only sets her walking the plan that the question was about" {
   wait(3s)
   expect text_of(tab, ".clock, .leaving") == "Day 1, hour 0 | She leaves in 37 hours."
   expect ask_to_walk(tab) == "Sundial Hill"
+}
+
+// Her visor is 20 pixels above her feet.
+fn is_in_the_middle(tab: BrowserTab) -> Bool {
+  settle()
+  pixel_color(tab, 0.0, -20.0) == TestColor { r: 0xf0, g: 0xa0, b: 0x30, a: 255 }
+}
+
+test "the map shows her where she wakes, even if it was panned or scrolled away" {
+  set_time_limit(120s)
+  to_ember_crest = List.filled(37, Move.wait) + List.filled(17, Move.southeast)
+  moves = each(List.filled(12, Move.east), to_ember_crest + List.filled(12, Move.northeast))
+  is_phone = each(true, false)
+  tab = if is_phone { begin_on_phone() } else { begin() }
+  journal = json.encode(moves.map(move => Entry.step(move)))
+  tab.store(:local, "expedition", `{"moon":1,"journal":` + journal + "}")
+  settle()
+  tab.click("Show Moth's End")
+  if is_phone { tab.scroll_by(css("html"), 0.0, 400.0) }
+  expect not is_in_the_middle(tab) and (tab.bounding_box(css("#map")).y < 0.0) == is_phone
+
+  tab.click("Call the rover")
+  expect is_in_the_middle(tab) and tab.bounding_box(css("#map")).y == 0.0
 }
 
 // She finishes on Sundial Hill with 15 charge, and eight steps to the north empty her suit.
