@@ -138,6 +138,14 @@ h1, h2 { margin: 0; font: italic 1.75rem/1.25 var(--font-heading); color: var(--
   .framed .toasts { --toasts-inset: var(--stage-height) 0.5rem auto 0.5rem; width: auto }
 }
 
+/* On an upright phone, the strip only takes the room that the chart can spare. A stage of 28.4rem
+   keeps the chart over 300 pixels across, and then Walk may need a scroll. */
+@media (width < 52rem) and (aspect-ratio < 1) {
+  .game.framed {
+    --stage-height: max(16rem, clamp(100svh - var(--dock-height), 28.4rem, 100svh - var(--dock-height) + 4.4rem));
+  }
+}
+
 @media (width < 36rem) {
   .framed .tools { display: grid; grid: auto auto / auto-flow auto; width: auto; padding-left: 0 }
 }

@@ -1,7 +1,9 @@
 import test_tabs { BoundingBox, BrowserTab, TestColor, css, wait }
 import ../picture/camera { Camera, Point }
 import ../rules/spot { Mile, Spot }
-import ../player { begin, click_map, color, finished_moon_1, resume, settle, suit, text_of, walk }
+import ../player {
+  begin, begin_on_phone, click_map, color, finished_moon_1, resume, settle, suit, text_of, walk,
+}
 
 with test_tabs
 
@@ -110,6 +112,39 @@ test "no panel covers the ending's chart, which is still large" {
   expect tab.bounding_boxes(css(".glass")).count(panel => panel.overlaps(chart)) == 0
 }
 
+test "on a touch phone, the ending's chart stays large while the plan has a step" {
+  set_time_limit(120s)
+  tab = begin_on_phone()
+  tab.store(:local, "expedition", finished_moon_1)
+  tab.tap("See her chart")
+  before = chart_box(tab)
+  tab.press("up")
+  expect chart_box(tab) == before and before.width >= 300.0 and is_in_window(before, 360, 700)
+  expect_whole_chart(tab)
+
+  tab.scroll_by(css("html"), 0.0, 75.0)
+  for target in [css("#map"), "Opening wait", "Walk"] {
+    expect is_in_window(tab.bounding_box(target), 360, 700)
+  }
+
+  tab.tap("Opening wait")
+  expect text_of(tab, ".leaving") == "She leaves in 30 hours."
+  tab.tap("Walk")
+  wait(10s)
+  expect text_of(tab, ".clock") == "Day 8, hour 58"
+}
+
+test "a window that has room for a large chart keeps the strip and Walk in sight too" {
+  set_time_limit(120s)
+  (width, height) = each((390, 844), (700, 640), (1280, 800))
+  tab = resume(finished_moon_1)
+  tab.resize(width, height)
+  tab.click("See her chart")
+  tab.press("up")
+  expect_clear_chart(tab, width, height)
+  expect chart_box(tab).width >= 300.0
+}
+
 // Moon 1's save, but for its last step, which goes northwest to the last refuge.
 fn one_step_from_the_end() -> Text {
   finished_moon_1[..finished_moon_1.find_last(',') else panic("it has many steps")] + "]}"
@@ -200,6 +235,9 @@ test "from the ending's chart she can roam on, go back to the map, and return to
   tab.press("left")
   walk(tab)
   expect text_of(tab, ".clock") == "Day 8, hour 28"
+
+  // On a phone, it took a scroll to reach Walk.
+  tab.scroll_by(css("html"), 0.0, -100.0)
   expect_clear_chart(tab, width, height)
 
   tab.click("Chart")
