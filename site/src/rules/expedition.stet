@@ -49,6 +49,11 @@ pub type Expedition {
     @explorer == old @explorer and @carried == old @carried and @log == old @log
   }
 
+  // A rescue never raises a flag or logs a crossing.
+  claim every method except [advance] {
+    @log.refuges == old @log.refuges and @log.crossings == old @log.crossings
+  }
+
   // Whatever moves her forgets the earlier plans, so Undo can't bring one back to a different
   // start.
   claim every pub method { @explorer == old @explorer or @plan.has_no_past() }
@@ -58,7 +63,7 @@ spec fn copies(curios: [Curio], curio: Curio) -> Int { curios.count(other => oth
 pub fn Expedition.new(moon: Moon) -> Expedition {
   claim result.explorer == Explorer { spot: moon.lander(), hour: 0, charge: full_charge }
   claim result.carried.is_empty() and result.safe.is_empty() and result.journal.is_empty()
-  claim not result.plan.can_undo()
+  claim not result.plan.can_undo() and result.log.last_refuge == moon.refuges[0]
 
   Expedition { explorer: Explorer { spot: moon.lander(), hour: 0 }, log: Logbook(moon) }
 }
@@ -73,12 +78,33 @@ pub fn Expedition.route(self) -> List<Spot> { @explorer.spot.trail(@plan.moves()
 
 // Her last refuge, once she has walked as much of the plan as her suit allows.
 pub fn Expedition.refuge_after_plan(self, moon: Moon) -> Refuge {
+  claim result == @refuge_to_name(moon)
+
+  // Once her suit is empty, it's the one that the rover takes her to.
+  claim if @explorer.charge == 0 { result == @log.last_refuge }
+
+  stages = @preview(moon)
   var refuge = copy @log.last_refuge
-  for stage in @preview(moon)[1..] {
-    if not stage.is_stranded() and moon.refuge_at(stage.spot) is some(reached) { refuge = reached }
+  for taken, stage in stages[1..] {
+    invariant last_refuge_after(moon, refuge, stages[taken], @plan.moves()[taken..])
+      == @refuge_to_name(moon)
+
+    if stage.is_stranded() { break }
+    if moon.refuge_at(stage.spot) is some(reached) { refuge = reached }
   }
 
   refuge
+}
+
+spec fn Expedition.refuge_to_name(self, moon: Moon) -> Refuge {
+  last_refuge_after(moon, @log.last_refuge, @explorer, joined(@plan.legs))
+}
+
+spec fn last_refuge_after(moon: Moon, before: Refuge, start: Explorer, moves: [Move]) -> Refuge {
+  move = moves.first() else return before
+  next = start.step(moon.almanac, move)
+  if next.charge == 0 { return before }
+  last_refuge_after(moon, moon.refuge_at(next.spot) else before, next, moves[1..])
 }
 
 // Returns false if that's no change.
@@ -132,6 +158,16 @@ pub fn Expedition.advance(edit self, moon: Moon) {
     @safe.has(curio) == is_safe and @carried.has(curio) == (has_it and not is_safe)
   }
 
+  // Her last refuge changes just when she stands on one with some charge left.
+  claim if stands_on_refuge(moon, @explorer) {
+    moon.refuges.has(@log.last_refuge) and @log.last_refuge.spot == @explorer.spot
+  } else {
+    @log.last_refuge == old @log.last_refuge
+  }
+
+  // So the refuge that's named before a walk is still the one at every step of it.
+  claim @refuge_to_name(moon) == (old self).refuge_to_name(moon)
+
   claim if @explorer.charge == 0 { @log == old @log }
   claim @journal == old @journal + [:step(old @plan.moves()[0])]
 
@@ -141,6 +177,8 @@ pub fn Expedition.advance(edit self, moon: Moon) {
   if @explorer.is_stranded() { return }
 
   @log.record(moon, move, @explorer.spot)
+  prove last_refuge_after(moon, @log.last_refuge, @explorer, joined(@plan.legs))
+    == (old self).refuge_to_name(moon)
   @handle_finds(moon)
 }
 
@@ -153,6 +191,8 @@ spec fn stands_on_refuge(moon: Moon, explorer: Explorer) -> Bool {
 }
 
 fn Expedition.handle_finds(edit self, moon: Moon) {
+  claim @explorer == old @explorer and identical(@log, old @log) and identical(@plan, old @plan)
+
   here = @explorer.spot
   if moon.finds.first_where(find => find.spot == here) is some(find)
       and @progress(find) == :hidden {
@@ -178,6 +218,10 @@ pub fn Expedition.rescue(edit self) {
 
   claim @explorer.spot == old @log.last_refuge.spot and @explorer.charge == full_charge
   claim @explorer.hour % hours_per_day == 0
+
+  // She never wakes where she hasn't been, and her next crossing begins there.
+  claim old @log.refuges.has(old @log.last_refuge) and @log.last_refuge == old @log.last_refuge
+  claim @log.has_just_set_out()
   claim @safe == old @safe and @carried.is_empty() and not @plan.can_undo()
   claim @journal == old @journal + [:rescue_to_refuge]
   claim if old @explorer.hour >= 0 {
@@ -191,6 +235,8 @@ pub fn Expedition.rescue(edit self) {
 // A ride takes the rest of this day and all of the next. What she carried goes back to where it
 // lay.
 fn Expedition.ride_to(edit self, refuge: Refuge) {
+  claim @explorer.spot == refuge.spot and @safe == old @safe
+
   @explorer = Explorer {
     spot: refuge.spot,
     hour: (@explorer.hour / hours_per_day + 2) * hours_per_day,

@@ -13,9 +13,13 @@ pub type Logbook {
   pub readonly last_refuge: Refuge,
   moves_since: List<Move> = [],
 }
+  // So the rover only takes her where she has already raised a flag.
+  claim @refuges.has(@last_refuge)
 
 // Where the moves that have been recorded leave her.
 pub spec fn Logbook.position(self) -> Spot { end_of(@last_refuge.spot, @moves_since) }
+
+pub spec fn Logbook.has_just_set_out(self) -> Bool { @moves_since.is_empty() }
 
 pub fn Logbook.new(moon: Moon) -> Logbook {
   lander = moon.refuges[0]
@@ -33,6 +37,7 @@ pub fn Logbook.new(moon: Moon) -> Logbook {
 pub fn Logbook.record(edit self, moon: Moon, move: Move, spot: Spot) {
   proved require spot == @position().after(move)
   claim @position() == spot
+  claim @last_refuge == (moon.refuge_at(spot) else old @last_refuge)
 
   @chart_around(spot)
   @moves_since.push(move)
@@ -46,6 +51,8 @@ pub fn Logbook.record(edit self, moon: Moon, move: Move, spot: Spot) {
 }
 
 pub fn Logbook.set_out_from(edit self, refuge: Refuge) {
+  require @refuges.has(refuge)
+
   @last_refuge = refuge
   @moves_since = []
 }
