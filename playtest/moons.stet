@@ -38,6 +38,7 @@ fn examine(number: MoonNumber) -> Report {
   faults = [
     fault_in_finds(moon),
     fault_in_refuges(moon),
+    fault_in_waking(moon),
     fault_in_safety(moon),
     fault_in_play(moon),
   ]
@@ -71,6 +72,19 @@ fn fault_in_refuges(moon: Moon) -> Text? {
   })
 
   "there's no route to {cut_off.name} and back"
+}
+
+// The rover may leave her at any refuge, so she has to be able to stay there, and to walk to the
+// lander, where every find's tested route begins.
+fn fault_in_waking(moon: Moon) -> Text? {
+  cut_off = try moon.refuges.first_where(refuge => {
+    waking = Explorer { spot: refuge.spot, hour: 0 }
+    reach = Reach(moon.almanac, waking, homes: [moon.lander()])
+    not waking.can_wait_a_day(moon.almanac)
+      or tested_route(moon.almanac, reach, moon.lander(), [moon.lander()]) is none
+  })
+
+  "she'd be cut off if she woke at {cut_off.name}"
 }
 
 // The page warns by a table, and hints by a search. They're compared at each find, where it's
