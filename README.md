@@ -21,7 +21,7 @@ It's a web page that draws on a 2D canvas, written in Stet. Stet's pages are exp
 - **Mind the suit.** It holds 24. A step, or a wait, takes an hour. It gives 1 if it ends in sunlight, and takes 2 in shadow or 3 in lasting shadow. She has to arrive with some charge left: a step that empties the suit picks up no find, and reaches no refuge. The page warns before such a walk. Once her suit is empty, there's no strip, and nothing can be added or reshaped until the rover has come.
 - **Call the rover.** It takes her to her last refuge, which is the one that she most recently stood on with some charge left. Passing over one counts, and so does waking at one, and the lander is a refuge like the others. She wakes at hour 0 of the day after next, with a full suit and no plan, and the finds in her bag go back where they lay. The ride logs no crossing, and her next one begins where she wakes. The warning before the walk names that refuge, which may be one that she reaches on the way. If the plan changes while the warning is up, she stays put until you press Walk again. Afterward the page says where she is, and the map shows her.
 - **Read her log.** It lists her finds, refuges and lasting shadows, and her quickest crossing each way between two refuges, with the hours when it's open, which are those when a full suit would get across with enough charge to stay. Chart draws it as a map. Hint plans a whole trip, with a new leg wherever its move changes, and brings all of it into view. It's counted at the end, unless the plan was already that very route. Undo never lowers the count.
-- **See her chart.** Once every find is safe, the ending shows all of it, with the panels beside it and nothing on top. It stays whole until you pan or zoom, and a rescue leaves it whole. It shrinks to make room for the strip while the plan has a step, except where that would make it small on an upright phone. There the controls below it may need a scroll. Chart goes back to the map, and she can roam on in either.
+- **See her chart.** Once every find is safe, the ending shows all of it, with the panels beside it and nothing on top. It stays whole until you pan or zoom, and a rescue leaves it whole. It shrinks to make room for the strip while the plan has a step, except where that would make it under about 300 pixels on an upright phone. There the controls below it may need a scroll. Chart goes back to the map, and she can roam on in either.
 
 Drag anywhere but the route to pan, or anywhere at all while she walks. Scroll or pinch to zoom. A name is drawn over any beads or figure that would hide it, and the sun comes in from the edge to get round a panel. "How to play" lists the keys. There are 9,999 moons, each made from its number. There's no ground beyond the map, since a moon must never change. So nothing there casts a shadow, and the edges are sunnier than real ground would be.
 
@@ -66,12 +66,18 @@ The browser keeps one expedition, and one plan.
 
 **Finds are placed only where a tested route gets there and back.**
 - Checked for every find, as its moon is made: a search proposes a route, and the page walks it with her own steps. Ground that hasn't room for eight such finds is thrown away.
-- Proved: no find escapes that check. Each lies where the sun never shines, and its route leaves the lander at hour 0 with a full suit, reaches it, and returns without running out. A rescue puts her back in that position, and a route works alike on any day. A hint passes the same check: it goes from where she stands, by way of its find unless she has that, to a refuge where she can wait a day.
-- Only tested: that the search finds the routes that exist, and so that making a moon ever finishes. slow/every_moon.sh makes all 9,999, finds a route to each refuge and back, and finishes each moon by its hints, in the log's order. The gate does that for 99 of them. The search looks three days ahead, and so does the warning that a plan leaves no way to safety.
+- Proved: no find escapes that check. Each lies where the sun never shines, and its route leaves the lander at hour 0 with a full suit, reaches it, and returns without running out. A route works alike on any day. A hint passes the same check: it goes from where she stands, by way of its find unless she has that, to a refuge where she can wait a day.
+- Only tested: that the search finds the routes that exist, and so that making a moon ever finishes. slow/every_moon.sh makes all 9,999, finds a route to each refuge and back, and one to the lander from each refuge where she might wake, and finishes each moon by its hints, in the log's order. The gate does that for 99 of them. The search looks three days ahead, and so does the warning that a plan leaves no way to safety.
 
 **A find is only safe once she has stood on it, and then on a refuge.**
 - Proved: she starts with none. A step gives her a find exactly when it ends on that find with some charge left, and makes her bag safe exactly when it ends on a refuge with some charge left. Walking never loses one, and she never has two of one. A rescue empties her bag, and leaves what's safe. A moon is complete exactly when all its finds are safe.
 - Only tested, on every moon: that its finds are all different and in different places. Of two on one spot, she'd only get the first.
+
+**The rover takes her to the refuge that the warning named, and a ride earns her nothing.**
+- Proved: her last refuge begins as the lander, and a step changes it exactly when it ends on a refuge with some charge left. She wakes there with a full suit, at the first hour of a day that's more than one day off and at most two. It's still her last refuge, and her next crossing begins there.
+- Proved: the refuge that's worked out for a plan stays the same at each step of it, and once her suit is empty, it's the one where she wakes.
+- Proved: a rescue never makes a find safe, raises a flag or logs a crossing, and she only wakes at a refuge that has her flag already.
+- Only tested: that the warning and the news give that refuge's name, that a yes only counts for the plan that it was asked about, and that the map shows her. Also that an older save's rescue still ends at the lander, and that no refuge leaves her cut off from the lander, which is tried on every moon.
 
 **A crossing goes where it says, when it says.**
 - Proved: its moves lead from the first refuge that it names to the second. It's marked open at just the hours when a full suit could repeat them, get there, and then wait a day without running out.
@@ -86,7 +92,7 @@ The rest of the log, the chart and the controls are only tested. That includes t
 
 ## The code
 
-In site/src, rules/ has the game and its claims, with no vars or views. picture/ draws it, state/ has the vars, and views/ has the markup. engine.stet names the heavy work, which runs as Wasm. A save is a moon's number and a journal of steps, with the plan kept apart, so a change to the terrain or the rules changes what an old save replays to. After one, run slow/every_moon.sh, whose program is in playtest/. If a fingerprint or a save in site/src/saves no longer matches, players' saves won't either, so mend the code and leave those files as they are.
+In site/src, rules/ has the game and its claims, with no vars or views. picture/ draws it, state/ has the vars, and views/ has the markup. engine.stet names the heavy work, which runs as Wasm. A save is a moon's number and a journal of steps, with the plan kept apart, so a change to the terrain or the rules changes what an old save replays to. That's why the journal has two kinds of rescue. After such a change, run slow/every_moon.sh, whose program is in playtest/. If a fingerprint or a save in site/src/saves no longer matches, players' saves won't either, so mend the code and leave those files as they are.
 
 The page uses Stet's look, icons, dialog, toasts, tabs, shortcuts and extra/gestures. It leaves out these parts:
 - extra/zoomable enlarges its markup, but the marks on this map keep their size and the camera follows her. It uses the gestures underneath that part.
