@@ -36,57 +36,62 @@ The browser keeps one expedition, and one plan.
 
 ## The rules, and how they're kept
 
+The proofs are about the game's rules. For all of them, it's only tested that the page passes each click or key on to the right rule, and that it draws and words the answer rightly. REVIEWS.md lists the cases that are known to go wrong.
+
 **A spot is lit only when the sun clears its own horizon.**
-- Proved: at each hour, a spot is lit exactly when all the ground toward the sun is lower, as seen from there, than the sun is. The skyline's slope agrees. The horizon is measured along the sun's nearest ray, which passes within a sixteenth of a mile of the spot's middle, and it ends at the edge of the map. Every day has the same light, and a spot is in lasting shadow exactly when it's lit at no hour.
+- Proved: at each hour, a spot is lit exactly when all the ground toward the sun is lower, as seen from there, than the sun is. Those are just the hours when the sun is above its skyline. The horizon is measured along the sun's nearest ray, which passes within a sixteenth of a mile of the spot's middle, and it ends at the edge of the map. Every day has the same light, and a spot is in lasting shadow exactly when it's lit at no hour.
 - Only tested: where the sun is at each hour, and how heights are read between samples, both of which the proof shares with the code. Also that the picture is bright on just the lit spots, which is checked for every spot and hour of moon 1, and that it changes when she lands on another moon.
 
 **The preview always matches what happens.**
 - Proved: each step that she takes gives the place, hour and charge that the preview had for it, and leaves the rest of the preview as it was. The hours that the timeline is given begin with that same preview, each with the light that she'd be in.
-- Proved: any change of plan, looking ahead and pressing Play all leave her place, hour, charge, finds and log alone, and none sets her walking. A drag or a slide along the strip doesn't even change the plan until it's let go. The compiler also checks that no handler has her take a step, except in a walk or as a save is replayed. These rest on Stet's experimental model of a page.
-- Only tested: that the map, the timeline and the words show that preview, that a drop gives the plan that was shown, and that each control calls the right function. Also that she's left alone while the light plays on, and as a plan or a hint is saved, unless there's a newer save to catch up with.
+- Proved: any change of plan, looking ahead and pressing Play all leave her place, hour, charge, finds and log alone, and none sets her walking. A drag or a slide along the strip doesn't even change the plan until it's let go. The compiler also checks that she only takes a step in a walk, or as a save is replayed. These rest on Stet's experimental model of a page.
+- Only tested: that a drop gives the plan that was shown. Also that she's left alone while the light plays on, and as a plan or a hint is saved, unless there's a newer save to catch up with.
 
 **A wait is marked good exactly when choosing it gives a plan with no warning.**
-- Proved: a wait is good exactly when the plan that it gives, walked from her place, hour and charge, ends with neither an empty suit nor a dead end. So her suit is never empty at any hour of it. Choosing a wait replaces all of the opening wait, and keeps every later move.
-- Only tested: what counts as a dead end. The strip and the warning share one table of that for each moon, which is compared with the search that gives hints, in made-up light and at every find of every moon. Also that the strip draws and words those waits.
+- Proved: a wait is good exactly when the plan that it gives, walked from her place, hour and charge, ends with neither an empty suit nor a dead end ("She can't get to safety from there"). So a good wait never empties her suit on the way. Choosing a wait replaces all of the opening wait, and keeps every later move.
+- Only tested: what counts as a dead end. The strip and the warning use the same list of dead ends, so a mistake in it would be in both. It's compared with the search that gives hints, in made-up light and at every find of every moon.
 
 **An edit changes only the legs that it touches.**
-- Proved: a drag keeps every move outside the walk to the corner and the walk on from it, which each lie within one leg, and it keeps the corner's waits. Before and after that part, the route covers the very same spots. A drop where it began changes nothing. A straight leg ends on its goal, in the fewest steps.
+- Proved: a drag changes only the walk to the corner and the walk on from it, and at most one leg on each side. The corner keeps its waits, and the rest of the route keeps its moves and its spots. A drop where it began changes nothing. A straight leg ends on its goal, in the fewest steps.
 - Proved: Linger puts in one wait just after the hour that it's given, Hurry takes one out, and both keep every other move.
 - Only tested: where the legs then end, and that a drag straightens the whole of each, which is compared with a plain model. Also which step a pointer takes, where it's dropped, and what cancels a drag.
 
 **A plan that comes back is the same walk, from the same point.**
-- Proved: Undo after any change of plan gives back just the plan that was there before, with its legs and all that could be undone then. Replacing a plan with the same moves changes nothing. A hint is counted exactly when it changes the moves, and no other change of plan touches the journal.
+- Proved: Undo after any change of plan gives back just the plan that was there before, with its legs and all that could be undone then. Replacing a plan with the same moves changes nothing. A hint is counted exactly when it changes the moves, and no other change of plan is counted.
 - Proved: a step or a rescue forgets the earlier plans, and Undo then takes off the last leg. A rescue, or a new expedition, has nothing to undo.
 - Proved: a plan is saved with its moon, place, hour and charge, and its legs are resumed exactly when all four are the same.
 - Only tested: that a step keeps the other legs as they were, and that Undo is enabled just when it has something to take back, both against a plain model. Also that each change is saved and read back, which plan wins between tabs, and what happens when the storage is full.
 
 **Charge is gained and spent in whole units per step.**
-- Proved: a step takes an hour, and changes her charge by the whole number for the light where it ends, within 0 to 24. The dark always costs something, sunlight never does, and an empty suit goes nowhere.
+- Proved: a step takes an hour, and changes her charge by a whole number, which is set by the light where it ends. Her charge stays within 0 to 24. The dark always costs something, sunlight never does, and an empty suit goes nowhere.
 - Only tested: that those numbers are +1, −2 and −3.
 
 **Finds are placed only where a tested route gets there and back.**
 - Checked for every find, as its moon is made: a search proposes a route, and the page walks it with her own steps. Ground that hasn't room for eight such finds is thrown away.
-- Proved: no find escapes that check. Each lies where the sun never shines, and its route leaves the lander at hour 0 with a full suit, reaches it, and returns without running out. A route works alike on any day. A hint passes the same check: it goes from where she stands, by way of its find unless she has that, to a refuge where she can wait a day.
+- Proved: no find escapes that check. Each lies where the sun never shines, and its route leaves the lander at hour 0 with a full suit, reaches it, and returns without running out. A route works alike on any day.
+- Checked for every hint, and proved never to be skipped: its route goes from where she stands, by way of its find unless she has that, to a refuge where she can wait a day. That this very route becomes her plan is only tested.
 - Only tested: that the search finds the routes that exist, and so that making a moon ever finishes. slow/every_moon.sh makes all 9,999, finds a route to each refuge and back, and one to the lander from each refuge where she might wake, and finishes each moon by its hints, in the log's order. The gate does that for 99 of them. The search looks three days ahead, and so does the warning that a plan leaves no way to safety.
 
 **A find is only safe once she has stood on it, and then on a refuge.**
 - Proved: she starts with none. A step gives her a find exactly when it ends on that find with some charge left, and makes her bag safe exactly when it ends on a refuge with some charge left. Walking never loses one, and she never has two of one. A rescue empties her bag, and leaves what's safe. A moon is complete exactly when all its finds are safe.
 - Only tested, on every moon: that its finds are all different and in different places. Of two on one spot, she'd only get the first.
+- Only tested: that a refuge is sunny enough for a full suit to wait there for ever.
 
 **The rover takes her to the refuge that the warning named, and a ride earns her nothing.**
-- Proved: her last refuge begins as the lander, and a step changes it exactly when it ends on a refuge with some charge left. She wakes there with a full suit, at the first hour of a day that's more than one day off and at most two. It's still her last refuge, and her next crossing begins there.
-- Proved: the refuge that's worked out for a plan stays the same at each step of it, and once her suit is empty, it's the one where she wakes.
+- Proved: her last refuge begins as the lander, and a step that ends on a refuge with some charge left makes that her last. No other step changes it. She wakes there with a full suit, at hour 0 of the day after next. It's still her last refuge, and her next crossing begins there.
+- Proved: if she walks a plan until her suit is empty, she wakes at the refuge that was worked out for it beforehand.
 - Proved: a rescue never makes a find safe, raises a flag or logs a crossing, and she only wakes at a refuge that has her flag already.
 - Only tested: that the warning and the news give that refuge's name, that a yes only counts for the plan that it was asked about, and that the map shows her. Also that an older save's rescue still ends at the lander, and that no refuge leaves her cut off from the lander, which is tried on every moon.
 
 **A crossing goes where it says, when it says.**
 - Proved: its moves lead from the first refuge that it names to the second. It's marked open at just the hours when a full suit could repeat them, get there, and then wait a day without running out.
-- Only tested: that those are the very moves that she made, that the log keeps the quickest, and how the hours are worded.
+- Only tested: that each crossing is logged, with the very moves that she made, and that the log keeps the quickest.
 
 **A moon never changes, so a save goes on from where she was, and friends get the same moon.**
-- Proved: each step, rescue and counted hint adds just itself to the journal. A replay either refuses a journal or keeps all of it.
-- Only tested: that a replay gives back the same expedition. That's tried on generated walks, on every moon, and in the page on two whole expeditions that were saved in January 2027. Each moon's light, refuges, shadows and finds are compared with playtest/fingerprints.txt, whenever it's played by the scripts above.
-- Only tested: that a tab never saves over a save that it missed, and that one which can't be resumed is reported and kept. The compiler checks that nothing else writes to the storage. A browser has no lock on it, so two tabs that save a step or a hint within a few milliseconds can still lose a step. Other planning only writes the plan's own key, unless there are steps that couldn't be saved before.
+- Proved: each step, rescue and counted hint is added to her journal, the list from which a save is replayed. A replay takes all of that list or refuses it, and never takes just a part.
+- Only tested: that her journal is saved, and that a replay accepts it and gives back the same expedition. That's tried on generated walks, on every moon, and in the page on two whole expeditions that were saved in January 2027. Each moon's light, refuges, shadows and finds are compared with playtest/fingerprints.txt, whenever it's played by the scripts above.
+- Only tested: that a tab never saves over a save that it missed, and that one which can't be resumed is reported and kept. The compiler checks that only the code for saving writes to the storage.
+- Not guaranteed: that two tabs can save at once, since a browser has no lock on its storage. A hint in one tab, while she walks in another, often takes back a step and drops the plan that she's walking. Other planning can't do that, unless there are steps that couldn't be saved before.
 
 The rest of the log, the chart and the controls are only tested. That includes the ending, where the whole chart is tried in windows from 360 by 640 to 2560 by 1440.
 
