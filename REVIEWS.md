@@ -46,3 +46,42 @@ Each begins with a new expedition on moon 1, in a window of 1280 by 800, unless 
 
 - **Should a save that's been set aside be restorable?** README.md says that it isn't. The journal has just gained a kind of entry, so after a rollback, anyone who has been rescued since would start afresh, with no way back to their expedition.
 - **Should a double click on a dialog's button reach the map?** Plan 14 steps east, press Walk, and double-click "Walk anyway". The second click adds a leg of 12 steps, and she doesn't set out. Undo takes it off.
+
+## 2027-01-08, second review, of d7c8fc5
+
+The code is the same as in the review above, so I looked where that one didn't. I played the built page in Chromium, in real time. Touch, phone sizes and keyboard layouts were emulated.
+
+These showed nothing wrong:
+- About 22,000 random actions, with keys pressed while the mouse or two fingers were held, and the window resized, both in a new expedition and after the ending. Nothing panicked, and each of 88 reloads kept her hour, her charge and the plan's outcome.
+- The dead-end warning, at 20,000 random places, hours and charges on moons 1 to 500. It always agreed with the search. Of 8,000 of those starts, each that wasn't a dead end got a hint for the find that I asked about. This was through the rules, and not the page.
+- Keys after the focused button is disabled or gone, Caps Lock, the other mouse buttons, and Enter held down on "Another moon".
+- A second window that follows a save of 3,400 steps, and 40 landings in a row. The walk didn't slow, memory leveled off, and no landing took a second.
+
+### Bugs, worst first
+
+They're numbered on from those above. Each begins with a new expedition on moon 1.
+
+**7. On an upright phone, the suit's panel hides her whenever she walks far north.**
+- Input: on a touch screen of 360 by 700, tap the map 9 steps north of her, and press Walk.
+- Right: she stays in sight, since README.md says that "the camera follows her". This is the size of phone that the ticket and the tests use.
+- Seen: the camera carries her along behind the suit's panel, and leaves her there, with only the tips of her boots showing. At 390 by 664, after 11 steps north, all of her is behind it. Unlike bug 3, this needs no sideways phone.
+
+**8. After the browser resets its graphics, the map goes black, and her chart stays black until a reload.**
+- Input: in a window of 1280 by 800, with a canvas that the GPU draws, have the browser lose its graphics and get them back, as it does when a driver restarts. I ran Chromium with `--enable-gpu --use-angle=swiftshader --ignore-gpu-blocklist`, and sent it DevTools' `Browser.crashGpuProcess`. The canvas got "contextlost", and then "contextrestored". Move the mouse over the map, look an hour ahead, and show the chart.
+- Right: the map comes back with its light, and the chart shows the ground that she has charted.
+- Seen: the map is empty. Moving the mouse brings back her and the marks, but on black ground, so nothing looks lit while her suit says "In sunlight". The ground returns when the hour shown changes. On the chart, all that she has charted is still solid black, with no sunny ground or lasting shadows. The page says nothing, and a reload mends it.
+
+**9. Bug 2 also happens on a short phone that's held upright.**
+- Input: on a touch screen of 375 by 553, which is about what a small phone has left inside its browser's bars, press Hint for The Icebox.
+- Right: the route can be read, as it can at 360 by 700.
+- Seen: the whole moon shrinks to under 90 pixels across, in a frame of 375. The route of 78 hours is a short smear, in a heap of marks that overlap.
+
+### For the owner to decide
+
+- **Should a crossing that's never open replace one that works?** README.md says that the log keeps the quickest. On moon 14, I logged Ember Crest → Marigold Rim as 33 hours, open at 22 hours of the day. Then I left Ember Crest at hour 39 with a full suit, and walked straight there in 29. The entry became "It never leaves her enough charge to stay.", and no slower walk can replace that. Four of the first 100 moons have such a straight line.
+- **Should the ending keep the day and the tally that she finished with?** It comes back at each reload, with the present ones. I finished moon 1 at "Day 8, hour 27" with no rescue, roamed until her suit was empty, and called the rover. After a reload, it said "Day 10, hour 0. She sits down and lays them out in a row.", and "Rescues 1".
+- **Should these two swipes do what they do?** Both are at 360 by 700.
+  - A swipe up toward the log, if it begins on the strip, chooses a wait and doesn't scroll. It turned the hint for The Icebox into "Her suit would be empty after 55 hours."
+  - A finger that's dragged along the timeline's charge bars doesn't move the sun, though a mouse does. A long drag to the right was taken as the browser's Back, and left the game.
+- **Should news cover her charge on a phone?** At 360 by 700, "A clear lens! Now get back to the light." lies over the suit's panel and the map's tools for about five seconds, in the middle of her dash.
+- **Should other keyboards and high contrast be catered for?** With a Russian layout, the W key does nothing, and nor does a ] that's typed with Option, as on a German Mac. With forced colors, the timeline's sun can't be seen, and the suit's cells are blank.
