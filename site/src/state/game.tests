@@ -1,4 +1,4 @@
-import test_tabs { BrowserTab, css, open_tab, wait }
+import test_tabs { BrowserTab, css, open_blank_tab, open_tab, wait }
 import ../player {
   begin, click_map, color, drag, finished_moon_1, finished_moon_9999, hinted_trip, hints_saved,
   leg_sizes, no_plan, plan_round_trip, resume, round_trip, saved_legs, settle, suit, summary,
@@ -502,4 +502,61 @@ test "steps that a full storage couldn't take aren't lost when another tab plans
   do_deed(walker, :leg)
   planner.reload()
   expect text_of(planner, ".clock") == "Day 1, hour 1" and hints_saved(planner) == hints
+}
+
+// A browser takes a moment to pass one window's writes on to another. So each of these has a
+// storage of its own, and `agreed` is what has been passed between them.
+data Windows { walker: BrowserTab, asker: BrowserTab, agreed: Map<Text, Text> = Map() }
+
+// The walker has a hint for this place, and then the asker is opened.
+fn open_windows(place: Str) -> Windows {
+  var windows = Windows { walker: begin(), asker: open_blank_tab(browser: "other") }
+  windows.walker.click("Hint for {place}")
+  windows.tell_asker(is_heard: false)
+  windows.asker.visit("/")
+  windows.asker.set_frame_rate(2)
+  windows
+}
+
+fn pass_on(from: BrowserTab, to: BrowserTab, edit agreed: Map<Text, Text>, is_heard: Bool) {
+  for key in from.stored_keys(:local) {
+    text = from.stored(:local, key) else panic("it's listed")
+    if agreed.get(key) == text { continue }
+    to.store(:local, key, text, is_heard: is_heard)
+    agreed[key] = text
+  }
+}
+
+fn Windows.tell_asker(edit self, is_heard: Bool = true) {
+  pass_on(@walker, @asker, edit @agreed, is_heard)
+}
+
+// The asker's writes are the later ones, so they win. Then she has time to finish her walk.
+fn Windows.ask_and_walk_on(edit self, place: Str) {
+  @asker.click("Hint for {place}")
+  pass_on(@asker, @walker, edit @agreed, true)
+  wait(15s)
+  @tell_asker()
+}
+
+fn Windows.expect_in_both(self, outcome: Str, hints: Int) {
+  for tab in [@walker, @asker] {
+    for _ in 0..2 {
+      expect text_of(tab, ".clock, .charge, .safe .place") == outcome and hints_saved(tab) == hints
+      tab.reload()
+    }
+  }
+}
+
+test "a hint in a window that hasn't heard of her latest step is counted, and she walks on" {
+  set_time_limit(120s)
+  is_step_stored = each(false, true)
+  var windows = open_windows("The Icebox")
+  windows.walker.click("Walk")
+  wait(1s)
+  windows.tell_asker()
+  wait(step_time)
+  if is_step_stored { windows.tell_asker(is_heard: false) }
+  windows.ask_and_walk_on("The Icebox")
+  windows.expect_in_both("Day 2, hour 18 | Charge 21 / 24 | The Icebox", 2)
 }
