@@ -30,13 +30,8 @@ claim never uses game.land_on except [MoonMenu]
 // Nothing gets around `save`, and these callers of it look first at what other tabs have saved.
 claim never uses Storage.set except [game.save, game.report_lost_save]
 
-claim never uses game.save except [
-  game.land_on,
-  game.ask_for_route,
-  game.change_plan,
-  game.call_rover,
-  game.take_step,
-]
+// A hint isn't among them, so however it's timed, it can't save over another window's steps.
+claim never uses game.save except [game.land_on, game.change_plan, game.call_rover, game.take_step]
 
 view Page() {
   <main

@@ -1,4 +1,4 @@
-import test_tabs { BrowserTab, css, open_blank_tab, open_tab, wait }
+import test_tabs { BrowserTab, becomes_true, css, open_blank_tab, open_tab, wait }
 import ../player {
   begin, click_map, color, drag, finished_moon_1, finished_moon_9999, hinted_trip, hints_saved,
   leg_sizes, no_plan, plan_round_trip, resume, round_trip, saved_legs, settle, suit, summary,
@@ -535,16 +535,13 @@ fn Windows.tell_asker(edit self, is_heard: Bool = true) {
 fn Windows.ask_and_walk_on(edit self, place: Str) {
   @asker.click("Hint for {place}")
   pass_on(@asker, @walker, edit @agreed, true)
-  wait(15s)
+  expect becomes_true(1m, () => not @walker.is_visible("Stop"))
   @tell_asker()
 }
 
 fn Windows.expect_in_both(self, outcome: Str, hints: Int) {
   for tab in [@walker, @asker] {
-    for _ in 0..2 {
-      expect text_of(tab, ".clock, .charge, .safe .place") == outcome and hints_saved(tab) == hints
-      tab.reload()
-    }
+    expect text_of(tab, ".clock, .charge, .safe .place") == outcome and hints_saved(tab) == hints
   }
 }
 
@@ -558,5 +555,35 @@ test "a hint in a window that hasn't heard of her latest step is counted, and sh
   wait(step_time)
   if is_step_stored { windows.tell_asker(is_heard: false) }
   windows.ask_and_walk_on("The Icebox")
-  windows.expect_in_both("Day 2, hour 18 | Charge 21 / 24 | The Icebox", 2)
+  outcome = "Day 2, hour 18 | Charge 21 / 24 | The Icebox"
+  windows.expect_in_both(outcome, 2)
+  for tab in [windows.walker, windows.asker] { tab.reload() }
+  windows.expect_in_both(outcome, 2)
+}
+
+// How the asker's idea of the save differs from the walker's.
+type Lag = up_to_date | unheard | unseen | erased | has_unsaved_step
+
+// She takes her first step after 450 ms, and her last after 2,700.
+test "whenever a hint is asked for in another window, she finishes her walk, and it counts once" {
+  set_time_limit(5m)
+  (lag, walked_for) = (each(Lag.all), each(300ms, 2s, 2750ms))
+  var windows = open_windows("Stillwater")
+  windows.walker.click("Walk")
+  wait(walked_for - step_time)
+  windows.tell_asker()
+  match lag {
+    :erased => windows.asker.store(:local, "expedition", none)
+    :has_unsaved_step => {
+      windows.asker.set_storage_full(true)
+      for key in ["escape", "w", "g"] { windows.asker.press(key) }
+    }
+    :up_to_date | :unheard | :unseen => {}
+  }
+
+  wait(step_time + 10ms)
+  windows.asker.set_storage_full(false)
+  if lag is :up_to_date | :unheard { windows.tell_asker(is_heard: lag == :up_to_date) }
+  windows.ask_and_walk_on("The Hush")
+  windows.expect_in_both("Day 1, hour 16 | Charge 9 / 24 | Stillwater", 2)
 }
