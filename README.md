@@ -28,10 +28,11 @@ Drag anywhere but the route to pan, or anywhere at all while she walks. Scroll o
 The browser keeps one expedition, and one plan.
 - A reload brings back all that she hasn't yet walked of the plan, with its legs, and shows the light at its end. She stands still until you press Walk.
 - A rescue that was saved when the rover only went to the lander still ends there, so the rest of that save replays as it was played.
+- Each hint counts once, whichever tab asks for it, even if two ask at the same moment. It never takes back a step or stops a walk in another tab. An older save's hints still count, and a new expedition has none.
 - A hint that was saved before hints came as legs is still one leg. A drag treats each wait inside it as a corner.
 - Each tab has its own plan, and a reload gives the one that was changed last. A tab drops its plan when another moves her, but not when another plans or asks for a hint.
-- Every tab follows the latest steps. One that missed some, while it slept or after its own save failed, catches up at its next step, rescue, landing or change of plan, which is dropped.
-- While the storage is full, the page says so and play goes on. All of it is saved at the next step or change of plan that finds room, unless another tab has saved steps first.
+- Every tab follows the latest steps. One that missed some, while it slept or after its own save failed, catches up at its next step, rescue, landing or change of plan, which is dropped. A hint is given all the same, from where she has got to, unless that's on another moon.
+- While the storage is full, the page says so and play goes on. All of it is saved at the next step or change of plan that finds room, unless another tab has saved steps first. A hint is the exception, since it never saves steps.
 - If a save can't be resumed, the page says so and starts afresh. It keeps a copy in the browser as "expedition.refused" or "expedition.unread", and has no way to restore that.
 
 ## The rules, and how they're kept
@@ -88,16 +89,20 @@ The proofs are about the game's rules. For all of them, it's only tested that th
 - Only tested: that each crossing is logged, with the very moves that she made, and that the log keeps the quickest.
 
 **A moon never changes, so a save goes on from where she was, and friends get the same moon.**
-- Proved: each step, rescue and counted hint is added to her journal, the list from which a save is replayed. A replay takes all of that list or refuses it, and never takes just a part.
+- Proved: each step and rescue is added to her journal, the list from which a save is replayed. A replay takes all of that list or refuses it, and never takes just a part.
 - Only tested: that her journal is saved, and that a replay accepts it and gives back the same expedition. That's tried on generated walks, on every moon, and in the page on two whole expeditions that were saved in January 2027. Each moon's light, refuges, shadows and finds are compared with playtest/fingerprints.txt, whenever it's played by the scripts above.
 - Only tested: that a tab never saves over a save that it missed, and that one which can't be resumed is reported and kept. The compiler checks that only the code for saving writes to the storage.
-- Not guaranteed: that two tabs can save at once, since a browser has no lock on its storage. A hint in one tab, while she walks in another, often takes back a step and drops the plan that she's walking. Other planning can't do that, unless there are steps that couldn't be saved before.
+- Not guaranteed: that two tabs can save steps at once, since a browser has no lock on its storage. Planning only saves steps if there are some that couldn't be saved before.
+
+**A hint never takes back a step, or stops a walk in another window.**
+- Proved: a hint leaves her journal alone, and adds one to that tab's count. The compiler checks that it never calls the function that saves the journal.
+- Only tested: that nothing else writes the journal, and that each hint is saved, read back and counted once. That's tried early, midway and late in a walk, in a window that's behind in several ways.
 
 The rest of the log, the chart and the controls are only tested. That includes the ending, where the whole chart is tried in windows from 360 by 640 to 2560 by 1440.
 
 ## The code
 
-In site/src, rules/ has the game and its claims, with no vars or views. picture/ draws it, state/ has the vars, and views/ has the markup. engine.stet names the heavy work, which runs as Wasm. A save is a moon's number and a journal of steps, with the plan kept apart, so a change to the terrain or the rules changes what an old save replays to. That's why the journal has two kinds of rescue. After such a change, run slow/every_moon.sh, whose program is in playtest/. If a fingerprint or a save in site/src/saves no longer matches, players' saves won't either, so mend the code and leave those files as they are.
+In site/src, rules/ has the game and its claims, with no vars or views. picture/ draws it, state/ has the vars, and views/ has the markup. engine.stet names the heavy work, which runs as Wasm. A save is a moon's number and a journal of steps, with the plan and the hints kept apart, so a change to the terrain or the rules changes what an old save replays to. That's why the journal has two kinds of rescue. After such a change, run slow/every_moon.sh, whose program is in playtest/. If a fingerprint or a save in site/src/saves no longer matches, players' saves won't either, so mend the code and leave those files as they are.
 
 The page uses Stet's look, icons, dialog, toasts, tabs, shortcuts and extra/gestures. It leaves out these parts:
 - extra/zoomable enlarges its markup, but the marks on this map keep their size and the camera follows her. It uses the gestures underneath that part.

@@ -4,6 +4,7 @@ import widgets/dialog
 import widgets/toasts
 import ./rules/expedition { Expedition }
 import ./state/game
+import ./state/hints { Hints }
 import ./state/viewpoint
 import ./views/departure { Departure }
 import ./views/guide { Guide }
@@ -27,10 +28,16 @@ claim never uses Expedition.new except [game.resumed]
 claim never uses game.restore except [game.land_on, game.follow_other_tab]
 claim never uses game.land_on except [MoonMenu]
 
-// Nothing gets around `save`, and these callers of it look first at what other tabs have saved.
-claim never uses Storage.set except [game.save, game.report_lost_save]
+// Only the code for saving writes to the storage.
+claim never uses Storage.set except [
+  game.save,
+  game.save_hints_and_plan,
+  game.report_lost_save,
+  Hints.erase_other_expeditions,
+]
 
-// A hint isn't among them, so however it's timed, it can't save over another window's steps.
+// `save` writes her steps, and these callers of it look first at what other tabs have saved. A hint
+// isn't among them, so however it's timed, it can't save over another window's step.
 claim never uses game.save except [game.land_on, game.change_plan, game.call_rover, game.take_step]
 
 view Page() {

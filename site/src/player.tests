@@ -14,6 +14,11 @@ import ./rules/plan { Leg }
 pub const finished_moon_1: Str = embed "saves/moon_1.json"
 pub const finished_moon_9999: Str = embed "saves/moon_9999.json"
 
+// Moon 1's save, but for its last step, which goes northwest to the last refuge.
+pub fn one_step_from_the_end() -> Text {
+  finished_moon_1[..finished_moon_1.find_last(',') else panic("it has many steps")] + "]}"
+}
+
 // What the page says of the round trip, of its first leg, of Stillwater's hint, and of no plan.
 pub const round_trip = "After 16 hours she'll be in sunlight, with 2 charge."
 pub const way_there = "After 8 hours she'll be in lasting shadow, with 10 charge."
@@ -146,7 +151,7 @@ pub fn undo_all(tab: BrowserTab) -> List<Text> {
 }
 
 pub fn hints_saved(tab: BrowserTab) -> Int {
-  (tab.stored(:local, "expedition") else "").split_text("hint").list().size - 1
+  tab.stored_keys(:local).count(key => key.starts_with("hint/"))
 }
 
 pub fn saved_legs(tab: BrowserTab) -> List<Leg> {

@@ -13,6 +13,7 @@ import ./sun { hours_per_day }
 
 // Replaying these on the same moon gives the same expedition, so they're all that has to be saved.
 // A plain `rescue` is from when the rover only went to the lander, and its save goes on from there.
+// A `hint` is from when hints were saved with her steps, and still counts.
 pub type Entry = step(Move) | rescue | hint | rescue_to_refuge
 Entry is Json
 

@@ -1,5 +1,6 @@
 // The moon and the expedition on it, and all that the player can do to them.
 import json { Json }
+import page
 import storage
 import widgets/dialog
 import widgets/toasts
@@ -15,16 +16,21 @@ import ../rules/reshaping {
 import ../rules/spot { Move, Spot }
 import ../rules/sun { hours_per_day }
 import ../rules/trips { gets_there_and_back }
+import ./hints { Hints }
 import ./news
 
 pub const step_time = 150ms
 
-data Saved { moon: MoonNumber = 1, journal: List<Entry> = [] }
+// Each landing gives the expedition a new `name`, which its hints are saved under. The first has
+// none.
+data Saved { moon: MoonNumber = 1, journal: List<Entry> = [], name: Text? = none }
 Saved is Json
 
-// A hint doesn't move her, so a plan that was made before one still stands.
+// An older version of the page puts its hints in the journal. They don't move her, so a plan that
+// was made before one still stands.
 fn Saved.adds_only_hints_to(self, earlier: Saved) -> Bool {
   @moon == earlier.moon
+    and @name == earlier.name
     and @journal.starts_with(earlier.journal)
     and @journal[earlier.journal.size..].all(entry => entry == :hint)
 }
@@ -41,6 +47,11 @@ live saved_plan = storage.slot<SavedPlan?>("plan", none)
 
 pub var moon = engine.make_moon(@saved.value.moon)
 pub var expedition = reloaded(@moon, @saved.value.journal, @saved_plan.value)
+
+var given = Hints(@saved.value.name)
+live other_tabs_hints = storage.watch(hints.key_prefix, on.outside_change: @given.read_again())
+
+pub live hint_count = @given.count() + @expedition.journal.count(entry => entry == :hint)
 
 // Playing runs the preview forward, and only walking spends her time.
 type Activity = idle | playing | walking
@@ -104,6 +115,7 @@ fn reloaded(site: Moon, journal: [Entry], last_plan: SavedPlan?) -> Expedition {
 fn restore(game: Saved) {
   if game.moon != @moon.number { @moon = engine.make_moon(game.moon) }
   @expedition = resumed(@moon, game.journal)
+  if game.name != @given.expedition { @given = Hints(game.name) }
   @draft = none
   look_ahead(0)
 }
@@ -134,6 +146,8 @@ fn report_lost_save() {
   }
 
   if was_refused or @saved.is_unreadable {
+    // The lost one's hints don't count. Every tab has to arrive at this same name.
+    @given = Hints("after-{@last_stored.name else ""}")
     notice = "Her saved expedition couldn't be resumed, so she has started afresh."
     toasts.show(notice, kind: :warning, duration: 0s)
   }
@@ -142,6 +156,7 @@ fn report_lost_save() {
 // A frozen tab isn't told of other tabs' saves. If this one has missed any, it goes on from the
 // latest, and this returns false unless all that it missed was hints.
 fn is_up_to_date() -> Bool {
+  @given.read_again()
   before = copy @last_stored
   latest = read_storage() else return true
   follow_other_tab(latest)
@@ -160,25 +175,35 @@ fn read_storage() -> Saved? {
   @saved.found
 }
 
-// Planning leaves the journal's key alone, unless a full or erased storage has left that behind.
-fn save(is_only_plan: Bool = false) {
-  game = Saved { moon: @moon.number, journal: @expedition.journal }
-  is_behind = @saved.has_failed or (@saved.found is none and game != Saved {})
-  if is_behind or not is_only_plan {
-    @saved.set(game)
+// Whether a full or erased storage lacks some of her steps.
+fn is_save_behind() -> Bool {
+  has_begun = @moon.number != 1 or not @expedition.journal.is_empty()
+  @saved.has_failed or (@saved.found is none and has_begun)
+}
 
-    // Without the steps that lead to it, this plan would only displace one that can be resumed.
-    if @saved.has_failed { return }
-    @last_stored = game
+// Planning leaves the journal's key alone, unless that's behind.
+fn save(is_only_plan: Bool = false) {
+  if is_save_behind() or not is_only_plan {
+    game = Saved { moon: @moon.number, journal: @expedition.journal, name: @given.expedition }
+    @saved.set(game)
+    if not @saved.has_failed { @last_stored = game }
   }
 
-  @saved_plan.set(@expedition.plan_to_save(@moon))
+  save_hints_and_plan()
+}
+
+fn save_hints_and_plan() {
+  @given.save()
+
+  // Without the steps that lead to it, this plan would only displace one that can be resumed.
+  if not is_save_behind() { @saved_plan.set(@expedition.plan_to_save(@moon)) }
 }
 
 pub fn land_on(number: MoonNumber) {
   if not is_up_to_date() { return }
-  restore(Saved { moon: number })
+  restore(Saved { moon: number, name: page.uuid() })
   save()
+  if not @saved.has_failed { @given.erase_other_expeditions() }
 }
 
 // Her place, hour, charge, finds and log are as they were.
@@ -286,12 +311,13 @@ fn change_plan(change: Change) -> ignorable Bool {
   is_changed
 }
 
-// Returns whether the plan is now that route.
+// Returns whether the plan is now that route. A tab that has to catch up gives it from where she
+// has got to, unless that's on another moon.
 pub fn ask_for_route(find: Find) -> Bool {
-  if not is_up_to_date() { return false }
+  if not is_up_to_date() and not @moon.finds.has(find) { return false }
   hint = plan_route(find)
   match hint {
-    :counted => save()
+    :counted => save_hints_and_plan()
     :already_planned => {}
     :no_route => toasts.show("The lander can find no safe route from here.", kind: :warning)
   }
@@ -305,12 +331,12 @@ type Hint = counted | already_planned | no_route
 fn plan_route(find: Find) -> Hint {
   claim leaves_her_alone(old @expedition, @expedition) and starts_no_walk(old @activity, @activity)
   claim (result == :counted) == (@expedition.plan.moves() != old @expedition.plan.moves())
-  claim @expedition.journal
-    == old @expedition.journal + if result == :counted { [:hint] } else { [] }
+  claim @given.count() == (old @given).count() + if result == :counted { 1 } else { 0 }
+  claim @expedition.journal == old @expedition.journal
 
   moves = route_for(@moon, @expedition, find) else return :no_route
   if not apply(:replace(moves)) { return :already_planned }
-  @expedition.count_hint()
+  @given.add()
   :counted
 }
 
@@ -338,7 +364,7 @@ fn homes(site: Moon) -> List<Spot> { site.refuges.map(refuge => refuge.spot) }
 // hasn't seen.
 fn apply(change: Change) -> Bool {
   claim leaves_her_alone(old @expedition, @expedition) and starts_no_walk(old @activity, @activity)
-  claim @expedition.journal == old @expedition.journal
+  claim @expedition.journal == old @expedition.journal and @given == old @given
   claim if change is :replace(moves) {
     @expedition.plan.moves() == moves and result == (moves != old @expedition.plan.moves())
   }

@@ -1,8 +1,8 @@
 import test_tabs { BrowserTab, becomes_true, css, open_blank_tab, open_tab, wait }
 import ../player {
   begin, click_map, color, drag, finished_moon_1, finished_moon_9999, hinted_trip, hints_saved,
-  leg_sizes, no_plan, plan_round_trip, resume, round_trip, saved_legs, settle, suit, summary,
-  text_of, undo_all, walk, way_there,
+  leg_sizes, no_plan, one_step_from_the_end, plan_round_trip, resume, round_trip, saved_legs,
+  settle, suit, summary, text_of, undo_all, walk, way_there,
 }
 
 with test_tabs
@@ -111,8 +111,12 @@ test "whatever is done in a tab that missed a save, that save stays, and the tab
   wait(1s)
   expect tab.stored(:local, "expedition") == missed
   expect text_of(tab, ".clock, .moon-number") == "Day 1, hour 30 | Moon 1"
-  expect tab.is_disabled("Walk") and text_of(tab, ".toast").contains("moved on in another tab")
-  expect tab.is_disabled("Undo")
+  expect text_of(tab, ".toast").contains("moved on in another tab")
+
+  // A hint is given from where she has got to, and any other change is dropped.
+  expect tab.is_enabled("Walk") == (deed == :hint) and tab.is_enabled("Undo") == (deed == :hint)
+  expect hints_saved(tab) == if deed == :hint { 1 } else { 0 }
+  if deed == :hint { tab.click("Undo") }
 
   do_deed(tab, :step)
   tab.reload()
@@ -201,7 +205,8 @@ test "any save is either resumed, or else reported and kept" {
   if tab.is_visible("Step outside") { tab.click("Step outside") }
   for key in ["w", "g"] { tab.press(key) }
   wait(1s)
-  expect tab.stored(:local, "expedition") == json.encode(Saved { journal: [:step(:wait)] })
+  afresh = Saved { journal: [:step(:wait)], name: "after-" }
+  expect tab.stored(:local, "expedition") == json.encode(afresh)
   expect tab.stored_keys(:local).any(key => tab.stored(:local, key) == save)
 }
 
@@ -585,5 +590,91 @@ test "whenever a hint is asked for in another window, she finishes her walk, and
   windows.asker.set_storage_full(false)
   if lag is :up_to_date | :unheard { windows.tell_asker(is_heard: lag == :up_to_date) }
   windows.ask_and_walk_on("The Hush")
+
+  // A tab whose save has failed only catches up at its next deed.
+  if lag == :has_unsaved_step { do_deed(windows.asker, :leg) }
   windows.expect_in_both("Day 1, hour 16 | Charge 9 / 24 | Stillwater", 2)
+}
+
+test "two hints at the very same moment are both counted" {
+  set_time_limit(120s)
+  var windows = open_windows("Stillwater")
+  windows.walker.click("Hint for The Hush")
+  windows.ask_and_walk_on("Old Cellar")
+  windows.expect_in_both("Day 1, hour 0 | Charge 24 / 24", 3)
+}
+
+fn hints_at_the_ending(tab: BrowserTab) -> Text { text_of(tab, ".tally div:nth-child(5) dd") }
+
+test "the ending counts an older save's hints with the new ones, in each tab and after a reload" {
+  set_time_limit(120s)
+  walker = resume(one_step_from_the_end())
+  asker = open_second_tab()
+  asker.click("Hint for The Icebox")
+  asker.click("Clear")
+  walker.click("Hint for The Icebox")
+  walk(walker)
+  expect hints_at_the_ending(walker) == "10" and hints_at_the_ending(asker) == "10"
+  walker.reload()
+  expect hints_at_the_ending(walker) == "10"
+}
+
+test "a hint that an older version of the page puts in the journal counts, and she walks on" {
+  set_time_limit(120s)
+  tab = resume(one_step_from_the_end())
+  for key in ["q", "g"] { tab.press(key) }
+  tab.store(:local, "expedition", one_step_from_the_end().replace("]}", `,"hint"]}`))
+  wait(1s)
+  expect hints_at_the_ending(tab) == "9"
+}
+
+// The steps of moon 1's save are put in place of hers, which brings up the ending.
+test "an expedition has none of the hints of the one before, and keeps its own" {
+  set_time_limit(5m)
+  (lost_save, is_full) = each<(Text?, Bool)>(
+    (none, false),
+    (none, true),
+    (`{"journal":["rescue"]}`, false),
+    ("?", false),
+  )
+  tab = begin()
+  for place in ["Stillwater", "The Hush"] { tab.click("Hint for {place}") }
+  tab.set_storage_full(is_full)
+  if lost_save is some(text) {
+    tab.store(:local, "expedition", text, is_heard: false)
+    tab.reload()
+  } else {
+    tab.click("Another moon")
+    tab.type("Moon number", "1")
+    tab.click("Land")
+    expect hints_saved(tab) == if is_full { 2 } else { 0 }
+  }
+
+  tab.click("Hint for Old Cellar")
+  tab.set_storage_full(false)
+  for key in ["escape", "w", "g"] { tab.press(key) }
+  wait(1s)
+  name = json.decode<Saved>(tab.stored(:local, "expedition") else "").name
+  finished = Saved { ..json.decode<Saved>(finished_moon_1), name }
+  tab.store(:local, "expedition", json.encode(finished), is_heard: false)
+  tab.reload()
+  expect hints_at_the_ending(tab) == "9"
+}
+
+test "if the browser erases her hints, they're saved again with her next step" {
+  set_time_limit(120s)
+  tab = begin()
+  tab.click("Hint for Stillwater")
+  for key in tab.stored_keys(:local) { tab.store(:local, key, none) }
+  walk(tab)
+  expect hints_saved(tab) == 1
+}
+
+test "a hint for a find on the moon that she has left is dropped" {
+  set_time_limit(120s)
+  tab = begin()
+  tab.store(:local, "expedition", json.encode(Saved { moon: 2 }), is_heard: false)
+  tab.click("Hint for Stillwater")
+  expect text_of(tab, ".moon-number") == "Moon 2" and summary(tab) == no_plan
+  expect hints_saved(tab) == 0
 }

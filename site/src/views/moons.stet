@@ -63,7 +63,7 @@ view Ending() {
         <div><dt>"Refuges"</dt><dd>"{@log.refuges.size}"</dd></div>
         <div><dt>"Crossings"</dt><dd>"{@log.crossings.size}"</dd></div>
         <div><dt>"Rescues"</dt><dd>"{@journal.count(entry => entry.is_rescue())}"</dd></div>
-        <div><dt>"Hints"</dt><dd>"{@journal.count(entry => entry == :hint)}"</dd></div>
+        <div><dt>"Hints"</dt><dd>"{game.hint_count}"</dd></div>
       </dl>
       <footer>
         <button on.click={@is_open = false}>"Keep roaming"</button>

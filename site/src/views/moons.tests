@@ -2,7 +2,7 @@ import test_tabs { BoundingBox, BrowserTab, TestColor, css, wait }
 import ../picture/camera { Camera, Point }
 import ../rules/spot { Mile, Spot }
 import ../player {
-  begin, begin_on_phone, click_map, color, finished_moon_1, resume, settle, suit, text_of, walk,
+  begin, begin_on_phone, click_map, color, finished_moon_1, one_step_from_the_end, resume, settle, suit, text_of, walk,
 }
 
 with test_tabs
@@ -143,11 +143,6 @@ test "a window that has room for a large chart keeps the strip and Walk in sight
   tab.press("up")
   expect_clear_chart(tab, width, height)
   expect chart_box(tab).width >= 300.0
-}
-
-// Moon 1's save, but for its last step, which goes northwest to the last refuge.
-fn one_step_from_the_end() -> Text {
-  finished_moon_1[..finished_moon_1.find_last(',') else panic("it has many steps")] + "]}"
 }
 
 fn is_in_window(box: BoundingBox, width: Int, height: Int) -> Bool {
