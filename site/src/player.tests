@@ -4,7 +4,7 @@
 // straight walk there at hour 0 has 2 steps in sunlight, 4 in shadow and 2 in lasting shadow. The
 // way back has 1 in lasting shadow, 1 in shadow, 2 in sunlight, 3 in shadow and 1 in sunlight.
 import json
-import test_tabs { BrowserTab, TestColor, becomes_true, css, open_blank_tab, open_tab, wait }
+import test_tabs { BoundingBox, BrowserTab, TestColor, becomes_true, css, open_blank_tab, open_tab, wait }
 import ./rules/expedition { SavedPlan }
 import ./rules/plan { Leg }
 
@@ -34,10 +34,10 @@ pub fn begin() -> BrowserTab {
 }
 
 // A touch screen has larger buttons than a window of the same size.
-pub fn begin_on_phone() -> BrowserTab {
+pub fn begin_on_phone(width: Int = 360, height: Int = 700) -> BrowserTab {
   tab = open_blank_tab()
   tab.add_touch_screen()
-  tab.resize(360, 700)
+  tab.resize(width, height)
   tab.visit("/")
   tab.set_frame_rate(2)
   tab.click("Step outside")
@@ -160,3 +160,74 @@ pub fn saved_legs(tab: BrowserTab) -> List<Leg> {
 }
 
 pub fn leg_sizes(tab: BrowserTab) -> List<Int> { saved_legs(tab).map(leg => Int(leg.size)) }
+
+// Pixels in an area, in rows and columns that are this far apart.
+fn grid(area: BoundingBox, across: F64, down: F64) -> List<(F64, F64)> {
+  (columns, rows) =
+    ((area.width / across).to_int_clamped(1, 999), (area.height / down).to_int_clamped(1, 999))
+  List.filled_by(columns * rows, i => {
+    (area.x + across * F64(i % columns), area.y + down * F64(i / columns))
+  })
+}
+
+// Where her figure is in the window. A corner's bead may be over her head, so this looks across the
+// canvas for her two solar panels, with her white legs below them.
+pub fn her_figure(tab: BrowserTab) -> BoundingBox {
+  frame = tab.bounding_box(css("#map"))
+  from_middle = grid(BoundingBox { ..frame, x: 0.0, y: 0.0 }, 5.0, 6.0).sorted_by(((x, y)) => {
+    (x - frame.width / 2.0).hypot(y - frame.height / 2.0).to_int_clamped(0, 9999)
+  })
+
+  for (x, y) in from_middle {
+    if not is_painted(tab, frame, x, y, solar_panel) { continue }
+    near = grid(BoundingBox { x: x - 13.0, y: y + 9.0, width: 27.0, height: 12.0 }, 1.0, 1.0)
+    feet = near.filter(((east, south)) => {
+      [-10.0, 9.0].all(side => is_painted(tab, frame, east + side, south - 14.0, solar_panel))
+        and [-4.0, 3.0].all(side => is_painted(tab, frame, east + side, south - 3.0, white))
+    })
+
+    if feet.is_empty() { continue }
+    return BoundingBox {
+      x: frame.x + feet.sum(it => it.0) / F64(feet.size) - 14.5,
+      y: frame.y + feet.sum(it => it.1) / F64(feet.size) - 27.5,
+      width: 29.0,
+      height: 31.0,
+    }
+  }
+
+  panic("she isn't in the frame")
+}
+
+const white = [TestColor { r: 255, g: 255, b: 255, a: 255 }]
+
+const solar_panel = [
+  TestColor { r: 0xff, g: 0xc8, b: 0x57, a: 255 },
+  TestColor { r: 0x3a, g: 0x4a, b: 0x8c, a: 255 },
+]
+
+fn is_painted(tab: BrowserTab, frame: BoundingBox, x: F64, y: F64, colors: [TestColor]) -> Bool {
+  0.0 <= x < frame.width and 0.0 <= y < frame.height and colors.has(tab.color_at(css("#map"), x, y))
+}
+
+pub fn is_inside(box: BoundingBox, outer: BoundingBox) -> Bool {
+  box.x >= outer.x
+    and box.y >= outer.y
+    and box.x + box.width <= outer.x + outer.width
+    and box.y + box.height <= outer.y + outer.height
+}
+
+// It's in the window and in the frame, and nothing floats over it.
+pub fn expect_in_sight(tab: BrowserTab, box: BoundingBox) {
+  expect is_inside(box, tab.bounding_box(css("#map"))) and box.y >= 0.0
+  expect tab.bounding_boxes(css(".glass")).count(panel => panel.overlaps(box)) == 0
+}
+
+pub fn expect_her_in_sight(tab: BrowserTab) { expect_in_sight(tab, her_figure(tab)) }
+
+pub fn expect_panels_apart(tab: BrowserTab) {
+  panels = tab.bounding_boxes(css(".glass"))
+  for panel in panels {
+    expect is_inside(panel, tab.bounding_box(css(".stage")))
+    expect panels.count(other => other.overlaps(panel)) == 1
+  }
+}
