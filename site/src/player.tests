@@ -231,3 +231,9 @@ pub fn expect_panels_apart(tab: BrowserTab) {
     expect panels.count(other => other.overlaps(panel)) == 1
   }
 }
+
+// The smallest that the page is made for, and those on each side of a change in its layout.
+pub const small_screens: List<(Int, Int)> = [
+  (360, 553), (360, 640), (576, 576), (831, 576), (832, 576), (667, 375), (844, 390), (1119, 575),
+  (1120, 375),
+]

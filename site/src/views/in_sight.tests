@@ -1,5 +1,13 @@
+import json
 import test_tabs { BrowserTab, becomes_true, css, wait }
-import ../player { begin_on_phone, expect_her_in_sight, expect_panels_apart, settle, text_of }
+import ../engine
+import ../player {
+  begin, begin_on_phone, expect_her_in_sight, expect_panels_apart, her_figure, settle,
+  small_screens, text_of,
+}
+import ../rules/expedition { Entry, SavedPlan }
+import ../rules/explorer { Explorer }
+import ../rules/spot { Mile, Spot }
 import ../state/game { step_time }
 
 with test_tabs
@@ -39,4 +47,87 @@ test "on a phone that's held sideways, she and her charge can be seen, at first 
   settle()
   expect text_of(tab, ".clock") == "Day 3, hour 0"
   expect_her_in_sight(tab)
+}
+
+test "on any screen, with any note at its foot, the panels are apart and she's in sight" {
+  set_time_limit(5m)
+  tab = if each(true, false) { begin_on_phone() } else { begin() }
+  for keys in [["w"], ["m"], ["m", "down", "d"]] {
+    for key in keys { tab.press(key) }
+    for (width, height) in small_screens {
+      tab.resize(width, height)
+      expect_panels_apart(tab)
+      expect not tab.overflows_horizontally(css("html, .suit, .dock"))
+      if keys != ["m"] { continue }
+      settle()
+      expect_her_in_sight(tab)
+    }
+  }
+}
+
+// She's resumed this many steps short of a spot on moon 1, with those steps as her plan.
+fn approach(tab: BrowserTab, goal: Spot, steps: Int) {
+  moon = engine.make_moon(1)
+  start = Explorer { spot: moon.lander(), hour: 0 }
+  moves = engine.find_route(moon.almanac, start, goal, moon.refuges.map(refuge => refuge.spot))
+    else panic("it's in reach")
+  arrival = start.spot.trail(moves).find(goal) else panic("the route goes there")
+  journal = moves[..arrival - steps].map(move => Entry.step(move))
+  plan = SavedPlan {
+    moon: 1,
+    start: start.forecast(moon.almanac, moves)[arrival - steps],
+    legs: [moves[arrival - steps..arrival]],
+  }
+
+  tab.store(:local, "expedition", `{"journal":` + json.encode(journal) + "}", is_heard: false)
+  tab.store(:local, "plan", json.encode(plan), is_heard: false)
+  tab.reload()
+  settle()
+}
+
+fn pan_away(tab: BrowserTab) {
+  for way in ["left", "left", "left", "up", "up", "up", "up"] { tab.press("shift+{way}") }
+}
+
+test "in each corner of the map, she's in sight after a reload, in a walk and after Find her" {
+  set_time_limit(5m)
+  (width, height) = each((360, 553), (667, 375))
+  corner = Spot { x: each<Mile>(0, 95), y: each<Mile>(0, 95) }
+  tab = begin_on_phone(width: width, height: height)
+  approach(tab, corner, 3)
+  expect_her_in_sight(tab)
+
+  tab.tap("Walk")
+  for _ in 0..2 {
+    wait(500ms)
+    expect_her_in_sight(tab)
+  }
+
+  // The chart's key is the largest note, and the whole map puts her nearest to the panels.
+  for key in ["m", "-", "-", "-", "-", "-"] { tab.press(key) }
+  pan_away(tab)
+  tab.tap("Find her")
+  settle()
+  expect_her_in_sight(tab)
+
+  tab.resize(height, width)
+  settle()
+  expect_her_in_sight(tab)
+}
+
+test "a walk that opens with a wait shows her, and the player can still pan away" {
+  set_time_limit(120s)
+  tab = begin_on_phone()
+  tab.type("Hours ahead", "40")
+  tab.tap("Wait 40 h")
+  tab.focus(css("#map"))
+  pan_away(tab)
+  tab.tap("Walk")
+  settle()
+  expect_her_in_sight(tab)
+
+  before = her_figure(tab)
+  for _ in 0..2 { tab.press("shift+down") }
+  settle()
+  expect (her_figure(tab).y - (before.y - 140.0)).abs() < 2.0 and tab.is_visible("Stop")
 }
