@@ -76,9 +76,20 @@ h1, h2 { margin: 0; font: italic 1.75rem/1.25 var(--font-heading); color: var(--
 }
 
 /* A plate that floats over the map. */
-.glass { position: absolute; border: 1px solid var(--line); border-radius: 0.6rem; background: #0a0d1be6 }
+.glass {
+  --inset: 0.75rem;
+  position: absolute;
+  border: 1px solid var(--line);
+  border-radius: 0.6rem;
+  background: #0a0d1be6;
+}
 
-.stage { grid-area: stage; position: relative; overflow: hidden; background: var(--space) }
+@container (height < 20rem) or (width < 22rem) {
+  .glass { --inset: 0.3rem }
+}
+
+/* The panels go by the size of the stage, which a wide window may leave quite small. */
+.stage { grid-area: stage; container-type: size; position: relative; overflow: hidden; background: var(--space) }
 
 #map {
   position: absolute;
@@ -146,7 +157,7 @@ h1, h2 { margin: 0; font: italic 1.75rem/1.25 var(--font-heading); color: var(--
   }
 }
 
-@media (width < 36rem) {
+@container (width < 36rem) {
   .framed .tools { display: grid; grid: auto auto / auto-flow auto; width: auto; padding-left: 0 }
 }
 
@@ -154,4 +165,30 @@ h1, h2 { margin: 0; font: italic 1.75rem/1.25 var(--font-heading); color: var(--
 @media (aspect-ratio >= 7 / 5), (width < 52rem) and (aspect-ratio >= 1) {
   .framed .stage { grid-template: "map tools" auto "map suit" auto "map key" minmax(0, 1fr) / minmax(0, 1fr) 18rem }
   .framed .footnote { align-self: end; justify-content: start }
+}
+
+/* On a phone that's held sideways, the map and the plan are side by side, and the log is below them.
+   The toasts are at the foot of the map, or over the timeline beside the ending's chart. */
+@media (40rem <= width < 70rem) and (height < 36rem) {
+  .game {
+    --dock-width: min(50vw, 26rem);
+    grid-template: "stage dock" minmax(100svh, auto) "side side" auto / minmax(0, 1fr) var(--dock-width);
+    height: auto;
+  }
+
+  .dock {
+    grid-template-rows: auto auto 1fr;
+    align-items: end;
+    padding-inline: 0.75rem;
+    border-top: 0;
+    border-left: 1px solid var(--line);
+  }
+
+  .side-panel { border-top: 1px solid var(--line); border-left: 0 }
+  .toasts { --toasts-inset: auto auto 0.5rem 0.5rem; width: 19.5rem }
+  #notices { inset: 0.5rem 0.5rem auto auto; width: calc(var(--dock-width) - 5.25rem) }
+
+  .framed .stage { grid-template: "suit tools" auto "map map" minmax(0, 1fr) "key key" auto / minmax(0, 1fr) auto }
+  .framed .footnote { justify-content: center }
+  .framed .toasts { --toasts-inset: 0.5rem 0.5rem auto auto; width: 19rem }
 }

@@ -1,5 +1,5 @@
-import test_tabs { css }
-import ./player { begin, begin_on_phone, click_map, walk }
+import test_tabs { BoundingBox, css }
+import ./player { begin, begin_on_phone, click_map, expect_panels_apart, is_inside, walk }
 
 with test_tabs
 
@@ -56,4 +56,22 @@ test "a toast doesn't cover the dock" {
     tab.resize(width, 700)
     expect not tab.bounding_box(css(".toast")).overlaps(tab.bounding_box(css(".dock")))
   }
+}
+
+test "on a phone that's held sideways, the map and all of the plan's controls are in sight" {
+  set_time_limit(120s)
+  (width, height) = each((667, 375), (844, 390), (932, 430))
+  tab = begin_on_phone(width: width, height: height)
+  (window, map) = (
+    BoundingBox { x: 0.0, y: 0.0, width: F64(width), height: F64(height) },
+    tab.bounding_box(css("#map")),
+  )
+  click_map(tab, 8, -2)
+  for key in ["w", "w", "w"] { tab.press(key) }
+  expect tab.bounding_box(css("#map")) == map and map.height == window.height
+  for box in tab.bounding_boxes(css("#map, .stage button, .dock button, .dock p")) {
+    expect is_inside(box, window)
+  }
+
+  expect_panels_apart(tab)
 }

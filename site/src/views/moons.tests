@@ -2,7 +2,8 @@ import test_tabs { BoundingBox, BrowserTab, TestColor, css, wait }
 import ../picture/camera { Camera, Point }
 import ../rules/spot { Mile, Spot }
 import ../player {
-  begin, begin_on_phone, click_map, color, finished_moon_1, one_step_from_the_end, resume, settle, suit, text_of, walk,
+  begin, begin_on_phone, click_map, color, finished_moon_1, one_step_from_the_end, resume, settle,
+  suit, text_of, walk,
 }
 
 with test_tabs
@@ -166,7 +167,8 @@ fn expect_clear_chart(tab: BrowserTab, width: Int, height: Int) {
 
 test "in any window, nothing covers the ending's chart, not even the news of her last step" {
   set_time_limit(5m)
-  (width, height) = each((360, 640), (360, 700), (700, 640), (832, 640), (900, 1400), (1280, 800))
+  (width, height) =
+    each((360, 640), (360, 700), (667, 375), (700, 640), (832, 640), (900, 1400), (1280, 800))
   tab = resume(one_step_from_the_end())
   tab.resize(width, height)
   tab.press("q")

@@ -9,3 +9,8 @@
   .summary { flex-basis: 100% }
   button { flex: 1; padding-inline: 0.4rem }
 }
+
+/* Beside the map on a sideways phone, the buttons still fit on one line. */
+@media (width < 70rem) and (height < 36rem) {
+  .primary, .wait { min-width: 5.25rem }
+}

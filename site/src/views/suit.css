@@ -1,6 +1,6 @@
 .suit {
-  top: 0.75rem;
-  left: 0.75rem;
+  top: var(--inset);
+  left: var(--inset);
   display: grid;
   grid-template-columns: auto auto;
   align-items: baseline;
@@ -22,4 +22,17 @@
 
 @media (width < 52rem) {
   .suit { min-width: 0; width: min(16.5rem, 100% - 9rem); column-gap: 0.3rem; font-size: 0.72rem }
+}
+
+@container (height < 20rem) or (width < 22rem) {
+  .suit {
+    min-width: 0;
+    width: min(16.5rem, 100% - 7.7rem);
+    gap: 0.1rem 0.3rem;
+    padding: 0.2rem 0.5rem;
+    font-size: 0.72rem;
+    line-height: 1.2;
+  }
+
+  .cells span { height: 0.5rem }
 }

@@ -1,13 +1,13 @@
-.tools { top: 0.75rem; right: 0.75rem; display: flex; padding: 0.2rem }
+.tools { top: var(--inset); right: var(--inset); display: flex; padding: 0.2rem }
 
 .footnote {
-  right: 0.75rem;
-  bottom: 0.75rem;
+  right: var(--inset);
+  bottom: var(--inset);
   display: flex;
   flex-wrap: wrap;
   align-items: center;
   gap: 0 0.9rem;
-  margin-left: 0.75rem;
+  margin-left: var(--inset);
   padding: 0.35rem 0.7rem;
   font-size: 0.8rem;
   pointer-events: none;
@@ -29,7 +29,11 @@
 .sunless::before { background: #65589c }
 .crossing::before { height: 0.2rem; background: #c2381f }
 
-@media (width < 36rem) {
+@container (height < 20rem) or (width < 22rem) {
+  .footnote { padding-block: 0.15rem }
+}
+
+@container (width < 36rem) {
   .tools { flex-wrap: wrap; width: 6.8rem }
   .tools button { flex: 1 0 auto }
   .tools button:not(.icon) { width: 100% }
