@@ -180,7 +180,7 @@ pub fn her_figure(tab: BrowserTab) -> BoundingBox {
 
   for (x, y) in from_middle {
     if not is_painted(tab, frame, x, y, solar_panel) { continue }
-    near = grid(BoundingBox { x: x - 13.0, y: y + 9.0, width: 27.0, height: 12.0 }, 1.0, 1.0)
+    near = grid(BoundingBox { x: x - 13.0, y: y + 5.0, width: 27.0, height: 20.0 }, 1.0, 1.0)
     feet = near.filter(((east, south)) => {
       [-10.0, 9.0].all(side => is_painted(tab, frame, east + side, south - 14.0, solar_panel))
         and [-4.0, 3.0].all(side => is_painted(tab, frame, east + side, south - 3.0, white))

@@ -1,9 +1,14 @@
 // Which part of the map is in the frame.
 import extra/gestures { Motion }
 import ../rules/spot { Mile, Spot, map_miles }
+import ./room { Area, least_shift }
 
 const map_width = F64(map_miles)
 const largest_scale = 40.0
+
+// To make something fit, the map zooms out by this much at a time, and no further than this.
+const zoom_step = 0.98
+const least_fitted_scale = 2.0
 
 // The map can be pulled this many pixels into the frame, to get its corners clear of the controls.
 const slack = 110.0
@@ -38,8 +43,9 @@ pub fn Point.toward(self, other: Point, share: F64) -> Point {
   Point { x: @x + (other.x - @x) * share, y: @y + (other.y - @y) * share }
 }
 
-// A panel that floats over the frame, with its edges in pixels.
-pub data Panel { left: F64, top: F64, right: F64, bottom: F64 }
+fn Point.grown(self, pixels: F64) -> Area {
+  Area { left: @x - pixels, top: @y - pixels, right: @x + pixels, bottom: @y + pixels }
+}
 
 // Something that's drawn for a spot, with its middle this many pixels to the east and south of it.
 // A click that's within `reach` pixels of that middle means the spot.
@@ -135,14 +141,69 @@ pub fn Camera.resize(edit self, width: F64, height: F64) {
 pub fn Camera.keep_in_view(edit self, place: Point) {
   if @shows_whole_map { return }
   (across, down) = (@width / @scale / 4.0, @height / @scale / 4.0)
-  @look_at(Point {
+  before = @focus
+  wanted = Point {
     x: @focus.x.clamp(place.x - across, place.x + across),
     y: @focus.y.clamp(place.y - down, place.y + down),
-  })
+  }
+
+  // The map's edge may stop it short, but doesn't take back a move that got her clear of a panel.
+  @look_at(wanted)
+  @focus = Point {
+    x: @focus.x.clamp(min(before.x, wanted.x), max(before.x, wanted.x)),
+    y: @focus.y.clamp(min(before.y, wanted.y), max(before.y, wanted.y)),
+  }
+}
+
+// Moves just enough to have all of her figure in the frame and clear of the panels, even if that
+// pulls the map's edge further in. It returns false if there's no room for her.
+pub fn Camera.keep_clear(edit self, figure: Point, panels: [Area]) -> ignorable Bool {
+  // Near its edge, she's taller than the margin of the whole map, which shrinks to stay whole.
+  if @shows_whole_map {
+    @show_whole_map()
+    corners = [Point { x: 0.0, y: 0.0 }, Point { x: map_width, y: map_width }]
+    @zoom_out_to_fit([], camera => {
+      corners.map(corner => camera.to_frame(corner).grown(0.0)) + [camera.area_of_figure(figure)]
+    })
+  }
+
+  @move_to_fit(panels, [@area_of_figure(figure)])
+}
+
+// What `marks.draw_explorer` covers, with a few pixels to spare.
+fn Camera.area_of_figure(self, figure: Point) -> Area {
+  @to_frame(figure).moved(0.0, -12.0).grown(19.0)
+}
+
+// Returns false, and stays where it is, if no move gets all these things clear of the panels.
+fn Camera.move_to_fit(edit self, panels: [Area], things: [Area]) -> ignorable Bool {
+  frame = Area { left: 0.0, top: 0.0, right: @width, bottom: @height }
+  shift = least_shift(things, frame, panels) else return false
+
+  // Rounding leaves a tiny shift after each move, which would redraw the map for ever.
+  if shift.length() > 0.01 {
+    @focus = @focus.moved(-shift.dx / @scale, -shift.dy / @scale)
+  }
+
+  true
+}
+
+// Returns false if they don't fit even at the least scale, which it's then left at.
+fn Camera.zoom_out_to_fit(
+  edit self,
+  panels: [Area],
+  things_in: fn(Camera) -> List<Area>,
+) -> ignorable Bool {
+  while not @move_to_fit(panels, things_in(self)) {
+    if @scale <= least_fitted_scale { return false }
+    @scale = max(@scale * zoom_step, least_fitted_scale)
+  }
+
+  true
 }
 
 // Zooms out and moves just enough to show all of a route, clear of the panels at the top.
-pub fn Camera.bring_into_view(edit self, route: [Spot], panels: [Panel]) {
+pub fn Camera.bring_into_view(edit self, route: [Spot], panels: [Area]) {
   var first = middle_of(route.first() else return), last = first
   for place in route.map(middle_of) {
     first = Point { x: min(first.x, place.x), y: min(first.y, place.y) }
@@ -168,20 +229,18 @@ fn scale_to_fit(miles: F64, pixels: F64) -> F64 { max(pixels, 1.0) / max(miles, 
 
 // The sun goes round the edge of the frame, on the side that its light comes from. Where a panel
 // would hide it, it keeps its bearing and comes nearer the middle.
-pub fn Camera.pixel_of_sun(self, bearing: F64, panels: [Panel]) -> Point {
+pub fn Camera.pixel_of_sun(self, bearing: F64, panels: [Area]) -> Point {
   (east, south) = (bearing.sin(), -bearing.cos())
   middle = Point { x: @width / 2.0, y: @height / 2.0 }
   var reach = 1.0 / max(east.abs() / middle.x, south.abs() / middle.y) - sun_margin
   loop {
     at = middle.moved(east * reach, south * reach)
-    if reach <= 0.0 or not panels.any(panel => panel.would_hide_sun(at)) { return at }
+    if reach <= 0.0 or not panels.any(panel => panel.overlaps(at.grown(sun_clearance))) {
+      return at
+    }
+
     reach -= 1.0
   }
-}
-
-fn Panel.would_hide_sun(self, at: Point) -> Bool {
-  @left - sun_clearance < at.x < @right + sun_clearance
-    and @top - sun_clearance < at.y < @bottom + sun_clearance
 }
 
 // The middle of a name of this size. It's under its spot, but on the whole map, one

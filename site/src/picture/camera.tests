@@ -127,7 +127,7 @@ test "any route can be brought into view, clear of the panels and no closer than
   height: Tall,
 ) {
   var camera = Camera { ..centered, width: F64(width), height: F64(height) }
-  camera.bring_into_view(route, [Panel { left: 12.0, top: 12.0, right: 228.0, bottom: 128.0 }])
+  camera.bring_into_view(route, [Area { left: 12.0, top: 12.0, right: 228.0, bottom: 128.0 }])
   expect camera.scale <= centered.scale
   for pixel in route.map(spot => camera.pixel_of(spot)) {
     expect 20.0 < pixel.x < camera.width - 20.0 and 150.0 < pixel.y < camera.height - 50.0
@@ -138,4 +138,100 @@ test "a route that's in view already leaves the camera alone" {
   var camera = centered
   camera.bring_into_view([Spot { x: 40, y: 44 }, Spot { x: 60, y: 50 }], [])
   expect camera == centered
+}
+
+type Across = Int where 333 <= it <= 2000
+type Down = Int where 256 <= it <= 1400
+
+// They're as large as they get: the suit, the tools on a touch screen, and the chart's key.
+fn panels_of(camera: Camera) -> List<Area> {
+  (width, height) = (camera.width, camera.height)
+  [
+    Area { left: 12.0, top: 12.0, right: min(276.0, width - 132.0), bottom: 97.0 },
+    Area { left: width - 121.0, top: 12.0, right: width - 12.0, bottom: 129.0 },
+    Area {
+      left: max(12.0, width - 430.0),
+      top: height - 64.0,
+      right: width - 12.0,
+      bottom: height - 12.0,
+    },
+  ]
+}
+
+// Whether all that's within these pixels of a spot is in the frame and off the panels.
+fn is_in_sight(
+  camera: Camera,
+  spot: Spot,
+  aside: F64,
+  above: F64,
+  below: F64,
+  panels: [Area],
+) -> Bool {
+  at = camera.pixel_of(spot)
+  (left, top, right, bottom) = (at.x - aside, at.y - above, at.x + aside, at.y + below)
+  min(left, top) >= 0.0
+    and right <= camera.width
+    and bottom <= camera.height
+    and panels.all(
+      it => right <= it.left or left >= it.right or bottom <= it.top or top >= it.bottom
+    )
+}
+
+fn shows_her(camera: Camera, spot: Spot, panels: [Area]) -> Bool {
+  is_in_sight(camera, spot, 15.0, 28.0, 4.0, panels)
+}
+
+test "wherever she is, and wherever the map was, she can be shown without a zoom, and then it rests" (
+  her: Spot,
+  from: Spot,
+  scale: Scale,
+  width: Across,
+  height: Down,
+) {
+  var camera = Camera {
+    focus: middle_of(from),
+    scale: F64(scale),
+    width: F64(width),
+    height: F64(height),
+  }
+
+  expect camera.keep_clear(middle_of(her), panels_of(camera))
+  expect shows_her(camera, her, panels_of(camera)) and camera.scale == F64(scale)
+
+  before = copy camera
+  camera.keep_clear(middle_of(her), panels_of(camera))
+  expect camera == before
+}
+
+test "the whole map stays whole with all of her on it, even at its edge" (
+  her: Spot,
+  width: Across,
+  height: Down,
+) {
+  var camera = Camera { ..centered, width: F64(width), height: F64(height) }
+  camera.show_whole_map()
+  before = copy camera
+  camera.keep_clear(middle_of(her), [])
+  expect shows_her(camera, her, [])
+    and camera.shows_whole_map
+    and camera.scale > 0.88 * before.scale
+
+  (first, last) =
+    (camera.to_frame(Point { x: 0.0, y: 0.0 }), camera.to_frame(Point { x: 96.0, y: 96.0 }))
+  expect min(first.x, first.y) > -0.1
+    and last.x < camera.width + 0.1
+    and last.y < camera.height + 0.1
+  if 10 < min(her.x, her.y) and max(her.x, her.y) < 90 { expect camera == before }
+}
+
+test "as she walks along an edge and round a corner, the map never jumps" {
+  var camera = Camera { focus: Point { x: 0.5, y: 20.5 }, width: 360.0, height: 384.0 }
+  camera.look_at(camera.focus)
+  for tenths in -200..200 {
+    figure = Point { x: 0.5 + F64(max(tenths, 0)) / 10.0, y: 0.5 + F64(max(-tenths, 0)) / 10.0 }
+    before = camera.focus
+    camera.keep_in_view(figure)
+    camera.keep_clear(figure, panels_of(camera))
+    expect camera.focus.distance_to(before) < 0.2
+  }
 }

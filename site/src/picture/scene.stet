@@ -7,9 +7,10 @@ import ../rules/moon { Moon }
 import ../rules/spot { Spot }
 import ../rules/sun { bearing }
 import ./brush { Pen }
-import ./camera { Camera, Panel, Point, lander_picture }
+import ./camera { Camera, Point, lander_picture }
 import ./layers { Layers }
 import ./marks
+import ./room { Area }
 
 // Below this many pixels to a mile, names would crowd each other.
 const least_scale_for_names = 6.0
@@ -21,7 +22,7 @@ const figure_reach = 13.0
 // How a frame looks at the expedition. `figure` is where the explorer is drawn, in miles.
 pub data Scene {
   camera: Camera,
-  panels: List<Panel>,
+  panels: List<Area>,
   pixel_ratio: F64,
   hour: F64,
   figure: Point,

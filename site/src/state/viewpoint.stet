@@ -1,6 +1,7 @@
 // How the player is looking at the map. The game moves in whole steps, and these glide after it.
 import extra/gestures { Motion }
-import ../picture/camera { Camera, Mark, Panel, Point, lander_picture, middle_of }
+import ../picture/camera { Camera, Mark, Point, lander_picture, middle_of }
+import ../picture/room { Area }
 import ../rules/spot { Move, Spot }
 import ./game
 
@@ -15,6 +16,9 @@ pub var camera = Camera { focus: @figure }
 pub var shown_hour = F64(game.expedition.explorer.hour + game.hours_ahead)
 pub var shows_chart = false
 
+// Whether the map is there to show her, and not something else that the player has asked to see.
+var is_on_her = true
+
 // Once the ending has shown her chart, the panels stand beside it whenever it's up.
 var has_shown_ending = false
 
@@ -26,21 +30,59 @@ pub var pointer: Point? = none
 
 pub live pointed_spot = if @pointer is some(pixel) { spot_meant_by(pixel) } else { none }
 
-pub fn follow(motion: Motion) { @camera.follow(motion) }
 pub fn resize(width: F64, height: F64) { @camera.resize(width, height) }
 pub fn point_at(pixel: Point?) { @pointer = pixel }
-pub fn keep_in_view(spot: Spot) { @camera.keep_in_view(middle_of(spot)) }
-pub fn look_at(spot: Spot) { @camera.look_at(middle_of(spot)) }
+
+pub fn follow(motion: Motion) {
+  @is_on_her = false
+  @camera.follow(motion)
+}
+
+pub fn keep_in_view(spot: Spot) {
+  @is_on_her = false
+  @camera.keep_in_view(middle_of(spot))
+}
+
+pub fn look_at(spot: Spot) {
+  @is_on_her = false
+  @camera.look_at(middle_of(spot))
+}
+
+pub fn find_her() {
+  @is_on_her = true
+  @camera.look_at(middle_of(game.expedition.explorer.spot))
+}
+
+fn keep_up_with_her() {
+  @is_on_her = true
+  @camera.keep_in_view(@figure)
+}
+
+// A walk may open with a long wait.
+task watch_her_set_out {
+  run while game.is_walking
+
+  keep_up_with_her()
+}
+
+// Panels come and go, so this is done before each frame. A pile of toasts may leave her no room.
+pub fn keep_her_clear(panels: [Area], toasts: [Area]) {
+  if @is_on_her and not @camera.keep_clear(@figure, panels + toasts) {
+    @camera.keep_clear(@figure, panels)
+  }
+}
 
 // She's put in her place at once, since the camera would follow her if she were still gliding.
-pub fn show_route(panels: [Panel]) {
+pub fn show_route(panels: [Area]) {
   @figure = middle_of(game.expedition.explorer.spot)
+  @is_on_her = false
   @camera.bring_into_view(game.route, panels)
 }
 
 // The whole chart shows her already, and stays whole.
 pub fn show_her() {
   @figure = middle_of(game.expedition.explorer.spot)
+  @is_on_her = true
   if not @camera.shows_whole_map { @camera.look_at(@figure) }
 }
 
@@ -59,12 +101,14 @@ pub fn pan(way: Move) {
 pub fn show_whole_chart() {
   @shows_chart = true
   @has_shown_ending = true
+  @is_on_her = true
   @camera.show_whole_map()
 }
 
 pub fn start_over() {
   @shows_chart = false
   @has_shown_ending = false
+  @is_on_her = true
   @shown_hour = F64(game.expedition.explorer.hour)
   @figure = middle_of(game.expedition.explorer.spot)
   before = replace(edit @camera, Camera { focus: @figure })
@@ -89,7 +133,7 @@ pub fn glide(seconds: F64) {
   place = middle_of(explorer.spot)
   if @figure == place { return }
   @figure = place.toward(@figure, share_left(@figure.distance_to(place), seconds))
-  @camera.keep_in_view(@figure)
+  keep_up_with_her()
 }
 
 // How much of a gap is left after a frame. A wide one closes quickly, and a narrow one at the pace

@@ -3,7 +3,7 @@ import test_tabs { BrowserTab, becomes_true, css, wait }
 import ../engine
 import ../player {
   begin, begin_on_phone, expect_her_in_sight, expect_panels_apart, her_figure, settle,
-  small_screens, text_of,
+  small_screens, text_of, walk,
 }
 import ../rules/expedition { Entry, SavedPlan }
 import ../rules/explorer { Explorer }
@@ -130,4 +130,15 @@ test "a walk that opens with a wait shows her, and the player can still pan away
   for _ in 0..2 { tab.press("shift+down") }
   settle()
   expect (her_figure(tab).y - (before.y - 140.0)).abs() < 2.0 and tab.is_visible("Stop")
+}
+
+test "the news of her last steps doesn't hide her" {
+  set_time_limit(120s)
+  tab = begin_on_phone(width: 360, height: 553)
+  tab.tap("Hint for Stillwater")
+  walk(tab)
+  wait(500ms)
+  expect tab.count(css(".toast")) == 2
+  her = her_figure(tab)
+  expect tab.bounding_boxes(css(".toast, .glass")).count(box => box.overlaps(her)) == 0
 }

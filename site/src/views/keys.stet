@@ -90,7 +90,7 @@ pub fn press(event: KeyEvent) {
     :play => game.play_or_pause()
     :chart => viewpoint.toggle_chart()
     :pan(way) => viewpoint.pan(way)
-    :find_her => viewpoint.look_at(game.expedition.explorer.spot)
+    :find_her => viewpoint.find_her()
     :zoom_in => viewpoint.zoom_in()
     :zoom_out => viewpoint.zoom_out()
   }

@@ -27,7 +27,8 @@ fn show(spot: Spot) {
 
 fn ask_for_hint(find: Find) {
   has_route = game.ask_for_route(find)
-  show(game.expedition.explorer.spot)
+  viewpoint.find_her()
+  Window.scroll_into_view("map")
   if has_route { viewpoint.show_route(map.panels()) }
 }
 

@@ -1,5 +1,6 @@
 import test_tabs { BoundingBox, TestColor, css, wait }
-import ../picture/camera { Camera, Panel, middle_of }
+import ../picture/camera { Camera, middle_of }
+import ../picture/room { Area }
 import ../rules/plan { moves_in }
 import ../rules/spot { Spot }
 import ../player { begin, begin_on_phone, click_map, color, saved_legs, settle, text_of, walk }
@@ -80,7 +81,7 @@ test "all of a long hint is brought into view and clear of the panels, even if s
   route = Spot { x: 48, y: 45 }.trail(moves_in(saved_legs(tab)))
   var expected = Camera { focus: middle_of(route[0]), width: frame.width, height: frame.height }
   expected.bring_into_view(route, panels.map(box => {
-    Panel { left: box.x, top: box.y, right: box.x + box.width, bottom: box.y + box.height }
+    Area { left: box.x, top: box.y, right: box.x + box.width, bottom: box.y + box.height }
   }))
 
   expect route.has(Spot { x: 84, y: 85 }) and expected.scale < 9.0

@@ -2,9 +2,10 @@
 import browser
 import page
 import extra/gestures
-import ../picture/camera { Panel, Point }
+import ../picture/camera { Point }
 import ../picture/grip { Grip }
 import ../picture/layers { Layers }
+import ../picture/room { Area }
 import ../picture/scene { Scene }
 import ../rules/expedition { Expedition }
 import ../state/game
@@ -40,12 +41,14 @@ fn current_scene() -> Scene {
 }
 
 // They're measured, since their sizes depend on the window, the font and the kind of pointer.
-pub fn panels() -> List<Panel> {
+pub fn panels() -> List<Area> { areas_of([".suit", ".tools", ".footnote"]) }
+
+fn areas_of(selectors: [Str]) -> List<Area> {
   frame = page.rect("#map") else return []
-  [".suit", ".tools", ".footnote"].filter_map(selector => {
+  selectors.filter_map(selector => {
     box = try page.rect(selector)
     (left, top) = (box.x - frame.x, box.y - frame.y)
-    Panel { left, top, right: left + box.width, bottom: top + box.height }
+    Area { left, top, right: left + box.width, bottom: top + box.height }
   })
 }
 
@@ -61,6 +64,8 @@ fn animate(seconds: F64) {
   } else {
     viewpoint.glide(seconds)
   }
+
+  viewpoint.keep_her_clear(panels(), areas_of([".toasts:has(.toast)"]))
 }
 
 fn keep_drawn(canvas: HTMLCanvasElement) {
