@@ -1,9 +1,12 @@
-import test_tabs { BoundingBox, TestColor, css, wait }
-import ../picture/camera { Camera, middle_of }
+import test_tabs { BoundingBox, BrowserTab, TestColor, css, wait }
+import ../picture/camera { Camera, Point, middle_of }
 import ../picture/room { Area }
 import ../rules/plan { moves_in }
 import ../rules/spot { Spot }
-import ../player { begin, begin_on_phone, click_map, color, saved_legs, settle, text_of, walk }
+import ../player {
+  begin, begin_on_phone, click_map, color, expect_in_sight, her_figure, saved_legs, settle, text_of,
+  walk,
+}
 
 with test_tabs
 
@@ -80,10 +83,7 @@ test "all of a long hint is brought into view and clear of the panels, even if s
   (frame, panels) = (tab.bounding_box(css("#map")), tab.bounding_boxes(css(".glass")))
   route = Spot { x: 48, y: 45 }.trail(moves_in(saved_legs(tab)))
   var expected = Camera { focus: middle_of(route[0]), width: frame.width, height: frame.height }
-  expected.bring_into_view(route, panels.map(box => {
-    Area { left: box.x, top: box.y, right: box.x + box.width, bottom: box.y + box.height }
-  }))
-
+  expected.bring_into_view(route, panels.map(area_of))
   expect route.has(Spot { x: 84, y: 85 }) and expected.scale < 9.0
   for pixel in route.map(spot => expected.pixel_of(spot)) {
     bead = BoundingBox { x: pixel.x - 4.0, y: pixel.y - 4.0, width: 8.0, height: 8.0 }
@@ -91,4 +91,41 @@ test "all of a long hint is brought into view and clear of the panels, even if s
       != TestColor { r: 236, g: 227, b: 204, a: 255 }
     expect panels[..2].count(panel => panel.overlaps(bead)) == 0
   }
+}
+
+// This works out where the camera should be, and then looks there for her and the route's gold end.
+fn expect_icebox_hint_in_sight(tab: BrowserTab) {
+  tab.click("Hint for The Icebox")
+  settle()
+
+  (frame, panels) = (tab.bounding_box(css("#map")), tab.bounding_boxes(css(".glass")))
+  route = Spot { x: 47, y: 45 }.trail(moves_in(saved_legs(tab)))
+  var expected = Camera { focus: middle_of(route[0]), width: frame.width, height: frame.height }
+  expected.bring_into_view(route, panels.map(area_of))
+  expect 45.0 * expected.scale >= 110.0
+
+  pixels = route.map(spot => expected.pixel_of(spot))
+  (her, end) = (her_figure(tab), pixels[pixels.size - 1])
+  expect pixels[0].distance_to(Point { x: her.x + 14.5, y: her.y + 27.5 }) < 2.5
+  expect tab.color_at(css("#map"), end.x, end.y) == TestColor { r: 0xff, g: 0xc8, b: 0x57, a: 255 }
+
+  expect_in_sight(tab, her)
+  for pixel in pixels {
+    expect_in_sight(tab, BoundingBox {
+      x: pixel.x - 5.0,
+      y: pixel.y - 5.0,
+      width: 10.0,
+      height: 10.0,
+    })
+  }
+}
+
+fn area_of(box: BoundingBox) -> Area {
+  Area { left: box.x, top: box.y, right: box.x + box.width, bottom: box.y + box.height }
+}
+
+test "on a short screen, a hint that spans 45 miles is all in sight, and at least 110 pixels tall" {
+  set_time_limit(5m)
+  (width, height) = each((375, 553), (844, 390), (932, 430), (667, 375))
+  expect_icebox_hint_in_sight(begin_on_phone(width: width, height: height))
 }
