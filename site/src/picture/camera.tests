@@ -1,3 +1,5 @@
+import ../rules/spot { Move }
+
 const centered = Camera {
   focus: Point { x: 48.0, y: 48.0 },
   scale: 10.0,
@@ -233,5 +235,53 @@ test "as she walks along an edge and round a corner, the map never jumps" {
     camera.keep_in_view(figure)
     camera.keep_clear(figure, panels_of(camera))
     expect camera.focus.distance_to(before) < 0.2
+  }
+}
+
+type Length = Int where 1 <= it <= 60
+type Legs = List<(Move, Length)> where it.size <= 4
+
+// Whether any placing on a coarse grid has the route, and her at its start, well clear.
+fn has_room(camera: Camera, route: [Spot], panels: [Area]) -> Bool {
+  (start, spare) = (middle_of(route[0]), 10.5 + camera.scale / 2.0)
+  for i in 0..30 * 30 {
+    (across, down) = (F64(i % 30) / 29.0 - 0.5, F64(i / 30) / 29.0 - 0.5)
+    focus = start.moved(across * camera.width / camera.scale, down * camera.height / camera.scale)
+    placed = Camera { ..camera, focus }
+    if is_in_sight(placed, route[0], 20.0, 32.0, 8.0, panels)
+        and route.all(spot => is_in_sight(placed, spot, spare, spare, spare, panels)) {
+      return true
+    }
+  }
+
+  false
+}
+
+test "a route is shown as large as there's room for, or else its start is, at 2 pixels a mile" (
+  start: Spot,
+  legs: Legs,
+  scale: Scale,
+  width: Across,
+  height: Down,
+  is_small: Bool,
+) {
+  route = start.trail(legs.flat_map(((move, length)) => List.filled(length, move)))
+  var camera = Camera { ..centered, scale: F64(scale), width: 360.0, height: 256.0 }
+  if not is_small {
+    camera = Camera { ..camera, width: F64(width), height: F64(height) }
+  }
+
+  panels = panels_of(camera)
+  camera.bring_into_view(route, panels)
+  expect 2.0 <= camera.scale <= F64(scale) and shows_her(camera, start, panels)
+
+  if camera.scale < F64(scale) {
+    closer = Camera { ..camera, scale: min(camera.scale * 1.03, F64(scale)) }
+    expect not has_room(closer, route, panels)
+  }
+
+  if route.find_where(spot => not is_in_sight(camera, spot, 6.0, 6.0, 6.0, panels))
+      is some(hidden) {
+    expect camera.scale == 2.0 and not has_room(camera, route[..hidden + 1], panels)
   }
 }
