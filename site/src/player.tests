@@ -187,9 +187,14 @@ pub fn her_figure(tab: BrowserTab) -> BoundingBox {
     })
 
     if feet.is_empty() { continue }
+
+    // A bead may be over some of her legs too, so how high she is comes from a solar panel.
+    middle = feet.sum(it => it.0) / F64(feet.size)
+    column = BoundingBox { x: middle - 10.0, y: feet[0].1 - 26.0, width: 1.0, height: 24.0 }
+    panel = grid(column, 1.0, 1.0).filter(it => is_painted(tab, frame, it.0, it.1, solar_panel))
     return BoundingBox {
-      x: frame.x + feet.sum(it => it.0) / F64(feet.size) - 14.5,
-      y: frame.y + feet.sum(it => it.1) / F64(feet.size) - 27.5,
+      x: frame.x + middle - 14.5,
+      y: frame.y + panel.sum(it => it.1) / F64(panel.size) - 13.0,
       width: 29.0,
       height: 31.0,
     }

@@ -16,11 +16,8 @@ const slack = 110.0
 // When the whole map is shown, this many pixels are left round it, for the marks near its edges.
 const margin = 8.0
 
-// A route that's brought into view has this many pixels round it, which is room for her figure.
-const route_margin = 28.0
-
-// The note that the map is a preview comes with a plan, and takes this many pixels at the foot.
-const footnote_height = 44.0
+// A route that's brought into view has this many pixels round it, which is room for its beads.
+const route_margin = 10.0
 
 // The middle of the sun is this many pixels from the edge of the frame, and at least this many from
 // a panel.
@@ -170,6 +167,29 @@ pub fn Camera.keep_clear(edit self, figure: Point, panels: [Area]) -> ignorable 
   @move_to_fit(panels, [@area_of_figure(figure)])
 }
 
+// Zooms out and moves just enough to show her and her route, clear of the panels. If it's too long
+// for the least scale, this shows as much of the start of it as there's room for.
+pub fn Camera.bring_into_view(edit self, route: [Spot], panels: [Area]) {
+  figure = middle_of(route.first() else return)
+  @shows_whole_map = false
+  @scale = max(@scale, least_fitted_scale)
+  for steps in reverse 0..route.size {
+    spots = Set.of(route[..steps + 1])
+    fits = @zoom_out_to_fit(panels, camera => {
+      var areas: List<Area> = [camera.area_of_figure(figure)]
+      for spot in spots { areas.push(camera.area_of_step(spot)) }
+      areas
+    })
+
+    if fits { return }
+  }
+}
+
+// A step's square mile holds its share of the line.
+fn Camera.area_of_step(self, spot: Spot) -> Area {
+  @pixel_of(spot).grown(@scale / 2.0 + route_margin)
+}
+
 // What `marks.draw_explorer` covers, with a few pixels to spare.
 fn Camera.area_of_figure(self, figure: Point) -> Area {
   @to_frame(figure).moved(0.0, -12.0).grown(19.0)
@@ -201,31 +221,6 @@ fn Camera.zoom_out_to_fit(
 
   true
 }
-
-// Zooms out and moves just enough to show all of a route, clear of the panels at the top.
-pub fn Camera.bring_into_view(edit self, route: [Spot], panels: [Area]) {
-  var first = middle_of(route.first() else return), last = first
-  for place in route.map(middle_of) {
-    first = Point { x: min(first.x, place.x), y: min(first.y, place.y) }
-    last = Point { x: max(last.x, place.x), y: max(last.y, place.y) }
-  }
-
-  // These are the pixels that there's room for, from the middle of the frame.
-  covered = panels.filter(panel => panel.top < @height / 2.0).map(panel => panel.bottom).max()
-  aside = @width / 2.0 - route_margin
-  above = @height / 2.0 - route_margin - (covered else 0.0)
-  below = @height / 2.0 - route_margin / 2.0 - footnote_height
-
-  @scale = min(@scale, scale_to_fit(last.x - first.x, 2.0 * aside))
-  @scale = min(@scale, scale_to_fit(last.y - first.y, above + below))
-  @shows_whole_map = false
-  @focus = Point {
-    x: min(max(@focus.x, last.x - aside / @scale), first.x + aside / @scale),
-    y: min(max(@focus.y, last.y - below / @scale), first.y + above / @scale),
-  }
-}
-
-fn scale_to_fit(miles: F64, pixels: F64) -> F64 { max(pixels, 1.0) / max(miles, 1.0) }
 
 // The sun goes round the edge of the frame, on the side that its light comes from. Where a panel
 // would hide it, it keeps its bearing and comes nearer the middle.

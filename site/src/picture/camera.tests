@@ -121,19 +121,20 @@ test "a find that's out of reach doesn't take a click on the lander's foot" {
   expect camera.spot_meant_by(foot, marks) == lander
 }
 
-type Tall = Int where 300 <= it <= 3000
+// There's room for the whole map at 2 pixels a mile.
+type Wide = Int where 230 <= it <= 3000
+type Tall = Int where 360 <= it <= 3000
 
 test "any route can be brought into view, clear of the panels and no closer than before" (
   route: List<Spot>,
-  width: Roomy,
+  width: Wide,
   height: Tall,
 ) {
   var camera = Camera { ..centered, width: F64(width), height: F64(height) }
-  camera.bring_into_view(route, [Area { left: 12.0, top: 12.0, right: 228.0, bottom: 128.0 }])
+  panels = [Area { left: 12.0, top: 12.0, right: 228.0, bottom: 128.0 }]
+  camera.bring_into_view(route, panels)
   expect camera.scale <= centered.scale
-  for pixel in route.map(spot => camera.pixel_of(spot)) {
-    expect 20.0 < pixel.x < camera.width - 20.0 and 150.0 < pixel.y < camera.height - 50.0
-  }
+  for spot in route { expect is_in_sight(camera, spot, 10.0, 10.0, 10.0, panels) }
 }
 
 test "a route that's in view already leaves the camera alone" {

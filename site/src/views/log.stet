@@ -25,11 +25,17 @@ fn show(spot: Spot) {
   Window.scroll_into_view("map")
 }
 
-fn ask_for_hint(find: Find) {
+action ask_for_hint(find: Find) {
+  restart if running
+
   has_route = game.ask_for_route(find)
   viewpoint.find_her()
   Window.scroll_into_view("map")
-  if has_route { viewpoint.show_route(map.panels()) }
+  if not has_route { return }
+
+  // The plan brings up the note at the foot of the map, which can only be measured once it's drawn.
+  await next_draw()
+  viewpoint.show_route(map.panels())
 }
 
 pub view Logbook() {

@@ -4,8 +4,8 @@ import ../picture/room { Area }
 import ../rules/plan { moves_in }
 import ../rules/spot { Spot }
 import ../player {
-  begin, begin_on_phone, click_map, color, expect_in_sight, her_figure, saved_legs, settle, text_of,
-  walk,
+  begin, begin_on_phone, click_map, color, expect_in_sight, her_figure, saved_legs, settle,
+  small_screens, text_of, walk,
 }
 
 with test_tabs
@@ -84,12 +84,12 @@ test "all of a long hint is brought into view and clear of the panels, even if s
   route = Spot { x: 48, y: 45 }.trail(moves_in(saved_legs(tab)))
   var expected = Camera { focus: middle_of(route[0]), width: frame.width, height: frame.height }
   expected.bring_into_view(route, panels.map(area_of))
-  expect route.has(Spot { x: 84, y: 85 }) and expected.scale < 9.0
+  expect route.has(Spot { x: 84, y: 85 }) and expected.scale < 11.0
   for pixel in route.map(spot => expected.pixel_of(spot)) {
     bead = BoundingBox { x: pixel.x - 4.0, y: pixel.y - 4.0, width: 8.0, height: 8.0 }
     expect tab.color_at(css("#map"), pixel.x, pixel.y)
       != TestColor { r: 236, g: 227, b: 204, a: 255 }
-    expect panels[..2].count(panel => panel.overlaps(bead)) == 0
+    expect panels.count(panel => panel.overlaps(bead)) == 0
   }
 }
 
@@ -127,5 +127,11 @@ fn area_of(box: BoundingBox) -> Area {
 test "on a short screen, a hint that spans 45 miles is all in sight, and at least 110 pixels tall" {
   set_time_limit(5m)
   (width, height) = each((375, 553), (844, 390), (932, 430), (667, 375))
+  expect_icebox_hint_in_sight(begin_on_phone(width: width, height: height))
+}
+
+test "so it is on the other small screens" {
+  set_time_limit(5m)
+  (width, height) = small_screens[each(0..small_screens.size)]
   expect_icebox_hint_in_sight(begin_on_phone(width: width, height: height))
 }
