@@ -173,3 +173,20 @@ test "choosing a wait stops her walk" {
   wait(2s)
   expect text_of(tab, ".clock") == "Day 1, hour 3" and leg_sizes(tab) == [1, 5, 8]
 }
+
+test "a click on the wait next to the chosen one chooses it" {
+  set_time_limit(120s)
+  tab = begin()
+  tab.click("Hint for Stillwater")
+  for (hours, expected) in [
+    (47, "Her suit would be empty after 62 hours."),
+    (48, "After 64 hours she'll be in sunlight, with 4 charge."),
+    (49, "Her suit would be empty after 64 hours."),
+  ] {
+    choose(tab, hours)
+    expect summary(tab) == expected
+  }
+
+  tab.click("Undo")
+  expect text_of(tab, ".leaving") == "She leaves in 48 hours."
+}
