@@ -190,3 +190,31 @@ test "a click on the wait next to the chosen one chooses it" {
   tab.click("Undo")
   expect text_of(tab, ".leaving") == "She leaves in 48 hours."
 }
+
+// They go by a few cells each way, at both ends of the strip and in its middle.
+const waits_in_turn = [1, 2, 1, 0, 2, 5, 3, 30, 31, 33, 32, 30, 29, 29, 59, 58, 56, 57, 59]
+
+test "at any size, a click or a tap anywhere in a cell chooses its wait, whichever was chosen" {
+  set_time_limit(5m)
+  is_finger = each(false, true)
+  tab = if is_finger { begin_on_phone() } else { begin() }
+  tab.press("right")
+  for (width, height) in [(360, 553), (667, 375), (900, 700), (1280, 800), (2560, 1440)] {
+    tab.resize(width, height)
+    half = tab.bounding_box(css(".waits")).width / 120.0
+    for i, hours in waits_in_turn {
+      (middle, y) = cell(tab, hours)
+      x = middle + (half - 1.0) * F64(i % 3 - 1)
+      if is_finger {
+        tab.finger_down(strip, x, y)
+        tab.finger_up()
+      } else {
+        tab.point_at(strip, x, y)
+        tab.pointer_down()
+        tab.pointer_up()
+      }
+
+      expect is_marked(tab, hours, "present")
+    }
+  }
+}
