@@ -1,10 +1,12 @@
+import json
 import test_tabs { BoundingBox, BrowserTab, TestColor, css, wait }
 import ../picture/camera { Camera, Point, middle_of }
 import ../picture/room { Area }
 import ../rules/plan { moves_in }
-import ../rules/spot { Spot }
+import ../rules/expedition { Entry }
+import ../rules/spot { Move, Spot }
 import ../player {
-  begin, begin_on_phone, click_map, color, expect_in_sight, her_figure, saved_legs, settle,
+  begin, begin_on_phone, click_map, color, expect_in_sight, her_figure, resume, saved_legs, settle,
   small_screens, text_of, walk,
 }
 
@@ -134,4 +136,57 @@ test "so it is on the other small screens" {
   set_time_limit(5m)
   (width, height) = small_screens[each(0..small_screens.size)]
   expect_icebox_hint_in_sight(begin_on_phone(width: width, height: height))
+}
+
+// These are on moon 58.
+const lander = Spot { x: 50, y: 50 }
+const windowsill = Spot { x: 44, y: 18 }
+const brass_point = Spot { x: 11, y: 48 }
+
+fn steps(moves: [Move]) -> List<Entry> { moves.map(move => Entry.step(move)) }
+
+fn waits(hours: Int) -> List<Entry> { List.filled(hours, Entry.step(:wait)) }
+
+fn by_the_south() -> List<Move> {
+  List.filled(2, Move.south) + Spot { x: 44, y: 20 }.line_to(brass_point)
+}
+
+// She gets to The Windowsill in 32 hours, and a straight walk on from there takes 33.
+test "a crossing that's never open doesn't replace one that is, but is replaced by it" {
+  set_time_limit(120s)
+  (there, straight) = (steps(lander.line_to(windowsill)), steps(windowsill.line_to(brass_point)))
+  (back, around) = (steps(brass_point.line_to(windowsill)), steps(by_the_south()))
+  (open, closed) =
+    ("35 h Leave from hour 14 to 21.", "33 h It never leaves her enough charge to stay.")
+  (journal, arrival, entry) = each(
+    (
+      there + waits(42) + around + waits(21) + back + waits(57) + straight,
+      "Day 5, hour 13 | Charge 6 / 24",
+      open,
+    ),
+    (there + waits(8) + straight, "Day 2, hour 13 | Charge 6 / 24", closed),
+    (
+      there + waits(8) + straight + waits(11) + [:rescue_to_refuge] + there + waits(42) + around,
+      "Day 5, hour 49 | Charge 2 / 24",
+      open,
+    ),
+  )
+
+  // Her last step is taken in the page.
+  tab = resume(`{"moon":58,"journal":` + json.encode(journal[..journal.size - 1]) + "}")
+  tab.press("z")
+  walk(tab)
+  for _ in 0..2 {
+    tab.click("Crossings")
+    expect text_of(tab, ".clock, .charge") == arrival
+    expect tab.texts(css(".entries li")).has("The Windowsill → Brass Point {entry}")
+    tab.reload()
+  }
+
+  for button in ["Chart", "Refuges", "Show The Windowsill"] { tab.click(button) }
+  settle()
+  passed = windowsill.trail(by_the_south())[10]
+  is_drawn = color(tab, passed.x - 44, passed.y - 18)
+    == TestColor { r: 0xc2, g: 0x38, b: 0x1f, a: 255 }
+  expect is_drawn == (entry == open)
 }
