@@ -56,4 +56,10 @@ pub fn Crossing.windows(self) -> List<(Int, Int)> {
   windows
 }
 
+pub fn Crossing.is_ever_open(self) -> Bool {
+  claim result == any is_open in @is_open_at { is_open }
+
+  @is_open_at.has(true)
+}
+
 pub fn Crossing.is_open(self, hour: Int) -> Bool { @is_open_at[hour.floor_mod(hours_per_day)] }

@@ -3,7 +3,7 @@ import json { Json }
 import ./curios { Curio }
 import ./explorer { Explorer, full_charge, walked }
 import ./finds { Find }
-import ./logbook { Logbook }
+import ./logbook { Logbook, keeps_open_crossings }
 import ./moon { Moon, MoonNumber }
 import ./places { Refuge }
 import ./plan { Change, Leg, Plan, joined }
@@ -49,6 +49,8 @@ pub type Expedition {
   claim every pub method except [advance, rescue] {
     @explorer == old @explorer and @carried == old @carried and @log == old @log
   }
+
+  claim every method { keeps_open_crossings(old @log.crossings, @log.crossings) }
 
   // A rescue never raises a flag or logs a crossing.
   claim every method except [advance] {

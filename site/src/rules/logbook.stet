@@ -15,6 +15,16 @@ pub type Logbook {
 }
   // So the rover only takes her where she has already raised a flag.
   claim @refuges.has(@last_refuge)
+  claim every method { keeps_open_crossings(old @crossings, @crossings) }
+
+// Once there's an open crossing from one refuge to another, there always is one.
+pub spec fn keeps_open_crossings(was: [Crossing], now: [Crossing]) -> Bool {
+  every known in was {
+    not known.is_ever_open() or any kept in now {
+      kept.from == known.from and kept.to == known.to and kept.is_ever_open()
+    }
+  }
+}
 
 // Where the moves that have been recorded leave her.
 pub spec fn Logbook.position(self) -> Spot { end_of(@last_refuge.spot, @moves_since) }

@@ -1,4 +1,4 @@
-import ./helpers { at, small_moon }
+import ./helpers { almanac_where, at, small_moon }
 
 fn log_of(moves: [Move]) -> Logbook {
   moon = small_moon()
@@ -36,4 +36,37 @@ test "the log keeps the quickest crossing each way, and each refuge once" {
   moves = slowly + up + down + up + slowly
   expect crossings_of(moves) == ["The Lander to Knoll in 3", "Knoll to The Lander in 3"]
   expect log_of(moves).refuges.map(refuge => refuge.name) == ["The Lander", "Knoll"]
+}
+
+type Few = Int where 0 <= it <= 2
+
+// Walks that take as long can be told apart by where they wait.
+data Walk { is_back: Bool, is_open: Bool, waits_first: Few, waits_last: Few }
+
+const sunny = almanac_where((_, _) => true)
+const dark = almanac_where((_, _) => false)
+
+fn crossing_of(moon: Moon, walk: Walk) -> Crossing {
+  (from, to) = if walk.is_back { (1, 0) } else { (0, 1) }
+  moves = List.filled(walk.waits_first, Move.wait)
+    + moon.refuges[from].spot.line_to(moon.refuges[to].spot)
+    + List.filled(walk.waits_last, Move.wait)
+  Crossing(if walk.is_open { sunny } else { dark }, moon.refuges[from], moon.refuges[to], moves)
+}
+
+test "each way, the log has the earliest of the quickest that are open, or else of them all" (
+  walks: List<Walk>,
+) {
+  moon = small_moon()
+  var log = Logbook(moon)
+  for walk in walks { log.keep(crossing_of(moon, walk)) }
+  for is_back in [false, true] {
+    that_way = walks.filter(walk => walk.is_back == is_back)
+    open = that_way.filter(walk => walk.is_open)
+    ranked = (if open.is_empty() { that_way } else { open }).sorted_by(
+      it => it.waits_first + it.waits_last
+    )
+    expect log.crossings.filter(crossing => (crossing.to == moon.refuges[0]) == is_back)
+      == ranked[..min(ranked.size, 1)].map(walk => crossing_of(moon, walk))
+  }
 }

@@ -46,7 +46,7 @@ pub fn good_waits(marks: [Bool]) -> Text {
 
 pub fn opening_hours(crossing: Crossing) -> Text {
   if crossing.is_open_at.all(is_open => is_open) { return "Leave at any hour." }
-  if not crossing.is_open_at.has(true) { return "It never leaves her enough charge to stay." }
+  if not crossing.is_ever_open() { return "It never leaves her enough charge to stay." }
   windows = crossing.windows().map(((first, last)) => {
     if first == last { "at hour {first}" } else { "from hour {first} to {last}" }
   })
