@@ -20,7 +20,7 @@ It's a web page that draws on a 2D canvas, written in Stet. Stet's pages are exp
 - **Change your mind.** Undo takes back the latest change to the plan: a leg, a wait, a choice of wait, a drag, Linger, Hurry, Clear, Escape or a hint. One that leaves the moves as they were isn't a change. A step or a reload forgets the plans that were cleared or replaced, and Undo then takes legs off what's left. A rescue or a landing leaves no plan, and nothing to undo.
 - **Mind the suit.** It holds 24. A step, or a wait, takes an hour. It gives 1 if it ends in sunlight, and takes 2 in shadow or 3 in lasting shadow. She has to arrive with some charge left: a step that empties the suit picks up no find, and reaches no refuge. The page warns before such a walk. Once her suit is empty, there's no strip, and nothing can be added or reshaped until the rover has come.
 - **Call the rover.** It takes her to her last refuge, which is the one that she most recently stood on with some charge left. Passing over one counts, and so does waking at one, and the lander is a refuge like the others. She wakes at hour 0 of the day after next, with a full suit and no plan, and the finds in her bag go back where they lay. The ride logs no crossing, and her next one begins where she wakes. The warning before the walk names that refuge, which may be one that she reaches on the way. If the plan changes while the warning is up, she stays put until you press Walk again. Afterward the page says where she is, and the map shows her.
-- **Read her log.** It lists her finds, refuges and lasting shadows, and her quickest crossing each way between two refuges, with the hours when it's open, which are those when a full suit would get across with enough charge to stay. Chart draws it as a map. Hint plans a whole trip, with a new leg wherever its move changes, and zooms out only as far as it takes to show it clear of the panels, and never to under 2 pixels a mile. If it doesn't fit even then, which can happen on a small phone, the map shows her and as much of the start of it as there's room for. It's counted at the end, unless the plan was already that very route. Undo never lowers the count.
+- **Read her log.** It lists her finds, refuges and lasting shadows, and her best crossing each way between two refuges, with the hours when it's open, which are those when a full suit would get across with enough charge to stay. One that's open at some hour beats one that never is. Otherwise the quicker wins, and on a tie the earlier stays, in older saves too. Chart draws it as a map. Hint plans a whole trip, with a new leg wherever its move changes, and zooms out only as far as it takes to show it clear of the panels, and never to under 2 pixels a mile. If it doesn't fit even then, which can happen on a small phone, the map shows her and as much of the start of it as there's room for. It's counted at the end, unless the plan was already that very route. Undo never lowers the count.
 - **See her chart.** Once every find is safe, the ending shows all of it, with the panels beside it and nothing on top. It stays whole until you pan or zoom, and a rescue leaves it whole. It shrinks a little if she'd stick out past its edge. It also shrinks to make room for the strip while the plan has a step, except where that would make it under about 300 pixels on an upright phone. There the controls below it may need a scroll. Chart goes back to the map, and she can roam on in either.
 
 Drag anywhere but the route to pan, or anywhere at all while she walks. Scroll or pinch to zoom. The map shows all of her, clear of the panels, as the page opens, after Find her, as she wakes and all through a walk, until you look elsewhere. It also keeps her out from under the news, if there's room. The page is laid out for screens from 360 by 553 upright, and from 667 by 375 sideways, where the plan stands beside the map and the log is below them. A name is drawn over any beads or figure that would hide it, and the sun comes in from the edge to get round a panel. "How to play" lists the keys. There are 9,999 moons, each made from its number. There's no ground beyond the map, since a moon must never change. So nothing there casts a shadow, and the edges are sunnier than real ground would be.
@@ -86,7 +86,8 @@ The proofs are about the game's rules. For all of them, it's only tested that th
 
 **A crossing goes where it says, when it says.**
 - Proved: its moves lead from the first refuge that it names to the second. It's marked open at just the hours when a full suit could repeat them, get there, and then wait a day without running out.
-- Only tested: that each crossing is logged, with the very moves that she made, and that the log keeps the quickest.
+- Proved: once an expedition's log has an open crossing from one refuge to another, it always has one.
+- Only tested: that each crossing is logged, with the very moves that she made, and that the log keeps the best, which is compared with a plain ranking.
 
 **A moon never changes, so a save goes on from where she was, and friends get the same moon.**
 - Proved: each step and rescue is added to her journal, the list from which a save is replayed. A replay takes all of that list or refuses it, and never takes just a part.

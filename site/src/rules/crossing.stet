@@ -56,6 +56,12 @@ pub fn Crossing.windows(self) -> List<(Int, Int)> {
   windows
 }
 
+// One that's open at some hour beats one that never is, and otherwise the quicker wins.
+pub fn Crossing.beats(self, other: Crossing) -> Bool {
+  if @is_ever_open() != other.is_ever_open() { return @is_ever_open() }
+  @moves.size < other.moves.size
+}
+
 pub fn Crossing.is_ever_open(self) -> Bool {
   claim result == any is_open in @is_open_at { is_open }
 

@@ -67,11 +67,11 @@ pub fn Logbook.set_out_from(edit self, refuge: Refuge) {
   @moves_since = []
 }
 
-// The log keeps the quickest crossing each way between two refuges.
+// The log keeps the best crossing each way between two refuges, and of two as good, the earlier.
 fn Logbook.keep(edit self, take crossing: Crossing) {
   match @crossings.find_where(known => known.from == crossing.from and known.to == crossing.to) {
     none => @crossings.push(crossing)
-    some(i) => if crossing.moves.size < @crossings[i].moves.size { @crossings[i] = crossing }
+    some(i) => if crossing.beats(@crossings[i]) { @crossings[i] = crossing }
   }
 }
 

@@ -166,7 +166,7 @@ test "a crossing that's never open doesn't replace one that is, but is replaced 
     ),
     (there + waits(8) + straight, "Day 2, hour 13 | Charge 6 / 24", closed),
     (
-      there + waits(8) + straight + waits(11) + [:rescue_to_refuge] + there + waits(42) + around,
+      there + waits(8) + straight + waits(11) + [:rescue_to_refuge] + back + waits(41) + around,
       "Day 5, hour 49 | Charge 2 / 24",
       open,
     ),
