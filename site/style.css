@@ -171,8 +171,7 @@ h1, h2 { margin: 0; font: italic 1.75rem/1.25 var(--font-heading); color: var(--
    The toasts are at the foot of the map, or over the timeline beside the ending's chart. */
 @media (40rem <= width < 70rem) and (height < 36rem) {
   .game {
-    --dock-width: min(50vw, 26rem);
-    grid-template: "stage dock" minmax(100svh, auto) "side side" auto / minmax(0, 1fr) var(--dock-width);
+    grid-template: "stage dock" minmax(100svh, auto) "side side" auto / minmax(0, 1fr) min(50%, 26rem);
     height: auto;
   }
 
@@ -186,7 +185,7 @@ h1, h2 { margin: 0; font: italic 1.75rem/1.25 var(--font-heading); color: var(--
 
   .side-panel { border-top: 1px solid var(--line); border-left: 0 }
   .toasts { --toasts-inset: auto auto 0.5rem 0.5rem; width: 19.5rem }
-  #notices { inset: 0.5rem 0.5rem auto auto; width: calc(var(--dock-width) - 5.25rem) }
+  #notices { inset: 0.5rem 0.5rem auto auto; width: 14.5rem }
 
   .framed .stage { grid-template: "suit tools" auto "map map" minmax(0, 1fr) "key key" auto / minmax(0, 1fr) auto }
   .framed .footnote { justify-content: center }

@@ -364,7 +364,7 @@ test "a saved plan is left out if it's damaged, or starts on another moon or at 
 
 test "planning works while the storage is full, and a plan is saved with its steps once there's room" {
   set_time_limit(120s)
-  (width, height) = each((360, 700), (1280, 800))
+  (width, height) = each((360, 700), (667, 375), (1280, 800))
   tab = begin()
   tab.resize(width, height)
   tab.set_storage_full(true)
