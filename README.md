@@ -37,7 +37,7 @@ The browser keeps one expedition, and one plan.
 
 ## The rules, and how they're kept
 
-The proofs are about the game's rules. For all of them, it's only tested that the page passes each click or key on to the right rule, and that it draws and words the answer rightly. REVIEWS.md lists the cases that are known to go wrong.
+The proofs are about the game's rules. For all of them, it's only tested that the page passes each click or key on to the right rule, and that it draws and words the answer rightly. The known limits are below.
 
 **A spot is lit only when the sun clears its own horizon.**
 - Proved: at each hour, a spot is lit exactly when all the ground toward the sun is lower, as seen from there, than the sun is. Those are just the hours when the sun is above its skyline. The horizon is measured along the sun's nearest ray, which passes within a sixteenth of a mile of the spot's middle, and it ends at the edge of the map. Every day has the same light, and a spot is in lasting shadow exactly when it's lit at no hour.
@@ -99,7 +99,22 @@ The proofs are about the game's rules. For all of them, it's only tested that th
 - Proved: a hint leaves her journal alone, and adds one to that tab's count. The compiler checks that it never calls the function that saves the journal.
 - Only tested: that nothing else writes the journal, and that each hint is saved, read back and counted once. That's tried early, midway and late in a walk, in a window that's behind in several ways.
 
+**When the page moves the map to show her, no panel hides her.**
+- Only tested: she's looked for on the canvas, on small screens and in each corner of the map. The move that clears her, and the zoom for a hint, are compared with a plain search on generated frames and routes.
+
 The rest of the log, the chart and the controls are only tested. That includes the ending, where the whole chart is tried in windows from 360 by 640 to 2560 by 1440.
+
+## Known limits
+
+REVIEWS.md has the steps for these, along with faults that have since been mended.
+- Pressing G while the strip is held, and then letting go, stops her and starts her opening wait again.
+- A double click on a dialog's button can reach the map and add a leg, which Undo takes off.
+- After the browser resets its graphics, the ground is black until the hour shown changes, and her chart until a reload.
+- After a reload, the ending gives the present day and tally, and not those that she finished with.
+- On a phone, a swipe that begins on the strip chooses a wait and doesn't scroll. One along the charge bars doesn't move the sun, and may be taken as the browser's Back.
+- On an upright phone, news covers her charge and the map's tools for a few seconds.
+- Some keys do nothing on other keyboard layouts. With forced colors, the timeline's sun and the suit's cells can't be seen.
+- A save that can't be resumed isn't reported if another tab wrote it while this one was open, and isn't kept if the storage is full.
 
 ## The code
 
