@@ -4,7 +4,9 @@
 // straight walk there at hour 0 has 2 steps in sunlight, 4 in shadow and 2 in lasting shadow. The
 // way back has 1 in lasting shadow, 1 in shadow, 2 in sunlight, 3 in shadow and 1 in sunlight.
 import json
-import test_tabs { BoundingBox, BrowserTab, TestColor, becomes_true, css, open_blank_tab, open_tab, wait }
+import test_tabs {
+  BoundingBox, BrowserTab, TestColor, becomes_true, css, open_blank_tab, open_tab, wait,
+}
 import ./rules/expedition { SavedPlan }
 import ./rules/plan { Leg }
 
