@@ -96,7 +96,7 @@ The proofs are about the game's rules. For all of them, it's only tested that th
 - Not guaranteed: that two tabs can save steps at once, since a browser has no lock on its storage. Planning only saves steps if there are some that couldn't be saved before.
 
 **A hint never takes back a step, or stops a walk in another window.**
-- Proved: a hint leaves her journal alone, and adds one to that tab's count. The compiler checks that it never calls the function that saves the journal.
+- Proved: once a tab has caught up, a hint leaves her journal alone, and one that changes the plan adds one to that tab's count. The compiler checks that it never calls the function that saves the journal.
 - Only tested: that nothing else writes the journal, and that each hint is saved, read back and counted once. That's tried early, midway and late in a walk, in a window that's behind in several ways.
 
 **When the page moves the map to show her, no panel hides her.**
@@ -114,7 +114,7 @@ REVIEWS.md has the steps for these, along with faults that have since been mende
 - On a phone, a swipe that begins on the strip chooses a wait and doesn't scroll. One along the charge bars doesn't move the sun, and may be taken as the browser's Back.
 - On an upright phone, news covers her charge and the map's tools for a few seconds.
 - Some keys do nothing on other keyboard layouts. With forced colors, the timeline's sun and the suit's cells can't be seen.
-- A save that can't be resumed isn't reported if another tab wrote it while this one was open, and isn't kept if the storage is full.
+- A save that this version can't read isn't reported if another tab wrote it while this one was open. No copy of a lost save is kept if the storage is full.
 
 ## The code
 
