@@ -1,7 +1,24 @@
 import test_tabs { BoundingBox, css }
-import ./player { begin, begin_on_phone, click_map, expect_panels_apart, is_inside, walk }
+import ./player {
+  begin, begin_on_phone, click_map, click_wait, expect_panels_apart, is_inside, summary, text_of,
+  walk,
+}
 
 with test_tabs
+
+test "a first find comes home just as README.md says" {
+  set_time_limit(120s)
+  tab = begin()
+  click_map(tab, 8, -2)
+  click_map(tab, 0, 0)
+  expect summary(tab) == "After 16 hours she'll be in sunlight, with 2 charge."
+  click_wait(tab, 6)
+  expect text_of(tab, ".leaving") == "She leaves in 6 hours."
+  expect summary(tab) == "After 22 hours she'll be in sunlight, with 13 charge."
+  walk(tab)
+  expect text_of(tab, ".clock, .charge") == "Day 1, hour 22 | Charge 13 / 24"
+  expect text_of(tab, ".lead strong") == "1 of 8 safe."
+}
 
 test "on a phone, the map and the Walk button fit on the screen together" {
   set_time_limit(120s)

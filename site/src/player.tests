@@ -114,6 +114,24 @@ pub fn pixel_color(tab: BrowserTab, east: F64, south: F64) -> TestColor {
   tab.color_at(css("#map"), x + east, y + south)
 }
 
+// Where a wait's cell is, in pixels from the corner of the slider that lies over it.
+pub fn wait_cell(tab: BrowserTab, hours: Int) -> (F64, F64) {
+  box = tab.bounding_box(css(".waits span:nth-child({hours + 1})"))
+  slider = tab.bounding_box("Opening wait")
+  (box.x + box.width / 2.0 - slider.x, slider.height / 2.0)
+}
+
+pub fn point_at_wait(tab: BrowserTab, hours: Int) {
+  (x, y) = wait_cell(tab, hours)
+  tab.point_at("Opening wait", x, y)
+}
+
+pub fn click_wait(tab: BrowserTab, hours: Int) {
+  point_at_wait(tab, hours)
+  tab.pointer_down()
+  tab.pointer_up()
+}
+
 pub fn plan_round_trip(tab: BrowserTab) {
   click_map(tab, 8, -2)
   click_map(tab, 0, 0)

@@ -1,30 +1,13 @@
 import test_tabs { BrowserTab, css, wait }
 import ../player {
-  begin, begin_on_phone, click_map, good_waits, hints_saved, leg_sizes, no_plan, outcome,
-  plan_round_trip, round_trip, suit, summary, text_of, undo_all, walk, way_there,
+  begin, begin_on_phone, click_map, click_wait, good_waits, hints_saved, leg_sizes, no_plan,
+  outcome, plan_round_trip, point_at_wait, round_trip, suit, summary, text_of, undo_all, wait_cell,
+  walk, way_there,
 }
 
 with test_tabs
 
 const strip = "Opening wait"
-
-// Where a wait's cell is, in pixels from the corner of the slider that lies over it.
-fn cell(tab: BrowserTab, hours: Int) -> (F64, F64) {
-  (box, slider) =
-    (tab.bounding_box(css(".waits span:nth-child({hours + 1})")), tab.bounding_box(strip))
-  (box.x + box.width / 2.0 - slider.x, slider.height / 2.0)
-}
-
-fn point_at_wait(tab: BrowserTab, hours: Int) {
-  (x, y) = cell(tab, hours)
-  tab.point_at(strip, x, y)
-}
-
-fn choose(tab: BrowserTab, hours: Int) {
-  point_at_wait(tab, hours)
-  tab.pointer_down()
-  tab.pointer_up()
-}
 
 fn is_marked(tab: BrowserTab, hours: Int, mark: Str) -> Bool {
   tab.count(css(".waits .{mark}:nth-child({hours + 1})")) == 1
@@ -40,7 +23,7 @@ test "any wait can be chosen, each is one change, and the good ones stay the sam
     (2, "Her suit would be empty after 17 hours."),
     (2, "Her suit would be empty after 17 hours."),
   ] {
-    choose(tab, hours)
+    click_wait(tab, hours)
     expect outcome(tab) == expected and good_waits(tab) == "Good waits: 0, 4 to 51, and 57 to 59."
     expect is_marked(tab, hours, "present") and tab.count(css(".waits .present")) == 1
     expect tab.value("Hours ahead") == "{16 + hours}"
@@ -69,7 +52,7 @@ test "a route that's drawn past an empty suit can be walked after the right wait
   click_map(tab, 24, 11)
   expect summary(tab) == "Her suit would be empty after 15 hours."
   expect good_waits(tab) == "Good waits: 35 to 48."
-  choose(tab, 37)
+  click_wait(tab, 37)
   expect outcome(tab) == "71 hours, 24 charge"
   walk(tab)
   tab.click("Refuges")
@@ -82,7 +65,7 @@ test "a wait that leaves her no way to safety isn't good, and there may be none 
   tab = begin()
   click_map(tab, 26, 6)
   expect good_waits(tab) == "Good waits: 0 to 2."
-  choose(tab, 3)
+  click_wait(tab, 3)
   expect summary(tab).starts_with("After 29 hours")
     and summary(tab).ends_with("She can't get to safety from there.")
 
@@ -131,9 +114,9 @@ test "a finger can tap the strip or slide along it, and the arrows beside it go 
   tab = begin_on_phone()
   plan_round_trip(tab)
   for (from, to) in [(40, 40), (20, 5)] {
-    (x, y) = cell(tab, from)
+    (x, y) = wait_cell(tab, from)
     tab.finger_down(strip, x, y)
-    if to != from { tab.finger_move(strip, cell(tab, to).0, y) }
+    if to != from { tab.finger_move(strip, wait_cell(tab, to).0, y) }
     tab.finger_up()
     expect leg_sizes(tab) == [to, 8, 8]
   }
@@ -159,7 +142,7 @@ test "a wait that's longer than the strip isn't marked, and the strip's last can
   tab.click("Wait 1 h")
   plan_round_trip(tab)
   expect text_of(tab, ".leaving") == "She leaves in 61 hours." and tab.count(css(".present")) == 0
-  if each(true, false) { choose(tab, 59) } else { tab.press("[") }
+  if each(true, false) { click_wait(tab, 59) } else { tab.press("[") }
   expect leg_sizes(tab) == [59, 8, 8]
 }
 
@@ -183,7 +166,7 @@ test "a click on the wait next to the chosen one chooses it" {
     (48, "After 64 hours she'll be in sunlight, with 4 charge."),
     (49, "Her suit would be empty after 64 hours."),
   ] {
-    choose(tab, hours)
+    click_wait(tab, hours)
     expect summary(tab) == expected
   }
 
@@ -203,7 +186,7 @@ test "at any size, a click or a tap anywhere in a cell chooses its wait, whichev
     tab.resize(width, height)
     half = tab.bounding_box(css(".waits")).width / 120.0
     for i, hours in waits_in_turn {
-      (middle, y) = cell(tab, hours)
+      (middle, y) = wait_cell(tab, hours)
       x = middle + (half - 1.0) * F64(i % 3 - 1)
       if is_finger {
         tab.finger_down(strip, x, y)

@@ -1,5 +1,7 @@
 import test_tabs { BrowserTab, wait }
-import ../player { begin, click_map, color, leg_sizes, outcome, settle, summary, text_of }
+import ../player {
+  begin, click_map, click_pixel, color, leg_sizes, outcome, settle, summary, text_of,
+}
 
 with test_tabs
 
@@ -80,6 +82,15 @@ test "Shift and an arrow pan the map by five miles at the first zoom, and plan n
   }
 
   expect tab.is_disabled("Walk")
+}
+
+test "F brings her back to the middle of the map" {
+  set_time_limit(120s)
+  tab = begin()
+  tab.click("Show The Icebox")
+  tab.press("f")
+  click_pixel(tab, 112.0, -28.0)
+  expect summary(tab) == "After 8 hours she'll be in lasting shadow, with 10 charge."
 }
 
 test "the step at the hour shown can be dragged by keys, as one change, or put back by Escape" {

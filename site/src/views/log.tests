@@ -53,6 +53,24 @@ test "a walk to another refuge logs it, and the crossing with its opening hours"
   expect text_of(tab, ".refuge") == "The Lander Lit 60 hours in 60 | Ember Crest Lit 60 hours in 60"
 }
 
+test "the news tells of a new flag or a new crossing, and not of a walk that's in her log already" {
+  set_time_limit(120s)
+  tab = begin()
+  first_visit = "She raises a flag on Ember Crest. The crossing from The Lander is in her log. ×"
+  for (hours, key, clock, news) in [
+    (3, "c", "Day 1, hour 20", first_visit),
+    (13, "q", "Day 1, hour 50", "The crossing from Ember Crest is in her log. ×"),
+    (13, "c", "Day 2, hour 20", ""),
+  ] {
+    for _ in 0..hours { tab.press("w") }
+    for _ in 0..17 { tab.press(key) }
+    walk(tab)
+    expect text_of(tab, ".clock") == clock and text_of(tab, ".toast") == news
+    if key == "q" { expect text_of(tab, ".charge") == "Charge 9 / 24" }
+    wait(6s)
+  }
+}
+
 test "only the shadows that she has sighted are listed" {
   set_time_limit(120s)
   tab = begin()

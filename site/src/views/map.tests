@@ -21,6 +21,15 @@ test "dragging the map moves the ground with the pointer, and plans nothing" {
   expect tab.is_disabled("Walk")
 }
 
+test "the wheel zooms in as far as 40 pixels a mile" {
+  set_time_limit(120s)
+  tab = begin()
+  point_to(tab, 0, 0)
+  for _ in 0..20 { tab.scroll_by(css("#map"), 0.0, -200.0) }
+  click_pixel(tab, 160.0, 0.0)
+  expect summary(tab) == "After 4 hours she'll be in shadow, with 20 charge."
+}
+
 test "each bead of a plan has the color of the light that she'll meet there" {
   set_time_limit(120s)
   tab = begin()

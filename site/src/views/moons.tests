@@ -3,7 +3,7 @@ import ../picture/camera { Camera, Point }
 import ../rules/spot { Mile, Spot }
 import ../player {
   begin, begin_on_phone, click_map, color, finished_moon_1, one_step_from_the_end, resume, settle,
-  suit, text_of, walk,
+  suit, summary, text_of, walk,
 }
 
 with test_tabs
@@ -248,6 +248,19 @@ test "from the ending's chart she can roam on, go back to the map, and return to
   expect tab.color_at(css("#map"), frame.width / 2.0, 2.0).a == 255
 }
 
+test "the ending stops her once, and she can then walk the rest of her plan" {
+  set_time_limit(120s)
+  tab = resume(one_step_from_the_end())
+  for key in ["q", "w", "w", "w"] { tab.press(key) }
+  walk(tab)
+  wait(2s)
+  expect tab.is_visible("Every find is safe") and text_of(tab, ".clock") == "Day 8, hour 27"
+  tab.click("Keep roaming")
+  expect summary(tab) == "After 3 hours she'll be in sunlight, with 18 charge."
+  walk(tab)
+  expect text_of(tab, ".clock") == "Day 8, hour 30" and not tab.is_visible("Every find is safe")
+}
+
 test "a rescue leaves the ending's chart whole" {
   set_time_limit(120s)
   tab = resume(finished_moon_1)
@@ -284,6 +297,17 @@ test "another moon starts afresh, but not if its number is wrong or the player b
   expect text_of(tab, ".moon-number") == "Moon 2" and tab.count(css(".find.hidden")) == 8
   expect suit(tab) == "Day 1, hour 0 | Charge 24 / 24 | In sunlight, +1 a step"
   expect tab.is_visible("Show Blind Well")
+}
+
+test "the moon that's offered after the last is the first" {
+  set_time_limit(120s)
+  tab = begin()
+  land_on(tab, 9999)
+  expect text_of(tab, ".moon-number") == "Moon 9999"
+  tab.click("Another moon")
+  expect tab.value("Moon number") == "1"
+  tab.click("Land")
+  expect text_of(tab, ".moon-number") == "Moon 1"
 }
 
 // Some ground around the lander, first on the map and then on the chart.

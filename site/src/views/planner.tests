@@ -112,6 +112,26 @@ test "clicks, keys and waits go on from the route's end, but she stops where her
   expect leg_sizes(tab) == [1, 6, 1, 1]
 }
 
+test "once her suit is empty, there's no strip, no key reshapes the plan, and there's no hint" {
+  set_time_limit(120s)
+  tab = begin()
+  for _ in 0..12 { tab.press("right") }
+  for key in ["w", "right"] { tab.press(key) }
+  expect tab.count(css(".waits")) == 1
+  for button in ["Walk", "Walk anyway"] { tab.click(button) }
+  wait(5s)
+  expect summary(tab) == "Her suit is empty." and tab.count(css(".waits")) == 0
+
+  plan = tab.stored(:local, "plan")
+  for key in ["l", "h", "]", "d", "up"] {
+    tab.press(key)
+    expect tab.stored(:local, "plan") == plan and leg_sizes(tab) == [1, 1]
+  }
+
+  tab.click("Hint for The Hush")
+  expect tab.is_visible("The lander can find no safe route from here.") and hints_saved(tab) == 0
+}
+
 test "a walk that empties her suit has to be confirmed, and the rescue costs her the find" {
   set_time_limit(120s)
   tab = begin()

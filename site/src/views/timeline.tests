@@ -79,6 +79,15 @@ test "playing runs through a day without spending any of it, and can be paused" 
   expect suit(tab) == "Day 1, hour 0 | Charge 24 / 24 | In sunlight, +1 a step"
 }
 
+test "playing from the timeline's end starts again from now" {
+  set_time_limit(120s)
+  tab = begin()
+  tab.type("Hours ahead", "60")
+  tab.click("Play the coming light")
+  wait(1600ms)
+  expect tab.value("Hours ahead") == "10" and text_of(tab, ".clock") == "Day 1, hour 0"
+}
+
 test "playing the light stops her walk, and walking stops the light" {
   set_time_limit(120s)
   tab = begin()
