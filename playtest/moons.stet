@@ -90,7 +90,7 @@ fn fault_in_waking(moon: Moon) -> Text? {
 // The page warns by a table, and hints by a search. They're compared at each find, where it's
 // close.
 fn fault_in_safety(moon: Moon) -> Text? {
-  homes = moon.refuges.map(refuge => refuge.spot)
+  homes = moon.refuge_spots()
   safety = engine.make_safety(moon.almanac, homes)
   for i, find in moon.finds {
     explorer = Explorer { spot: find.spot, hour: moon.number + 7 * i, charge: 6 + 2 * i }
@@ -103,7 +103,7 @@ fn fault_in_safety(moon: Moon) -> Text? {
 }
 
 fn fault_in_play(moon: Moon) -> Text? {
-  homes = moon.refuges.map(refuge => refuge.spot)
+  homes = moon.refuge_spots()
   var expedition = Expedition(moon)
   for find in moon.finds {
     if expedition.progress(find) == :safe { continue }

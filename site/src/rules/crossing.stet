@@ -14,23 +14,16 @@ pub type Crossing {
   claim @from != @to and end_of(@from.spot, @moves) == @to.spot
 
 // It's open at an hour if a full suit that sets out then, and makes the same moves, gets across
-// with enough charge to stay.
+// with enough charge to stay. So the log never sends her to a refuge where she'd run out.
 pub fn Crossing.new(almanac: Almanac, from: Refuge, to: Refuge, moves: [Move]) -> Crossing {
   proved require from != to and end_of(from.spot, moves) == to.spot
   claim result.from == from and result.to == to and result.moves == moves
   claim every hour in 0..hours_per_day {
     arrival = walked(almanac, Explorer { spot: from.spot, hour }, moves)
     if result.is_open_at[hour] {
-      arrival.charge > 0 and arrival.spot == to.spot
+      arrival.charge > 0 and arrival.spot == to.spot and arrival.can_wait_a_day(almanac)
     } else {
       not arrival.can_wait_a_day(almanac)
-    }
-  }
-
-  // The log never sends her to a refuge where she'd run out.
-  claim every hour in 0..hours_per_day {
-    if result.is_open_at[hour] {
-      walked(almanac, Explorer { spot: from.spot, hour }, moves).can_wait_a_day(almanac)
     }
   }
 

@@ -1,13 +1,12 @@
 // All that changes during a game: where the explorer is, what she plans, and what she has found.
 import json { Json }
 import ./curios { Curio }
-import ./explorer { Explorer, full_charge, walked }
+import ./explorer { Explorer, full_charge }
 import ./finds { Find }
 import ./logbook { Logbook, keeps_open_crossings }
 import ./moon { Moon, MoonNumber }
 import ./places { Refuge }
 import ./plan { Change, Leg, Plan, joined }
-import ./search { Reach }
 import ./spot { Move, Spot }
 import ./sun { hours_per_day }
 

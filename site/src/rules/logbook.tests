@@ -30,7 +30,7 @@ test "a crossing begins when she last leaves a refuge" {
     == ["The Lander to Knoll in 4"]
 }
 
-test "the log keeps the quickest crossing each way, and each refuge once" {
+test "of two open crossings the same way, the log keeps the quicker, and it has each refuge once" {
   (down, up) = (List.filled(3, Move.south), List.filled(3, Move.north))
   slowly: List<Move> = [:south, :wait, :south, :south]
   moves = slowly + up + down + up + slowly

@@ -23,6 +23,8 @@ const fewest_refuges = 4
 
 pub fn Moon.lander(self) -> Spot { @refuges[0].spot }
 
+pub fn Moon.refuge_spots(self) -> List<Spot> { @refuges.map(refuge => refuge.spot) }
+
 pub fn Moon.refuge_at(self, spot: Spot) -> Refuge? {
   @refuges.first_where(refuge => refuge.spot == spot)
 }

@@ -16,7 +16,7 @@ pub fn hours_covered(planned: Int) -> Int {
   max(hours_per_day, (planned.ceil_div(half_day) + 1) * half_day)
 }
 
-pub fn hours_ahead(moon: Moon, expedition: Expedition) -> List<Hour> {
+pub fn coming_hours(moon: Moon, expedition: Expedition) -> List<Hour> {
   // It begins with the whole preview, and that's just the part that is marked as planned.
   claim result.size > expedition.plan.size()
   claim every ahead in 0..=expedition.plan.size() {

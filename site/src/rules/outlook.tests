@@ -11,7 +11,7 @@ test "the outlook begins with the preview, and its skyline hides the sun just wh
   expedition.change_plan(:replace(moon.finds[7].route))
   expedition.advance(moon)
 
-  hours = hours_ahead(moon, expedition)
+  hours = coming_hours(moon, expedition)
   expect hours.filter(hour => hour.is_planned).map(hour => hour.explorer)
     == expedition.preview(moon)
   expect hours.all(hour => (hour.skyline < 1.0) == (hour.light == :sunlight))

@@ -99,7 +99,7 @@ live next_move = if @expedition.explorer.is_stranded() {
   @expedition.plan.moves().get(@hours_ahead)
 }
 
-live safety = engine.make_safety(@moon.almanac, homes(@moon))
+live safety = engine.make_safety(@moon.almanac, @moon.refuge_spots())
 live furthest_ahead = hours_covered(@shown.plan.size())
 
 fn resumed(site: Moon, journal: [Entry]) -> Expedition {
@@ -355,10 +355,8 @@ fn route_for(site: Moon, so_far: Expedition, find: Find) -> List<Move>? {
   }
 
   target = if so_far.progress(find) == :hidden { find.spot } else { so_far.explorer.spot }
-  engine.find_route(site.almanac, so_far.explorer, target, homes(site))
+  engine.find_route(site.almanac, so_far.explorer, target, site.refuge_spots())
 }
-
-fn homes(site: Moon) -> List<Spot> { site.refuges.map(refuge => refuge.spot) }
 
 // Returns false if that's no change. It stops her, so that she never walks a plan that the player
 // hasn't seen.

@@ -1,9 +1,9 @@
-import test_tabs { BrowserTab, TestColor, css, wait }
+import test_tabs { BrowserTab, css, wait }
 import ../rules/spot { Move }
 import ../player {
   begin, begin_drag, begin_on_phone, click_map, color, drag, good_waits, hints_saved, leg_sizes,
-  no_plan, outcome, pixel, pixel_color, plan_round_trip, point_to, point_to_pixel, round_trip,
-  saved_legs, settle, summary, text_of, undo_all, walk, way_there,
+  no_plan, outcome, pixel, pixel_color, plan_round_trip, point_to, point_to_pixel, saved_legs,
+  settle, summary, text_of, undo_all, way_there,
 }
 
 with test_tabs

@@ -69,8 +69,8 @@ test "on any screen, with any note at its foot, the panels are apart and she's i
 fn approach(tab: BrowserTab, goal: Spot, steps: Int) {
   moon = engine.make_moon(1)
   start = Explorer { spot: moon.lander(), hour: 0 }
-  moves = engine.find_route(moon.almanac, start, goal, moon.refuges.map(refuge => refuge.spot))
-    else panic("it's in reach")
+  moves =
+    engine.find_route(moon.almanac, start, goal, moon.refuge_spots()) else panic("it's in reach")
   arrival = start.spot.trail(moves).find(goal) else panic("the route goes there")
   journal = moves[..arrival - steps].map(move => Entry.step(move))
   plan = SavedPlan {

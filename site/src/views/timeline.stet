@@ -9,7 +9,7 @@ import ./words
 const sky_height = 52.0
 const bottom = 104
 
-live hours = outlook.hours_ahead(game.moon, game.shown)
+live hours = outlook.coming_hours(game.moon, game.shown)
 
 // A tall skyline is squeezed, so that it never leaves the drawing.
 fn skyline_y(hour: Hour) -> F64 { sky_height / (1.0 + hour.skyline) }
