@@ -5,6 +5,7 @@ import widgets/toasts
 import ./rules/expedition { Expedition }
 import ./state/game
 import ./state/hints { Hints }
+import ./state/saving
 import ./state/viewpoint
 import ./views/departure { Departure }
 import ./views/guide { Guide }
@@ -25,20 +26,25 @@ claim never uses Expedition.advance except [game.walk, Expedition.replay]
 // Otherwise, only the rover, a landing or a save can move her.
 claim never uses Expedition.rescue except [game.call_rover, Expedition.replay]
 claim never uses Expedition.new except [game.resumed]
-claim never uses game.restore except [game.land_on, game.follow_other_tab]
+claim never uses game.restore except [game.land_on, saving.follow]
 claim never uses game.land_on except [MoonMenu]
 
 // Only the code for saving writes to the storage.
 claim never uses Storage.set except [
-  game.save,
-  game.save_hints_and_plan,
-  game.report_lost_save,
+  saving.save_steps,
+  saving.save_hints_and_plan,
+  saving.keep_refused_copy,
   Hints.erase_other_expeditions,
 ]
 
-// `save` writes her steps, and these callers of it look first at what other tabs have saved. A hint
-// isn't among them, so however it's timed, it can't save over another window's step.
-claim never uses game.save except [game.land_on, game.change_plan, game.call_rover, game.take_step]
+// These deeds look first at what other tabs have saved. A hint isn't among them, so however it's
+// timed, it can't save over another window's step.
+claim never uses saving.save_steps except [
+  game.land_on,
+  game.change_plan,
+  game.call_rover,
+  game.take_step,
+]
 
 view Page() {
   <main

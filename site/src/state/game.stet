@@ -1,7 +1,4 @@
 // The moon and the expedition on it, and all that the player can do to them.
-import json { Json }
-import page
-import storage
 import widgets/dialog
 import widgets/toasts
 import ../engine
@@ -16,42 +13,16 @@ import ../rules/reshaping {
 import ../rules/spot { Move, Spot }
 import ../rules/sun { hours_per_day }
 import ../rules/trips { gets_there_and_back }
-import ./hints { Hints }
 import ./news
+import ./saving
 
 pub const step_time = 150ms
 
-// Each landing gives the expedition a new `name`, which its hints are saved under. The first has
-// none.
-data Saved { moon: MoonNumber = 1, journal: List<Entry> = [], name: Text? = none }
-Saved is Json
+pub var moon = engine.make_moon(saving.last_stored.moon)
+pub var expedition = reloaded(@moon, saving.last_stored.journal, saving.plan_at_opening)
 
-// An older version of the page puts its hints in the journal. They don't move her, so a plan that
-// was made before one still stands.
-fn Saved.adds_only_hints_to(self, earlier: Saved) -> Bool {
-  @moon == earlier.moon
-    and @name == earlier.name
-    and @journal.starts_with(earlier.journal)
-    and @journal[earlier.journal.size..].all(entry => entry == :hint)
-}
-
-const save_key = "expedition"
-live saved = storage.slot(save_key, Saved {}, on.outside_change: hear_other_tab())
-
-// What the storage held when this tab last looked. While it's full, she gets ahead of that.
-var last_stored = @saved.value
-
-// The plan has a key of its own, so that planning doesn't disturb another tab or race its steps.
-// It's only read as the page opens.
-live saved_plan = storage.slot<SavedPlan?>("plan", none)
-
-pub var moon = engine.make_moon(@saved.value.moon)
-pub var expedition = reloaded(@moon, @saved.value.journal, @saved_plan.value)
-
-var given = Hints(@saved.value.name)
-live other_tabs_hints = storage.watch(hints.key_prefix, on.outside_change: @given.read_again())
-
-pub live hint_count = @given.count() + @expedition.journal.count(entry => entry == :hint)
+pub live hint_count =
+  saving.given_hints.count() + @expedition.journal.count(entry => entry == :hint)
 
 // Playing runs the preview forward, and only walking spends her time.
 type Activity = idle | playing | walking
@@ -71,7 +42,6 @@ pub live shown = if @draft is some(draft) { drafted(@expedition, draft) } else {
 var chosen_hour = @expedition.plan.size()
 pub live hours_ahead = min(@chosen_hour, @furthest_ahead)
 
-pub live is_first_visit = @saved.found is none and @saved_plan.value is none
 pub live preview = @shown.preview(@moon)
 pub live plan_end = @preview[@preview.size - 1]
 pub live route = @expedition.route()
@@ -112,98 +82,23 @@ fn reloaded(site: Moon, journal: [Entry], last_plan: SavedPlan?) -> Expedition {
   so_far
 }
 
-fn restore(game: Saved) {
-  if game.moon != @moon.number { @moon = engine.make_moon(game.moon) }
-  @expedition = resumed(@moon, game.journal)
-  if game.name != @given.expedition { @given = Hints(game.name) }
+pub fn restore(number: MoonNumber, journal: [Entry]) {
+  if number != @moon.number { @moon = engine.make_moon(number) }
+  @expedition = resumed(@moon, journal)
   @draft = none
   look_ahead(0)
 }
 
-// If the save has only been erased, there's nothing to follow, and her next step saves it again.
-fn hear_other_tab() { follow_other_tab(@saved.found else return) }
-
-fn follow_other_tab(take latest: Saved) {
-  before = replace(edit @last_stored, latest)
-  if latest.adds_only_hints_to(before) {
-    for _ in before.journal.size..latest.journal.size {
-      if not @expedition.explorer.is_stranded() { @expedition.count_hint() }
-    }
-  } else {
-    restore(latest)
-    report_lost_save()
+pub fn take_in_hints(count: Int) {
+  for _ in 0..count {
+    if not @expedition.explorer.is_stranded() { @expedition.count_hint() }
   }
-}
-
-task check_first_save { report_lost_save() }
-
-// Her next step will replace a save that couldn't be resumed, so this keeps a copy for a mended
-// page to read. The slot does that itself, as "expedition.unread", if it can't even read the text.
-fn report_lost_save() {
-  was_refused = @expedition.journal != @last_stored.journal
-  if was_refused {
-    _ = Storage.set(:local, "expedition.refused", json.encode(@last_stored))
-  }
-
-  if was_refused or @saved.is_unreadable {
-    // The lost one's hints don't count. Every tab has to arrive at this same name.
-    @given = Hints("after-{@last_stored.name else ""}")
-    notice = "Her saved expedition couldn't be resumed, so she has started afresh."
-    toasts.show(notice, kind: :warning, duration: 0s)
-  }
-}
-
-// A frozen tab isn't told of other tabs' saves. If this one has missed any, it goes on from the
-// latest, and this returns false unless all that it missed was hints.
-fn is_up_to_date() -> Bool {
-  @given.read_again()
-  before = copy @last_stored
-  latest = read_storage() else return true
-  follow_other_tab(latest)
-  if latest.adds_only_hints_to(before) { return true }
-  toasts.show("Her expedition has moved on in another tab, so this one has caught up.")
-  false
-}
-
-// A slot that couldn't save keeps its own value, and no longer reads what other tabs have saved.
-fn read_storage() -> Saved? {
-  if @saved.has_failed {
-    return json.try_decode<Saved>(try Storage.get(:local, save_key))
-  }
-
-  @saved.read_again()
-  @saved.found
-}
-
-// Whether a full or erased storage lacks some of her steps.
-fn is_save_behind() -> Bool {
-  has_begun = @moon.number != 1 or not @expedition.journal.is_empty()
-  @saved.has_failed or (@saved.found is none and has_begun)
-}
-
-// Planning leaves the journal's key alone, unless that's behind.
-fn save(is_only_plan: Bool = false) {
-  if is_save_behind() or not is_only_plan {
-    game = Saved { moon: @moon.number, journal: @expedition.journal, name: @given.expedition }
-    @saved.set(game)
-    if not @saved.has_failed { @last_stored = game }
-  }
-
-  save_hints_and_plan()
-}
-
-fn save_hints_and_plan() {
-  @given.save()
-
-  // Without the steps that lead to it, this plan would only displace one that can be resumed.
-  if not is_save_behind() { @saved_plan.set(@expedition.plan_to_save(@moon)) }
 }
 
 pub fn land_on(number: MoonNumber) {
-  if not is_up_to_date() { return }
-  restore(Saved { moon: number, name: page.uuid() })
-  save()
-  if not @saved.has_failed { @given.erase_other_expeditions() }
+  if saving.catch_up() == :moved_on { return }
+  restore(number, [])
+  saving.save_as_new_expedition()
 }
 
 // Her place, hour, charge, finds and log are as they were.
@@ -306,18 +201,20 @@ pub fn cancel_draft() { @draft = none }
 
 // Returns false if that's no change, or if this tab had to catch up instead.
 fn change_plan(change: Change) -> ignorable Bool {
-  is_changed = is_up_to_date() and apply(change)
-  if is_changed { save(is_only_plan: true) }
-  is_changed
+  if saving.catch_up() == :moved_on or not apply(change) { return false }
+
+  // Planning leaves her saved steps alone, unless some are missing.
+  if saving.is_behind() { saving.save_everything() } else { saving.save_hints_and_plan() }
+  true
 }
 
 // Returns whether the plan is now that route. A tab that has to catch up gives it from where she
 // has got to, unless that's on another moon.
 pub fn ask_for_route(find: Find) -> Bool {
-  if not is_up_to_date() and not @moon.finds.has(find) { return false }
+  if saving.catch_up() == :moved_on and not @moon.finds.has(find) { return false }
   hint = plan_route(find)
   match hint {
-    :counted => save_hints_and_plan()
+    :counted => saving.save_hints_and_plan()
     :already_planned => {}
     :no_route => toasts.show("The lander can find no safe route from here.", kind: :warning)
   }
@@ -331,12 +228,13 @@ type Hint = counted | already_planned | no_route
 fn plan_route(find: Find) -> Hint {
   claim leaves_her_alone(old @expedition, @expedition) and starts_no_walk(old @activity, @activity)
   claim (result == :counted) == (@expedition.plan.moves() != old @expedition.plan.moves())
-  claim @given.count() == (old @given).count() + if result == :counted { 1 } else { 0 }
+  claim saving.given_hints.count()
+    == (old saving.given_hints).count() + if result == :counted { 1 } else { 0 }
   claim @expedition.journal == old @expedition.journal
 
   moves = route_for(@moon, @expedition, find) else return :no_route
   if not apply(:replace(moves)) { return :already_planned }
-  @given.add()
+  saving.count_hint()
   :counted
 }
 
@@ -362,7 +260,8 @@ fn route_for(site: Moon, so_far: Expedition, find: Find) -> List<Move>? {
 // hasn't seen.
 fn apply(change: Change) -> Bool {
   claim leaves_her_alone(old @expedition, @expedition) and starts_no_walk(old @activity, @activity)
-  claim @expedition.journal == old @expedition.journal and @given == old @given
+  claim @expedition.journal == old @expedition.journal
+    and saving.given_hints == old saving.given_hints
   claim if change is :replace(moves) {
     @expedition.plan.moves() == moves and result == (moves != old @expedition.plan.moves())
   }
@@ -428,10 +327,10 @@ fn accepts_stranding() -> Bool {
 
 // Returns whether the rover came.
 pub fn call_rover() -> Bool {
-  if not @expedition.explorer.is_stranded() or not is_up_to_date() { return false }
+  if not @expedition.explorer.is_stranded() or saving.catch_up() == :moved_on { return false }
   @expedition.rescue()
   look_ahead(0)
-  save()
+  saving.save_everything()
   toasts.show(news.of_waking(@moon, @expedition.log.last_refuge))
   true
 }
@@ -452,10 +351,10 @@ task walk {
 }
 
 fn take_step() {
-  if not is_up_to_date() { return }
+  if saving.catch_up() == :moved_on { return }
   before = @expedition
   @expedition.advance(@moon)
-  save()
+  saving.save_everything()
   lines = news.between(before, @expedition)
   if not lines.is_empty() { toasts.show(lines.join(" "), kind: :success) }
 }

@@ -1,9 +1,11 @@
+import json
 import test_tabs { BrowserTab, becomes_true, css, open_blank_tab, open_tab, wait }
 import ../player {
   begin, click_map, color, drag, finished_moon_1, finished_moon_9999, hinted_trip, hints_saved,
   leg_sizes, no_plan, one_step_from_the_end, plan_round_trip, resume, round_trip, saved_legs,
   settle, suit, summary, text_of, undo_all, walk, way_there,
 }
+import ./saving { Saved }
 
 with test_tabs
 

@@ -3,11 +3,11 @@ import widgets/dialog { Dialog }
 import ../rules/almanac { Light }
 import ../rules/explorer { full_charge }
 import ../rules/sun { hours_per_day }
-import ../state/game
+import ../state/saving
 import ./keys { KeyList }
 import ./words
 
-pub var is_open = game.is_first_visit
+pub var is_open = saving.is_first_visit
 
 action close() {
   restart if running

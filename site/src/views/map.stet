@@ -9,6 +9,7 @@ import ../picture/room { Area }
 import ../picture/scene { Scene }
 import ../rules/expedition { Expedition }
 import ../state/game
+import ../state/saving
 import ../state/viewpoint
 import ./guide
 
@@ -59,7 +60,7 @@ fn measure(canvas: HTMLCanvasElement) {
 fn animate(seconds: F64) {
   if Window.matches_media("(prefers-reduced-motion: reduce)") {
     viewpoint.glide(F64.infinity())
-  } else if guide.is_open and game.is_first_visit {
+  } else if guide.is_open and saving.is_first_visit {
     viewpoint.circle_sun(seconds)
   } else {
     viewpoint.glide(seconds)
