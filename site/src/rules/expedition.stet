@@ -12,9 +12,9 @@ import ./sun { hours_per_day }
 
 // Replaying these on the same moon gives the same expedition, so they're all that has to be saved.
 // A plain `rescue` is from when the rover only went to the lander, and its save goes on from there.
-// A `hint` is from when hints were saved with her steps, and still counts.
-pub type Entry = step(Move) | rescue | hint | rescue_to_refuge
-Entry is Json
+// An `old_hint` is from when hints were saved with her steps (see old_hints.stet).
+pub type Entry = step(Move) | rescue | old_hint | rescue_to_refuge
+Entry is Json { old_hint as "hint" }
 
 pub fn Entry.is_rescue(self) -> Bool { self is :rescue | :rescue_to_refuge }
 
@@ -249,12 +249,12 @@ fn Expedition.ride_to(edit self, refuge: Refuge) {
   @log.set_out_from(refuge)
 }
 
-pub fn Expedition.count_hint(edit self) {
+pub fn Expedition.record_old_hint(edit self) {
   // A replay refuses a hint that's given to an empty suit, so one would ruin her save.
   proved require not @explorer.is_stranded()
-  claim @journal == old @journal + [:hint] and identical(@plan, old @plan)
+  claim @journal == old @journal + [:old_hint] and identical(@plan, old @plan)
 
-  @journal.push(:hint)
+  @journal.push(:old_hint)
 }
 
 // Returns none if the journal tells of something that couldn't have happened.
@@ -274,7 +274,7 @@ pub fn Expedition.replay(moon: Moon, journal: [Entry]) -> Expedition? {
         expedition.ride_to(moon.refuges[0])
         expedition.journal.push(entry)
       }
-      :hint => expedition.count_hint()
+      :old_hint => expedition.record_old_hint()
     }
   }
 

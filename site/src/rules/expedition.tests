@@ -87,7 +87,7 @@ test "a journal replays to the same expedition" (legs: List<(Move, u8)>) {
   for (move, steps) in legs {
     walk(edit expedition, moon, List.filled(steps % 10, move))
     if expedition.explorer.is_stranded() { expedition.rescue() }
-    if steps % 3 == 0 { expedition.count_hint() }
+    if steps % 3 == 0 { expedition.record_old_hint() }
   }
 
   expect Expedition.replay(moon, expedition.journal) == expedition

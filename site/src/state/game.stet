@@ -5,6 +5,7 @@ import ../engine
 import ../rules/expedition { Entry, Expedition, SavedPlan }
 import ../rules/finds { Find }
 import ../rules/moon { Moon, MoonNumber }
+import ../rules/old_hints
 import ../rules/outlook { hours_covered }
 import ../rules/plan { Change, Leg, joined }
 import ../rules/reshaping {
@@ -21,8 +22,7 @@ pub const step_time = 150ms
 pub var moon = engine.make_moon(saving.last_stored.moon)
 pub var expedition = reloaded(@moon, saving.last_stored.journal, saving.plan_at_opening)
 
-pub live hint_count =
-  saving.given_hints.count() + @expedition.journal.count(entry => entry == :hint)
+pub live hint_count = saving.given_hints.count() + old_hints.count_in(@expedition.journal)
 
 // Playing runs the preview forward, and only walking spends her time.
 type Activity = idle | playing | walking
@@ -89,11 +89,7 @@ pub fn restore(number: MoonNumber, journal: [Entry]) {
   look_ahead(0)
 }
 
-pub fn take_in_hints(count: Int) {
-  for _ in 0..count {
-    if not @expedition.explorer.is_stranded() { @expedition.count_hint() }
-  }
-}
+pub fn take_in_old_hints(count: Int) { old_hints.take_in(edit @expedition, count) }
 
 pub fn land_on(number: MoonNumber) {
   if saving.catch_up() == :moved_on { return }
@@ -208,38 +204,37 @@ fn change_plan(change: Change) -> ignorable Bool {
   true
 }
 
-// Returns whether the plan is now that route. A tab that has to catch up gives it from where she
-// has got to, unless that's on another moon.
-pub fn ask_for_route(find: Find) -> Bool {
+// Returns whether the plan is now a trip for that find. A tab that has to catch up gives it from
+// where she has got to, unless that's on another moon.
+pub fn give_hint(find: Find) -> Bool {
   if saving.catch_up() == :moved_on and not @moon.finds.has(find) { return false }
-  hint = plan_route(find)
-  match hint {
+  outcome = plan_and_count_hint(find)
+  match outcome {
     :counted => saving.save_hints_and_plan()
     :already_planned => {}
     :no_route => toasts.show("The lander can find no safe route from here.", kind: :warning)
   }
 
-  hint != :no_route
+  outcome != :no_route
 }
 
-type Hint = counted | already_planned | no_route
+type HintOutcome = counted | already_planned | no_route
 
-// Replaces the plan with a hint.
-fn plan_route(find: Find) -> Hint {
+fn plan_and_count_hint(find: Find) -> HintOutcome {
   claim leaves_her_alone(old @expedition, @expedition) and starts_no_walk(old @activity, @activity)
   claim (result == :counted) == (@expedition.plan.moves() != old @expedition.plan.moves())
   claim saving.given_hints.count()
     == (old saving.given_hints).count() + if result == :counted { 1 } else { 0 }
   claim @expedition.journal == old @expedition.journal
 
-  moves = route_for(@moon, @expedition, find) else return :no_route
+  moves = search_for_trip(@moon, @expedition, find) else return :no_route
   if not apply(:replace(moves)) { return :already_planned }
   saving.count_hint()
   :counted
 }
 
 // A route that fetches a find, unless she has it already, and ends at a refuge.
-fn route_for(site: Moon, so_far: Expedition, find: Find) -> List<Move>? {
+fn search_for_trip(site: Moon, so_far: Expedition, find: Find) -> List<Move>? {
   claim if result is some(moves) {
     has_it = so_far.carried.has(find.curio) or so_far.safe.has(find.curio)
     by_way_of = if has_it { so_far.explorer.spot } else { find.spot }

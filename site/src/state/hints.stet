@@ -1,17 +1,26 @@
 // The hints that have been counted. Each is saved as a key of its own, with nothing in it, so that
-// counting one never saves over another window's step or hint.
+// counting one never saves over another window's step or hint. Older saves have theirs in the
+// journal, and those are left to rules/old_hints.stet.
 import page
 
 pub const key_prefix = "hint/"
 
-// `expedition` is the name of the one that they were given on.
-pub type Hints { pub readonly expedition: Text?, keys: List<Text> = [] }
+// Hints belong to an expedition, by its name. A browser's first expedition has no name, and the
+// others get theirs from `after_landing` or `after_lost_save`.
+pub type Hints { pub readonly expedition_name: Text?, keys: List<Text> = [] }
 
-pub fn Hints.new(take expedition: Text?) -> Hints {
-  var hints = Hints { expedition }
+pub fn Hints.new(take expedition_name: Text?) -> Hints {
+  var hints = Hints { expedition_name }
   hints.read_again()
   hints
 }
+
+pub fn Hints.after_landing() -> Hints { Hints(page.uuid()) }
+
+// Each tab finds the loss for itself, and they all have to arrive at the same name.
+pub fn Hints.after_lost_save(lost_name: Text?) -> Hints { Hints("after-{lost_name else ""}") }
+
+fn Hints.prefix(self) -> Text { "{key_prefix}{@expedition_name else "first"}/" }
 
 pub fn Hints.count(self) -> Int { @keys.size }
 
@@ -43,5 +52,3 @@ pub fn Hints.erase_other_expeditions(self) {
     }
   }
 }
-
-fn Hints.prefix(self) -> Text { "{key_prefix}{@expedition else "first"}/" }

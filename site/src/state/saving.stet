@@ -3,26 +3,22 @@
 // A save is read as the page opens, when another tab writes one, and by `catch_up`. It's only
 // written by the deeds in game.stet, each of which calls `catch_up` first.
 import json { Json }
-import page
 import storage
 import widgets/toasts
 import ../rules/expedition { Entry, SavedPlan }
 import ../rules/moon { MoonNumber }
+import ../rules/old_hints
 import ./game
 import ./hints { Hints }
 
-// Each landing gives the expedition a new `name`, which its hints are saved under. The first has
-// none.
+// `name` is the expedition's, which its hints are saved under.
 pub data Saved { moon: MoonNumber = 1, journal: List<Entry> = [], name: Text? = none }
 Saved is Json
 
-// An older version of the page puts its hints in the journal. They don't move her, so a plan that
-// was made before one still stands.
-fn Saved.adds_only_hints_to(self, earlier: Saved) -> Bool {
-  @moon == earlier.moon
-    and @name == earlier.name
-    and @journal.starts_with(earlier.journal)
-    and @journal[earlier.journal.size..].all(entry => entry == :hint)
+fn Saved.has_moved_on_from(self, earlier: Saved) -> Bool {
+  @moon != earlier.moon
+    or @name != earlier.name
+    or not old_hints.are_all_that_was_added(earlier.journal, @journal)
 }
 
 const steps_key = "expedition"
@@ -53,10 +49,12 @@ pub type CatchUp = in_step | moved_on
 // latest, and says so.
 pub fn catch_up() -> CatchUp {
   @given_hints.read_again()
+
+  // Reading may run `hear_other_tab`, which changes `last_stored`.
   before = copy @last_stored
   latest = read_steps() else return :in_step
   follow(latest)
-  if latest.adds_only_hints_to(before) { return :in_step }
+  if not latest.has_moved_on_from(before) { return :in_step }
   toasts.show("Her expedition has moved on in another tab, so this one has caught up.")
   :moved_on
 }
@@ -76,12 +74,12 @@ fn hear_other_tab() { follow(@steps_slot.found else return) }
 
 fn follow(take latest: Saved) {
   before = replace(edit @last_stored, latest)
-  if latest.adds_only_hints_to(before) {
-    game.take_in_hints(latest.journal.size - before.journal.size)
-  } else {
+  if latest.has_moved_on_from(before) {
     game.restore(latest.moon, latest.journal)
-    if latest.name != @given_hints.expedition { @given_hints = Hints(latest.name) }
+    if latest.name != @given_hints.expedition_name { @given_hints = Hints(latest.name) }
     start_afresh_if_lost()
+  } else {
+    game.take_in_old_hints(latest.journal.size - before.journal.size)
   }
 }
 
@@ -95,9 +93,7 @@ fn start_afresh_if_lost() {
   was_refused = game.expedition.journal != @last_stored.journal
   if not was_refused and not @steps_slot.is_unreadable { return }
   if was_refused { keep_refused_copy() }
-
-  // Every tab has to arrive at this same name.
-  @given_hints = Hints("after-{@last_stored.name else ""}")
+  @given_hints = Hints.after_lost_save(@last_stored.name)
   notice = "Her saved expedition couldn't be resumed, so she has started afresh."
   toasts.show(notice, kind: :warning, duration: 0s)
 }
@@ -125,7 +121,7 @@ fn save_steps() {
   steps = Saved {
     moon: game.moon.number,
     journal: game.expedition.journal,
-    name: @given_hints.expedition,
+    name: @given_hints.expedition_name,
   }
 
   @steps_slot.set(steps)
@@ -139,9 +135,9 @@ pub fn save_hints_and_plan() {
   if not is_behind() { @plan_slot.set(game.expedition.plan_to_save(game.moon)) }
 }
 
-// It has a new name, and so no hints. The old hints stay for as long as the old steps do.
+// The last expedition's hints stay in the storage for as long as its steps do.
 pub fn save_as_new_expedition() {
-  @given_hints = Hints(page.uuid())
+  @given_hints = Hints.after_landing()
   save_everything()
   if not @steps_slot.has_failed { @given_hints.erase_other_expeditions() }
 }

@@ -25,10 +25,10 @@ fn show(spot: Spot) {
   Window.scroll_into_view("map")
 }
 
-action ask_for_hint(find: Find) {
+action show_hint(find: Find) {
   restart if running
 
-  has_route = game.ask_for_route(find)
+  has_route = game.give_hint(find)
   viewpoint.find_her()
   Window.scroll_into_view("map")
   if not has_route { return }
@@ -83,7 +83,7 @@ view FindEntry(find: Find) {
       :safe => <small>"Safe"</small>
     }
     if @progress != :safe {
-      <button class="small" aria-label="Hint for {find.place}" on.click={ask_for_hint(find)}>
+      <button class="small" aria-label="Hint for {find.place}" on.click={show_hint(find)}>
         "Hint"
       </button>
     }
