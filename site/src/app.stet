@@ -46,6 +46,19 @@ claim never uses saving.save_steps except [
   game.take_step,
 ]
 
+// A hint and the plan are only saved by a deed too.
+claim never uses saving.save_hints_and_plan except [
+  game.land_on,
+  game.change_plan,
+  game.give_hint,
+  game.call_rover,
+  game.take_step,
+]
+
+// Other files can call these, but they're each for one caller.
+claim never uses saving.count_hint except [game.plan_and_count_hint]
+claim never uses game.take_in_old_hints except [saving.follow]
+
 view Page() {
   <main
     class="game dark"

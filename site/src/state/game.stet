@@ -1,4 +1,7 @@
-// The moon and the expedition on it, and all that the player can do to them.
+// The moon and the expedition on it, and the five deeds that change them: a landing, a change of
+// plan, a hint, a step and a rescue. Each deed catches up with other tabs, is done, and is saved.
+//
+// Its parts, in game/, turn what the player does into those deeds. None of them touches a save.
 import widgets/dialog
 import widgets/toasts
 import ../engine
@@ -17,64 +20,10 @@ import ../rules/trips { gets_there_and_back }
 import ./news
 import ./saving
 
-pub const step_time = 150ms
+part game/activity, game/drafts, game/hinting, game/planning
 
 pub var moon = engine.make_moon(saving.last_stored.moon)
 pub var expedition = reloaded(@moon, saving.last_stored.journal, saving.plan_at_opening)
-
-pub live hint_count = saving.given_hints.count() + old_hints.count_in(@expedition.journal)
-
-// Playing runs the preview forward, and only walking spends her time.
-type Activity = idle | playing | walking
-
-var activity = Activity.idle
-
-// A change that's still in the player's hand. The page shows it, but it isn't made or saved.
-type Draft = opening(OpeningWait) | drag(Drag)
-
-var draft: Draft? = none
-
-pub live has_draft = @draft is not none
-pub live dragged_to: Spot? = if @draft is some(:drag(drag)) { drag.to } else { none }
-pub live shown = if @draft is some(draft) { drafted(@expedition, draft) } else { @expedition }
-
-// How far into the future the map is looking. A draft may shorten the timeline for a while.
-var chosen_hour = @expedition.plan.size()
-pub live hours_ahead = min(@chosen_hour, @furthest_ahead)
-
-pub live preview = @shown.preview(@moon)
-pub live plan_end = @preview[@preview.size - 1]
-pub live route = @expedition.route()
-pub live route_end = @route[@route.size - 1]
-pub live is_walking = @activity == :walking
-pub live is_playing = @activity == :playing
-
-// A wait lasts from the end of the plan to the hour that's shown, or else for an hour.
-pub live hours_to_wait = max(@hours_ahead - @expedition.plan.size(), 1)
-
-pub live is_dead_end = @safety.is_dead_end(@plan_end)
-
-pub live can_choose_wait = @shown.plan.has_a_step() and not @shown.explorer.is_stranded()
-pub live present_wait = opening_wait(@shown.plan.moves())
-pub live good_waits = engine.good_waits(@moon.almanac, @safety, @shown.explorer, @shown.plan.legs)
-
-pub live can_drag = not @is_walking and not @expedition.explorer.is_stranded()
-pub live can_linger = @next_move is not none
-pub live can_hurry = @next_move == Move.wait
-
-// The move just after the hour that's shown, if it's one that can still be changed.
-live next_move = if @expedition.explorer.is_stranded() {
-  none
-} else {
-  @expedition.plan.moves().get(@hours_ahead)
-}
-
-live safety = engine.make_safety(@moon.almanac, @moon.refuge_spots())
-live furthest_ahead = hours_covered(@shown.plan.size())
-
-fn resumed(site: Moon, journal: [Entry]) -> Expedition {
-  Expedition.replay(site, journal) else Expedition(site)
-}
 
 fn reloaded(site: Moon, journal: [Entry], last_plan: SavedPlan?) -> Expedition {
   var so_far = resumed(site, journal)
@@ -82,118 +31,17 @@ fn reloaded(site: Moon, journal: [Entry], last_plan: SavedPlan?) -> Expedition {
   so_far
 }
 
-pub fn restore(number: MoonNumber, journal: [Entry]) {
-  if number != @moon.number { @moon = engine.make_moon(number) }
-  @expedition = resumed(@moon, journal)
-  @draft = none
-  look_ahead(0)
+fn resumed(site: Moon, journal: [Entry]) -> Expedition {
+  Expedition.replay(site, journal) else Expedition(site)
 }
 
-pub fn take_in_old_hints(count: Int) { old_hints.take_in(edit @expedition, count) }
+// The deeds
 
 pub fn land_on(number: MoonNumber) {
   if saving.catch_up() == :moved_on { return }
   restore(number, [])
   saving.save_as_new_expedition()
 }
-
-// Her place, hour, charge, finds and log are as they were.
-spec fn leaves_her_alone(was: Expedition, now: Expedition) -> Bool {
-  now.explorer == was.explorer
-    and now.carried == was.carried
-    and now.safe == was.safe
-    and now.log == was.log
-}
-
-spec fn starts_no_walk(was: Activity, now: Activity) -> Bool { now != :walking or was == :walking }
-
-pub fn plan_wait() { add_leg(List.filled(@hours_to_wait, Move.wait)) }
-
-pub fn plan_to(spot: Spot) { add_leg(@route_end.line_to(spot)) }
-
-fn add_leg(moves: [Move]) {
-  if moves.is_empty() or @expedition.explorer.is_stranded() { return }
-  change_plan(:add(moves))
-}
-
-pub fn undo() {
-  if @expedition.plan.can_undo() { change_plan(:undo) }
-}
-
-pub fn clear_plan() { change_plan(:replace([])) }
-
-pub fn linger() {
-  if @can_linger {
-    reshape_at_hour_shown(lingering(@expedition.plan.legs, @hours_ahead))
-  }
-}
-
-pub fn hurry() {
-  if @can_hurry {
-    reshape_at_hour_shown(hurrying(@expedition.plan.legs, @hours_ahead))
-  }
-}
-
-fn reshape_at_hour_shown(take legs: List<Leg>) {
-  hour = @hours_ahead
-  if change_plan(:reshape(legs)) { look_ahead(hour) }
-}
-
-fn change_for(so_far: Expedition, draft: Draft) -> Change {
-  match draft {
-    :opening(hours) => :reshape(with_opening_wait(so_far.plan.legs, hours))
-    :drag(drag) => :reshape(dragged(so_far.plan.legs, so_far.explorer.spot, drag))
-  }
-}
-
-fn drafted(take so_far: Expedition, draft: Draft) -> Expedition {
-  var changed = so_far
-  changed.change_plan(change_for(changed, draft))
-  changed
-}
-
-// She stops, since the page no longer shows the plan that she's walking.
-pub fn try_wait(hours: OpeningWait) {
-  claim @expedition == old @expedition and starts_no_walk(old @activity, @activity)
-
-  if not @can_choose_wait { return }
-  if @is_walking { @activity = :idle }
-  @draft = :opening(hours)
-}
-
-pub fn choose_wait(hours: OpeningWait) {
-  cancel_draft()
-  if @can_choose_wait { change_plan(change_for(@expedition, :opening(hours))) }
-}
-
-// From a wait that's longer than any on the strip, the first that's earlier is the strip's last.
-pub fn leave_earlier() {
-  choose_wait(OpeningWait.of(min(@present_wait, hours_per_day) - 1) else return)
-}
-
-pub fn leave_later() { choose_wait(OpeningWait.of(@present_wait + 1) else return) }
-
-pub fn pick_up(hour: Int) {
-  claim @expedition == old @expedition and starts_no_walk(old @activity, @activity)
-
-  if not @can_drag or not is_step(@expedition.plan.moves(), hour) { return }
-  @draft = :drag(Drag { hour, to: @route[hour] })
-}
-
-pub fn drag_to(spot: Spot) {
-  claim @expedition == old @expedition and starts_no_walk(old @activity, @activity)
-
-  if @draft is some(:drag(drag)) and drag.to != spot { @draft = :drag(Drag { ..drag, to: spot }) }
-}
-
-// A drop where the drag began leaves even the hour shown as it is.
-pub fn drop_draft() {
-  in_hand = @draft.take() else return
-  if in_hand is :drag(drag) and drag.to == @route[drag.hour] { return }
-  change_plan(change_for(@expedition, in_hand))
-}
-
-pub fn cancel_draft() { @draft = none }
 
 // Returns false if that's no change, or if this tab had to catch up instead.
 fn change_plan(change: Change) -> ignorable Bool {
@@ -218,106 +66,13 @@ pub fn give_hint(find: Find) -> Bool {
   outcome != :no_route
 }
 
-type HintOutcome = counted | already_planned | no_route
-
-fn plan_and_count_hint(find: Find) -> HintOutcome {
-  claim leaves_her_alone(old @expedition, @expedition) and starts_no_walk(old @activity, @activity)
-  claim (result == :counted) == (@expedition.plan.moves() != old @expedition.plan.moves())
-  claim saving.given_hints.count()
-    == (old saving.given_hints).count() + if result == :counted { 1 } else { 0 }
-  claim @expedition.journal == old @expedition.journal
-
-  moves = search_for_trip(@moon, @expedition, find) else return :no_route
-  if not apply(:replace(moves)) { return :already_planned }
-  saving.count_hint()
-  :counted
-}
-
-// A route that fetches a find, unless she has it already, and ends at a refuge.
-fn search_for_trip(site: Moon, so_far: Expedition, find: Find) -> List<Move>? {
-  claim if result is some(moves) {
-    has_it = so_far.carried.has(find.curio) or so_far.safe.has(find.curio)
-    by_way_of = if has_it { so_far.explorer.spot } else { find.spot }
-    gets_there_and_back(
-      site.almanac,
-      so_far.explorer,
-      moves,
-      by_way_of,
-      site.refuges.map(refuge => refuge.spot),
-    )
-  }
-
-  target = if so_far.progress(find) == :hidden { find.spot } else { so_far.explorer.spot }
-  engine.find_route(site.almanac, so_far.explorer, target, site.refuge_spots())
-}
-
-// Returns false if that's no change. It stops her, so that she never walks a plan that the player
-// hasn't seen.
-fn apply(change: Change) -> Bool {
-  claim leaves_her_alone(old @expedition, @expedition) and starts_no_walk(old @activity, @activity)
-  claim @expedition.journal == old @expedition.journal
-    and saving.given_hints == old saving.given_hints
-  claim if change is :replace(moves) {
-    @expedition.plan.moves() == moves and result == (moves != old @expedition.plan.moves())
-  }
-
-  claim if change is :reshape(legs) { @expedition.plan.moves() == joined(legs) }
-
-  @draft = none
-  is_changed = @expedition.change_plan(change)
-  look_ahead(@expedition.plan.size())
-  is_changed
-}
-
-pub fn look_ahead(hours: Int) {
-  claim leaves_her_alone(old @expedition, @expedition) and starts_no_walk(old @activity, @activity)
-
-  @activity = :idle
-  @chosen_hour = hours.clamp(0, @furthest_ahead)
-}
-
-pub fn play_or_pause() {
-  claim leaves_her_alone(old @expedition, @expedition) and starts_no_walk(old @activity, @activity)
-
-  @activity = if @activity == :playing { :idle } else { :playing }
-}
-
-task play {
-  run while @is_playing
-
-  if @hours_ahead == @furthest_ahead { @chosen_hour = 0 }
-  while @hours_ahead < @furthest_ahead {
-    await sleep(step_time)
-    @chosen_hour += 1
-  }
-
-  @activity = :idle
-}
-
-pub action walk_or_stop() {
-  skip if running
-
-  // She walks the plan that's shown.
-  drop_draft()
-  if @is_walking {
-    @activity = :idle
-  } else if not @expedition.plan.is_empty() and not @expedition.explorer.is_stranded() {
-    if not @plan_end.is_stranded() or await accepts_stranding() { @activity = :walking }
-  }
-}
-
-// A slider that's still held can change the plan behind the question, and a yes doesn't cover that.
-fn accepts_stranding() -> Bool {
-  asked_about = copy @preview
-  is_accepted = await dialog.confirm(
-    "This walk will empty her suit",
-    detail: news.of_stranding(@moon, @expedition.refuge_after_plan(@moon)),
-    accept: "Walk anyway",
-    decline: "Keep planning",
-    is_destructive: true,
-  )
-
-  is_accepted and @preview == asked_about
+fn take_step() {
+  if saving.catch_up() == :moved_on { return }
+  before = @expedition
+  @expedition.advance(@moon)
+  saving.save_everything()
+  lines = news.between(before, @expedition)
+  if not lines.is_empty() { toasts.show(lines.join(" "), kind: :success) }
 }
 
 // Returns whether the rover came.
@@ -330,26 +85,41 @@ pub fn call_rover() -> Bool {
   true
 }
 
-task walk {
-  run while @is_walking
+// Changes in this tab alone, which a deed or another tab's save brings about
 
-  // The sun needs a moment to swing back to the present.
-  if replace(edit @chosen_hour, 0) > 1 { await sleep(step_time * 2) }
-  while not @expedition.plan.is_empty() and not @expedition.explorer.is_stranded() {
-    await sleep(step_time)
-    was_complete = @expedition.is_complete(@moon)
-    take_step()
-    if @expedition.is_complete(@moon) and not was_complete { break }
+pub fn restore(number: MoonNumber, journal: [Entry]) {
+  if number != @moon.number { @moon = engine.make_moon(number) }
+  @expedition = resumed(@moon, journal)
+  cancel_draft()
+  look_ahead(0)
+}
+
+pub fn take_in_old_hints(count: Int) { old_hints.take_in(edit @expedition, count) }
+
+// Returns false if that's no change. It stops her, so that she never walks a plan that the player
+// hasn't seen.
+fn apply(change: Change) -> Bool {
+  claim leaves_her_alone(old @expedition, @expedition) and starts_no_walk(old @activity, @activity)
+  claim @expedition.journal == old @expedition.journal
+  claim saving.given_hints == old saving.given_hints
+  claim if change is :replace(moves) {
+    @expedition.plan.moves() == moves and result == (moves != old @expedition.plan.moves())
   }
 
-  @activity = :idle
+  claim if change is :reshape(legs) { @expedition.plan.moves() == joined(legs) }
+
+  cancel_draft()
+  is_changed = @expedition.change_plan(change)
+  look_ahead(@expedition.plan.size())
+  is_changed
 }
 
-fn take_step() {
-  if saving.catch_up() == :moved_on { return }
-  before = @expedition
-  @expedition.advance(@moon)
-  saving.save_everything()
-  lines = news.between(before, @expedition)
-  if not lines.is_empty() { toasts.show(lines.join(" "), kind: :success) }
+// Her place, hour, charge, finds and log are as they were.
+spec fn leaves_her_alone(was: Expedition, now: Expedition) -> Bool {
+  now.explorer == was.explorer
+    and now.carried == was.carried
+    and now.safe == was.safe
+    and now.log == was.log
 }
+
+spec fn starts_no_walk(was: Activity, now: Activity) -> Bool { now != :walking or was == :walking }
