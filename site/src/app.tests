@@ -1,8 +1,6 @@
-import test_tabs { BoundingBox, css }
-import ./player {
-  begin, begin_on_phone, click_map, click_wait, expect_panels_apart, is_inside, summary, text_of,
-  walk,
-}
+import test_tabs { css }
+import ./player { begin, begin_on_phone, click_map, click_wait, summary, text_of, walk }
+import ./sight { expect_panels_apart, is_in_window }
 
 with test_tabs
 
@@ -79,15 +77,12 @@ test "on a phone that's held sideways, the map and all of the plan's controls ar
   set_time_limit(120s)
   (width, height) = each((667, 375), (844, 390), (932, 430))
   tab = begin_on_phone(width: width, height: height)
-  (window, map) = (
-    BoundingBox { x: 0.0, y: 0.0, width: F64(width), height: F64(height) },
-    tab.bounding_box(css("#map")),
-  )
+  map = tab.bounding_box(css("#map"))
   click_map(tab, 8, -2)
   for key in ["w", "w", "w"] { tab.press(key) }
-  expect tab.bounding_box(css("#map")) == map and map.height == window.height
+  expect tab.bounding_box(css("#map")) == map and map.height == F64(height)
   for box in tab.bounding_boxes(css("#map, .stage button, .dock button, .dock p")) {
-    expect is_inside(box, window)
+    expect is_in_window(box, width, height)
   }
 
   expect_panels_apart(tab)

@@ -4,10 +4,9 @@
 // straight walk there at hour 0 has 2 steps in sunlight, 4 in shadow and 2 in lasting shadow. The
 // way back has 1 in lasting shadow, 1 in shadow, 2 in sunlight, 3 in shadow and 1 in sunlight.
 import json
-import test_tabs {
-  BoundingBox, BrowserTab, TestColor, becomes_true, css, open_blank_tab, open_tab, wait,
-}
+import test_tabs { BrowserTab, TestColor, becomes_true, css, open_blank_tab, open_tab, wait }
 import ./rules/expedition { SavedPlan }
+import ./rules/moon { MoonNumber }
 import ./rules/plan { Leg }
 
 // Whole expeditions, just as the page saved them in January 2027. Players have saves like these, so
@@ -142,6 +141,12 @@ pub fn walk(tab: BrowserTab) {
   expect becomes_true(1m, () => not tab.is_visible("Stop"))
 }
 
+pub fn land_on(tab: BrowserTab, number: MoonNumber) {
+  tab.click("Another moon")
+  tab.type("Moon number", "{number}")
+  tab.click("Land")
+}
+
 pub fn text_of(tab: BrowserTab, selector: Str) -> Text { tab.texts(css(selector)).join(" | ") }
 
 pub fn summary(tab: BrowserTab) -> Text { text_of(tab, ".summary") }
@@ -180,85 +185,3 @@ pub fn saved_legs(tab: BrowserTab) -> List<Leg> {
 }
 
 pub fn leg_sizes(tab: BrowserTab) -> List<Int> { saved_legs(tab).map(leg => Int(leg.size)) }
-
-// Pixels in an area, in rows and columns that are this far apart.
-fn grid(area: BoundingBox, across: F64, down: F64) -> List<(F64, F64)> {
-  (columns, rows) =
-    ((area.width / across).to_int_clamped(1, 999), (area.height / down).to_int_clamped(1, 999))
-  List.filled_by(columns * rows, i => {
-    (area.x + across * F64(i % columns), area.y + down * F64(i / columns))
-  })
-}
-
-// Where her figure is in the window. A corner's bead may be over her head, so this looks across the
-// canvas for her two solar panels, with her white legs below them.
-pub fn her_figure(tab: BrowserTab) -> BoundingBox {
-  frame = tab.bounding_box(css("#map"))
-  from_middle = grid(BoundingBox { ..frame, x: 0.0, y: 0.0 }, 5.0, 6.0).sorted_by(((x, y)) => {
-    (x - frame.width / 2.0).hypot(y - frame.height / 2.0).to_int_clamped(0, 9999)
-  })
-
-  for (x, y) in from_middle {
-    if not is_painted(tab, frame, x, y, solar_panel) { continue }
-    near = grid(BoundingBox { x: x - 13.0, y: y + 5.0, width: 27.0, height: 20.0 }, 1.0, 1.0)
-    feet = near.filter(((east, south)) => {
-      [-10.0, 9.0].all(side => is_painted(tab, frame, east + side, south - 14.0, solar_panel))
-        and [-4.0, 3.0].all(side => is_painted(tab, frame, east + side, south - 3.0, white))
-    })
-
-    if feet.is_empty() { continue }
-
-    // A bead may be over some of her legs too, so how high she is comes from a solar panel.
-    middle = feet.sum(it => it.0) / F64(feet.size)
-    column = BoundingBox { x: middle - 10.0, y: feet[0].1 - 26.0, width: 1.0, height: 24.0 }
-    panel = grid(column, 1.0, 1.0).filter(it => is_painted(tab, frame, it.0, it.1, solar_panel))
-    return BoundingBox {
-      x: frame.x + middle - 14.5,
-      y: frame.y + panel.sum(it => it.1) / F64(panel.size) - 13.0,
-      width: 29.0,
-      height: 31.0,
-    }
-  }
-
-  panic("she isn't in the frame")
-}
-
-const white = [TestColor { r: 255, g: 255, b: 255, a: 255 }]
-
-const solar_panel = [
-  TestColor { r: 0xff, g: 0xc8, b: 0x57, a: 255 },
-  TestColor { r: 0x3a, g: 0x4a, b: 0x8c, a: 255 },
-]
-
-fn is_painted(tab: BrowserTab, frame: BoundingBox, x: F64, y: F64, colors: [TestColor]) -> Bool {
-  0.0 <= x < frame.width and 0.0 <= y < frame.height and colors.has(tab.color_at(css("#map"), x, y))
-}
-
-pub fn is_inside(box: BoundingBox, outer: BoundingBox) -> Bool {
-  box.x >= outer.x
-    and box.y >= outer.y
-    and box.x + box.width <= outer.x + outer.width
-    and box.y + box.height <= outer.y + outer.height
-}
-
-// It's in the window and in the frame, and nothing floats over it.
-pub fn expect_in_sight(tab: BrowserTab, box: BoundingBox) {
-  expect is_inside(box, tab.bounding_box(css("#map"))) and box.y >= 0.0
-  expect tab.bounding_boxes(css(".glass")).count(panel => panel.overlaps(box)) == 0
-}
-
-pub fn expect_her_in_sight(tab: BrowserTab) { expect_in_sight(tab, her_figure(tab)) }
-
-pub fn expect_panels_apart(tab: BrowserTab) {
-  panels = tab.bounding_boxes(css(".glass"))
-  for panel in panels {
-    expect is_inside(panel, tab.bounding_box(css(".stage")))
-    expect panels.count(other => other.overlaps(panel)) == 1
-  }
-}
-
-// The smallest that the page is made for, and those on each side of a change in its layout.
-pub const small_screens: List<(Int, Int)> = [
-  (360, 553), (360, 640), (576, 576), (831, 576), (832, 576), (667, 375), (844, 390), (1119, 575),
-  (1120, 375),
-]

@@ -337,9 +337,7 @@ test "landing on the same moon leaves no plan and nothing to undo, even after a 
   set_time_limit(120s)
   tab = begin()
   plan_round_trip(tab)
-  tab.click("Another moon")
-  tab.type("Moon number", "1")
-  tab.click("Land")
+  player.land_on(tab, 1)
   expect summary(tab) == no_plan and tab.is_disabled("Undo")
   tab.reload()
   expect summary(tab) == no_plan and tab.is_disabled("Undo")
@@ -646,9 +644,7 @@ test "an expedition has none of the hints of the one before, and keeps its own" 
     tab.store(:local, "expedition", text, is_heard: false)
     tab.reload()
   } else {
-    tab.click("Another moon")
-    tab.type("Moon number", "1")
-    tab.click("Land")
+    player.land_on(tab, 1)
     expect hints_saved(tab) == if is_full { 2 } else { 0 }
   }
 

@@ -1,10 +1,10 @@
 import test_tabs { BrowserTab, css, wait }
-import ../rules/spot { Move }
 import ../player {
   begin, begin_drag, begin_on_phone, click_map, color, drag, good_waits, hints_saved, leg_sizes,
   no_plan, outcome, pixel, pixel_color, plan_round_trip, point_to, point_to_pixel, saved_legs,
   settle, summary, text_of, undo_all, way_there,
 }
+import ../rules/spot { Move }
 
 with test_tabs
 

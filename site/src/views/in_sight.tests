@@ -1,13 +1,11 @@
 import json
 import test_tabs { BrowserTab, becomes_true, css, wait }
 import ../engine
-import ../player {
-  begin, begin_on_phone, expect_her_in_sight, expect_panels_apart, her_figure, settle,
-  small_screens, text_of, walk,
-}
+import ../player { begin, begin_on_phone, settle, text_of, walk }
 import ../rules/expedition { Entry, SavedPlan }
 import ../rules/explorer { Explorer }
 import ../rules/spot { Mile, Spot }
+import ../sight { expect_her_in_sight, expect_panels_apart, her_figure, small_screens }
 import ../state/game { step_time }
 
 with test_tabs

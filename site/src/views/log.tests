@@ -1,14 +1,15 @@
 import json
-import test_tabs { BoundingBox, BrowserTab, TestColor, css, wait }
+import test_tabs { BoundingBox, BrowserTab, css, wait }
+import ../paints { chart_paper, crossing_red, gold }
 import ../picture/camera { Camera, Point, middle_of }
 import ../picture/room { Area }
-import ../rules/plan { moves_in }
-import ../rules/expedition { Entry }
-import ../rules/spot { Move, Spot }
 import ../player {
-  begin, begin_on_phone, click_map, color, expect_in_sight, her_figure, resume, saved_legs, settle,
-  small_screens, text_of, walk,
+  begin, begin_on_phone, click_map, color, resume, saved_legs, settle, text_of, walk,
 }
+import ../rules/expedition { Entry }
+import ../rules/plan { moves_in }
+import ../rules/spot { Move, Spot }
+import ../sight { expect_in_sight, figure_standing_at, her_feet, small_screens, square_around }
 
 with test_tabs
 
@@ -90,8 +91,20 @@ test "a hint replaces the plan, and brings home a find that's already in her bag
   expect text_of(tab, ".clock, .lead strong") == "Day 1, hour 16 | 1 of 8 safe."
 }
 
-// This works out where the camera should be, and then looks for the route there. Most of the way,
-// the chart is blank paper but for the route.
+// The saved plan's route from where she stands, and where the camera should be to show it.
+fn hinted_route_and_camera(tab: BrowserTab, start: Spot) -> (List<Spot>, Camera) {
+  (frame, panels) = (tab.bounding_box(css("#map")), tab.bounding_boxes(css(".glass")))
+  route = start.trail(moves_in(saved_legs(tab)))
+  var camera = Camera { focus: middle_of(start), width: frame.width, height: frame.height }
+  camera.bring_into_view(route, panels.map(area_of))
+  (route, camera)
+}
+
+fn area_of(box: BoundingBox) -> Area {
+  Area { left: box.x, top: box.y, right: box.x + box.width, bottom: box.y + box.height }
+}
+
+// Most of the way, the chart is blank paper but for the route.
 test "all of a long hint is brought into view and clear of the panels, even if she was walking" {
   set_time_limit(120s)
   tab = if each(false, true) { begin_on_phone() } else { begin() }
@@ -100,48 +113,30 @@ test "all of a long hint is brought into view and clear of the panels, even if s
   tab.click("Hint for The Icebox")
   settle()
 
-  (frame, panels) = (tab.bounding_box(css("#map")), tab.bounding_boxes(css(".glass")))
-  route = Spot { x: 48, y: 45 }.trail(moves_in(saved_legs(tab)))
-  var expected = Camera { focus: middle_of(route[0]), width: frame.width, height: frame.height }
-  expected.bring_into_view(route, panels.map(area_of))
+  (route, expected) = hinted_route_and_camera(tab, Spot { x: 48, y: 45 })
   expect route.has(Spot { x: 84, y: 85 }) and expected.scale < 11.0
+  panels = tab.bounding_boxes(css(".glass"))
   for pixel in route.map(spot => expected.pixel_of(spot)) {
-    bead = BoundingBox { x: pixel.x - 4.0, y: pixel.y - 4.0, width: 8.0, height: 8.0 }
-    expect tab.color_at(css("#map"), pixel.x, pixel.y)
-      != TestColor { r: 236, g: 227, b: 204, a: 255 }
-    expect panels.count(panel => panel.overlaps(bead)) == 0
+    expect tab.color_at(css("#map"), pixel.x, pixel.y) != chart_paper
+    expect panels.count(panel => panel.overlaps(square_around(pixel.x, pixel.y, 4.0))) == 0
   }
 }
 
-// This works out where the camera should be, and then looks there for her and the route's gold end.
+// This looks for her and the route's gold end, where the camera should have put them.
 fn expect_icebox_hint_in_sight(tab: BrowserTab) {
   tab.click("Hint for The Icebox")
   settle()
 
-  (frame, panels) = (tab.bounding_box(css("#map")), tab.bounding_boxes(css(".glass")))
-  route = Spot { x: 47, y: 45 }.trail(moves_in(saved_legs(tab)))
-  var expected = Camera { focus: middle_of(route[0]), width: frame.width, height: frame.height }
-  expected.bring_into_view(route, panels.map(area_of))
+  (route, expected) = hinted_route_and_camera(tab, Spot { x: 47, y: 45 })
   expect 45.0 * expected.scale >= 110.0
 
   pixels = route.map(spot => expected.pixel_of(spot))
-  (her, end) = (her_figure(tab), pixels[pixels.size - 1])
-  expect pixels[0].distance_to(Point { x: her.x + 14.5, y: her.y + 27.5 }) < 2.5
-  expect tab.color_at(css("#map"), end.x, end.y) == TestColor { r: 0xff, g: 0xc8, b: 0x57, a: 255 }
+  (feet, end) = (her_feet(tab), pixels[pixels.size - 1])
+  expect pixels[0].distance_to(Point { x: feet.0, y: feet.1 }) < 2.5
+  expect tab.color_at(css("#map"), end.x, end.y) == gold
 
-  expect_in_sight(tab, her)
-  for pixel in pixels {
-    expect_in_sight(tab, BoundingBox {
-      x: pixel.x - 5.0,
-      y: pixel.y - 5.0,
-      width: 10.0,
-      height: 10.0,
-    })
-  }
-}
-
-fn area_of(box: BoundingBox) -> Area {
-  Area { left: box.x, top: box.y, right: box.x + box.width, bottom: box.y + box.height }
+  expect_in_sight(tab, figure_standing_at(feet))
+  for pixel in pixels { expect_in_sight(tab, square_around(pixel.x, pixel.y, 5.0)) }
 }
 
 test "on a short screen, a hint that spans 45 miles is all in sight, and at least 110 pixels tall" {
@@ -150,7 +145,7 @@ test "on a short screen, a hint that spans 45 miles is all in sight, and at leas
   expect_icebox_hint_in_sight(begin_on_phone(width: width, height: height))
 }
 
-test "so it is on the other small screens" {
+test "on any small screen, a hint that spans 45 miles is all in sight, and at least 110 pixels tall" {
   set_time_limit(5m)
   (width, height) = small_screens[each(0..small_screens.size)]
   expect_icebox_hint_in_sight(begin_on_phone(width: width, height: height))
@@ -204,7 +199,6 @@ test "a crossing that's never open doesn't replace one that is, but is replaced 
   for button in ["Chart", "Refuges", "Show The Windowsill"] { tab.click(button) }
   settle()
   passed = windowsill.trail(by_the_south())[10]
-  is_drawn = color(tab, passed.x - 44, passed.y - 18)
-    == TestColor { r: 0xc2, g: 0x38, b: 0x1f, a: 255 }
+  is_drawn = color(tab, passed.x - 44, passed.y - 18) == crossing_red
   expect is_drawn == (entry == open)
 }

@@ -1,9 +1,11 @@
-import test_tabs { BoundingBox, BrowserTab, TestColor, css }
-import ../rules/sun { bearing }
+import test_tabs { BrowserTab, css }
+import ../paints { empty_red, gold, lasting_violet, out_of_reach_gray, shadow_blue, white }
 import ../player {
   begin, begin_on_phone, click_map, click_pixel, color, pixel_color, point_away, point_to,
   point_to_pixel, resume, settle, summary, text_of, walk,
 }
+import ../rules/sun { bearing }
+import ../sight { square_around }
 
 with test_tabs
 
@@ -35,9 +37,9 @@ test "each bead of a plan has the color of the light that she'll meet there" {
   tab = begin()
   click_map(tab, 8, -2)
   settle()
-  expect color(tab, 2, 0) == TestColor { r: 0xff, g: 0xc8, b: 0x57, a: 255 }
-  expect color(tab, 5, -1) == TestColor { r: 0x6f, g: 0x9b, b: 0xff, a: 255 }
-  expect color(tab, 7, -2) == TestColor { r: 0xc0, g: 0x8b, b: 0xff, a: 255 }
+  expect color(tab, 2, 0) == gold
+  expect color(tab, 5, -1) == shadow_blue
+  expect color(tab, 7, -2) == lasting_violet
 }
 
 test "past the point where her suit would be empty, the route is gray, and so is the next leg" {
@@ -48,9 +50,9 @@ test "past the point where her suit would be empty, the route is gray, and so is
   click_map(tab, 14, -4)
   point_to(tab, 10, 0)
   settle()
-  expect color(tab, 12, -6) == TestColor { r: 0xff, g: 0x6b, b: 0x6b, a: 255 }
+  expect color(tab, 12, -6) == empty_red
   for (east, south) in [(13, -7), (14, -8), (14, -5)] {
-    expect color(tab, east, south) == TestColor { r: 0x9a, g: 0xa0, b: 0xb4, a: 255 }
+    expect color(tab, east, south) == out_of_reach_gray
   }
 
   expect 100 < color(tab, 13, -3).r < 0x9a
@@ -110,9 +112,6 @@ test "on a phone that's zoomed out, the lander's picture, its ▲ and a find can
     tab.click("Undo")
   }
 }
-
-const white = TestColor { r: 255, g: 255, b: 255, a: 255 }
-const gold = TestColor { r: 0xff, g: 0xc8, b: 0x57, a: 255 }
 
 // Some of the pixels that are painted in the lander's colors, to the west of her as she starts.
 fn landers_pixels(tab: BrowserTab) -> List<(F64, F64)> {
@@ -233,7 +232,7 @@ test "on a phone, no panel hides the sun" {
       .map(reach => (frame.width / 2.0 + east * reach, frame.height / 2.0 + south * reach))
       .filter(((x, y)) => 0.0 < x < frame.width and 0.0 < y < frame.height)
     sun = along.first_where(((x, y)) => tab.color_at(map, x, y) == gold) else panic("no sun")
-    core = BoundingBox { x: sun.0 - 2.0, y: sun.1 - 2.0, width: 4.0, height: 4.0 }
+    core = square_around(sun.0, sun.1, 2.0)
     expect tab.bounding_boxes(css(".glass")).count(panel => panel.overlaps(core)) == 0
   }
 }

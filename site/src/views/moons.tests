@@ -1,10 +1,11 @@
 import test_tabs { BoundingBox, BrowserTab, TestColor, css, wait }
 import ../picture/camera { Camera, Point }
-import ../rules/spot { Mile, Spot }
 import ../player {
-  begin, begin_on_phone, click_map, color, finished_moon_1, one_step_from_the_end, resume, settle,
-  suit, summary, text_of, walk,
+  begin, begin_on_phone, click_map, color, finished_moon_1, land_on, one_step_from_the_end, resume,
+  settle, suit, summary, text_of, walk,
 }
+import ../rules/spot { Mile, Spot }
+import ../sight { is_in_window }
 
 with test_tabs
 
@@ -144,13 +145,6 @@ test "a window that has room for a large chart keeps the strip and Walk in sight
   tab.press("up")
   expect_clear_chart(tab, width, height)
   expect chart_box(tab).width >= 300.0
-}
-
-fn is_in_window(box: BoundingBox, width: Int, height: Int) -> Bool {
-  box.x >= 0.0
-    and box.y >= 0.0
-    and box.x + box.width <= F64(width)
-    and box.y + box.height <= F64(height)
 }
 
 // Names and marks may stick out past the paper, so the whole canvas has to be clear.
@@ -323,12 +317,6 @@ fn map_and_chart(tab: BrowserTab) -> (List<TestColor>, List<TestColor>) {
 fn ground_colors(tab: BrowserTab) -> List<TestColor> {
   settle()
   [(-6, -5), (0, -7), (6, -5), (-6, 5), (0, 7), (6, 5)].map(((x, y)) => color(tab, x, y))
-}
-
-fn land_on(tab: BrowserTab, number: MoonNumber) {
-  tab.click("Another moon")
-  tab.type("Moon number", "{number}")
-  tab.click("Land")
 }
 
 // Moons 10 and 2 have their landers on the same spot, so only the ground tells them apart.

@@ -1,12 +1,13 @@
 import json
-import test_tabs { BrowserTab, TestColor, becomes_true, css, wait }
+import test_tabs { BrowserTab, becomes_true, css, wait }
+import ../paints { visor_orange }
 import ../picture/camera { Camera, middle_of }
-import ../rules/expedition { Entry }
-import ../rules/spot { Move, Spot, map_miles }
 import ../player {
-  begin, begin_on_phone, pixel_color, settle, finished_moon_1, point_away, resume, suit, summary,
+  begin, begin_on_phone, finished_moon_1, pixel_color, point_away, resume, settle, suit, summary,
   text_of, walk,
 }
+import ../rules/expedition { Entry }
+import ../rules/spot { Move, Spot, map_miles }
 
 with test_tabs
 
@@ -199,7 +200,7 @@ test "a yes only sets her walking the plan that the question was about" {
 // Her visor is 20 pixels above her feet.
 fn is_in_the_middle(tab: BrowserTab) -> Bool {
   settle()
-  pixel_color(tab, 0.0, -20.0) == TestColor { r: 0xf0, g: 0xa0, b: 0x30, a: 255 }
+  pixel_color(tab, 0.0, -20.0) == visor_orange
 }
 
 test "the map shows her where she wakes, even if it was panned or scrolled away" {

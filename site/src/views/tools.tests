@@ -1,9 +1,8 @@
-import test_tabs { TestColor }
+import test_tabs
+import ../paints { chart_paper, crossing_red, find_teal }
 import ../player { begin, click_map, color, settle, text_of, walk }
 
 with test_tabs
-
-const blank_paper = TestColor { r: 236, g: 227, b: 204, a: 255 }
 
 test "the chart shows only the ground that she has seen, and then her crossing" {
   set_time_limit(120s)
@@ -12,7 +11,7 @@ test "the chart shows only the ground that she has seen, and then her crossing" 
   settle()
   lasting_shadow = color(tab, 8, -5)
   expect lasting_shadow.b > lasting_shadow.r and lasting_shadow.g < 128
-  expect color(tab, 12, 12) == blank_paper and color(tab, 13, 16) == blank_paper
+  expect color(tab, 12, 12) == chart_paper and color(tab, 13, 16) == chart_paper
   expect text_of(tab, ".charted") == "3% charted"
 
   for _ in 0..3 { tab.click("Wait 1 h") }
@@ -22,8 +21,8 @@ test "the chart shows only the ground that she has seen, and then her crossing" 
   tab.click("Refuges")
   tab.click("Show The Lander")
   settle()
-  expect color(tab, 12, 12) == TestColor { r: 0xc2, g: 0x38, b: 0x1f, a: 255 }
-  expect color(tab, 13, 16) != blank_paper
+  expect color(tab, 12, 12) == crossing_red
+  expect color(tab, 13, 16) != chart_paper
 }
 
 test "the map says when it's only a preview, and going back to now keeps the plan" {
@@ -42,5 +41,5 @@ test "Find her and Zoom in put the nearest find half as far again from the middl
   tab.click("Find her")
   tab.click("Zoom in")
   settle()
-  expect color(tab, 12, -3) == TestColor { r: 0x6f, g: 0xf0, b: 0xe0, a: 255 }
+  expect color(tab, 12, -3) == find_teal
 }
