@@ -9,17 +9,6 @@ import ./rules/expedition { SavedPlan }
 import ./rules/moon { MoonNumber }
 import ./rules/plan { Leg }
 
-// Whole expeditions, just as the page saved them in January 2027. Players have saves like these, so
-// if one stops replaying, mend the code and leave the save as it is. The first follows each hint in
-// the log's order. So does the second, which also has a rescue.
-pub const finished_moon_1: Str = embed "saves/moon_1.json"
-pub const finished_moon_9999: Str = embed "saves/moon_9999.json"
-
-// Moon 1's save, but for its last step, which goes northwest to the last refuge.
-pub fn one_step_from_the_end() -> Text {
-  finished_moon_1[..finished_moon_1.find_last(',') else panic("it has many steps")] + "]}"
-}
-
 // What the page says of the round trip, of its first leg, of Stillwater's hint, and of no plan.
 pub const round_trip = "After 16 hours she'll be in sunlight, with 2 charge."
 pub const way_there = "After 8 hours she'll be in lasting shadow, with 10 charge."

@@ -1,9 +1,11 @@
 import json
 import test_tabs { BrowserTab, becomes_true, css, open_blank_tab, open_tab, wait }
 import ../player {
-  begin, click_map, color, drag, finished_moon_1, finished_moon_9999, hinted_trip, hints_saved,
-  leg_sizes, no_plan, one_step_from_the_end, plan_round_trip, resume, round_trip, saved_legs,
-  settle, suit, summary, text_of, undo_all, walk, way_there,
+  begin, click_map, color, drag, hinted_trip, hints_saved, leg_sizes, no_plan, plan_round_trip,
+  resume, round_trip, saved_legs, settle, suit, summary, text_of, undo_all, walk, way_there,
+}
+import ../saves {
+  finished_moon_1, finished_moon_9999, journal_of, one_step_from_the_end, save_of, straight, waits,
 }
 import ./saving { Saved }
 
@@ -31,6 +33,12 @@ test "a whole expedition that was saved earlier replays to the ending that it ha
   expect tab.is_visible("Every find is safe")
   expect summary(tab) == no_plan and tab.is_disabled("Undo")
   expect text_of(tab, ".clock, .charge") == ending and text_of(tab, ".tally dd") == tally
+}
+
+test "a save's text is as it has always been, and its moon and name may be left out" {
+  text = `{"moon":7,"journal":[{"step":"east"},"rescue","hint","rescue_to_refuge"],"name":"a"}`
+  expect save_of([:step(:east), :rescue, :old_hint, :rescue_to_refuge], moon: 7, name: "a") == text
+  expect json.decode<Saved>(`{"journal":[{"step":"wait"}]}`) == Saved { moon: 1, journal: waits(1) }
 }
 
 test "another tab's save takes over, even in the middle of a walk" {
@@ -88,7 +96,7 @@ fn do_deed(tab: BrowserTab, deed: Deed) {
 
 // Twelve steps to the east empty her suit.
 fn journal_before(deed: Deed) -> List<Entry> {
-  List.filled(if deed == :rescue { 12 } else { 1 }, Entry.step(:east))
+  straight(:east, if deed == :rescue { 12 } else { 1 })
 }
 
 test "whatever is done in a tab that missed a save, that save stays, and the tab goes on from it" {
@@ -97,7 +105,7 @@ test "whatever is done in a tab that missed a save, that save stays, and the tab
 
   // Her last step is taken here, so that the storage can refuse it.
   journal = journal_before(deed)
-  tab = resume(json.encode(Saved { journal: journal[1..] }))
+  tab = resume(save_of(journal[1..]))
   tab.set_storage_full(was_full)
   tab.press("right")
   tab.click("Walk")
@@ -107,7 +115,7 @@ test "whatever is done in a tab that missed a save, that save stays, and the tab
 
   if deed != :rescue { do_deed(tab, :leg) }
   if deed is :opening_wait | :drag { tab.press("left") }
-  missed = json.encode(Saved { journal: List.filled(30, Entry.step(:wait)) })
+  missed = save_of(waits(30))
   tab.store(:local, "expedition", missed, is_heard: false)
   do_deed(tab, deed)
   wait(1s)
@@ -134,7 +142,7 @@ test "whatever is done while the storage is full still happens, and is saved onc
     (Deed.landing, "Day 1, hour 2 | Moon 2"),
   )
 
-  tab = resume(json.encode(Saved { journal: journal_before(deed) }))
+  tab = resume(save_of(journal_before(deed)))
   tab.set_storage_full(true)
   do_deed(tab, deed)
   for is_full in [true, false] {
@@ -149,7 +157,7 @@ test "whatever is done while the storage is full still happens, and is saved onc
 
 test "if the browser erases her save, she goes on, and is saved again" {
   set_time_limit(120s)
-  tab = resume(json.encode(Saved { journal: [:step(:east)] }))
+  tab = resume(save_of([:step(:east)]))
   tab.store(:local, "expedition", none, is_heard: each(true, false))
   do_deed(tab, :step)
   tab.reload()
@@ -158,7 +166,7 @@ test "if the browser erases her save, she goes on, and is saved again" {
 
 test "two tabs that walk at once end up with the same expedition" {
   set_time_limit(120s)
-  first = resume(json.encode(Saved {}))
+  first = resume(save_of([]))
   second = open_second_tab()
   for (tab, key) in [(first, "left"), (second, "right")] {
     for _ in 0..3 { tab.press(key) }
@@ -173,7 +181,7 @@ test "two tabs that walk at once end up with the same expedition" {
 test "a save that makes no sense starts a new expedition" {
   set_time_limit(120s)
   tab = begin()
-  impossible = json.encode(Saved { journal: [:step(:east), :rescue] })
+  impossible = save_of([:step(:east), :rescue])
   tab.store(:local, "expedition", each(impossible, `{"moon":0}`), is_heard: false)
   tab.reload()
   tab.press("escape")
@@ -184,7 +192,7 @@ const lost_notice = "Her saved expedition couldn't be resumed, so she has starte
 
 test "a save that can't be replayed isn't dropped without a word" {
   set_time_limit(120s)
-  tab = resume(`{"moon":1,"journal":[{"step":"east"},"rescue"]}`)
+  tab = resume(save_of([:step(:east), :rescue]))
   wait(1s)
   expect tab.is_visible(lost_notice)
 }
@@ -192,9 +200,9 @@ test "a save that can't be replayed isn't dropped without a word" {
 test "any save is either resumed, or else reported and kept" {
   set_time_limit(5m)
   (save, hour, is_lost) = each(
-    (json.encode(Saved {}), 0, false),
-    (json.encode(Saved { journal: journal_before(:rescue) }), 12, false),
-    (json.encode(Saved { journal: journal_before(:rescue) + [:step(:west)] }), 0, true),
+    (save_of([]), 0, false),
+    (save_of(journal_before(:rescue)), 12, false),
+    (save_of(journal_before(:rescue) + [:step(:west)]), 0, true),
     (`{"moon":1,"journal":[{"step":"up"}]}`, 0, true),
     (finished_moon_1[..500], 0, true),
   )
@@ -207,14 +215,13 @@ test "any save is either resumed, or else reported and kept" {
   if tab.is_visible("Step outside") { tab.click("Step outside") }
   for key in ["w", "g"] { tab.press(key) }
   wait(1s)
-  afresh = Saved { journal: [:step(:wait)], name: "after-" }
-  expect tab.stored(:local, "expedition") == json.encode(afresh)
+  expect tab.stored(:local, "expedition") == save_of(waits(1), name: "after-")
   expect tab.stored_keys(:local).any(key => tab.stored(:local, key) == save)
 }
 
 test "another tab's save that can't be replayed is reported and kept too" {
   set_time_limit(120s)
-  (tab, save) = (begin(), json.encode(Saved { journal: [:rescue] }))
+  (tab, save) = (begin(), save_of([:rescue]))
   tab.store(:local, "expedition", save)
   do_deed(tab, :step)
   expect tab.is_visible(lost_notice)
@@ -306,7 +313,7 @@ test "a hint comes as legs, but is one change" {
 // This is how a hint was saved before hints came as legs.
 test "a saved leg that turns and waits comes back as it was, and can be reshaped" {
   set_time_limit(120s)
-  tab = resume(json.encode(Saved {}))
+  tab = resume(save_of([]))
   start = `{"spot":{"x":47,"y":45},"hour":0,"charge":24}`
   plan = `{"moon":1,"start":` + start + `,"legs":[["wait","east","wait","east","north"]]}`
   tab.store(:local, "plan", plan, is_heard: false)
@@ -346,16 +353,16 @@ test "landing on the same moon leaves no plan and nothing to undo, even after a 
 // Moons 10 and 2 have their landers on the same spot.
 test "a saved plan is left out if it's damaged, or starts on another moon or at another point" {
   set_time_limit(120s)
-  tab = resume(json.encode(Saved { moon: 10 }))
+  tab = resume(save_of([], moon: 10))
   tab.click("Wait 1 h")
   plan = tab.stored(:local, "plan") else panic("it has just been saved")
-  for (game, text, comes_back) in [
-    (Saved { moon: 10 }, plan, true),
-    (Saved { moon: 2 }, plan, false),
-    (Saved { moon: 10, journal: [:step(:wait)] }, plan, false),
-    (Saved { moon: 10 }, plan.replace(`["wait"]`, "[]"), false),
+  for (save, text, comes_back) in [
+    (save_of([], moon: 10), plan, true),
+    (save_of([], moon: 2), plan, false),
+    (save_of(waits(1), moon: 10), plan, false),
+    (save_of([], moon: 10), plan.replace(`["wait"]`, "[]"), false),
   ] {
-    tab.store(:local, "expedition", json.encode(game), is_heard: false)
+    tab.store(:local, "expedition", save, is_heard: false)
     tab.store(:local, "plan", text, is_heard: false)
     tab.reload()
     expect tab.is_enabled("Undo") == comes_back and not tab.is_visible(lost_notice)
@@ -391,7 +398,7 @@ fn open_second_tab() -> BrowserTab {
 
 test "where two tabs plan from the same point, each keeps its plan, and a reload gives the latest" {
   set_time_limit(120s)
-  first = resume(json.encode(Saved {}))
+  first = resume(save_of([]))
   second = open_second_tab()
   plan_round_trip(first)
   second.click("Hint for Stillwater")
@@ -463,7 +470,7 @@ test "a tab that slept through only a hint goes on with its own plan, and that h
 
 test "planning in one tab while she walks in another neither stops her nor loses a step" {
   set_time_limit(120s)
-  walker = resume(json.encode(Saved {}))
+  walker = resume(save_of([]))
   planner = open_second_tab()
   plan_round_trip(walker)
   walker.click("Walk")
@@ -481,14 +488,11 @@ test "planning in one tab while she walks in another neither stops her nor loses
 
 test "a tab whose last save failed doesn't plan over the steps that another has saved since" {
   set_time_limit(120s)
-  tab = resume(json.encode(Saved {}))
+  tab = resume(save_of([]))
   tab.set_storage_full(true)
   do_deed(tab, :step)
   tab.set_storage_full(false)
-  tab.store(:local, "expedition", json.encode(Saved {
-    journal: List.filled(30, Entry.step(:wait)),
-  }))
-
+  tab.store(:local, "expedition", save_of(waits(30)))
   do_deed(tab, :leg)
   tab.reload()
   expect text_of(tab, ".clock") == "Day 1, hour 30"
@@ -497,7 +501,7 @@ test "a tab whose last save failed doesn't plan over the steps that another has 
 test "steps that a full storage couldn't take aren't lost when another tab plans" {
   set_time_limit(120s)
   (deed, hints) = each((Deed.leg, 0), (Deed.hint, 1))
-  walker = resume(json.encode(Saved {}))
+  walker = resume(save_of([]))
   planner = open_second_tab()
   walker.set_storage_full(true)
   do_deed(walker, :step)
@@ -623,7 +627,7 @@ test "a hint that an older version of the page puts in the journal counts, and s
   set_time_limit(120s)
   tab = resume(one_step_from_the_end())
   for key in ["q", "g"] { tab.press(key) }
-  tab.store(:local, "expedition", one_step_from_the_end().replace("]}", `,"hint"]}`))
+  tab.store(:local, "expedition", save_of(journal_of(one_step_from_the_end()) + [:old_hint]))
   wait(1s)
   expect hints_at_the_ending(tab) == "9"
 }
@@ -631,12 +635,8 @@ test "a hint that an older version of the page puts in the journal counts, and s
 // The steps of moon 1's save are put in place of hers, which brings up the ending.
 test "an expedition has none of the hints of the one before, and keeps its own" {
   set_time_limit(5m)
-  (lost_save, is_full) = each<(Text?, Bool)>(
-    (none, false),
-    (none, true),
-    (`{"journal":["rescue"]}`, false),
-    ("?", false),
-  )
+  (lost_save, is_full) =
+    each<(Text?, Bool)>((none, false), (none, true), (save_of([:rescue]), false), ("?", false))
   tab = begin()
   for place in ["Stillwater", "The Hush"] { tab.click("Hint for {place}") }
   tab.set_storage_full(is_full)
@@ -653,8 +653,8 @@ test "an expedition has none of the hints of the one before, and keeps its own" 
   for key in ["escape", "w", "g"] { tab.press(key) }
   wait(1s)
   name = json.decode<Saved>(tab.stored(:local, "expedition") else "").name
-  finished = Saved { ..json.decode<Saved>(finished_moon_1), name }
-  tab.store(:local, "expedition", json.encode(finished), is_heard: false)
+  finished = save_of(journal_of(finished_moon_1), name: name)
+  tab.store(:local, "expedition", finished, is_heard: false)
   tab.reload()
   expect hints_at_the_ending(tab) == "9"
 }
@@ -671,7 +671,7 @@ test "if the browser erases her hints, they're saved again with her next step" {
 test "a hint for a find on the moon that she has left is dropped" {
   set_time_limit(120s)
   tab = begin()
-  tab.store(:local, "expedition", json.encode(Saved { moon: 2 }), is_heard: false)
+  tab.store(:local, "expedition", save_of([], moon: 2), is_heard: false)
   tab.click("Hint for Stillwater")
   expect text_of(tab, ".moon-number") == "Moon 2" and summary(tab) == no_plan
   expect hints_saved(tab) == 0

@@ -5,6 +5,7 @@ import ../player {
   settle, summary, text_of, undo_all, way_there,
 }
 import ../rules/spot { Move }
+import ../saves { save_of, waits }
 
 with test_tabs
 
@@ -153,7 +154,7 @@ test "another change of plan, or another tab's step, cancels a drag, and Walk dr
   for south in [-2, -4] { click_map(tab, 2, south) }
   begin_drag(tab, (1, -1), (0, 3))
   if key.is_empty() {
-    tab.store(:local, "expedition", `{"moon":1,"journal":[{"step":"wait"}]}`)
+    tab.store(:local, "expedition", save_of(waits(1)))
     expect summary(tab) == no_plan
   } else {
     tab.press(key)

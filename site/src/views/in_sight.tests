@@ -2,9 +2,10 @@ import json
 import test_tabs { BrowserTab, becomes_true, css, wait }
 import ../engine
 import ../player { begin, begin_on_phone, settle, text_of, walk }
-import ../rules/expedition { Entry, SavedPlan }
+import ../rules/expedition { SavedPlan }
 import ../rules/explorer { Explorer }
 import ../rules/spot { Mile, Spot }
+import ../saves { save_of, steps }
 import ../sight { expect_her_in_sight, expect_panels_apart, her_figure, small_screens }
 import ../state/game { step_time }
 
@@ -12,17 +13,17 @@ with test_tabs
 
 test "on an upright phone, no panel hides her at any step of a walk to the north" {
   set_time_limit(5m)
-  (width, height, steps, outcome) = each(
+  (width, height, miles, outcome) = each(
     (360, 700, 9, "Day 1, hour 9 | Charge 6 / 24"),
     (390, 664, 11, "Day 1, hour 11 | Charge 2 / 24"),
   )
 
   tab = begin_on_phone(width: width, height: height)
   tab.set_frame_rate(10)
-  for _ in 0..steps { tab.press("up") }
+  for _ in 0..miles { tab.press("up") }
   tab.tap("Walk")
   wait(2 * step_time)
-  for _ in 0..steps + 2 {
+  for _ in 0..miles + 2 {
     wait(step_time)
     expect_her_in_sight(tab)
   }
@@ -64,20 +65,20 @@ test "on any screen, with any note at its foot, the panels are apart and she's i
 }
 
 // She's resumed this many steps short of a spot on moon 1, with those steps as her plan.
-fn approach(tab: BrowserTab, goal: Spot, steps: Int) {
+fn approach(tab: BrowserTab, goal: Spot, steps_short: Int) {
   moon = engine.make_moon(1)
   start = Explorer { spot: moon.lander(), hour: 0 }
   moves =
     engine.find_route(moon.almanac, start, goal, moon.refuge_spots()) else panic("it's in reach")
   arrival = start.spot.trail(moves).find(goal) else panic("the route goes there")
-  journal = moves[..arrival - steps].map(move => Entry.step(move))
+  taken = arrival - steps_short
   plan = SavedPlan {
     moon: 1,
-    start: start.forecast(moon.almanac, moves)[arrival - steps],
-    legs: [moves[arrival - steps..arrival]],
+    start: start.forecast(moon.almanac, moves)[taken],
+    legs: [moves[taken..arrival]],
   }
 
-  tab.store(:local, "expedition", `{"journal":` + json.encode(journal) + "}", is_heard: false)
+  tab.store(:local, "expedition", save_of(steps(moves[..taken])), is_heard: false)
   tab.store(:local, "plan", json.encode(plan), is_heard: false)
   tab.reload()
   settle()

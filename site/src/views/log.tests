@@ -1,4 +1,3 @@
-import json
 import test_tabs { BoundingBox, BrowserTab, css, wait }
 import ../paints { chart_paper, crossing_red, gold }
 import ../picture/camera { Camera, Point, middle_of }
@@ -6,9 +5,9 @@ import ../picture/room { Area }
 import ../player {
   begin, begin_on_phone, click_map, color, resume, saved_legs, settle, text_of, walk,
 }
-import ../rules/expedition { Entry }
 import ../rules/plan { moves_in }
 import ../rules/spot { Move, Spot }
+import ../saves { save_of, steps, waits }
 import ../sight { expect_in_sight, figure_standing_at, her_feet, small_screens, square_around }
 
 with test_tabs
@@ -156,10 +155,6 @@ const lander = Spot { x: 50, y: 50 }
 const windowsill = Spot { x: 44, y: 18 }
 const brass_point = Spot { x: 11, y: 48 }
 
-fn steps(moves: [Move]) -> List<Entry> { moves.map(move => Entry.step(move)) }
-
-fn waits(hours: Int) -> List<Entry> { List.filled(hours, Entry.step(:wait)) }
-
 fn by_the_south() -> List<Move> {
   List.filled(2, Move.south) + Spot { x: 44, y: 20 }.line_to(brass_point)
 }
@@ -167,26 +162,26 @@ fn by_the_south() -> List<Move> {
 // She gets to The Windowsill in 32 hours, and a straight walk on from there takes 33.
 test "a crossing that's never open doesn't replace one that is, but is replaced by it" {
   set_time_limit(120s)
-  (there, straight) = (steps(lander.line_to(windowsill)), steps(windowsill.line_to(brass_point)))
+  (there, direct) = (steps(lander.line_to(windowsill)), steps(windowsill.line_to(brass_point)))
   (back, around) = (steps(brass_point.line_to(windowsill)), steps(by_the_south()))
   (open, closed) =
     ("35 h Leave from hour 14 to 21.", "33 h It never leaves her enough charge to stay.")
   (journal, arrival, entry) = each(
     (
-      there + waits(42) + around + waits(21) + back + waits(57) + straight,
+      there + waits(42) + around + waits(21) + back + waits(57) + direct,
       "Day 5, hour 13 | Charge 6 / 24",
       open,
     ),
-    (there + waits(8) + straight, "Day 2, hour 13 | Charge 6 / 24", closed),
+    (there + waits(8) + direct, "Day 2, hour 13 | Charge 6 / 24", closed),
     (
-      there + waits(8) + straight + waits(11) + [:rescue_to_refuge] + back + waits(41) + around,
+      there + waits(8) + direct + waits(11) + [:rescue_to_refuge] + back + waits(41) + around,
       "Day 5, hour 49 | Charge 2 / 24",
       open,
     ),
   )
 
   // Her last step is taken in the page.
-  tab = resume(`{"moon":58,"journal":` + json.encode(journal[..journal.size - 1]) + "}")
+  tab = resume(save_of(journal[..journal.size - 1], moon: 58))
   tab.press("z")
   walk(tab)
   for _ in 0..2 {

@@ -5,6 +5,7 @@ import ../player {
   point_to_pixel, resume, settle, summary, text_of, walk,
 }
 import ../rules/sun { bearing }
+import ../saves { save_of }
 import ../sight { square_around }
 
 with test_tabs
@@ -77,7 +78,7 @@ test "a tap plans a walk, but a pinch or an interrupted touch doesn't" {
 // On moon 227, a find is 3 miles east of the lander, which is 11 pixels at this zoom.
 test "on a phone that's zoomed out, a tap on the lander plans a walk there, and not to a find" {
   set_time_limit(120s)
-  tab = resume(`{"moon":227,"journal":[]}`)
+  tab = resume(save_of([], moon: 227))
   tab.resize(360, 700)
   for key in ["-", "-", "-", "-", "-", "left"] { tab.press(key) }
   expect summary(tab) == "After 1 hour she'll be in shadow, with 22 charge."
@@ -97,7 +98,7 @@ test "a click on the lander's picture takes her home" {
 
 test "on a phone that's zoomed out, the lander's picture, its ▲ and a find can each be tapped" {
   set_time_limit(120s)
-  tab = resume(`{"moon":227,"journal":[]}`)
+  tab = resume(save_of([], moon: 227))
   tab.resize(360, 700)
   for key in ["-", "-", "-", "-", "-", "left"] { tab.press(key) }
   frame = tab.bounding_box(css("#map"))

@@ -1,10 +1,10 @@
 import test_tabs { BoundingBox, BrowserTab, TestColor, css, wait }
 import ../picture/camera { Camera, Point }
 import ../player {
-  begin, begin_on_phone, click_map, color, finished_moon_1, land_on, one_step_from_the_end, resume,
-  settle, suit, summary, text_of, walk,
+  begin, begin_on_phone, click_map, color, land_on, resume, settle, suit, summary, text_of, walk,
 }
 import ../rules/spot { Mile, Spot }
+import ../saves { finished_moon_1, one_step_from_the_end }
 import ../sight { is_in_window }
 
 with test_tabs

@@ -3,11 +3,11 @@ import test_tabs { BrowserTab, becomes_true, css, wait }
 import ../paints { visor_orange }
 import ../picture/camera { Camera, middle_of }
 import ../player {
-  begin, begin_on_phone, finished_moon_1, pixel_color, point_away, resume, settle, suit, summary,
-  text_of, walk,
+  begin, begin_on_phone, pixel_color, point_away, resume, settle, suit, summary, text_of, walk,
 }
 import ../rules/expedition { Entry }
 import ../rules/spot { Move, Spot, map_miles }
+import ../saves { finished_moon_1, journal_of, save_of, steps, straight }
 
 with test_tabs
 
@@ -164,7 +164,7 @@ test "the lander is her last refuge again once she has been back to it" {
 
 test "a refuge that she reaches with an empty suit isn't her last" {
   set_time_limit(120s)
-  tab = resume(`{"moon":7,"journal":[]}`)
+  tab = resume(save_of([], moon: 7))
   click_spot(tab, Spot { x: 35, y: 65 }, Spot { x: 56, y: 56 })
   choose_wait(tab, 28)
   expect summary(tab) == "Her suit would be empty after 49 hours."
@@ -209,8 +209,7 @@ test "the map shows her where she wakes, even if it was panned or scrolled away"
   moves = each(List.filled(12, Move.east), to_ember_crest + List.filled(12, Move.northeast))
   is_phone = each(true, false)
   tab = if is_phone { begin_on_phone() } else { begin() }
-  journal = json.encode(moves.map(move => Entry.step(move)))
-  tab.store(:local, "expedition", `{"moon":1,"journal":` + journal + "}")
+  tab.store(:local, "expedition", save_of(steps(moves)))
   settle()
   tab.click("Show Moth's End")
   if is_phone { tab.scroll_by(css("html"), 0.0, 400.0) }
@@ -221,14 +220,10 @@ test "the map shows her where she wakes, even if it was panned or scrolled away"
 }
 
 // She finishes on Sundial Hill with 15 charge, and eight steps to the north empty her suit.
-fn stranded_after_the_ending(then: Str = "") -> Text {
-  finished_moon_1.cut_last(']').0 + `,{"step":"north"}`.repeat(8) + then + "]}"
-}
-
 test "a saved rescue ends where it did when it was played, and the ending counts either kind" {
   set_time_limit(120s)
-  (entry, place) = each((`,"rescue"`, Place.lander), (`,"rescue_to_refuge"`, Place.sundial_hill))
-  tab = resume(stranded_after_the_ending(then: entry))
+  (entry, place) = each((Entry.rescue, Place.lander), (Entry.rescue_to_refuge, Place.sundial_hill))
+  tab = resume(save_of(journal_of(finished_moon_1) + straight(:north, 8) + [entry]))
   expect text_of(tab, ".clock, .tally div:nth-child(4) dd") == "Day 10, hour 0 | 1"
   tab.click("Keep roaming")
   tab.click("Wait 1 h")
