@@ -15,6 +15,9 @@ pub const way_there = "After 8 hours she'll be in lasting shadow, with 10 charge
 pub const hinted_trip = "After 16 hours she'll be in sunlight, with 9 charge."
 pub const no_plan = "Click or tap the map to plan a walk."
 
+// What her suit says once she has walked that first leg.
+pub const at_the_first_find = "Day 1, hour 8 | Charge 10 / 24 | In lasting shadow, −3 a step"
+
 pub fn begin() -> BrowserTab {
   tab = open_tab("/")
   tab.set_frame_rate(2)
@@ -39,6 +42,13 @@ pub fn resume(save: Str) -> BrowserTab {
   tab = open_blank_tab()
   tab.store(:local, "expedition", save, is_heard: false)
   tab.visit("/")
+  tab.set_frame_rate(2)
+  tab
+}
+
+// It shares the first tab's storage.
+pub fn open_second_tab() -> BrowserTab {
+  tab = open_tab("/")
   tab.set_frame_rate(2)
   tab
 }
