@@ -1,7 +1,7 @@
 // The colors and the small shapes that the marks on the map are made of.
 import browser
 import math { tau }
-import ./camera { Point }
+import ./point { Point }
 
 pub type Pen = CanvasRenderingContext2D
 

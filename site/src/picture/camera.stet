@@ -1,6 +1,8 @@
-// Which part of the map is in the frame.
+// Which part of the map is in the frame, and the ways to move it. state/viewpoint.stet says when.
 import extra/gestures { Motion }
 import ../rules/spot { Mile, Spot, map_miles }
+import ./figure_size
+import ./point { Point, middle_of }
 import ./room { Area, least_shift }
 
 const map_width = F64(map_miles)
@@ -16,40 +18,8 @@ const slack = 110.0
 // When the whole map is shown, this many pixels are left round it, for the marks near its edges.
 const margin = 8.0
 
-// A route that's brought into view has this many pixels round it, which is room for its beads.
+// A route that's fitted into the frame has this many pixels round it, which is room for its beads.
 const route_margin = 10.0
-
-// The middle of the sun is this many pixels from the edge of the frame, and at least this many from
-// a panel.
-const sun_margin = 24.0
-const sun_clearance = 16.0
-
-// The middle of a name is this many pixels from its spot.
-const name_drop = 24.0
-
-// A place on the map in miles, or in the frame in pixels.
-pub data Point { x: F64, y: F64 }
-
-pub fn middle_of(spot: Spot) -> Point { Point { x: F64(spot.x) + 0.5, y: F64(spot.y) + 0.5 } }
-
-pub fn Point.distance_to(self, other: Point) -> F64 { (other.x - @x).hypot(other.y - @y) }
-
-pub fn Point.moved(self, dx: F64, dy: F64) -> Point { Point { x: @x + dx, y: @y + dy } }
-
-pub fn Point.toward(self, other: Point, share: F64) -> Point {
-  Point { x: @x + (other.x - @x) * share, y: @y + (other.y - @y) * share }
-}
-
-fn Point.grown(self, pixels: F64) -> Area {
-  Area { left: @x - pixels, top: @y - pixels, right: @x + pixels, bottom: @y + pixels }
-}
-
-// Something that's drawn for a spot, with its middle this many pixels to the east and south of it.
-// A click that's within `reach` pixels of that middle means the spot.
-pub data Mark { spot: Spot, east: F64 = 0.0, south: F64 = 0.0, reach: F64 = 12.0 }
-
-// It's beside its spot, so that she doesn't hide it, and it reaches to the tips of its legs.
-pub fn lander_picture(spot: Spot) -> Mark { Mark { spot, east: -25.0, south: -2.0, reach: 15.5 } }
 
 // `focus` is in the middle of the frame, and `scale` is the pixels in a mile. Once it shows the
 // whole map, it does so in a frame of any size, until the player moves it.
@@ -77,22 +47,12 @@ pub fn Camera.to_map(self, pixel: Point) -> Point {
 
 pub fn Camera.pixel_of(self, spot: Spot) -> Point { @to_frame(middle_of(spot)) }
 
-pub fn Camera.pixel_of_mark(self, mark: Mark) -> Point {
-  @pixel_of(mark.spot).moved(mark.east, mark.south)
-}
-
 pub fn Camera.spot_under(self, pixel: Point) -> Spot? {
   place = @to_map(pixel)
   Spot {
     x: try Mile.of(try place.x.floor().to_int()),
     y: try Mile.of(try place.y.floor().to_int()),
   }
-}
-
-pub fn Camera.spot_meant_by(self, pixel: Point, marks: [Mark]) -> Spot? {
-  in_reach = marks.filter(mark => @pixel_of_mark(mark).distance_to(pixel) < mark.reach)
-  nearest = in_reach.min_by(mark => @pixel_of_mark(mark).distance_to(pixel))
-  if nearest is some(mark) { mark.spot } else { @spot_under(pixel) }
 }
 
 // The ground under the gesture stays under it, unless that would lose the map.
@@ -131,11 +91,15 @@ pub fn Camera.resize(edit self, width: F64, height: F64) {
   @width = max(width, 1.0)
   @height = max(height, 1.0)
   @scale = max(@scale, min(@width, @height) / map_width)
-  if @shows_whole_map { @show_whole_map() } else { @follow(Motion { x: 0.0, y: 0.0 }) }
+  if @shows_whole_map { @show_whole_map() } else { @keep_within_limits() }
 }
 
+// A new frame may have left the zoom too close, or the map too far to one side. Every gesture is
+// held to those limits, so one that goes nowhere does just that.
+fn Camera.keep_within_limits(edit self) { @follow(Motion { x: 0.0, y: 0.0 }) }
+
 // Moves just enough to keep a place in the middle half of the frame, unless it shows them all.
-pub fn Camera.keep_in_view(edit self, place: Point) {
+pub fn Camera.keep_near_middle(edit self, place: Point) {
   if @shows_whole_map { return }
   (across, down) = (@width / @scale / 4.0, @height / @scale / 4.0)
   before = @focus
@@ -154,7 +118,7 @@ pub fn Camera.keep_in_view(edit self, place: Point) {
 
 // Moves just enough to have all of her figure in the frame and clear of the panels, even if that
 // pulls the map's edge further in. It returns false if there's no room for her.
-pub fn Camera.keep_clear(edit self, figure: Point, panels: [Area]) -> ignorable Bool {
+pub fn Camera.uncover_figure(edit self, figure: Point, panels: [Area]) -> ignorable Bool {
   // Near its edge, she's taller than the margin of the whole map, which shrinks to stay whole.
   if @shows_whole_map {
     @show_whole_map()
@@ -169,7 +133,7 @@ pub fn Camera.keep_clear(edit self, figure: Point, panels: [Area]) -> ignorable 
 
 // Zooms out and moves just enough to show her and her route, clear of the panels. If it's too long
 // for the least scale, this shows as much of the start of it as there's room for.
-pub fn Camera.bring_into_view(edit self, route: [Spot], panels: [Area]) {
+pub fn Camera.fit_route(edit self, route: [Spot], panels: [Area]) {
   figure = middle_of(route.first() else return)
   @shows_whole_map = false
   @scale = max(@scale, least_fitted_scale)
@@ -190,10 +154,7 @@ fn Camera.area_of_step(self, spot: Spot) -> Area {
   @pixel_of(spot).grown(@scale / 2.0 + route_margin)
 }
 
-// What `marks.draw_explorer` covers, with a few pixels to spare.
-fn Camera.area_of_figure(self, figure: Point) -> Area {
-  @to_frame(figure).moved(0.0, -12.0).grown(19.0)
-}
+fn Camera.area_of_figure(self, figure: Point) -> Area { figure_size.room_needed(@to_frame(figure)) }
 
 // Returns false, and stays where it is, if no move gets all these things clear of the panels.
 fn Camera.move_to_fit(edit self, panels: [Area], things: [Area]) -> ignorable Bool {
@@ -220,31 +181,4 @@ fn Camera.zoom_out_to_fit(
   }
 
   true
-}
-
-// The sun goes round the edge of the frame, on the side that its light comes from. Where a panel
-// would hide it, it keeps its bearing and comes nearer the middle.
-pub fn Camera.pixel_of_sun(self, bearing: F64, panels: [Area]) -> Point {
-  (east, south) = (bearing.sin(), -bearing.cos())
-  middle = Point { x: @width / 2.0, y: @height / 2.0 }
-  var reach = 1.0 / max(east.abs() / middle.x, south.abs() / middle.y) - sun_margin
-  loop {
-    at = middle.moved(east * reach, south * reach)
-    if reach <= 0.0 or not panels.any(panel => panel.overlaps(at.grown(sun_clearance))) {
-      return at
-    }
-
-    reach -= 1.0
-  }
-}
-
-// The middle of a name of this size. It's under its spot, but on the whole map, one
-// that would leave the frame goes above it, or is moved in from the side.
-pub fn Camera.pixel_of_name(self, spot: Spot, width: F64, height: F64) -> Point {
-  under = @pixel_of(spot).moved(0.0, name_drop)
-  if not @shows_whole_map { return under }
-  Point {
-    x: max(min(under.x, @width - width / 2.0), width / 2.0),
-    y: if under.y + height / 2.0 > @height { under.y - 2.0 * name_drop } else { under.y },
-  }
 }

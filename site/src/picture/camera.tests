@@ -1,6 +1,6 @@
 import ../rules/spot { Move }
 
-const centered = Camera {
+pub const centered = Camera {
   focus: Point { x: 48.0, y: 48.0 },
   scale: 10.0,
   width: 400.0,
@@ -58,67 +58,12 @@ test "the whole map stays whole as the frame changes and as she walks, until it'
   var camera = centered, fresh = Camera { ..centered, width: F64(width), height: F64(height) }
   camera.show_whole_map()
   camera.resize(F64(width), F64(height))
-  camera.keep_in_view(middle_of(her))
+  camera.keep_near_middle(middle_of(her))
   fresh.show_whole_map()
   expect camera == fresh
 
   camera.follow(Motion { x: 0.0, y: 0.0, scale: 0.5 })
   expect not camera.shows_whole_map and camera.scale == fresh.scale
-}
-
-type Roomy = Int where 200 <= it <= 3000
-
-test "on the whole map, any name is all in the frame, and clear of its own mark" (
-  spot: Spot,
-  width: Roomy,
-  height: Roomy,
-) {
-  var camera = Camera { ..centered, width: F64(width), height: F64(height) }
-  camera.show_whole_map()
-  name = camera.pixel_of_name(spot, 120.0, 18.0)
-  expect 60.0 <= name.x <= camera.width - 60.0 and 9.0 <= name.y <= camera.height - 9.0
-  expect (name.y - camera.pixel_of(spot).y).abs() > 23.0
-}
-
-type Nearby = Int where 44 <= it <= 52
-type Scale = Int where 2 <= it <= 40
-
-test "at any zoom, a click on a landmark's ground means that landmark, whatever is near it" (
-  places: List<(Nearby, Nearby)>,
-  scale: Scale,
-) {
-  camera = Camera { ..centered, scale: F64(scale) }
-  landmarks = places.map(((x, y)) => Spot { x, y })
-  for landmark in landmarks {
-    for (east, south) in [(0.0, 0.0), (0.4, 0.4), (-0.4, 0.4), (0.4, -0.4), (-0.4, -0.4)] {
-      pixel = camera.to_frame(middle_of(landmark).moved(east, south))
-      expect camera.spot_meant_by(pixel, landmarks.map(spot => Mark { spot })) == landmark
-    }
-  }
-}
-
-test "a click means a landmark that's less than 12 pixels away, and otherwise the ground" {
-  landmark = Mark { spot: Spot { x: 50, y: 48 } }
-  middle = centered.pixel_of(landmark.spot)
-  expect centered.spot_meant_by(middle.moved(11.0, 0.0), [landmark]) == landmark.spot
-  expect centered.spot_meant_by(middle.moved(13.0, 0.0), [landmark]) == Spot { x: 51, y: 48 }
-}
-
-// At 10 pixels to a mile, the find is 15 pixels west of the middle of the lander's picture.
-test "of the lander's picture and a find that crowds it, a click means the nearer" {
-  (lander, find) = (Spot { x: 50, y: 48 }, Spot { x: 46, y: 48 })
-  marks = [Mark { spot: find }, Mark { spot: lander }, lander_picture(lander)]
-  expect centered.spot_meant_by(centered.pixel_of(find).moved(7.0, -1.0), marks) == find
-  expect centered.spot_meant_by(centered.pixel_of(find).moved(8.0, -1.0), marks) == lander
-}
-
-// The foot is 12.9 pixels from the find, and 13 from the middle of the picture.
-test "a find that's out of reach doesn't take a click on the lander's foot" {
-  (lander, find) = (Spot { x: 50, y: 48 }, Spot { x: 46, y: 49 })
-  camera = Camera { ..centered, scale: 11.75 }
-  foot = camera.pixel_of(lander).moved(-36.0, 5.0)
-  marks = [Mark { spot: find }, lander_picture(lander)]
-  expect camera.spot_meant_by(foot, marks) == lander
 }
 
 // There's room for the whole map at 2 pixels a mile.
@@ -132,17 +77,18 @@ test "any route can be brought into view, clear of the panels and no closer than
 ) {
   var camera = Camera { ..centered, width: F64(width), height: F64(height) }
   panels = [Area { left: 12.0, top: 12.0, right: 228.0, bottom: 128.0 }]
-  camera.bring_into_view(route, panels)
+  camera.fit_route(route, panels)
   expect camera.scale <= centered.scale
   for spot in route { expect is_in_sight(camera, spot, 10.0, 10.0, 10.0, panels) }
 }
 
 test "a route that's in view already leaves the camera alone" {
   var camera = centered
-  camera.bring_into_view([Spot { x: 40, y: 44 }, Spot { x: 60, y: 50 }], [])
+  camera.fit_route([Spot { x: 40, y: 44 }, Spot { x: 60, y: 50 }], [])
   expect camera == centered
 }
 
+type Scale = Int where 2 <= it <= 40
 type Across = Int where 333 <= it <= 2000
 type Down = Int where 256 <= it <= 1400
 
@@ -198,11 +144,11 @@ test "wherever she is, and wherever the map was, she can be shown without a zoom
     height: F64(height),
   }
 
-  expect camera.keep_clear(middle_of(her), panels_of(camera))
+  expect camera.uncover_figure(middle_of(her), panels_of(camera))
   expect shows_her(camera, her, panels_of(camera)) and camera.scale == F64(scale)
 
   before = copy camera
-  camera.keep_clear(middle_of(her), panels_of(camera))
+  camera.uncover_figure(middle_of(her), panels_of(camera))
   expect camera == before
 }
 
@@ -214,7 +160,7 @@ test "the whole map stays whole with all of her on it, even at its edge" (
   var camera = Camera { ..centered, width: F64(width), height: F64(height) }
   camera.show_whole_map()
   before = copy camera
-  camera.keep_clear(middle_of(her), [])
+  camera.uncover_figure(middle_of(her), [])
   expect shows_her(camera, her, [])
     and camera.shows_whole_map
     and camera.scale > 0.88 * before.scale
@@ -233,8 +179,8 @@ test "as she walks along an edge and round a corner, the map never jumps" {
   for tenths in -200..200 {
     figure = Point { x: 0.5 + F64(max(tenths, 0)) / 10.0, y: 0.5 + F64(max(-tenths, 0)) / 10.0 }
     before = camera.focus
-    camera.keep_in_view(figure)
-    camera.keep_clear(figure, panels_of(camera))
+    camera.keep_near_middle(figure)
+    camera.uncover_figure(figure, panels_of(camera))
     expect camera.focus.distance_to(before) < 0.2
   }
 }
@@ -273,7 +219,7 @@ test "a route is shown as large as there's room for, or else its start is, at 2 
   }
 
   panels = panels_of(camera)
-  camera.bring_into_view(route, panels)
+  camera.fit_route(route, panels)
   expect 2.0 <= camera.scale <= F64(scale) and shows_her(camera, start, panels)
 
   if camera.scale < F64(scale) {

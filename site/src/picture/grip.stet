@@ -1,7 +1,8 @@
 // Taking hold of the route with a pointer.
 import ../rules/reshaping { opening_wait, step_at }
 import ../rules/spot { Move, Spot }
-import ./camera { Camera, Point }
+import ./camera { Camera }
+import ./point { Point }
 
 // How many pixels from a step a press can be, and still take it.
 const mouse_reach = 12.0

@@ -4,9 +4,10 @@ import ../engine
 import ../rules/moon { Moon, MoonNumber }
 import ../rules/spot { map_miles, map_samples, samples_per_mile }
 import ./brush { Pen }
-import ./camera { Camera, Point }
+import ./camera { Camera }
 import ./chart
 import ./ground { Ground, Patch, whole_map }
+import ./point { Point }
 
 pub unique type Layers {
   pub readonly moon: MoonNumber,

@@ -11,7 +11,8 @@ import ../rules/spot { Spot, map_miles }
 import ./brush {
   Pen, disc, fill_outlined, glow, stroke_outlined, tag, trace_circle, trace_line, trace_shape,
 }
-import ./camera { Camera, Point }
+import ./camera { Camera }
+import ./point { Point }
 
 table color_of(light: Light) -> Str {
   :sunlight       => brush.sunlight
@@ -122,7 +123,8 @@ pub fn draw_halo(pen: Pen, at: Point, light: Light) {
   )
 }
 
-// She stands on `at`. The solar panels on her back shine while the sun is on them.
+// She stands on `at`, and figure_size.stet has to agree with these shapes. The solar panels on her
+// back shine while the sun is on them.
 pub fn draw_explorer(pen: Pen, at: Point, light: Light) {
   trace_shape(pen, at, [(-13, -20), (0, -16), (13, -20), (11, -9), (-11, -9)])
   fill_outlined(pen, if light == :sunlight { brush.sunlight } else { "#3a4a8c" })

@@ -7,17 +7,20 @@ import ../rules/moon { Moon }
 import ../rules/spot { Spot }
 import ../rules/sun { bearing }
 import ./brush { Pen }
-import ./camera { Camera, Point, lander_picture }
+import ./camera { Camera }
+import ./figure_size
 import ./layers { Layers }
 import ./marks
+import ./picking { lander_picture }
+import ./placing { pixel_of_name, pixel_of_sun }
+import ./point { Point }
 import ./room { Area }
 
 // Below this many pixels to a mile, names would crowd each other.
 const least_scale_for_names = 6.0
 
-// How many pixels a bead and her figure cover, from their middles.
+// How many pixels a bead covers, from its middle.
 const bead_reach = 6.0
-const figure_reach = 13.0
 
 // How a frame looks at the expedition. `figure` is where the explorer is drawn, in miles.
 pub data Scene {
@@ -39,7 +42,7 @@ pub fn Scene.draw(self, pen: Pen, edit layers: Layers, moon: Moon, expedition: E
   } else {
     layers.draw_ground(pen, @camera, @hour)
     marks.draw_border(pen, @camera)
-    marks.draw_sun(pen, @camera.pixel_of_sun(bearing(@hour), @panels))
+    marks.draw_sun(pen, pixel_of_sun(@camera, bearing(@hour), @panels))
   }
 
   (feet, light) = (@camera.to_frame(@figure), expedition.explorer.light(moon.almanac))
@@ -58,7 +61,7 @@ pub fn Scene.draw(self, pen: Pen, edit layers: Layers, moon: Moon, expedition: E
   }
 
   uncover(pen, names, route[1..].map(spot => @camera.pixel_of(spot)), bead_reach)
-  uncover(pen, names, [feet.moved(0.0, -figure_reach)], figure_reach)
+  uncover(pen, names, [figure_size.middle(feet)], figure_size.reach)
   if not expedition.explorer.is_stranded() {
     end = Explorer { ..preview[preview.size - 1], spot: route[route.size - 1] }
     @draw_next_leg(pen, moon, end, names)
@@ -81,7 +84,7 @@ fn Scene.draw_chart_notes(self, pen: Pen, log: Logbook) {
 }
 
 fn Scene.draw_landmarks(self, pen: Pen, moon: Moon, expedition: Expedition) {
-  marks.draw_lander(pen, @camera.pixel_of_mark(lander_picture(moon.lander())))
+  marks.draw_lander(pen, lander_picture(moon.lander()).pixel(@camera))
   for refuge in moon.refuges {
     marks.draw_refuge(pen, @camera.pixel_of(refuge.spot), expedition.log.refuges.has(refuge))
   }
@@ -110,7 +113,7 @@ fn Scene.names(self, pen: Pen, moon: Moon, log: Logbook) -> List<Name> {
 
 fn Scene.name(self, pen: Pen, spot: Spot, words: Str, color: Str) -> Name {
   width = brush.tag_width(pen, words)
-  Name { words, color, at: @camera.pixel_of_name(spot, width, brush.tag_height), width }
+  Name { words, color, at: pixel_of_name(@camera, spot, width, brush.tag_height), width }
 }
 
 fn Name.draw(self, pen: Pen) { brush.tag(pen, @at, @words, @color) }

@@ -1,6 +1,8 @@
 // How the player is looking at the map. The game moves in whole steps, and these glide after it.
 import extra/gestures { Motion }
-import ../picture/camera { Camera, Mark, Point, lander_picture, middle_of }
+import ../picture/camera { Camera }
+import ../picture/picking { Mark, lander_picture }
+import ../picture/point { Point, middle_of }
 import ../picture/room { Area }
 import ../rules/spot { Move, Spot }
 import ./game
@@ -40,7 +42,7 @@ pub fn follow(motion: Motion) {
 
 pub fn keep_in_view(spot: Spot) {
   @is_on_her = false
-  @camera.keep_in_view(middle_of(spot))
+  @camera.keep_near_middle(middle_of(spot))
 }
 
 pub fn look_at(spot: Spot) {
@@ -55,7 +57,7 @@ pub fn find_her() {
 
 fn keep_up_with_her() {
   @is_on_her = true
-  @camera.keep_in_view(@figure)
+  @camera.keep_near_middle(@figure)
 }
 
 // A walk may open with a long wait.
@@ -67,8 +69,8 @@ task watch_her_set_out {
 
 // Panels come and go, so this is done before each frame. A pile of toasts may leave her no room.
 pub fn keep_her_clear(panels: [Area], toasts: [Area]) {
-  if @is_on_her and not @camera.keep_clear(@figure, panels + toasts) {
-    @camera.keep_clear(@figure, panels)
+  if @is_on_her and not @camera.uncover_figure(@figure, panels + toasts) {
+    @camera.uncover_figure(@figure, panels)
   }
 }
 
@@ -76,7 +78,7 @@ pub fn keep_her_clear(panels: [Area], toasts: [Area]) {
 pub fn show_route(panels: [Area]) {
   @figure = middle_of(game.expedition.explorer.spot)
   @is_on_her = false
-  @camera.bring_into_view(game.route, panels)
+  @camera.fit_route(game.route, panels)
 }
 
 // The whole chart shows her already, and stays whole.
@@ -119,7 +121,7 @@ pub fn spot_meant_by(pixel: Point) -> Spot? {
   marks = game.moon.finds.map(find => Mark { spot: find.spot })
     + game.moon.refuges.map(refuge => Mark { spot: refuge.spot })
     + [lander_picture(game.moon.lander())]
-  @camera.spot_meant_by(pixel, marks)
+  picking.spot_meant_by(@camera, pixel, marks)
 }
 
 pub fn circle_sun(seconds: F64) { @shown_hour += 2.5 * seconds }

@@ -1,6 +1,7 @@
 import test_tabs { BoundingBox, BrowserTab, css, wait }
 import ../paints { chart_paper, crossing_red, gold }
-import ../picture/camera { Camera, Point, middle_of }
+import ../picture/camera { Camera }
+import ../picture/point { Point, middle_of }
 import ../picture/room { Area }
 import ../player {
   begin, begin_on_phone, click_map, color, resume, saved_legs, settle, text_of, walk,
@@ -95,7 +96,7 @@ fn hinted_route_and_camera(tab: BrowserTab, start: Spot) -> (List<Spot>, Camera)
   (frame, panels) = (tab.bounding_box(css("#map")), tab.bounding_boxes(css(".glass")))
   route = start.trail(moves_in(saved_legs(tab)))
   var camera = Camera { focus: middle_of(start), width: frame.width, height: frame.height }
-  camera.bring_into_view(route, panels.map(area_of))
+  camera.fit_route(route, panels.map(area_of))
   (route, camera)
 }
 

@@ -2,9 +2,9 @@
 import browser
 import page
 import extra/gestures
-import ../picture/camera { Point }
 import ../picture/grip { Grip }
 import ../picture/layers { Layers }
+import ../picture/point { Point }
 import ../picture/room { Area }
 import ../picture/scene { Scene }
 import ../rules/expedition { Expedition }

@@ -1,5 +1,6 @@
 import test_tabs { BoundingBox, BrowserTab, TestColor, css, wait }
-import ../picture/camera { Camera, Point }
+import ../picture/camera { Camera }
+import ../picture/point { Point }
 import ../player {
   begin, begin_on_phone, click_map, color, land_on, resume, settle, suit, summary, text_of, walk,
 }

@@ -1,7 +1,8 @@
 import json
 import test_tabs { BrowserTab, becomes_true, css, wait }
 import ../paints { visor_orange }
-import ../picture/camera { Camera, middle_of }
+import ../picture/camera { Camera }
+import ../picture/point { middle_of }
 import ../player {
   begin, begin_on_phone, pixel_color, point_away, resume, settle, suit, summary, text_of, walk,
 }
