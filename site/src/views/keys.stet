@@ -90,7 +90,7 @@ pub fn press(event: KeyEvent) {
     :play => game.play_or_pause()
     :chart => viewpoint.toggle_chart()
     :pan(way) => viewpoint.pan(way)
-    :find_her => viewpoint.find_her()
+    :find_her => viewpoint.move_map(:find_her)
     :zoom_in => viewpoint.zoom_in()
     :zoom_out => viewpoint.zoom_out()
   }
@@ -99,7 +99,7 @@ pub fn press(event: KeyEvent) {
 fn plan_step(move: Move) {
   game.plan_to(game.route_end.after(move))
   viewpoint.point_at(none)
-  viewpoint.keep_in_view(game.route_end)
+  viewpoint.move_map(:step_by_keys(game.route_end))
 }
 
 // A slider that had the focus would keep the arrows.
@@ -111,7 +111,7 @@ fn pick_up() {
 
 fn nudge(spot: Spot) {
   game.drag_to(spot)
-  viewpoint.keep_in_view(spot)
+  viewpoint.move_map(:step_by_keys(spot))
 }
 
 pub view KeyList() { <shortcuts.Sheet commands={commands}/> }

@@ -21,7 +21,7 @@ live log = game.expedition.log
 
 // On a phone, the map may have been scrolled out of sight.
 fn show(spot: Spot) {
-  viewpoint.look_at(spot)
+  viewpoint.move_map(:place_in_log(spot))
   Window.scroll_into_view("map")
 }
 
@@ -29,13 +29,13 @@ action show_hint(find: Find) {
   restart if running
 
   has_route = game.give_hint(find)
-  viewpoint.find_her()
+  viewpoint.move_map(:find_her)
   Window.scroll_into_view("map")
   if not has_route { return }
 
   // The plan brings up the note at the foot of the map, which can only be measured once it's drawn.
   await next_draw()
-  viewpoint.show_route(map.panels())
+  viewpoint.move_map(:hint(map.panels()))
 }
 
 pub view Logbook() {

@@ -66,7 +66,7 @@ fn animate(seconds: F64) {
     viewpoint.glide(seconds)
   }
 
-  viewpoint.keep_her_clear(panels(), areas_of([".toasts:has(.toast)"]))
+  viewpoint.keep_her_uncovered(panels(), areas_of([".toasts:has(.toast)"]))
 }
 
 fn keep_drawn(canvas: HTMLCanvasElement) {
@@ -125,7 +125,7 @@ fn move_pointer(event: PointerEvent) {
   if @holder is some((_, grip)) {
     game.drag_to(grip.target(viewpoint.camera, pixel, viewpoint.spot_meant_by(pixel)))
   } else {
-    viewpoint.follow(motion)
+    viewpoint.move_map(:gesture(motion))
   }
 }
 
@@ -159,6 +159,6 @@ pub view MapCanvas() {
     on.pointerup={lift_pointer(event)}
     on.pointercancel={lose_pointer(event)}
     on.pointerleave={viewpoint.point_at(none)}
-    on.wheel.prevent={viewpoint.follow(gestures.wheel(event, always_zooms: true))}
+    on.wheel.prevent={viewpoint.move_map(:gesture(gestures.wheel(event, always_zooms: true)))}
   ></canvas>
 }

@@ -7,7 +7,7 @@ import ./words
 // On a phone, the map may have been scrolled out of sight.
 fn call_rover() {
   if not game.call_rover() { return }
-  viewpoint.show_her()
+  viewpoint.move_map(:waking)
   Window.scroll_into_view("map")
 }
 

@@ -15,7 +15,7 @@ pub view MapTools() {
       <Icon name={icons.map}/>
       "Chart"
     </button>
-    <button class="ghost small" on.click={viewpoint.find_her()}>
+    <button class="ghost small" on.click={viewpoint.move_map(:find_her)}>
       <Icon name={icons.locate_fixed}/>
       "Find her"
     </button>
