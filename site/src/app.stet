@@ -37,8 +37,8 @@ claim never uses Storage.set except [
   Hints.erase_other_expeditions,
 ]
 
-// These deeds look first at what other tabs have saved. A hint isn't among them, so however it's
-// timed, it can't save over another window's step.
+// Only these deeds save her steps, and they look first at what other tabs have saved. A hint isn't
+// among them, so however it's timed, it can't save over another window's step.
 claim never uses saving.save_steps except [
   game.land_on,
   game.change_plan,
@@ -46,7 +46,15 @@ claim never uses saving.save_steps except [
   game.take_step,
 ]
 
-// A hint and the plan are only saved by a deed too.
+// Only a deed catches up with other tabs, or saves the hints and the plan.
+claim never uses saving.catch_up except [
+  game.land_on,
+  game.change_plan,
+  game.give_hint,
+  game.call_rover,
+  game.take_step,
+]
+
 claim never uses saving.save_hints_and_plan except [
   game.land_on,
   game.change_plan,

@@ -142,7 +142,7 @@ pub fn save_as_new_expedition() {
   if not @steps_slot.has_failed { @given_hints.erase_other_expeditions() }
 }
 
-// It's saved with the plan that it gave.
+// This writes nothing. The hint is saved along with the plan that it gave.
 pub fn count_hint() {
   claim @given_hints.count() == (old @given_hints).count() + 1
 
